@@ -1,0 +1,118 @@
+// What has been put on the map, and how roads join as they're placed.
+import ./grid { Step, Tile }
+
+pub type Landmark = mill | church | school | inn | market | castle
+pub type Piece = house | trees | water | landmark(Landmark)
+
+pub fn Piece.is_building(self) -> Bool { self is :house | :landmark(_) }
+
+pub data Ground {
+  // Each road tile, and the tiles that it's joined to.
+  links: Map<Tile, List<Tile>> = Map(),
+  // The same segments, oldest first, each the way that it was drawn.
+  roads: List<Step> = [],
+  pieces: Map<Tile, Piece> = Map(),
+}
+
+pub fn Ground.is_road(self, tile: Tile) -> Bool { @links.has(tile) }
+
+// How many roads lead out of this tile.
+pub fn Ground.arm_count(self, tile: Tile) -> Int { @links.get(tile)?.size else 0 }
+
+pub fn Ground.has_building(self, tile: Tile) -> Bool {
+  @pieces.get(tile) is some(piece) and piece.is_building()
+}
+
+pub fn Ground.tiles_with(self, piece: Piece) -> List<Tile> {
+  @pieces.filter((_, placed) => placed == piece).keys()
+}
+
+pub fn Ground.are_joined(self, a: Tile, b: Tile) -> Bool {
+  @links.get(a) is some(joined) and joined.has(b)
+}
+
+// Two diagonal roads can cross between tiles. Both go straight on, so only the drawing cares.
+pub fn Ground.is_crossed(self, step: Step) -> Bool {
+  step.is_diagonal()
+    and @are_joined(Tile { x: step.from.x, y: step.to.y }, Tile { x: step.to.x, y: step.from.y })
+}
+
+// A building clears trees from its plot, and water can flow under a road. Otherwise the tile has to
+// be empty.
+pub fn Ground.place(edit self, piece: Piece, tile: Tile) {
+  if @is_road(tile) and piece != :water { return }
+  if @pieces.get(tile) is some(there) and not (there == :trees and piece.is_building()) { return }
+  @pieces[tile] = piece
+}
+
+// Clearing a bridge leaves its water.
+pub fn Ground.clear(edit self, tile: Tile) {
+  joined = @links.swap_remove(tile) else {
+    @pieces.swap_remove(tile)
+    return
+  }
+
+  for neighbor in joined { @links[neighbor].retain(other => other != tile) }
+  @roads.retain(road => road.from != tile and road.to != tile)
+}
+
+// Lays a road along a stroke. It fells trees and bridges water, but breaks off at a building.
+pub fn Ground.pave(edit self, stroke: [Tile]) {
+  fresh = Set.of(stroke.filter(tile => not @is_road(tile) and not @has_building(tile)))
+  for tile in fresh {
+    @links[tile] = []
+    if @pieces.get(tile) == :trees { @pieces.swap_remove(tile) }
+  }
+
+  for i in 1..stroke.size { @join(stroke[i - 1], stroke[i]) }
+
+  // The new road's loose ends reach for older roads beside them, and theirs reach for it.
+  for tile in fresh {
+    @tie_up(tile, tile.neighbors().filter(other => not stroke.has(other)))
+  }
+
+  for tile in Set.of(fresh.keys().flat_map(laid => laid.neighbors())) {
+    if not stroke.has(tile) {
+      @tie_up(tile, tile.neighbors().filter(other => fresh.has(other)))
+    }
+  }
+}
+
+fn Ground.join(edit self, from: Tile, to: Tile) {
+  if from.distance(to) != 1 or not @is_road(from) or not @is_road(to) { return }
+  if @are_joined(from, to) { return }
+  @links[from].push(to)
+  @links[to].push(from)
+  @roads.push(Step { from, to })
+}
+
+// A tile by itself joins all the candidates that it touches. A dead end only joins one that's
+// straight ahead, or else another loose end, so that two roads can run side by side.
+fn Ground.tie_up(edit self, tile: Tile, candidates: [Tile]) {
+  roads = candidates.filter(other => @is_road(other))
+  touched = roads.filter(other => @touches(tile, other))
+  if @arm_count(tile) == 0 {
+    for other in touched { @join(other, tile) }
+  } else if @arm_count(tile) == 1 {
+    ahead = roads.first_where(other => @swerve(tile, other) == 0)
+    loose = touched.first_where(other => @would_meet(tile, other))
+    @join(tile, ahead else loose else return)
+  }
+}
+
+// Tiles touch at a corner only if there's no road round that corner.
+fn Ground.touches(self, a: Tile, b: Tile) -> Bool {
+  a.x == b.x
+    or a.y == b.y
+    or not (@is_road(Tile { x: a.x, y: b.y }) or @is_road(Tile { x: b.x, y: a.y }))
+}
+
+// Whether these are two dead ends that would join without making a U-turn.
+fn Ground.would_meet(self, end: Tile, other: Tile) -> Bool {
+  @arm_count(other) == 1 and @swerve(end, other) + @swerve(other, end) < 4
+}
+
+// How far the road that stops at `end` would have to turn to go on to `next`.
+fn Ground.swerve(self, end: Tile, next: Tile) -> Int {
+  Step { from: @links[end][0], to: end }.turn_to(Step { from: end, to: next }).abs()
+}
