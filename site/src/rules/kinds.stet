@@ -1,0 +1,48 @@
+// The last word of a street's name, which comes from its shape and from what lines it.
+import ./grid { Step }
+import ./ground { Ground }
+import ./homes { Home }
+import ./routes
+
+pub table Kind | word: Str  | reason: Str {
+  square       | "Square"   | "it goes round in a ring of right angles"
+  circus       | "Circus"   | "it goes round in a ring"
+  crescent     | "Crescent" | "it keeps curving the same way"
+  close        | "Close"    | "it's a short dead end"
+  passage      | "Passage"  | "it's a short way through"
+  avenue       | "Avenue"   | "it's lined with trees"
+  lane         | "Lane"     | "it winds this way and that"
+  terrace      | "Terrace"  | "its homes are all on one side"
+  street       | "Street"   | "it's built up on both sides"
+  road         | "Road"     | "it's a plain road with few homes"
+}
+
+// The first kind that fits is the one.
+pub fn kind_of(route: [Step], lining: [Home], land: Ground) -> Kind {
+  (start, end) = (route[0].from, route[route.size - 1].to)
+  dead_ends = [start, end].count(tile => land.arm_count(tile) == 1)
+  turns = turns_along(route)
+  is_winding = turns.any(turn => turn < 0) and turns.any(turn => turn > 0)
+  odd_homes = lining.count(home => home.number.is_odd())
+
+  if start == end {
+    return if turns.all(turn => turn.abs() == 2) { :square } else { :circus }
+  }
+
+  if turns.size >= 2 and not is_winding { return :crescent }
+  if dead_ends == 1 and route.size <= 5 { return :close }
+  if dead_ends == 0 and route.size <= 3 { return :passage }
+  if trees_along(route, land) >= max(4, route.size / 2) { return :avenue }
+  if is_winding { return :lane }
+  if lining.size >= 4 and (odd_homes == 0 or odd_homes == lining.size) { return :terrace }
+  if lining.size >= 4 { :street } else { :road }
+}
+
+fn turns_along(route: [Step]) -> List<Int> {
+  List.filled_by(route.size - 1, i => Int(route[i].turn_to(route[i + 1]))).filter(turn => turn != 0)
+}
+
+fn trees_along(route: [Step], land: Ground) -> Int {
+  verges = Set.of(routes.tiles(route).flat_map(tile => tile.within(1)))
+  verges.count(tile => land.pieces.get(tile) == :trees)
+}

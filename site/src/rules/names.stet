@@ -1,0 +1,133 @@
+// Gives every street a name that no other has.
+import unicode
+
+import ./kinds { Kind }
+import ./namesakes { Namesake }
+
+pub data Name { text: Text, origin: Origin }
+
+pub type Origin =
+  | chosen
+  | surveyed(word: Text, namesake: Namesake, kind: Kind)
+  | numbered(kind: Kind)
+
+// What there is to go on in naming one street.
+pub data Brief { kind: Kind, namesakes: List<Namesake>, current: Name? = none }
+
+// Names that differ only by capitals or spacing would lose the post, so they count as the same.
+pub fn key(text: Str) -> Text { unicode.name_key(text) }
+
+pub fn name_all(briefs: [Brief]) -> List<Name> {
+  claim result.size == briefs.size
+  claim every j in 0..result.size {
+    every i in 0..j { result[i].text != result[j].text }
+  }
+
+  proposals = settle(briefs)
+  reserved = Set.of(proposals.filter_map(name => key((try name).text)))
+  var names = List<Name>()
+  for at, brief in briefs {
+    invariant names.size == at
+    invariant every j in 0..names.size {
+      every i in 0..j { names[i].text != names[j].text }
+    }
+
+    if proposals[at] is some(name) and not names.any(other => other.text == name.text) {
+      names.push(name)
+    } else {
+      names.push(numbered(brief.kind, names, reserved))
+    }
+  }
+
+  names
+}
+
+// When the words run out, streets are numbered.
+fn numbered(kind: Kind, given: [Name], reserved: Set<Text>) -> Name {
+  claim every name in given { name.text != result.text }
+
+  var count = 1
+  loop {
+    text = "{ordinal(count)} {kind.word}"
+    if not reserved.has(key(text)) and not given.any(name => name.text == text) {
+      return Name { text, origin: :numbered(kind) }
+    }
+
+    count += 1
+  }
+}
+
+fn ordinal(count: Int) -> Text {
+  if 11 <= count % 100 <= 13 { return "{count}th" }
+  match count % 10 {
+    1 => "{count}st"
+    2 => "{count}nd"
+    3 => "{count}rd"
+    else => "{count}th"
+  }
+}
+
+// One street's new name may free a word that another would like, so this goes round until all are
+// content. That ends, since after the first round a street only moves up to a better namesake.
+fn settle(briefs: [Brief]) -> List<Name?> {
+  var names = briefs.map(brief => brief.current)
+  var taken = Set.of(names.flat_map(marks))
+  loop {
+    var is_settled = true
+    for i, brief in briefs {
+      for mark in marks(names[i]) { taken.swap_remove(mark) }
+      name = best_name(brief, names[i], taken)
+      taken.extend(marks(name))
+      if name != names[i] { is_settled = false }
+      names[i] = name
+    }
+
+    if is_settled { return names }
+  }
+}
+
+// What a name keeps other streets from using.
+type Mark = whole(Text) | first_word(Text)
+
+fn marks(name: Name?) -> List<Mark> {
+  held = name else return []
+  match held.origin {
+    :surveyed(word, _, _) => [:whole(key(held.text)), :first_word(word)]
+    else => [:whole(key(held.text))]
+  }
+}
+
+fn best_name(brief: Brief, current: Name?, taken: Set<Mark>) -> Name? {
+  if current?.origin == :chosen { return current }
+  for (word, namesake) in candidates(brief, current) {
+    if taken.has(:first_word(word)) { continue }
+    text = "{word} {brief.kind.word}"
+    if taken.has(:whole(key(text))) { continue }
+    return Name { text, origin: :surveyed(word, namesake, brief.kind) }
+  }
+
+  if current?.origin == :numbered(brief.kind) { current } else { none }
+}
+
+// These are in order of preference. Among its equals, the word that the street has now comes first.
+fn candidates(brief: Brief, current: Name?) -> List<(Text, Namesake)> {
+  var found = List<(Text, Namesake)>()
+  if current?.origin is some(:surveyed(word, namesake, _)) and brief.namesakes.has(namesake) {
+    found.push((word, namesake))
+  }
+
+  for namesake in brief.namesakes {
+    found.extend(namesakes.words(namesake).map(word => (word, namesake)))
+  }
+
+  found.sorted_by(((_, namesake)) => -namesakes.rank(namesake))
+}
+
+pub fn Name.explanation(self) -> Text {
+  match @origin {
+    :chosen => "You chose this name, so it stays."
+    :numbered(kind) => "Numbered, as the names have run out. “{kind.word}” because {kind.reason}."
+    :surveyed(word, namesake, kind) =>
+      "“{word}” for {namesakes.describe(namesake)}, and “{kind.word}” because {kind.reason}."
+  }
+}
