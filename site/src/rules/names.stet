@@ -7,6 +7,7 @@ import ./namesakes { Namesake }
 pub data Name { text: Text, origin: Origin }
 
 pub type Origin =
+  | pending
   | chosen
   | surveyed(word: Text, namesake: Namesake, kind: Kind)
   | numbered(kind: Kind)
@@ -125,6 +126,7 @@ fn candidates(brief: Brief, current: Name?) -> List<(Text, Namesake)> {
 
 pub fn Name.explanation(self) -> Text {
   match @origin {
+    :pending => "The survey has yet to name it."
     :chosen => "You chose this name, so it stays."
     :numbered(kind) => "Numbered, as the names have run out. “{kind.word}” because {kind.reason}."
     :surveyed(word, namesake, kind) =>

@@ -1,0 +1,143 @@
+// The town: what's on the ground, and the paperwork that goes with it.
+import unicode
+
+import ./grid { Tile }
+import ./ground { Ground, Piece }
+import ./homes { Home }
+import ./names { Name }
+import ./streets { Street }
+import ./survey
+
+pub const longest_name = 28
+
+pub type Change =
+  | pave(stroke: List<Tile>)
+  | place(piece: Piece, tiles: List<Tile>)
+  | clear(tiles: List<Tile>)
+
+pub type Refusal = doubles_back(street: Text) | blank_name | long_name | name_taken(street: Text)
+
+pub type Town {
+  pub readonly name: Text,
+  pub readonly land: Ground = Ground {},
+  pub readonly streets: List<Street> = [],
+  next_id: Int = 1,
+}
+  claim streets.share_out(@streets, @land.roads)
+  claim streets.have_different_names(@streets)
+
+pub fn Town.new(name: Str) -> Town { Town { name } }
+
+// Whichever two homes are picked, a letter to one can't be meant for the other.
+pub proof fn no_two_homes_share_an_address(town: Town, a: (Size, Size), b: (Size, Size)) {
+  require a != b and a.0 < town.streets.size and b.0 < town.streets.size
+
+  spec first = town.streets[a.0]
+  spec second = town.streets[b.0]
+
+  require a.1 < first.layout.homes.size and b.1 < second.layout.homes.size
+
+  claim first.name.text != second.name.text
+    or first.layout.homes[a.1].number != second.layout.homes[b.1].number
+}
+
+pub fn Town.after(self, change: Change) -> Town {
+  // Extending a street never renumbers its homes, and nor does building beside it.
+  claim if succeeds and change is not :clear(_) {
+    every street in result.streets { streets.keeps_numbers(street.layout, @streets) }
+  }
+
+  var ground = @land
+  match change {
+    :pave(stroke) => {
+      ground.pave(stroke)
+      town = @resurveyed(ground, @streets, stroke.first())
+      @refuse_doubling_back(town)
+      town
+    }
+    :place(piece, tiles) => {
+      for tile in tiles { ground.place(piece, tile) }
+      @resurveyed(ground, @streets)
+    }
+    :clear(tiles) => {
+      for tile in Set.of(tiles) { ground.clear(tile) }
+      standing = @streets.map(street => Street { ..street, layout: street.layout.refaced(ground) })
+      @resurveyed(ground, standing)
+    }
+  }
+}
+
+fn Town.resurveyed(self, land: Ground, before: [Street], origin: Tile? = none) -> Town {
+  claim every street in result.streets { streets.keeps_numbers(street.layout, before) }
+
+  found = survey.survey(land, before, origin, @next_id)
+  opened = found.count(street => street.id >= @next_id)
+  Town { name: @name, land, streets: found, next_id: @next_id + opened }
+}
+
+// A street that's led round into one of its own corners may then run backward past some of its
+// homes. They would have to change their numbers or be on the wrong side, so it isn't allowed.
+fn Town.refuse_doubling_back(self, after: Town) {
+  for move in @renumberings(after) {
+    if move.was.street == move.now.street { fail Refusal.doubles_back(move.was.street_name) }
+  }
+}
+
+// A home as the post office knows it.
+pub data Address { street: Int, street_name: Text, home: Home }
+
+pub fn Address.text(self) -> Text { "{@home.number.text()} {@street_name}" }
+
+pub fn Town.addresses(self) -> Map<Tile, Address> {
+  var found = Map<Tile, Address>()
+  for street in @streets {
+    for home in street.layout.homes {
+      found[home.plot] = Address { street: street.id, street_name: street.name.text, home }
+    }
+  }
+
+  found
+}
+
+pub data Renumbering { was: Address, now: Address }
+
+// The homes that have a number in both towns, but not the same one.
+pub fn Town.renumberings(self, after: Town) -> List<Renumbering> {
+  later = after.addresses()
+  moves = @addresses().filter_map((plot, was) => Renumbering { was, now: try later.get(plot) })
+  moves.filter(move => move.was.home.number != move.now.home.number)
+}
+
+pub fn Town.street(self, id: Int) -> read Street? {
+  @streets.first_where(street => street.id == id)
+}
+
+pub fn Town.named(self, typed: Str) -> Town { Town { ..self, name: tidy(typed) } }
+
+pub fn Town.with_street_named(self, id: Int, typed: Str) -> Town {
+  text = tidy(typed)
+  for other in @streets {
+    if other.id != id and names.key(other.name.text) == names.key(text) {
+      fail Refusal.name_taken(other.name.text)
+    }
+  }
+
+  @with_name(id, Name { text, origin: :chosen })
+}
+
+// Lets the survey name a street again, in place of a name that was chosen for it.
+pub fn Town.with_street_released(self, id: Int) -> Town {
+  @with_name(id, Name { text: "", origin: :pending })
+}
+
+fn Town.with_name(self, id: Int, name: Name) -> Town {
+  renamed = @streets.map(street => if street.id == id { Street { ..street, name } } else { street })
+  @resurveyed(@land, renamed)
+}
+
+fn tidy(typed: Str) -> Text {
+  text = unicode.trim(typed).words().map(word => Text(word)).join(" ")
+  if names.key(text).is_empty() { fail Refusal.blank_name }
+  if text.char_count() > longest_name { fail Refusal.long_name }
+  text
+}

@@ -1,0 +1,78 @@
+import ./sketch { tiles }
+
+pub fn road(corners: [(Int, Int)]) -> Change { :pave(tiles(corners)) }
+pub fn houses(corners: [(Int, Int)]) -> Change { :place(:house, tiles(corners)) }
+
+pub fn built(changes: [Change]) -> Town {
+  var town = Town("Testing")
+  for change in changes { town = town.after(change) }
+  town
+}
+
+// The addresses from west to east.
+fn directory(town: Town) -> Text {
+  sorted =
+    town.addresses().values().sorted_by(address => (address.home.plot.x, address.home.plot.y))
+  sorted.map(address => address.text()).join(", ")
+}
+
+test "a house waits for a road to run past it" {
+  town = built([houses([(4, 4)]), road([(0, 5), (3, 5)])])
+  expect directory(town) == ""
+  expect directory(town.after(road([(4, 5)]))) == "9 Lovelace Road"
+}
+
+test "a street grows at both ends, and its homes keep their numbers" {
+  town = built([
+    road([(5, 5), (8, 5)]),
+    houses([(5, 4), (6, 4)]),
+    road([(1, 5), (5, 5)]),
+    road([(8, 5), (12, 5)]),
+    houses([(4, 4)]),
+    houses([(9, 6)]),
+  ])
+  expect directory(town)
+    == "1A Lovelace Street, 1 Lovelace Street, 3 Lovelace Street, 10 Lovelace Street"
+}
+
+test "a close is numbered from its mouth, whichever way it was drawn" {
+  town = built([road([(0, 0), (9, 0)]), road([(4, 4), (4, 0)]), houses([(5, 4)]), houses([(3, 2)])])
+  expect directory(town) == "6 Brunel Close, 9 Brunel Close"
+}
+
+test "a street that's cut in two keeps its name where most people live, and all its numbers" {
+  town = built([road([(0, 5), (9, 5)]), houses([(1, 4)]), houses([(7, 4), (8, 4)])])
+  expect directory(town.after(:clear(tiles([(6, 5)]))))
+    == "3 Brunel Road, 15 Lovelace Road, 17 Lovelace Road"
+}
+
+test "when two streets become one, the one that was extended keeps its numbers" {
+  town = built([
+    road([(0, 5), (3, 5)]),
+    houses([(0, 4)]),
+    road([(7, 5), (9, 5)]),
+    houses([(7, 4), (8, 4)]),
+  ])
+  expect directory(town.after(road([(3, 5), (7, 5)])))
+    == "1 Lovelace Road, 15 Lovelace Road, 17 Lovelace Road"
+  expect directory(town.after(road([(6, 5), (4, 5)])))
+    == "1A Brunel Road, 1 Brunel Road, 3 Brunel Road"
+}
+
+test "a street can't be extended so that it runs backward past its own homes" {
+  town = built([road([(0, 5), (4, 5), (4, 9)]), houses([(1, 4)]), houses([(3, 8)])])
+  expect town.after(road([(4, 9), (8, 9), (8, 5), (4, 5)])) fails Refusal.doubles_back(
+    "Lovelace Road"
+  )
+}
+
+test "a chosen name has to be new, and lasts until it's released" {
+  town = built([road([(0, 0), (4, 0)]), road([(0, 5), (4, 5)])])
+  expect town.with_street_named(2, " lovelace  ROAD") fails Refusal.name_taken("Lovelace Road")
+  expect town.with_street_named(2, "  ") fails Refusal.blank_name
+  expect town.with_street_named(2, "a".repeat(29)) fails Refusal.long_name
+
+  named = town.with_street_named(2, " The  Shambles ").after(:place(:water, tiles([(2, 6)])))
+  expect named.street(2)?.name.text == "The Shambles"
+  expect named.with_street_released(2).street(2)?.name.text == "Pond Road"
+}
