@@ -1,5 +1,6 @@
-// Short ways to write tiles and roads in tests.
+// Short ways to write tiles, roads and towns in tests.
 import ./grid { Step, Tile }
+import ./town { Change, Town }
 
 pub fn at(x: Int, y: Int) -> Tile { Tile { x, y } }
 
@@ -8,4 +9,13 @@ pub fn tiles(corners: [(Int, Int)]) -> List<Tile> { grid.line(corners.map(((x, y
 pub fn steps(corners: [(Int, Int)]) -> List<Step> {
   line = tiles(corners)
   List.filled_by(line.size - 1, i => Step { from: line[i], to: line[i + 1] })
+}
+
+pub fn road(corners: [(Int, Int)]) -> Change { :pave(tiles(corners)) }
+pub fn houses(corners: [(Int, Int)]) -> Change { :place(:house, tiles(corners)) }
+
+pub fn built(changes: [Change]) -> Town {
+  var town = Town("Testing")
+  for change in changes { town = town.after(change) }
+  town
 }

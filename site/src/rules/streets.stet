@@ -7,6 +7,19 @@ import ./routes { covers }
 // The id stays the same through any renaming, and is never given to another street.
 pub data Street { key id: Int, name: Name, layout: Layout }
 
+// For each step, in both directions, the position in the list of the street that has it.
+pub fn owners(streets: [Street]) -> Map<Step, Int> {
+  var found = Map<Step, Int>()
+  for index, street in streets {
+    for step in street.layout.route {
+      found[step] = index
+      found[step.reversed()] = index
+    }
+  }
+
+  found
+}
+
 // Every segment is in exactly one street, and the streets have no other segments.
 pub spec fn share_out(streets: [Street], roads: [Step]) -> Bool {
   (every road in roads {

@@ -114,14 +114,7 @@ fn applicants(land: Ground, laid: [Layout]) -> List<Applicant> {
 
 // For each layout, the position of the old street that it carries on, or none if it's a new street.
 fn match_up(laid: [Layout], before: [Street], origin: Tile?) -> List<Int?> {
-  var owners = Map<Step, Int>()
-  for index, street in before {
-    for step in street.layout.route {
-      owners[step] = index
-      owners[step.reversed()] = index
-    }
-  }
-
+  owners = streets.owners(before)
   var overlaps = Set<(Int, Int)>()
   for now, layout in laid {
     for step in layout.route { overlaps.add((now, owners.get(step) else continue)) }

@@ -1,6 +1,7 @@
 // The town: what's on the ground, and the paperwork that goes with it.
 import unicode
 
+import ./gazette { Notice }
 import ./grid { Tile }
 import ./ground { Ground, Piece }
 import ./homes { Home }
@@ -21,6 +22,8 @@ pub type Town {
   pub readonly name: Text,
   pub readonly land: Ground = Ground {},
   pub readonly streets: List<Street> = [],
+  pub readonly notices: List<Notice> = [],
+  day: Int = 0,
   next_id: Int = 1,
 }
   claim streets.share_out(@streets, @land.roads)
@@ -71,8 +74,21 @@ fn Town.resurveyed(self, land: Ground, before: [Street], origin: Tile? = none) -
   claim every street in result.streets { streets.keeps_numbers(street.layout, before) }
 
   found = survey.survey(land, before, origin, @next_id)
-  opened = found.count(street => street.id >= @next_id)
-  Town { name: @name, land, streets: found, next_id: @next_id + opened }
+  if land == @land and found == @streets { return Town { ..self, land, streets: found } }
+  next_id = @next_id + found.count(street => street.id >= @next_id)
+  var town = Town { ..self, land, streets: found, day: @day + 1, next_id }
+  town.notices.extend(@notices_of(town))
+  town
+}
+
+fn Town.notices_of(self, after: Town) -> List<Notice> {
+  renumbered = @renumberings(after).map(move => Notice {
+    day: after.day,
+    street: move.now.street,
+    event: :renumbered(move.was.text(), move.now.text()),
+  })
+
+  gazette.notices(after.day, @streets, after.streets) + renumbered
 }
 
 // A street that's led round into one of its own corners may then run backward past some of its

@@ -1,13 +1,4 @@
-import ./sketch { tiles }
-
-pub fn road(corners: [(Int, Int)]) -> Change { :pave(tiles(corners)) }
-pub fn houses(corners: [(Int, Int)]) -> Change { :place(:house, tiles(corners)) }
-
-pub fn built(changes: [Change]) -> Town {
-  var town = Town("Testing")
-  for change in changes { town = town.after(change) }
-  town
-}
+import ./sketch { built, houses, road, tiles }
 
 // The addresses from west to east.
 fn directory(town: Town) -> Text {

@@ -1,0 +1,48 @@
+import ./sketch { built, houses, road, tiles }
+import ./town { Change }
+
+fn record(changes: [Change]) -> List<Text> {
+  built(changes).notices.map(notice => "{notice.day}: {notice.event.headline()}")
+}
+
+test "each renaming is recorded, and a day without one has no notice" {
+  changes = [
+    road([(0, 0), (9, 0)]),
+    road([(2, 0), (2, 3)]),
+    houses([(1, 2)]),
+    :place(:landmark(:mill), tiles([(4, 5)])),
+    road([(2, 3), (3, 4), (5, 4), (6, 3), (6, 0)]),
+  ]
+  expect record(changes) == [
+    "1: Lovelace Road is opened.",
+    "2: Brunel Close is opened.",
+    "4: Brunel Close is renamed Mill Close.",
+    "5: Mill Close is renamed Mill Crescent.",
+  ]
+
+  grown = built(changes)
+  expect former_names(grown.notices, grown.streets[1]) == ["Brunel Close", "Mill Close"]
+}
+
+test "a change that does nothing takes no day" {
+  expect built([road([(0, 0), (9, 0)]), road([(0, 0), (3, 0)]), houses([(1, 0)])])
+    == built([road([(0, 0), (9, 0)])])
+}
+
+test "splitting, joining and closing are recorded" {
+  whole = [(0, 0), (9, 0)]
+  expect record([road(whole), :clear(tiles([(6, 0)])), road([(6, 0)]), :clear(tiles(whole))]) == [
+    "1: Lovelace Road is opened.",
+    "2: Part of Lovelace Road becomes Brunel Road.",
+    "3: Brunel Road becomes part of Lovelace Road.",
+    "4: Lovelace Road is closed.",
+  ]
+}
+
+test "each home that's renumbered has a notice" {
+  apart = [road([(0, 5), (3, 5)]), houses([(0, 4)]), road([(7, 5), (9, 5)]), houses([(7, 4)])]
+  expect record(apart + [road([(3, 5), (7, 5)])])[2..] == [
+    "5: Brunel Road becomes part of Lovelace Road.",
+    "5: 1 Brunel Road is now 15 Lovelace Road.",
+  ]
+}
