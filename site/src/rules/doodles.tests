@@ -1,0 +1,131 @@
+// Doodles towns at random, and checks the brief's rules on each from the outside, with sums of its
+// own. These cover what the claims leave out, and the helpers that the claims share with the code.
+import random
+
+import ./grid { Step, Tile }
+import ./ground { Piece }
+import ./sketch { at }
+import ./town { Change, Town }
+
+// A small patch keeps the roads running into each other.
+const patch = 9
+
+// Calls `check` with the town before and after each change that isn't refused.
+fn doodle<E>(seed: u16, check: fn(Town, Change, Town) fails E) fails E | town.Refusal {
+  var rng = random.new(seed)
+  var before = Town("Doodle")
+  for _ in 0..20 {
+    corners = List.filled_by(1 + rng.below(3), _ => at(rng.below(patch), rng.below(patch)))
+    change: Change = match rng.below(8) {
+      0..=3 => :pave(grid.line(corners))
+      4 | 5 => :place(:house, corners)
+      6 => :place([Piece.water, :trees, :landmark(:mill)][rng.below(3)], corners)
+      else => :clear(corners)
+    }
+
+    after = before.after(change) catch :doubles_back(_) { continue }
+    check(before, change, after)
+    before = after
+  }
+}
+
+fn heading(from: Tile, to: Tile) -> F64 { F64(to.y - from.y).atan2(F64(to.x - from.x)) }
+
+// This is -1 for a straight line through `middle`, and more for a bend.
+fn sharpness(from: Tile, middle: Tile, to: Tile) -> F64 {
+  (heading(middle, from) - heading(middle, to)).cos()
+}
+
+test "a street goes through every junction by a straightest pair" (seed: u16) {
+  doodle(seed, (_, _, after) => {
+    var passes = List<(Tile, F64)>()
+    for street in after.streets {
+      route = street.layout.route
+      for i, step in route {
+        next = route[(i + 1) % route.size]
+        if step.to == next.from {
+          passes.push((step.to, sharpness(step.from, step.to, next.to)))
+        }
+      }
+    }
+
+    for tile, joined in after.land.links {
+      if joined.size < 3 { continue }
+      expect passes.any(
+        ((place, taken)) => place == tile
+          and joined.all(a => joined.all(b => taken < sharpness(a, tile, b) + 0.01))
+      )
+    }
+  })
+}
+
+test "a house has one address if a road runs past it, and none otherwise" (seed: u16) {
+  doodle(seed, (_, _, after) => {
+    numbered = after.streets.flat_map(street => street.layout.homes.map(home => home.plot))
+    expect numbered.all(plot => after.land.pieces.get(plot) == :house)
+    for plot in after.land.tiles_with(:house) {
+      is_served = after.land.roads.any(road => is_abreast(road, plot))
+      expect numbered.count(other => other == plot) == if is_served { 1 } else { 0 }
+    }
+  })
+}
+
+fn is_abreast(road: Step, plot: Tile) -> Bool {
+  min(plot.distance(road.from), plot.distance(road.to)) == 1
+    and sharpness(plot, road.from, road.to) > -0.01
+    and sharpness(plot, road.to, road.from) > -0.01
+}
+
+test "someone who walks up a street has the odd numbers on their left" (seed: u16) {
+  doodle(seed, (_, _, after) => {
+    for _, address in after.addresses() {
+      (plot, step) = (address.home.plot, address.home.frontage)
+      is_left = (heading(step.from, plot) - heading(step.from, step.to)).sin() < 0.0
+      expect is_left == (address.home.number.value % 2 == 1)
+    }
+  })
+}
+
+test "no two addresses are written alike, and no two streets share an id" (seed: u16) {
+  doodle(seed, (_, _, after) => {
+    written = after.addresses().map((_, address) => address.text())
+    expect Set.of(written).size == written.size
+    expect Set.of(after.streets.map(street => street.id)).size == after.streets.size
+  })
+}
+
+test "new road only renumbers homes by joining them to another street's homes" (seed: u16) {
+  doodle(seed, (before, change, after) => {
+    if change is :clear(_) { return }
+    (earlier, later) = (before.addresses(), after.addresses())
+    for plot, was in earlier {
+      now = later[plot]
+      if now.home.number == was.home.number { continue }
+      expect change is :pave(_) and now.street != was.street
+      expect earlier.any(
+        (other, neighbor) => neighbor.street != was.street and later[other].street == now.street
+      )
+    }
+  })
+}
+
+test "whenever a stretch of road changes its name, the gazette gives both names" (seed: u16) {
+  doodle(seed, (before, _, after) => {
+    expect after.notices.starts_with(before.notices)
+    news = after.notices[before.notices.size..].map(notice => notice.event.headline())
+    for was in before.streets {
+      for now in after.streets {
+        if was.name.text == now.name.text { continue }
+        if was.layout.route.any(
+          step => now.layout.route.has(step) or now.layout.route.has(step.reversed())
+        ) {
+          expect news.any(line => line.contains(was.name.text) and line.contains(now.name.text))
+        }
+      }
+    }
+  })
+}
+
+test "surveying an unchanged town again changes nothing" (seed: u16) {
+  doodle(seed, (_, _, after) => { expect after.after(:clear([])) == after })
+}
