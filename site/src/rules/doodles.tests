@@ -14,12 +14,17 @@ const patch = 9
 fn doodle<E>(seed: u16, check: fn(Town, Change, Town) fails E) fails E | town.Refusal {
   var rng = random.new(seed)
   var before = Town("Doodle")
-  for _ in 0..20 {
-    corners = List.filled_by(1 + rng.below(3), _ => at(rng.below(patch), rng.below(patch)))
-    change: Change = match rng.below(8) {
-      0..=3 => :pave(grid.line(corners))
-      4 | 5 => :place(:house, corners)
-      6 => :place([Piece.water, :trees, :landmark(:mill)][rng.below(3)], corners)
+  for _ in 0..24 {
+    var corners: List<Tile> = [at(rng.below(patch), rng.below(patch))]
+    for i in 0..rng.below(3) {
+      nearby = corners[i].within(2)
+      corners.push(nearby[rng.below(nearby.size)])
+    }
+
+    change: Change = match rng.below(9) {
+      0..=4 => :pave(grid.line(corners))
+      5 | 6 => :place(:house, grid.line(corners))
+      7 => :place([Piece.water, :trees, :landmark(:mill)][rng.below(3)], corners)
       else => :clear(corners)
     }
 

@@ -31,6 +31,11 @@ pub fn Ground.are_joined(self, a: Tile, b: Tile) -> Bool {
   @links.get(a) is some(joined) and joined.has(b)
 }
 
+// A road whose last step heads off the map goes on to the next town, so it isn't a dead end.
+pub fn Ground.leaves_map(self, last: Step) -> Bool {
+  @arm_count(last.to) == 1 and grid.tile_at(last.to.x + last.dx(), last.to.y + last.dy()) is none
+}
+
 // Two diagonal roads can cross between tiles. Both go straight on, so only the drawing cares.
 pub fn Ground.is_crossed(self, step: Step) -> Bool {
   step.is_diagonal()

@@ -19,19 +19,20 @@ pub table Kind | word: Str  | reason: Str {
 
 // The first kind that fits is the one.
 pub fn kind_of(route: [Step], lining: [Home], land: Ground) -> Kind {
-  (start, end) = (route[0].from, route[route.size - 1].to)
-  dead_ends = [start, end].count(tile => land.arm_count(tile) == 1)
+  ends = [route[0].reversed(), route[route.size - 1]]
+  dead_ends = ends.count(end => land.arm_count(end.to) == 1)
+  is_local = not ends.any(end => land.leaves_map(end))
   turns = turns_along(route)
   is_winding = turns.any(turn => turn < 0) and turns.any(turn => turn > 0)
   odd_homes = lining.count(home => home.number.is_odd())
 
-  if start == end {
+  if ends[0].to == ends[1].to {
     return if turns.all(turn => turn.abs() == 2) { :square } else { :circus }
   }
 
   if turns.size >= 2 and not is_winding { return :crescent }
-  if dead_ends == 1 and route.size <= 5 { return :close }
-  if dead_ends == 0 and route.size <= 3 { return :passage }
+  if is_local and dead_ends == 1 and route.size <= 5 { return :close }
+  if is_local and dead_ends == 0 and route.size <= 3 { return :passage }
   if trees_along(route, land) >= max(4, route.size / 2) { return :avenue }
   if is_winding { return :lane }
   if lining.size >= 4 and (odd_homes == 0 or odd_homes == lining.size) { return :terrace }

@@ -33,6 +33,7 @@ test "a close is short, and has one way out" {
   expect kind([(2, 0), (2, 5)]) == :close
   expect kind([(2, 0), (2, 6)]) == :road
   expect kind([(2, 3), (2, 5)]) == :road
+  expect kind([(4, 0), (0, 4)]) == :road  // This one runs off the map.
   expect kind([(2, 0), (3, 1), (4, 0)]) == :passage
 }
 

@@ -1,0 +1,92 @@
+// The SVG paths of roads and water. Each is a center line, which the style sheet strokes thickly.
+import ../rules/grid { Step, Tile }
+import ../rules/ground { Ground, Piece }
+import ../rules/homes { Home }
+import ./sheet { Point, center }
+
+const corner_radius = 18.0
+const least_setback = 33.0
+
+// Bends are rounded, except at a junction, where the other roads have to meet this one squarely.
+pub fn road(route: [Step], land: Ground) -> Text {
+  var path = "M{center(route[0].from).text()}"
+  for i, step in route {
+    corner = center(step.to)
+    if route.get(i + 1) is some(next) {
+      if step.turn_to(next) == 0 { continue }
+      if land.arm_count(step.to) == 2 {
+        entry = corner.toward(center(step.from), corner_radius)
+        exit = corner.toward(center(next.to), corner_radius)
+        path.add("L{entry.text()}Q{corner.text()} {exit.text()}")
+        continue
+      }
+    }
+
+    path.add("L{corner.text()}")
+  }
+
+  for end in [route[0].reversed(), route[route.size - 1]] {
+    if land.leaves_map(end) {
+      path.add(sheet.line(center(end.to), center(end.from).mix(center(end.to), 2.0)))
+    }
+  }
+
+  path
+}
+
+// Road tiles that aren't joined to anything yet.
+pub fn lone_tiles(land: Ground) -> Text {
+  lone = land.links.filter((_, joined) => joined.is_empty())
+  lone.map((tile, _) => sheet.line(center(tile), center(tile))).join("")
+}
+
+pub fn bridges(land: Ground) -> Text {
+  var path = ""
+  for tile in land.tiles_with(:water) {
+    for other in land.links.get(tile) else continue {
+      path.add(sheet.line(center(tile), center(tile).mix(center(other), 0.65)))
+    }
+  }
+
+  path
+}
+
+// Joins each tile of this kind to its like neighbors, so that they run together into one shape.
+pub fn patches(land: Ground, piece: Piece) -> Text {
+  var path = ""
+  for tile in land.tiles_with(piece) {
+    for other in tile.within(1) {
+      if land.pieces.get(other) == piece and (other.y, other.x) >= (tile.y, tile.x) {
+        path.add(sheet.line(center(tile), center(other)))
+      }
+    }
+
+    if tile.is_on_edge() { path.add(sheet.line(center(tile), past_the_edge(tile))) }
+  }
+
+  path
+}
+
+fn past_the_edge(tile: Tile) -> Point {
+  Point {
+    x: center(tile).x + outward(tile.x, grid.columns),
+    y: center(tile).y + outward(tile.y, grid.rows),
+  }
+}
+
+fn outward(index: Int, count: Int) -> F64 {
+  if index == 0 { -sheet.tile_size } else if index == count - 1 { sheet.tile_size } else { 0.0 }
+}
+
+pub fn garden_path(home: Home) -> Text { sheet.line(center(home.plot), gate(home)) }
+
+// A diagonal road cuts the corner of the plots beside it, so their houses stand back a little.
+pub fn house_center(plot: Tile, home: Home?) -> Point {
+  front = gate(home else return center(plot))
+  front.toward(center(plot), max(front.distance(center(plot)), least_setback))
+}
+
+fn gate(home: Home) -> Point {
+  share = F64(homes.gate(home.frontage, home.plot)) / 2.0
+  center(home.frontage.from).mix(center(home.frontage.to), share)
+}

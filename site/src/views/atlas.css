@@ -1,0 +1,24 @@
+path { fill: none; stroke-linecap: round; stroke-linejoin: round }
+
+.land { fill: #eeecd2 }
+.woodland { stroke: #d5e0b2; stroke-width: 58 }
+.shore { stroke: #6fa3b5; stroke-width: 41 }
+.water { stroke: #b3d8e0; stroke-width: 38 }
+
+.dots { stroke: #3b332630; stroke-width: 2.4 }
+.margin { fill: none; stroke: var(--paper) }
+.gridline { stroke: #3f6f9455; stroke-width: 1 }
+.border { fill: none; stroke: var(--ink); stroke-width: 2 }
+
+.reference {
+  fill: var(--even);
+  font: 700 15px var(--font-heading);
+  text-anchor: middle;
+  dominant-baseline: central;
+}
+
+.garden-paths { stroke: #cdbf9a; stroke-width: 6 }
+.parapets { stroke: var(--ink); stroke-width: 35; stroke-linecap: butt }
+.bridges { stroke: #d9cdb2; stroke-width: 32; stroke-linecap: butt }
+.curbs { stroke: var(--ink); stroke-width: 25 }
+.surface { stroke: var(--road); stroke-width: 22 }
