@@ -22,3 +22,6 @@ path { fill: none; stroke-linecap: round; stroke-linejoin: round }
 .bridges { stroke: #d9cdb2; stroke-width: 32; stroke-linecap: butt }
 .curbs { stroke: var(--ink); stroke-width: 25 }
 .surface { stroke: var(--road); stroke-width: 22 }
+
+.zebra path { stroke: var(--ink); stroke-width: 2.8; stroke-linecap: butt }
+.zebra circle { fill: #f7a823; stroke: var(--ink); stroke-width: 0.8 }

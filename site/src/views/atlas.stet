@@ -1,6 +1,7 @@
 // The map of a town, in layers from the ground up.
 import ../drawing/outlines
 import ../drawing/sheet { center, height, margin, tile_size, width }
+import ../drawing/zebras
 import ../rules/grid
 import ../rules/ground { Ground }
 import ../rules/town { Town }
@@ -80,6 +81,12 @@ view Roads(shown: Town) {
   <path class="bridges" d={outlines.bridges(shown.land)}/>
   <path class="curbs" d={all}/>
   <path class="surface" d={all}/>
+  for i, zebra in zebras.zebras(shown.land) key i {
+    <g class="zebra" transform="translate({zebra.at.text()}) rotate({zebra.heading})">
+      <path d="M-5 -7.8H5M-5 -2.6H5M-5 2.6H5M-5 7.8H5"/>
+      <circle cy="14.5" r="2.4"/>
+    </g>
+  }
 }
 
 view Pieces(shown: Town) {
