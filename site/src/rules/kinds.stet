@@ -4,17 +4,17 @@ import ./ground { Ground }
 import ./homes { Home }
 import ./routes
 
-pub table Kind | word: Str  | reason: Str {
-  square       | "Square"   | "it goes round in a ring of right angles"
-  circus       | "Circus"   | "it goes round in a ring"
-  crescent     | "Crescent" | "it keeps curving the same way"
-  close        | "Close"    | "it's a short dead end"
-  passage      | "Passage"  | "it's a short way through"
-  avenue       | "Avenue"   | "it's lined with trees"
-  lane         | "Lane"     | "it winds this way and that"
-  terrace      | "Terrace"  | "its homes are all on one side"
-  street       | "Street"   | "it's built up on both sides"
-  road         | "Road"     | "it's a plain road with few homes"
+pub table Kind | word: Str  | short: Str | reason: Str {
+  square       | "Square"   | "Sq"       | "it goes round in a ring of right angles"
+  circus       | "Circus"   | "Circ"     | "it goes round in a ring"
+  crescent     | "Crescent" | "Cres"     | "it keeps curving the same way"
+  close        | "Close"    | "Cl"       | "it's a short dead end"
+  passage      | "Passage"  | "Pass"     | "it's a short way through"
+  avenue       | "Avenue"   | "Ave"      | "it's lined with trees"
+  lane         | "Lane"     | "La"       | "it winds this way and that"
+  terrace      | "Terrace"  | "Ter"      | "its homes are all on one side"
+  street       | "Street"   | "St"       | "it's built up on both sides"
+  road         | "Road"     | "Rd"       | "it's a plain road with few homes"
 }
 
 // The first kind that fits is the one.

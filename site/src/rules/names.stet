@@ -124,6 +124,10 @@ fn candidates(brief: Brief, current: Name?) -> List<(Text, Namesake)> {
   found.sorted_by(((_, namesake)) => -namesakes.rank(namesake))
 }
 
+pub fn Name.abbreviated(self) -> Text {
+  if @origin is :surveyed(word, _, kind) { "{word} {kind.short}" } else { @text }
+}
+
 pub fn Name.explanation(self) -> Text {
   match @origin {
     :pending => "The survey has yet to name it."

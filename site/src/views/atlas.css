@@ -25,3 +25,15 @@ path { fill: none; stroke-linecap: round; stroke-linejoin: round }
 
 .zebra path { stroke: var(--ink); stroke-width: 2.8; stroke-linecap: butt }
 .zebra circle { fill: #f7a823; stroke: var(--ink); stroke-width: 0.8 }
+
+.street-name {
+  fill: var(--ink);
+  stroke: #fffefa99;
+  stroke-width: 2.5;
+  stroke-linejoin: round;
+  paint-order: stroke;
+  font-family: var(--font-sans);
+  font-weight: 700;
+  letter-spacing: 0.04em;
+  text-anchor: middle;
+}

@@ -1,7 +1,8 @@
 // The map of a town, in layers from the ground up.
+import ../drawing/lettering
 import ../drawing/outlines
 import ../drawing/sheet { center, height, margin, tile_size, width }
-import ../drawing/zebras
+import ../drawing/zebras { Zebra }
 import ../rules/grid
 import ../rules/ground { Ground }
 import ../rules/town { Town }
@@ -12,11 +13,15 @@ const squares_across = grid.columns / grid.tiles_per_square
 const squares_down = grid.rows / grid.tiles_per_square
 
 pub view Atlas(shown: Town) {
+  stripes = zebras.zebras(shown.land)
+
   <Terrain land={shown.land}/>
   <Graticule/>
   <Roads shown={shown}/>
+  <Crossings stripes={stripes}/>
   <Margin/>
   <Pieces shown={shown}/>
+  <Lettering shown={shown} stripes={stripes}/>
 }
 
 view Terrain(land: Ground) {
@@ -81,7 +86,10 @@ view Roads(shown: Town) {
   <path class="bridges" d={outlines.bridges(shown.land)}/>
   <path class="curbs" d={all}/>
   <path class="surface" d={all}/>
-  for i, zebra in zebras.zebras(shown.land) key i {
+}
+
+view Crossings(stripes: [Zebra]) {
+  for i, zebra in stripes key i {
     <g class="zebra" transform="translate({zebra.at.text()}) rotate({zebra.heading})">
       <path d="M-5 -7.8H5M-5 -2.6H5M-5 2.6H5M-5 7.8H5"/>
       <circle cy="14.5" r="2.4"/>
@@ -101,5 +109,15 @@ view Pieces(shown: Town) {
       </g>
       :water => {}
     }
+  }
+}
+
+view Lettering(shown: Town, stripes: [Zebra]) {
+  for street in shown.streets {
+    label = lettering.label(street, shown.land, stripes)
+    <path id="baseline-{street.id}" d={label.baseline}/>
+    <text class="street-name" font-size={label.size} dy={label.size * 0.35}>
+      <textPath href="#baseline-{street.id}" startOffset="50%">{label.text}</textPath>
+    </text>
   }
 }
