@@ -7,6 +7,7 @@
   color-scheme: light;
   --paper: #fbf7ea;
   --ink: #3b3326;
+  --rule: #3b33262e;
   --road: #fffefa;
   --odd: #b44a30;
   --even: #38678c;
@@ -15,3 +16,19 @@
   --font-sans: "Helvetica Neue", Arial, "Liberation Sans", sans-serif;
   --radius: 6px;
 }
+
+body { background: var(--paper); color: var(--ink) }
+
+.page { display: grid; grid-template: minmax(0, 1fr) / minmax(0, 1fr) auto; height: 100dvh }
+.drawing-room { display: grid; grid-template: auto minmax(0, 1fr) auto / minmax(0, 1fr) }
+
+.toolbar {
+  display: flex;
+  flex-wrap: wrap;
+  align-items: center;
+  gap: 4px 16px;
+  padding: 8px 12px;
+  border-bottom: 1px solid var(--rule);
+}
+
+.hint { margin: 0; padding: 4px 16px 10px; font: italic 1.1rem var(--font-heading); text-align: center }

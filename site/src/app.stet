@@ -1,15 +1,19 @@
-import ./drawing/sheet { height, margin, width }
-import ./rules/sample
-import ./views/atlas { Atlas }
+import widgets/toasts
+import widgets/tooltips
+
+import ./rules/tools
+import ./state/pen
+import ./views/board { Board }
+import ./views/toolbar { Toolbar }
 
 view Page() {
-  <main>
-    <svg
-      viewBox="{-margin} {-margin} {width + 2.0 * margin} {height + 2.0 * margin}"
-      role="img"
-      aria-label="Map"
-    >
-      <Atlas shown={sample.sample_town()}/>
-    </svg>
-  </main>
+  <div class="page light">
+    <main class="drawing-room">
+      <header class="toolbar"><Toolbar/></header>
+      <Board/>
+      <p class="hint" role="status">{tools.hint(pen.tool)}</p>
+    </main>
+    <toasts.ToastList/>
+    <tooltips.Tooltips/>
+  </div>
 }

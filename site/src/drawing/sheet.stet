@@ -12,6 +12,17 @@ pub fn center(tile: Tile) -> Point {
   Point { x: (F64(tile.x) + 0.5) * tile_size, y: (F64(tile.y) + 0.5) * tile_size }
 }
 
+pub fn tile_under(point: Point) -> Tile? {
+  if 0.0 <= point.x < width and 0.0 <= point.y < height { nearest_tile(point) } else { none }
+}
+
+pub fn nearest_tile(point: Point) -> Tile {
+  Tile {
+    x: (point.x / tile_size).floor().to_int_clamped(0, grid.columns - 1),
+    y: (point.y / tile_size).floor().to_int_clamped(0, grid.rows - 1),
+  }
+}
+
 pub fn Point.distance(self, other: Point) -> F64 { (other.x - @x).hypot(other.y - @y) }
 
 // The point that's this share of the way to another.

@@ -18,6 +18,16 @@ pub type Change =
 
 pub type Refusal = doubles_back(street: Text) | blank_name | long_name | name_taken(street: Text)
 
+pub fn Refusal.message(self) -> Text {
+  match self {
+    :doubles_back(street) =>
+      "That road would turn {street} back on itself, and swap its odd and even sides."
+    :blank_name => "Type a name first."
+    :long_name => "A name can have {longest_name} characters at most."
+    :name_taken(street) => "There's already a street called {street}."
+  }
+}
+
 pub type Town {
   pub readonly name: Text,
   pub readonly land: Ground = Ground {},

@@ -1,0 +1,26 @@
+// What a person does with the map, for the page tests.
+import test_tabs { BrowserTab, css }
+
+pub fn point(tab: BrowserTab, x: Int, y: Int) {
+  tab.point_at(css("#map"), F64(x * 40 + 20), F64(y * 40 + 20))
+}
+
+// Presses on the first tile and drags through the rest, without letting go.
+pub fn hold(tab: BrowserTab, corners: [(Int, Int)]) {
+  for i, (x, y) in corners {
+    point(tab, x, y)
+    if i == 0 { tab.pointer_down() }
+  }
+}
+
+pub fn draw(tab: BrowserTab, tool: Str, corners: [(Int, Int)]) {
+  tab.click(tool)
+  hold(tab, corners)
+  tab.pointer_up()
+}
+
+pub fn lettered(tab: BrowserTab) -> List<Text> { tab.texts(css(".street-name")) }
+
+pub fn door(tab: BrowserTab, x: Int, y: Int) -> Text {
+  tab.texts(css(".house[data-plot='{x},{y}']")).join("")
+}

@@ -1,0 +1,18 @@
+.tools { display: flex; gap: 2px }
+
+button {
+  display: flex;
+  align-items: center;
+  justify-content: center;
+  gap: 6px;
+  height: 38px;
+  padding: 0 10px;
+  border-radius: var(--radius);
+  font-weight: 600;
+}
+
+button:hover { background: #3b332614 }
+button[aria-pressed="true"] { background: var(--highlight); box-shadow: inset 0 0 0 1.5px var(--ink) }
+
+.landmarks button { padding: 0 4px }
+.landmarks svg { width: 30px; height: 30px }

@@ -1,0 +1,38 @@
+import icons { Icon }
+
+import ../rules/ground { Landmark }
+import ../rules/tools { Tool }
+import ../state/pen
+import ./scenery { Building }
+
+pub view Toolbar() {
+  <div class="tools" role="group" aria-label="Tools">
+    <ToolButton tool={:look} icon={icons.hand}/>
+    <ToolButton tool={:road} icon={icons.route}/>
+    <ToolButton tool={:piece(:house)} icon={icons.house}/>
+    <ToolButton tool={:piece(:trees)} icon={icons.trees}/>
+    <ToolButton tool={:piece(:water)} icon={icons.droplets}/>
+    <ToolButton tool={:eraser} icon={icons.eraser}/>
+  </div>
+  <div class="tools landmarks" role="group" aria-label="Landmarks">
+    for landmark in Landmark.all {
+      tool = Tool.piece(:landmark(landmark))
+      <button
+        class="plain"
+        aria-label={tools.label(tool)}
+        data-tip={tools.label(tool)}
+        aria-pressed={pen.tool == tool}
+        on.click={pen.pick(tool)}
+      >
+        <svg viewBox="-24 -26 48 48" aria-hidden="true"><Building landmark={landmark}/></svg>
+      </button>
+    }
+  </div>
+}
+
+view ToolButton(tool: Tool, icon: icons.Drawing) {
+  <button class="plain" aria-pressed={pen.tool == tool} on.click={pen.pick(tool)}>
+    <Icon name={icon}/>
+    {tools.label(tool)}
+  </button>
+}
