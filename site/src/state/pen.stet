@@ -35,7 +35,9 @@ pub fn move_to(point: Point) {
 
 pub fn leave() { @cursor = none }
 
-pub fn press() { @held = @cursor.map(tile => Stroke(tile)) }
+pub fn press() {
+  if @tool != :look { @held = @cursor.map(tile => Stroke(tile)) }
+}
 
 pub fn lift() {
   finished = copy @change

@@ -10,6 +10,9 @@
   -webkit-user-select: none;
 }
 
+#map.looking { cursor: pointer }
+#map:focus-visible { outline-offset: -3px }
+
 /* What's under the pointer is redrawn during a stroke, so only the map itself takes events. */
 .drawing { pointer-events: none }
 

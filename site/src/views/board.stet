@@ -1,43 +1,41 @@
 // The map as something to draw on.
-import ../drawing/sheet { Point, margin, tile_size }
+import extra/zoomable/buttons { Buttons }
+
+import ../drawing/camera
+import ../drawing/sheet { tile_size }
+import ../state/controls
+import ../state/lens
 import ../state/pen
 import ./atlas { Atlas }
-
-const sheet_width = sheet.width + 2.0 * margin
-const sheet_height = sheet.height + 2.0 * margin
 
 pub view Board() {
   <div class="board">
     <svg
       id="map"
-      viewBox="{-margin} {-margin} {sheet_width} {sheet_height}"
+      class.looking={pen.tool == :look}
+      viewBox={camera.view_box(lens.zoomed)}
       role="application"
-      aria-label="Map"
-      on.pointerdown={
-        if event.button == 0 {
-          pen.move_to(point_of(event))
-          pen.press()
-        }
-      }
-      on.pointermove={pen.move_to(point_of(event))}
-      on.pointerup={pen.lift()}
-      on.pointercancel={pen.cancel()}
+      aria-label="Map. The arrow keys move, and Enter uses the tool."
+      tabindex="0"
+      on.pointerdown={controls.press(event)}
+      on.pointermove={controls.move(event)}
+      on.pointerup={controls.lift(event)}
+      on.pointercancel={controls.interrupt(event)}
       on.pointerleave={pen.leave()}
+      on.wheel={controls.scroll(event)}
+      on.keydown={controls.press_key(event)}
     >
       <g class="drawing" aria-hidden="true">
         <Atlas shown={pen.preview}/>
         <Cursor/>
       </g>
     </svg>
+    <Buttons
+      can_zoom_in={lens.zoomed.scale < camera.closest}
+      can_zoom_out={lens.zoomed.scale > 1.0}
+      on.zoom={lens.scale_by(value)}
+    />
   </div>
-}
-
-fn point_of(event: PointerEvent) -> Point {
-  scale = min(event.width / sheet_width, event.height / sheet_height)
-  Point {
-    x: (event.x - event.width / 2.0) / scale + sheet.width / 2.0,
-    y: (event.y - event.height / 2.0) / scale + sheet.height / 2.0,
-  }
 }
 
 view Cursor() {

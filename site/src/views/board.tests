@@ -23,3 +23,32 @@ test "a landmark that's dragged is built once, and renames the street beside it"
   draw(tab, "Erase", [(3, 13)])
   expect lettered(tab)[3] == "Pond Close"
 }
+
+test "a click lands on the right tile when the map is zoomed and moved" {
+  tab = open_tab("/")
+  tab.click("Zoom in")
+  expect tab.attribute(css("#map"), "viewBox") == "267 187 586 426"
+  draw(tab, "Look", [(14, 11), (15, 11)])
+  expect tab.attribute(css("#map"), "viewBox") != "267 187 586 426"
+  draw(tab, "House", [(14, 10)])
+  expect door(tab, 14, 10) == "30"
+}
+
+test "a second finger drops the stroke, and pinches the map" {
+  tab = open_tab("/")
+  tab.finger_down(css("#map"), 420.0, 500.0)
+  tab.finger_move(css("#map"), 420.0, 620.0)
+  expect lettered(tab).size == 9
+  tab.finger_down(css("#map"), 500.0, 620.0, finger: 2)
+  tab.finger_move(css("#map"), 600.0, 620.0, finger: 2)
+  tab.finger_up(finger: 2)
+  tab.finger_up()
+  expect lettered(tab).size == 8 and not tab.is_disabled("Zoom out")
+}
+
+test "tiles that are dropped with the keyboard join into a street" {
+  tab = open_tab("/")
+  tab.focus(css("#map"))
+  for key in ["down", "enter", "down", "enter"] { tab.press(key) }
+  expect lettered(tab)[8..] == ["Lovelace Cl"]
+}

@@ -1,0 +1,53 @@
+// Which part of the sheet is in the map's frame. The rules of zooming are extra/zoomable's.
+import extra/gestures { Motion }
+import extra/zoomable/zoom { Extent, Zoom }
+
+import ./sheet { Point, margin }
+
+pub const closest = 5.0
+
+const full_width = sheet.width + 2.0 * margin
+const full_height = sheet.height + 2.0 * margin
+
+// The size of the map on the screen, in pixels.
+pub data Frame { width: F64, height: F64 }
+
+fn Frame.fit(self) -> F64 { min(@width / full_width, @height / full_height) }
+fn Frame.across(self) -> Extent { Extent(@width, full_width * @fit()) }
+fn Frame.down(self) -> Extent { Extent(@height, full_height * @fit()) }
+
+pub fn view_box(zoomed: Zoom) -> Text {
+  (width, height) = (full_width / zoomed.scale, full_height / zoomed.scale)
+  left = zoomed.x * full_width - margin - width / 2.0
+  top = zoomed.y * full_height - margin - height / 2.0
+  "{left} {top} {width} {height}"
+}
+
+pub fn point_under(zoomed: Zoom, frame: Frame, x: F64, y: F64) -> Point {
+  Point {
+    x: zoom.point_at(x, zoomed.x, zoomed.scale, frame.across()) * full_width - margin,
+    y: zoom.point_at(y, zoomed.y, zoomed.scale, frame.down()) * full_height - margin,
+  }
+}
+
+pub fn moved(take zoomed: Zoom, frame: Frame, motion: Motion) -> Zoom {
+  zoomed.follow(motion, frame.across(), frame.down(), closest)
+  zoomed
+}
+
+pub fn scaled(zoomed: Zoom, frame: Frame, scale: F64) -> Zoom {
+  moved(zoomed, frame, Motion { x: frame.width / 2.0, y: frame.height / 2.0, scale })
+}
+
+// Centers the point as nearly as the sheet's edges allow, unless it's in sight already.
+pub fn showing(zoomed: Zoom, frame: Frame, point: Point) -> Zoom {
+  first = point_under(zoomed, frame, 0.0, 0.0)
+  last = point_under(zoomed, frame, frame.width, frame.height)
+  if first.x < point.x < last.x and first.y < point.y < last.y { return zoomed }
+  centered = Zoom(
+    scale: zoomed.scale,
+    x: (point.x + margin) / full_width,
+    y: (point.y + margin) / full_height,
+  )
+  scaled(centered, frame, 1.0)
+}

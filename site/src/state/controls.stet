@@ -1,0 +1,67 @@
+// Sorts what the pointer and the keys do on the map into drawing and moving about.
+import extra/gestures
+
+import ../drawing/sheet
+import ../rules/grid { Tile }
+import ./lens
+import ./pen
+
+const middle = Tile { x: grid.columns / 2, y: grid.rows / 2 }
+
+var pointers = gestures.Pointers()
+
+// One finger or the main button draws. A second finger turns the stroke into a pinch.
+pub fn press(event: PointerEvent) {
+  if event.button > 1 { return }
+  @pointers.press(event)
+  pen.cancel()
+  pen.move_to(lens.point_under(event))
+  if @pointers.count() == 1 and event.button == 0 { pen.press() }
+}
+
+pub fn move(event: PointerEvent) {
+  motion = @pointers.move(event)
+  if motion is some(drag) and not pen.is_down { lens.follow(drag) }
+  pen.move_to(lens.point_under(event))
+}
+
+pub fn lift(event: PointerEvent) {
+  @pointers.lift(event)
+  pen.lift()
+}
+
+pub fn interrupt(event: PointerEvent) {
+  @pointers.cancel(event)
+  pen.cancel()
+}
+
+pub fn scroll(event: PointerEvent) {
+  event.prevent_default()
+  lens.follow(gestures.wheel(event, always_zooms: true))
+}
+
+pub fn press_key(event: KeyEvent) {
+  if event.ctrl or event.meta or event.alt { return }
+  match event.key {
+    "ArrowLeft" => step(-1, 0)
+    "ArrowRight" => step(1, 0)
+    "ArrowUp" => step(0, -1)
+    "ArrowDown" => step(0, 1)
+    "Enter" | " " => if not event.repeat { use_tool() }
+    else => return
+  }
+
+  event.prevent_default()
+}
+
+fn step(dx: Int, dy: Int) {
+  to = if pen.cursor is some(from) { grid.tile_at(from.x + dx, from.y + dy) } else { some(middle) }
+  point = sheet.center(to else return)
+  pen.move_to(point)
+  lens.show(point)
+}
+
+fn use_tool() {
+  if not pen.is_down { pen.press() }
+  pen.lift()
+}

@@ -1,0 +1,24 @@
+// How far the map is zoomed in, and where.
+import page
+import extra/gestures { Motion }
+import extra/zoomable/zoom { Zoom }
+
+import ../drawing/camera { Frame }
+import ../drawing/sheet { Point }
+
+pub var zoomed = Zoom()
+
+pub fn point_under(event: PointerEvent) -> Point {
+  camera.point_under(@zoomed, Frame { width: event.width, height: event.height }, event.x, event.y)
+}
+
+pub fn follow(motion: Motion) { @zoomed = camera.moved(@zoomed, frame() else return, motion) }
+pub fn scale_by(scale: F64) { @zoomed = camera.scaled(@zoomed, frame() else return, scale) }
+
+pub fn show(point: Point) {
+  @zoomed = camera.showing(@zoomed, frame() else return, point)
+}
+
+fn frame() -> Frame? {
+  page.rect("#map").map(box => Frame { width: box.width, height: box.height })
+}
