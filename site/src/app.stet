@@ -1,3 +1,4 @@
+import widgets/dialog
 import widgets/toasts
 import widgets/tooltips
 
@@ -13,6 +14,7 @@ view Page() {
       <Board/>
       <p class="hint" role="status">{tools.hint(pen.tool)}</p>
     </main>
+    <dialog.ConfirmDialog/>
     <toasts.ToastList/>
     <tooltips.Tooltips/>
   </div>

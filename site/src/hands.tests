@@ -1,5 +1,16 @@
 // What a person does with the map, for the page tests.
-import test_tabs { BrowserTab, css }
+import test_tabs { BrowserTab, css, open_tab }
+
+pub fn blank_map() -> BrowserTab {
+  tab = open_tab("/")
+  choose(tab, "Start a blank map")
+  tab
+}
+
+pub fn choose(tab: BrowserTab, item: Str) {
+  tab.click("Town menu")
+  tab.click(item)
+}
 
 pub fn point(tab: BrowserTab, x: Int, y: Int) {
   tab.point_at(css("#map"), F64(x * 40 + 20), F64(y * 40 + 20))

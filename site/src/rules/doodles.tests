@@ -1,5 +1,6 @@
 // Doodles towns at random, and checks the brief's rules on each from the outside, with sums of its
 // own. These cover what the claims leave out, and the helpers that the claims share with the code.
+import json
 import random
 
 import ./grid { Step, Tile }
@@ -133,4 +134,8 @@ test "whenever a stretch of road changes its name, the gazette gives both names"
 
 test "surveying an unchanged town again changes nothing" (seed: u16) {
   doodle(seed, (_, _, after) => { expect after.after(:clear([])) == after })
+}
+
+test "a saved town reads back the same" (seed: u16) {
+  doodle(seed, (_, _, after) => { expect json.try_decode<Town>(json.encode(after)) == after })
 }

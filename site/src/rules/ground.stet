@@ -14,6 +14,23 @@ pub data Ground {
   pieces: Map<Tile, Piece> = Map(),
 }
 
+// The links aren't saved. They're made again from the roads, so that the two can't disagree.
+pub data SavedGround { paved: List<Tile>, roads: List<Step>, pieces: Map<Tile, Piece> }
+
+pub Ground is StandIn {
+  fn stand_in(self) -> SavedGround {
+    SavedGround { paved: @links.keys(), roads: @roads, pieces: @pieces }
+  }
+
+  fn from_stand_in(take saved: SavedGround) -> Ground? {
+    var ground = Ground {}
+    for tile in saved.paved { ground.links[tile] = [] }
+    for road in saved.roads { ground.join(road.from, road.to) }
+    for tile, piece in saved.pieces { ground.place(piece, tile) }
+    ground
+  }
+}
+
 pub fn Ground.is_road(self, tile: Tile) -> Bool { @links.has(tile) }
 
 // How many roads lead out of this tile.

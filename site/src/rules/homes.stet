@@ -1,4 +1,6 @@
 // A house, the stretch of road that it faces, and the number on its door.
+import json { Json }
+
 import ./grid { Step, Tile }
 
 // 0 is no letter, and 1 is A.
@@ -17,6 +19,8 @@ pub fn Number.text(self) -> Text {
 pub type Home { pub readonly plot: Tile, pub readonly frontage: Step, pub readonly number: Number }
   claim runs_past(@frontage, @plot)
   claim @number.is_odd() == is_on_left(@frontage, @plot)
+
+pub Home is Json
 
 pub fn Home.new(plot: Tile, frontage: Step, number: Number) -> Home {
   proved require runs_past(frontage, plot) and number.is_odd() == is_on_left(frontage, plot)

@@ -1,4 +1,6 @@
 // A route with its homes, and how those homes keep their numbers when the roads change.
+import json { Json }
+
 import ./grid { Step, Tile }
 import ./ground { Ground }
 import ./homes { Home, is_on_left, runs_past }
@@ -12,6 +14,8 @@ pub type Layout { pub readonly route: Route, pub readonly homes: List<Home> }
   claim every j in 0..@homes.size {
     every i in 0..j { @homes[i].number != @homes[j].number }
   }
+
+pub Layout is Json
 
 pub fn Layout.new(take route: Route) -> Layout {
   proved require routes.is_walk(route)

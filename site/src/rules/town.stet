@@ -1,4 +1,5 @@
 // The town: what's on the ground, and the paperwork that goes with it.
+import json { Json }
 import unicode
 
 import ./gazette { Notice }
@@ -38,6 +39,9 @@ pub type Town {
 }
   claim streets.share_out(@streets, @land.roads)
   claim streets.have_different_names(@streets)
+
+// A town that's read back is tested against those claims, and against those of its parts.
+pub Town is Json
 
 pub fn Town.new(name: Str) -> Town { Town { name } }
 

@@ -16,3 +16,6 @@ button[aria-pressed="true"] { background: var(--highlight); box-shadow: inset 0 
 
 .landmarks button { padding: 0 4px }
 .landmarks svg { width: 30px; height: 30px }
+
+.actions { margin-inline-start: auto }
+.actions button:disabled { opacity: 0.35; background: none }

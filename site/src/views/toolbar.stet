@@ -1,7 +1,9 @@
 import icons { Icon }
+import widgets/menus { Menu, MenuItem }
 
 import ../rules/ground { Landmark }
 import ../rules/tools { Tool }
+import ../state/desk
 import ../state/pen
 import ./scenery { Building }
 
@@ -27,6 +29,35 @@ pub view Toolbar() {
         <svg viewBox="-24 -26 48 48" aria-hidden="true"><Building landmark={landmark}/></svg>
       </button>
     }
+  </div>
+  <Actions/>
+}
+
+view Actions() {
+  <div class="tools actions">
+    <button
+      class="plain"
+      aria-label="Undo"
+      data-tip="Undo"
+      disabled={not desk.can_undo}
+      on.click={desk.take_back()}
+    >
+      <Icon name={icons.undo_2}/>
+    </button>
+    <button
+      class="plain"
+      aria-label="Redo"
+      data-tip="Redo"
+      disabled={not desk.can_redo}
+      on.click={desk.redo()}
+    >
+      <Icon name={icons.redo_2}/>
+    </button>
+    <Menu class="plain" aria-label="Town menu">
+      view label() { <Icon name={icons.menu}/> }
+      <MenuItem on.click={desk.start_blank()}>"Start a blank map"</MenuItem>
+      <MenuItem on.click={desk.open_sample()}>"Open the sample town"</MenuItem>
+    </Menu>
   </div>
 }
 
