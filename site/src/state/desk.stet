@@ -6,7 +6,7 @@ import widgets/toasts
 
 import ../rules/ground { Ground }
 import ../rules/sample
-import ../rules/town { Change, Town }
+import ../rules/town { Change, Renumbering, Town }
 
 var history = History<Town>.new(max_steps: 200)
 
@@ -17,13 +17,40 @@ pub live current = @saved.value
 pub live can_undo = @history.can_undo()
 pub live can_redo = @history.can_redo()
 
-pub fn make(change: Change) {
-  changed = @current.after(change) catch refusal {
+// The town that a change would make, while the person is being asked about it.
+pub var proposal: Town? = none
+
+pub action make(change: Change) {
+  skip if running
+
+  base = copy @current
+  changed = base.after(change) catch refusal {
     toasts.show(refusal.message(), kind: :warning)
     return
   }
 
+  moves = base.renumberings(changed)
+  if not moves.is_empty() {
+    @proposal = changed
+    is_agreed = await agrees_to(moves)
+    @proposal = none
+
+    // Another tab may have changed the town in the meantime.
+    if not is_agreed or @current != base { return }
+  }
+
   adopt(changed)
+}
+
+// When two streets become one, their numbers can clash. That's never settled without asking.
+fn agrees_to(moves: List<Renumbering>) -> Bool {
+  examples = moves.first_items(3).map(move => "{move.was.text()} would become {move.now.text()}")
+  ending = if moves.size > 3 { ", and so on." } else { "." }
+  await dialog.confirm(
+    "Renumber {moves.size.with_noun("home", "homes")}?",
+    detail: "This moves homes into another street, where their numbers don't fit. {examples.join(", ")}{ending}",
+    accept: "Renumber",
+  )
 }
 
 pub fn start_blank() { replace_with(Town("New Town")) }

@@ -1,4 +1,4 @@
-import test_tabs { open_tab }
+import test_tabs { BrowserTab, css, open_tab }
 
 import ../hands { blank_map, choose, door, draw, lettered }
 
@@ -53,4 +53,44 @@ test "drawing goes on when the browser has no room to save" {
   draw(tab, "Road", [(2, 5), (9, 5)])
   draw(tab, "House", [(3, 4)])
   expect door(tab, 3, 4) == "3"
+}
+
+// Two streets in line, each of which has a number 1, and a stroke from the first to the second.
+fn joining_two_streets() -> BrowserTab {
+  tab = blank_map()
+  draw(tab, "Road", [(1, 5), (4, 5)])
+  draw(tab, "Road", [(8, 5), (12, 5)])
+  draw(tab, "House", [(1, 4)])
+  draw(tab, "House", [(8, 4), (9, 4)])
+  draw(tab, "Road", [(4, 5), (8, 5)])
+  tab
+}
+
+test "no home is renumbered unless the person agrees" {
+  tab = joining_two_streets()
+  expect tab.is_visible("Renumber 2 homes?")
+  expect tab.has_text(css("dialog"), "3 Brunel Road would become 17 Lovelace Road.")
+  tab.click("Cancel")
+  expect door(tab, 8, 4) == "1" and lettered(tab) == ["Lovelace Road", "Brunel Road"]
+
+  draw(tab, "Road", [(4, 5), (8, 5)])
+  tab.click("Renumber")
+  expect [door(tab, 1, 4), door(tab, 8, 4)] == ["1", "15"] and lettered(tab) == ["Lovelace Road"]
+}
+
+test "an answer that comes after another tab's change doesn't erase that change" {
+  tab = joining_two_streets()
+  draw(open_tab("/"), "House", [(2, 6)])
+  tab.click("Renumber")
+  expect door(tab, 2, 6) == "4" and door(tab, 8, 4) == "1"
+}
+
+test "a road that would swap its own street's sides is refused, with the reason" {
+  tab = blank_map()
+  draw(tab, "Road", [(1, 5), (4, 5), (4, 9)])
+  draw(tab, "House", [(1, 4)])
+  draw(tab, "House", [(3, 8)])
+  draw(tab, "Road", [(4, 9), (8, 9), (8, 5), (4, 5)])
+  expect tab.has_text(css(".toast"), "would turn Lovelace Road back on itself")
+  expect door(tab, 3, 8) == "14" and lettered(tab) == ["Lovelace Road"]
 }

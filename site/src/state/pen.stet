@@ -17,7 +17,7 @@ pub live is_down = @held is not none
 live change = if @held is some(line) { @tool.change(line.tiles()) } else { none }
 
 // The map shows what a stroke would do, names and numbers included, before it's let go.
-pub live preview = previewed(desk.current, @change)
+pub live preview = desk.proposal else previewed(desk.current, @change)
 
 fn previewed(base: Town, proposed: Change?) -> Town {
   base.after(proposed else return base) catch _ { return base }
