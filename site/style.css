@@ -6,6 +6,7 @@
 :root {
   color-scheme: light;
   --paper: #fbf7ea;
+  --background: #fffdf6;
   --ink: #3b3326;
   --rule: #3b33262e;
   --road: #fffefa;
@@ -30,5 +31,3 @@ body { background: var(--paper); color: var(--ink) }
   padding: 8px 12px;
   border-bottom: 1px solid var(--rule);
 }
-
-.hint { margin: 0; padding: 4px 16px 10px; font: italic 1.1rem var(--font-heading); text-align: center }

@@ -2,9 +2,8 @@ import widgets/dialog
 import widgets/toasts
 import widgets/tooltips
 
-import ./rules/tools
-import ./state/pen
 import ./views/board { Board }
+import ./views/sidebar { Sidebar }
 import ./views/toolbar { Toolbar }
 
 view Page() {
@@ -12,8 +11,8 @@ view Page() {
     <main class="drawing-room">
       <header class="toolbar"><Toolbar/></header>
       <Board/>
-      <p class="hint" role="status">{tools.hint(pen.tool)}</p>
     </main>
+    <Sidebar/>
     <dialog.ConfirmDialog/>
     <toasts.ToastList/>
     <tooltips.Tooltips/>

@@ -7,31 +7,34 @@ import ./sheet { Point, center }
 const corner_radius = 18.0
 const least_setback = 33.0
 
-// Bends are rounded, except at a junction, where the other roads have to meet this one squarely.
-pub fn road(route: [Step], land: Ground) -> Text {
-  var path = "M{center(route[0].from).text()}"
-  for i, step in route {
-    corner = center(step.to)
-    if route.get(i + 1) is some(next) {
-      if step.turn_to(next) == 0 { continue }
-      if land.arm_count(step.to) == 2 {
-        entry = corner.toward(center(step.from), corner_radius)
-        exit = corner.toward(center(next.to), corner_radius)
-        path.add("L{entry.text()}Q{corner.text()} {exit.text()}")
-        continue
-      }
-    }
-
-    path.add("L{corner.text()}")
-  }
-
-  for end in [route[0].reversed(), route[route.size - 1]] {
-    if land.leaves_map(end) {
-      path.add(sheet.line(center(end.to), center(end.from).mix(center(end.to), 2.0)))
-    }
+// Where the route ends at a junction, it stops short by `inset`.
+pub fn road(route: [Step], land: Ground, inset: F64 = 0.0) -> Text {
+  ends = [route[0].reversed(), route[route.size - 1]]
+  is_ring = ends[0].to == ends[1].to
+  tips = ends.map(
+    end => center(end.to).toward(
+      center(end.from),
+      if land.arm_count(end.to) > 2 and not is_ring { inset } else { 0.0 },
+    )
+  )
+  var path = "M{tips[0].text()}"
+  for i in 1..route.size { path.add(corner(route[i - 1], route[i], land)) }
+  path.add("L{tips[1].text()}")
+  for end in ends.filter(end => land.leaves_map(end)) {
+    path.add(sheet.line(center(end.to), center(end.from).mix(center(end.to), 2.0)))
   }
 
   path
+}
+
+// Bends are rounded, except at a junction, where the other roads have to meet this one squarely.
+fn corner(step: Step, next: Step, land: Ground) -> Text {
+  point = center(step.to)
+  if step.turn_to(next) == 0 { return "" }
+  if land.arm_count(step.to) > 2 { return "L{point.text()}" }
+  entry = point.toward(center(step.from), corner_radius)
+  exit = point.toward(center(next.to), corner_radius)
+  "L{entry.text()}Q{point.text()} {exit.text()}"
 }
 
 // Road tiles that aren't joined to anything yet.

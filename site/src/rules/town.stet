@@ -142,6 +142,14 @@ pub fn Town.street(self, id: Int) -> read Street? {
   @streets.first_where(street => street.id == id)
 }
 
+// The street of the house or the road on this tile. At a junction, one that goes through comes
+// first.
+pub fn Town.street_at(self, tile: Tile) -> read Street? {
+  if @addresses().get(tile) is some(address) { return @street(address.street) }
+  if @land.arm_count(tile) == 0 { return none }
+  @streets.max_by(street => street.layout.route.count(step => step.from == tile or step.to == tile))
+}
+
 pub fn Town.named(self, typed: Str) -> Town { Town { ..self, name: tidy(typed) } }
 
 pub fn Town.with_street_named(self, id: Int, typed: Str) -> Town {

@@ -3,6 +3,7 @@ import extra/gestures
 
 import ../drawing/sheet
 import ../rules/grid { Tile }
+import ./finder
 import ./lens
 import ./pen
 
@@ -26,7 +27,7 @@ pub fn move(event: PointerEvent) {
 }
 
 pub fn lift(event: PointerEvent) {
-  @pointers.lift(event)
+  if @pointers.lift(event) { look() }
   pen.lift()
 }
 
@@ -61,7 +62,12 @@ fn step(dx: Int, dy: Int) {
   lens.show(point)
 }
 
+fn look() {
+  if pen.tool == :look { finder.look_at(pen.cursor else return) }
+}
+
 fn use_tool() {
+  look()
   if not pen.is_down { pen.press() }
   pen.lift()
 }

@@ -23,12 +23,21 @@ path { fill: none; stroke-linecap: round; stroke-linejoin: round }
 .curbs { stroke: var(--ink); stroke-width: 25 }
 .surface { stroke: var(--road); stroke-width: 22 }
 
+.tint { stroke-width: 22 }
+.tint-0 { stroke: #fde9d5 }
+.tint-1 { stroke: #fff4c2 }
+.tint-2 { stroke: #fde4e0 }
+.tint-3 { stroke: #e2eefa }
+.tint-4 { stroke: #e2f4e2 }
+.tint-5 { stroke: #eee6f8 }
+.tint.chosen { stroke: #ffc933 }
+
 .zebra path { stroke: var(--ink); stroke-width: 2.8; stroke-linecap: butt }
 .zebra circle { fill: #f7a823; stroke: var(--ink); stroke-width: 0.8 }
 
 .street-name {
   fill: var(--ink);
-  stroke: #fffefa99;
+  stroke: #fffefa66;
   stroke-width: 2.5;
   stroke-linejoin: round;
   paint-order: stroke;

@@ -2,6 +2,7 @@
 import ../drawing/lettering
 import ../drawing/outlines
 import ../drawing/sheet { center, height, margin, tile_size, width }
+import ../drawing/tints
 import ../drawing/zebras { Zebra }
 import ../rules/grid
 import ../rules/ground { Ground }
@@ -12,12 +13,14 @@ const square_size = tile_size * F64(grid.tiles_per_square)
 const squares_across = grid.columns / grid.tiles_per_square
 const squares_down = grid.rows / grid.tiles_per_square
 
-pub view Atlas(shown: Town) {
+// `chosen` is the id of a street to highlight.
+pub view Atlas(shown: Town, chosen: Int?) {
   stripes = zebras.zebras(shown.land)
 
   <Terrain land={shown.land}/>
   <Graticule/>
   <Roads shown={shown}/>
+  <Tints shown={shown} chosen={chosen}/>
   <Crossings stripes={stripes}/>
   <Margin/>
   <Pieces shown={shown}/>
@@ -86,6 +89,19 @@ view Roads(shown: Town) {
   <path class="bridges" d={outlines.bridges(shown.land)}/>
   <path class="curbs" d={all}/>
   <path class="surface" d={all}/>
+}
+
+// A side street's color stops at the curb. Where two streets cross, the older one's is on top.
+view Tints(shown: Town, chosen: Int?) {
+  colors = tints.tints(shown.streets)
+
+  for street in shown.streets.sorted_by(street => (street.id == chosen, -street.id)) {
+    <path
+      class="tint tint-{colors[street.id]}"
+      class.chosen={street.id == chosen}
+      d={outlines.road(street.layout.route, shown.land, inset: 22.0)}
+    />
+  }
 }
 
 view Crossings(stripes: [Zebra]) {

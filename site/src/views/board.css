@@ -1,7 +1,17 @@
-.board { position: relative; min-height: 0 }
+.board { position: relative; display: grid; grid-template: minmax(0, 1fr) auto / minmax(0, 1fr); background: var(--paper) }
+
+/* Its height is fixed, so that the map doesn't move under the pointer when the words change. */
+.hint {
+  display: flex;
+  align-items: center;
+  height: 3rem;
+  margin: 0;
+  padding: 0 8rem 4px 2rem;
+  overflow: hidden;
+  font: italic 1.15rem/1.15 var(--font-heading);
+}
 
 #map {
-  position: absolute;
   width: 100%;
   height: 100%;
   cursor: crosshair;

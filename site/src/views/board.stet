@@ -3,7 +3,9 @@ import extra/zoomable/buttons { Buttons }
 
 import ../drawing/camera
 import ../drawing/sheet { tile_size }
+import ../rules/tools
 import ../state/controls
+import ../state/finder
 import ../state/lens
 import ../state/pen
 import ./atlas { Atlas }
@@ -26,10 +28,11 @@ pub view Board() {
       on.keydown={controls.press_key(event)}
     >
       <g class="drawing" aria-hidden="true">
-        <Atlas shown={pen.preview}/>
+        <Atlas shown={pen.preview} chosen={finder.chosen?.id}/>
         <Cursor/>
       </g>
     </svg>
+    <p class="hint" role="status">{tools.hint(pen.tool)}</p>
     <Buttons
       can_zoom_in={lens.zoomed.scale < camera.closest}
       can_zoom_out={lens.zoomed.scale > 1.0}

@@ -1,0 +1,60 @@
+// The index at the back of the atlas.
+import fields
+
+import ./crossings
+import ./gazette
+import ./grid { Tile }
+import ./routes
+import ./streets { Street }
+import ./town { Town }
+
+// An entry for a former name has the present one in `see`.
+pub data Entry { street: Int, name: Text, see: Text = "", squares: Text, homes: Int }
+pub Entry is fields.Fields
+
+pub fn entries(mapped: Town, with_former_names: Bool) -> List<Entry> {
+  var found = List<Entry>()
+  for street in mapped.streets {
+    entry = Entry {
+      street: street.id,
+      name: street.name.text,
+      squares: squares(street),
+      homes: street.layout.homes.size,
+    }
+
+    found.push(entry)
+    if not with_former_names { continue }
+    for name in gazette.former_names(mapped.notices, street) {
+      found.push(Entry { ..entry, name, see: entry.name })
+    }
+  }
+
+  found
+}
+
+// The corners of the block of squares that a street lies in, such as "B2–D3".
+pub fn squares(street: Street) -> Text {
+  tiles = routes.tiles(street.layout.route)
+  var first = tiles[0], last = tiles[0]
+  for tile in tiles {
+    first = Tile { x: min(first.x, tile.x), y: min(first.y, tile.y) }
+    last = Tile { x: max(last.x, tile.x), y: max(last.y, tile.y) }
+  }
+
+  if first.square() == last.square() { first.square() } else { "{first.square()}–{last.square()}" }
+}
+
+pub fn census(mapped: Town) -> Text {
+  homes = mapped.addresses().size
+  waiting = mapped.land.tiles_with(:house).size - homes
+  var figures: List<Text> = [
+    mapped.streets.size.with_noun("street", "streets"),
+    homes.with_noun("address", "addresses"),
+    crossings.busy_junctions(mapped.land).size.with_noun("busy corner", "busy corners"),
+  ]
+  if waiting > 0 {
+    figures.push("{waiting.with_noun("house", "houses")} waiting for a road")
+  }
+
+  figures.join(" · ")
+}

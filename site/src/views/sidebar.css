@@ -1,0 +1,17 @@
+aside {
+  display: flex;
+  flex-direction: column;
+  width: 23rem;
+  min-height: 0;
+  border-inline-start: 1px solid var(--rule);
+  background: var(--background);
+}
+
+header { margin: 0 18px; padding: 20px 0 14px; border-bottom: 4px double var(--ink); text-align: center }
+header p { margin: 0 }
+h1 { margin: 2px 0 6px; font: 700 2.2rem/1.15 var(--font-heading); overflow-wrap: anywhere }
+
+.overline { color: var(--odd); font-size: 0.75rem; font-weight: 700; letter-spacing: 0.22em; text-transform: uppercase }
+.census { color: var(--muted-foreground) }
+
+.leaf { flex: 1; min-height: 0; padding: 14px 18px; overflow-y: auto }
