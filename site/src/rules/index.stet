@@ -44,6 +44,12 @@ pub fn squares(street: Street) -> Text {
   if first.square() == last.square() { first.square() } else { "{first.square()}–{last.square()}" }
 }
 
+// The numbers on one side of a street, from the lowest up.
+pub fn doors(street: Street, is_odd: Bool) -> List<Text> {
+  numbers = street.layout.homes.map(home => home.number).filter(number => number.is_odd() == is_odd)
+  numbers.sorted_by(number => (number.value, number.suffix)).map(number => number.text())
+}
+
 pub fn census(mapped: Town) -> Text {
   homes = mapped.addresses().size
   waiting = mapped.land.tiles_with(:house).size - homes

@@ -53,6 +53,17 @@ fn agrees_to(moves: List<Renumbering>) -> Bool {
   )
 }
 
+pub type Subject = whole_town | street(id: Int)
+
+pub fn rename(subject: Subject, typed: Str) {
+  match subject {
+    :whole_town => adopt(@current.named(typed))
+    :street(id) => adopt(@current.with_street_named(id, typed))
+  }
+}
+
+pub fn release_name(id: Int) { adopt(@current.with_street_released(id)) }
+
 pub fn start_blank() { replace_with(Town("New Town")) }
 pub fn open_sample() { replace_with(sample.sample_town()) }
 

@@ -7,11 +7,12 @@ aside {
   background: var(--background);
 }
 
-header { margin: 0 18px; padding: 20px 0 14px; border-bottom: 4px double var(--ink); text-align: center }
+header { position: relative; margin: 0 18px; padding: 20px 0 14px; border-bottom: 4px double var(--ink); text-align: center }
 header p { margin: 0 }
 h1 { margin: 2px 0 6px; font: 700 2.2rem/1.15 var(--font-heading); overflow-wrap: anywhere }
 
 .overline { color: var(--odd); font-size: 0.75rem; font-weight: 700; letter-spacing: 0.22em; text-transform: uppercase }
+.rename { position: absolute; top: 10px; right: -6px }
 .census { color: var(--muted-foreground) }
 
 .leaf { flex: 1; min-height: 0; padding: 14px 18px; overflow-y: auto }

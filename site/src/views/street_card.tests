@@ -1,0 +1,51 @@
+import test_tabs { css, open_tab }
+
+import ../hands { draw, lettered }
+
+with test_tabs
+
+test "looking at a house gives its street's story and doors, in order" {
+  tab = open_tab("/")
+  draw(tab, "House", [(14, 7)])
+  draw(tab, "Look", [(16, 2)])
+  expect tab.texts(css(".reason"))
+    == ["“Mill” for the mill nearby, and “Crescent” because it keeps curving the same way."]
+  expect tab.texts(css(".formerly")) == ["Formerly Austen Close, Austen Crescent."]
+  expect tab.texts(css(".odd li")).join(" ") == "7 9 11 13 15 17 19 21 23 25"
+  expect tab.texts(css(".even li")).join(" ") == "6 18 20"
+}
+
+test "a street can be given any name but another's, and handed back" {
+  tab = open_tab("/")
+  tab.click("Pond Close")
+  tab.click("Rename")
+  tab.type("New name", "high street")
+  tab.click("Save")
+  expect tab.is_visible("There's already a street called High Street.")
+  tab.type("New name", "Duck End")
+  tab.click("Save")
+  expect lettered(tab)[3] == "Duck End" and not tab.is_visible("New name")
+  tab.click("Let the council name it")
+  expect lettered(tab)[3] == "Pond Close"
+}
+
+test "a name that's half typed isn't carried to the next street" {
+  tab = open_tab("/")
+  tab.click("Pond Close")
+  tab.click("Rename")
+  tab.type("New name", "Duck")
+  draw(tab, "Look", [(8, 16)])
+  tab.click("Rename")
+  expect tab.value("New name") == "Church Street"
+}
+
+test "the town can be renamed, but not to nothing" {
+  tab = open_tab("/")
+  tab.click("Rename the town")
+  tab.type("New name", " ")
+  tab.press("enter")
+  expect tab.is_visible("Type a name first.")
+  tab.type("New name", "Much Scribbling")
+  tab.press("enter")
+  expect tab.texts(css("h1")) == ["Much Scribbling"]
+}
