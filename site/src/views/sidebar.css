@@ -3,6 +3,7 @@ aside {
   flex-direction: column;
   width: 23rem;
   min-height: 0;
+  outline: none;
   border-inline-start: 1px solid var(--rule);
   background: var(--background);
 }
@@ -15,4 +16,5 @@ h1 { margin: 2px 0 6px; font: 700 2.2rem/1.15 var(--font-heading); overflow-wrap
 .rename { position: absolute; top: 10px; right: -6px }
 .census { color: var(--muted-foreground) }
 
+.sections { flex: none; margin: 4px 18px 0 }
 .leaf { flex: 1; min-height: 0; padding: 14px 18px; overflow-y: auto }

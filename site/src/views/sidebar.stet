@@ -1,23 +1,45 @@
 // The atlas's front matter and back matter, beside the map.
 import icons { Icon }
+import widgets/tabs
 
 import ../rules/index
 import ../state/desk
 import ../state/finder
 import ./name_form { NameForm }
+import ./notices { Notices }
 import ./street_card { StreetCard }
 import ./street_index { StreetIndex }
 
+table Section | title: Str {
+  index       | "Index"
+  gazette     | "Gazette"
+}
+
 pub view Sidebar() {
-  <aside aria-label="Atlas">
+  var section = Section.index
+
+  <aside aria-label="Atlas" tabindex="-1">
     <Title/>
-    <div class="leaf" tabindex="-1">
-      if finder.chosen is some(street) {
-        <StreetCard key={street.id} street={street}/>
-      } else {
-        <StreetIndex/>
-      }
-    </div>
+    if finder.chosen is some(street) {
+      <div class="leaf"><StreetCard key={street.id} street={street}/></div>
+    } else {
+      <tabs.Tabs
+        id="sections"
+        class="sections"
+        aria-label="Sections"
+        items={Section.all}
+        selected={@section}
+        on.select={@section = value}
+      >
+        view label(item) { {item.title} }
+      </tabs.Tabs>
+      <tabs.Panel id="sections" class="leaf">
+        match @section {
+          :index => <StreetIndex/>
+          :gazette => <Notices/>
+        }
+      </tabs.Panel>
+    }
   </aside>
 }
 
