@@ -52,7 +52,7 @@ pub fn doors(street: Street, is_odd: Bool) -> List<Text> {
 
 pub fn census(mapped: Town) -> Text {
   homes = mapped.addresses().size
-  waiting = mapped.land.tiles_with(:house).size - homes
+  waiting = mapped.waiting_count()
   var figures: List<Text> = [
     mapped.streets.size.with_noun("street", "streets"),
     homes.with_noun("address", "addresses"),

@@ -4,14 +4,14 @@ import extra/undo { History }
 import widgets/dialog
 import widgets/toasts
 
+import ../rules/crier
 import ../rules/ground { Ground }
 import ../rules/sample
 import ../rules/town { Change, Renumbering, Town }
 
 var history = History<Town>.new(max_steps: 200)
 
-// If another tab changes the town, an Undo here would erase that tab's work.
-live saved = storage.slot("town", sample.sample_town(), on.outside_change: @history.clear())
+live saved = storage.slot("town", sample.sample_town(), on.outside_change: forget_history())
 
 pub live current = @saved.value
 pub live can_undo = @history.can_undo()
@@ -19,6 +19,9 @@ pub live can_redo = @history.can_redo()
 
 // The town that a change would make, while the person is being asked about it.
 pub var proposal: Town? = none
+
+// What the latest stroke did.
+pub var news: Text? = none
 
 pub action make(change: Change) {
   skip if running
@@ -40,7 +43,10 @@ pub action make(change: Change) {
   }
 
   adopt(changed)
+  @news = crier.news(base, changed)
 }
+
+pub fn forget_news() { @news = none }
 
 // When two streets become one, their numbers can clash. That's never settled without asking.
 fn agrees_to(moves: List<Renumbering>) -> Bool {
@@ -87,15 +93,26 @@ action replace_with(other: Town) {
 fn adopt(changed: Town) {
   if changed == @current { return }
   @history.record(@current)
-  @saved.set(changed)
+  save(changed)
 }
 
 pub fn take_back() {
   var restored = copy @current
-  if @history.undo(edit restored) { @saved.set(restored) }
+  if @history.undo(edit restored) { save(restored) }
 }
 
 pub fn redo() {
   var restored = copy @current
-  if @history.redo(edit restored) { @saved.set(restored) }
+  if @history.redo(edit restored) { save(restored) }
+}
+
+fn save(changed: Town) {
+  @saved.set(changed)
+  forget_news()
+}
+
+// Once another tab has changed the town, an Undo here would erase that tab's work.
+fn forget_history() {
+  @history.clear()
+  forget_news()
 }

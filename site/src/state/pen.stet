@@ -1,6 +1,7 @@
 // The tool in hand, and the stroke that it's making.
 import ../drawing/sheet { Point }
 import ../drawing/stroke { Stroke }
+import ../rules/crier
 import ../rules/grid { Tile }
 import ../rules/tools { Tool }
 import ../rules/town { Change, Town }
@@ -16,15 +17,32 @@ var held: Stroke? = none
 pub live is_down = @held is not none
 live change = if @held is some(line) { @tool.change(line.tiles()) } else { none }
 
-// The map shows what a stroke would do, names and numbers included, before it's let go.
-pub live preview = desk.proposal else previewed(desk.current, @change)
+// The page shows what a stroke would do, names and numbers included, before it's let go.
+live trial = tried(desk.current, @change)
+pub live preview = desk.proposal else @trial.outcome
 
-fn previewed(base: Town, proposed: Change?) -> Town {
-  base.after(proposed else return base) catch _ { return base }
+live door = if @cursor is some(tile) and not @is_down {
+  crier.door(desk.current, tile)
+} else {
+  none
+}
+
+pub live commentary =
+  (if @is_down { @trial.news } else { @door else desk.news }) else Text(tools.hint(@tool))
+
+data Trial { outcome: Town, news: Text? = none }
+
+fn tried(base: Town, proposed: Change?) -> Trial {
+  outcome = base.after(proposed else return Trial { outcome: base }) catch refusal {
+    return Trial { outcome: base, news: refusal.message() }
+  }
+
+  Trial { news: crier.news(base, outcome), outcome }
 }
 
 pub fn pick(chosen: Tool) {
   @tool = chosen
+  desk.forget_news()
   cancel()
 }
 

@@ -3,7 +3,6 @@ import extra/zoomable/buttons { Buttons }
 
 import ../drawing/camera
 import ../drawing/sheet { tile_size }
-import ../rules/tools
 import ../state/controls
 import ../state/finder
 import ../state/lens
@@ -32,7 +31,7 @@ pub view Board() {
         <Cursor/>
       </g>
     </svg>
-    <p class="hint" role="status">{tools.hint(pen.tool)}</p>
+    <p class="hint" role="status">{pen.commentary}</p>
     <Buttons
       can_zoom_in={lens.zoomed.scale < camera.closest}
       can_zoom_out={lens.zoomed.scale > 1.0}

@@ -1,6 +1,6 @@
 import test_tabs { css, open_tab }
 
-import ../hands { door, draw, hold, lettered }
+import ../hands { door, draw, hold, lettered, point }
 
 with test_tabs
 
@@ -51,4 +51,20 @@ test "tiles that are dropped with the keyboard join into a street" {
   tab.focus(css("#map"))
   for key in ["down", "enter", "down", "enter"] { tab.press(key) }
   expect lettered(tab)[8..] == ["Lovelace Cl"]
+}
+
+test "the line under the map says what a stroke does, and whose door is pointed at" {
+  tab = open_tab("/")
+  hold(tab, [(4, 14), (2, 12), (1, 12)])
+  expect tab.texts(css(".hint")) == ["Pond Close is renamed Pond Lane."]
+  tab.pointer_up()
+  point(tab, 5, 15)
+  expect tab.texts(css(".hint")) == ["This is 7 Pond Lane, in square B4."]
+
+  tab.click("House")
+  hold(tab, [(9, 16), (9, 18)])
+  expect tab.texts(css(".hint")) == ["Welcome to 31 Church Street, and 2 more."]
+  tab.pointer_up()
+  draw(tab, "House", [(5, 0)])
+  expect tab.has_text(css(".hint"), "once a road runs past") and door(tab, 5, 0) == "?"
 }
