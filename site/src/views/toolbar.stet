@@ -3,6 +3,7 @@ import widgets/menus { Menu, MenuItem }
 
 import ../rules/ground { Landmark }
 import ../rules/tools { Tool }
+import ../state/commands
 import ../state/desk
 import ../state/pen
 import ./scenery { Building }
@@ -52,6 +53,9 @@ view Actions() {
       on.click={desk.redo()}
     >
       <Icon name={icons.redo_2}/>
+    </button>
+    <button class="plain" aria-label="Help" data-tip="Help" on.click={commands.run(:help)}>
+      <Icon name={icons.circle_question_mark}/>
     </button>
     <Menu class="plain" aria-label="Town menu">
       view label() { <Icon name={icons.menu}/> }

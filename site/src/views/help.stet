@@ -1,0 +1,41 @@
+import widgets/dialog
+import widgets/shortcuts
+
+import ../rules/kinds { Kind }
+import ../state/commands
+
+pub view Help() {
+  <dialog.Dialog class="help" aria-label="How the council works" on.close={commands.close_help()}>
+    <div class="row">
+      <h2>"How the council works"</h2>
+      <button class="end" on.click={commands.close_help()}>"Close"</button>
+    </div>
+    <div class="parts">
+      <section>
+        <h3>"Streets"</h3>
+        <p>
+          "The straightest two roads at a junction go on as one street. A junction gets crossings once eight houses are within two tiles, where a landmark counts as four."
+        </p>
+        <h3>"Numbers"</h3>
+        <p>
+          "Odd numbers have red roofs, and even numbers have blue ones. Extending a street never renumbers it, so a house before number 1 is 1A. If you join two streets, the one that you draw from keeps its numbers."
+        </p>
+        <h3>"Keys"</h3>
+        <p>"On the map, the arrows move and Enter uses the tool."</p>
+        <shortcuts.Sheet class="keys" commands={commands.all}/>
+      </section>
+      <section>
+        <h3>"Names"</h3>
+        <p>
+          "The first word comes from a landmark, a bridge, water or trees nearby, and the first street with sixteen homes is High. The second is the first of these that fits."
+        </p>
+        <dl class="kinds">
+          for kind in Kind.all {
+            <dt>{kind.word}</dt>
+            <dd>{kind.reason}</dd>
+          }
+        </dl>
+      </section>
+    </div>
+  </dialog.Dialog>
+}
