@@ -1,6 +1,6 @@
 // Letters each street's name along it, as a cartographer would. Several sizes and places are tried,
 // and the one that's least in the way is used. Distances here are measured along the street.
-import ../rules/grid { Step }
+import ../rules/grid { Step, Tile }
 import ../rules/ground { Ground }
 import ../rules/routes
 import ../rules/streets { Street }
@@ -67,28 +67,30 @@ fn around(distance: F64, reach: F64, cost: F64) -> Obstacle {
 
 // The street's ends and bends, and the crossroads where another name might be.
 fn obstacles(route: [Step], course: Course, land: Ground) -> List<Obstacle> {
-  mouths = [route[0].from, route[route.size - 1].to].map(end => if land.arm_count(end) > 1 {
-    13.0
-  } else {
-    -5.0
-  })
-
+  (start, start_cost) = end_margin(route[0].from, land)
+  (end, end_cost) = end_margin(route[route.size - 1].to, land)
   var found: List<Obstacle> = [
-    Obstacle { from: -F64.infinity(), to: mouths[0], cost: ruinous },
-    Obstacle { from: course.length() - mouths[1], to: F64.infinity(), cost: ruinous },
+    Obstacle { from: -F64.infinity(), to: start, cost: start_cost },
+    Obstacle { from: course.length() - end, to: F64.infinity(), cost: end_cost },
   ]
   for i, step in route {
-    (start, end) = (course.distances[i], course.distances[i + 1])
-    if land.is_crossed(step) { found.push(around((start + end) / 2.0, 14.0, awkward)) }
+    (from, to) = (course.distances[i], course.distances[i + 1])
+    if land.is_crossed(step) { found.push(around((from + to) / 2.0, 14.0, awkward)) }
     turn = step.turn_to(route.get(i + 1) else break).abs()
     if turn > 0 {
-      found.push(around(end, 10.0, if turn == 1 { untidy } else { 2.0 * awkward }))
+      found.push(around(to, 10.0, if turn == 1 { untidy } else { 2.0 * awkward }))
     }
 
-    if land.arm_count(step.to) > 3 { found.push(around(end, 14.0, awkward)) }
+    if land.arm_count(step.to) > 3 { found.push(around(to, 14.0, awkward)) }
   }
 
   found
+}
+
+// How far to stay from an end of the street, and the cost of not doing so. A name that's too long
+// had better spill into a field than across another road.
+fn end_margin(end: Tile, land: Ground) -> (F64, F64) {
+  if land.arm_count(end) > 1 { (13.0, ruinous) } else { (-5.0, ruinous / 2.0) }
 }
 
 fn crossings_on(course: Course, stripes: [Zebra]) -> List<Obstacle> {

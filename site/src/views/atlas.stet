@@ -95,6 +95,10 @@ view Roads(shown: Town) {
 view Tints(shown: Town, chosen: Int?) {
   colors = tints.tints(shown.streets)
 
+  // This undercoat fills the corners at the mouth of a side street.
+  for street in shown.streets {
+    <path class="tint tint-{colors[street.id]}" d={outlines.road(street.layout.route, shown.land)}/>
+  }
   for street in shown.streets.sorted_by(street => (street.id == chosen, -street.id)) {
     <path
       class="tint tint-{colors[street.id]}"

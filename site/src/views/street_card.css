@@ -23,16 +23,18 @@ p { margin: 0 }
 .even { --side: var(--even) }
 
 h3 { margin: 0 0 8px; padding-bottom: 4px; border-bottom: 2px solid var(--side); color: var(--side) }
-ul { display: flex; flex-wrap: wrap; gap: 5px; margin: 0; padding: 0; list-style: none }
+ul { display: flex; flex-wrap: wrap; gap: 6px 4px; margin: 0; padding: 0; list-style: none }
 
 /* Each number is on a little front door. */
 li {
-  min-width: 2.1rem;
+  min-width: 1.75rem;
   margin: 0;
-  padding: 10px 3px 14px;
-  border-radius: 1.1rem 1.1rem 2px 2px;
-  background: var(--side);
+  padding: 5px 2px 23px;
+  border: 1.5px solid var(--ink);
+  border-radius: 3px 3px 0 0;
+  background: radial-gradient(circle at 78% 66%, var(--highlight) 2px, transparent 2.6px), var(--side);
   color: white;
+  font-size: 0.8rem;
   font-weight: 700;
   text-align: center;
 }

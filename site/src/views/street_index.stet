@@ -7,8 +7,8 @@ import ../state/finder
 pub view StreetIndex() {
   var with_former_names = false
   live columns = [
-    data_table.column("name", "Street", width: 170),
-    data_table.column("squares", "Squares", width: 90, searchable: false),
+    data_table.column("name", "Street", width: 164),
+    data_table.column("squares", "Map", width: 80, searchable: false),
     data_table.column("homes", "Homes", width: 80, numeric: true, searchable: false),
   ]
   live entries = index.entries(desk.current, @with_former_names)
