@@ -30,7 +30,7 @@ pub fn kind_of(route: [Step], lining: [Home], land: Ground) -> Kind {
     return if turns.all(turn => turn.abs() == 2) { :square } else { :circus }
   }
 
-  if turns.size >= 2 and not is_winding { return :crescent }
+  if turns.size >= 2 and not is_winding and not is_mostly_straight(route) { return :crescent }
   if is_local and dead_ends == 1 and route.size <= 5 { return :close }
   if is_local and dead_ends == 0 and route.size <= 3 { return :passage }
   if trees_along(route, land) >= max(4, route.size / 2) { return :avenue }
@@ -41,6 +41,10 @@ pub fn kind_of(route: [Step], lining: [Home], land: Ground) -> Kind {
 
 fn turns_along(route: [Step]) -> List<Int> {
   List.filled_by(route.size - 1, i => Int(route[i].turn_to(route[i + 1]))).filter(turn => turn != 0)
+}
+
+fn is_mostly_straight(route: [Step]) -> Bool {
+  route.chunks_by(step => (step.dx(), step.dy())).any(stretch => 3 * stretch.size > 2 * route.size)
 }
 
 fn trees_along(route: [Step], land: Ground) -> Int {

@@ -29,6 +29,10 @@ test "bends that go one way make a crescent, and both ways a lane" {
   expect kind([(2, 0), (2, 4), (7, 4)]) == :road
 }
 
+test "a hook at the end of a long straight isn't a crescent" {
+  expect kind([(2, 0), (2, 12), (3, 13), (5, 13)]) == :road
+}
+
 test "a close is short, and has one way out" {
   expect kind([(2, 0), (2, 5)]) == :close
   expect kind([(2, 0), (2, 6)]) == :road
