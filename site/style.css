@@ -31,3 +31,15 @@ body { background: var(--paper); color: var(--ink) }
   padding: 8px 12px;
   border-bottom: 1px solid var(--rule);
 }
+
+@media (max-width: 56rem) {
+  .page { display: block; height: auto }
+  .drawing-room { height: 84svh; min-height: 22rem }
+  .toolbar { gap: 2px 0; padding: 6px 8px }
+}
+
+@media print {
+  .page { display: flex; flex-direction: column; height: auto }
+  .drawing-room { display: block; height: auto }
+  .toolbar { display: none }
+}

@@ -1,4 +1,4 @@
-import test_tabs { css, open_tab }
+import test_tabs { css, open_blank_tab, open_tab }
 
 with test_tabs
 
@@ -16,4 +16,22 @@ test "the sample's streets are lettered, and its busy corners have crossings" {
 
   // There are four at the crossroads, and three by the church.
   expect tab.count(css(".zebra")) == 7
+}
+
+test "the sample offers a blank map, and only the sample does" {
+  tab = open_tab("/")
+  tab.click("Blank map")
+  expect tab.count(css(".house")) == 0 and not tab.is_visible("Blank map")
+}
+
+test "on a phone the page fits, and the map starts close enough for a finger" {
+  tab = open_blank_tab()
+  tab.resize(360, 740)
+  tab.visit("/")
+  expect not tab.overflows_horizontally(css("html")) and not tab.is_disabled("Zoom out")
+}
+
+test "clicking and typing at random breaks nothing" {
+  set_time_limit(2m)
+  open_tab("/").run_random_steps(40)
 }

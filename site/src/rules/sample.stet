@@ -3,7 +3,9 @@ import ./grid { Tile }
 import ./ground { Piece }
 import ./town { Change, Town }
 
-pub fn sample_town() -> Town {
+pub const sample_town = build()
+
+fn build() -> Town {
   var built = Town("Little Doodling")
   for change in roads() + scenery() + houses() {
     built = built.after(change) catch _ { panic("the sample breaks no rule") }

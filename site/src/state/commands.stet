@@ -44,3 +44,11 @@ pub fn run(order: Order) {
 }
 
 pub fn close_help() { @shows_help = false }
+
+pub action print() {
+  skip if running
+
+  lens.scale_by(0.0)
+  await next_draw()
+  Window.print()
+}

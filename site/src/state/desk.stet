@@ -6,14 +6,15 @@ import widgets/toasts
 
 import ../rules/crier
 import ../rules/ground { Ground }
-import ../rules/sample
+import ../rules/sample { sample_town }
 import ../rules/town { Change, Renumbering, Town }
 
 var history = History<Town>.new(max_steps: 200)
 
-live saved = storage.slot("town", sample.sample_town(), on.outside_change: forget_history())
+live saved = storage.slot("town", sample_town, on.outside_change: forget_history())
 
 pub live current = @saved.value
+pub live is_sample = @current == sample_town
 pub live can_undo = @history.can_undo()
 pub live can_redo = @history.can_redo()
 
@@ -71,13 +72,13 @@ pub fn rename(subject: Subject, typed: Str) {
 pub fn release_name(id: Int) { adopt(@current.with_street_released(id)) }
 
 pub fn start_blank() { replace_with(Town("New Town")) }
-pub fn open_sample() { replace_with(sample.sample_town()) }
+pub fn open_sample() { replace_with(sample_town) }
 
 // Undo doesn't outlast a reload, so this asks before it puts someone's own work away.
 action replace_with(other: Town) {
   skip if running
 
-  if @current.land != Ground {} and @current != sample.sample_town() {
+  if @current.land != Ground {} and not @is_sample {
     is_sure = await dialog.confirm(
       "Replace {@current.name}?",
       detail: "Undo will bring it back, but only until you leave this page.",

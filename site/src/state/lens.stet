@@ -6,7 +6,8 @@ import extra/zoomable/zoom { Zoom }
 import ../drawing/camera { Frame }
 import ../drawing/sheet { Point }
 
-pub var zoomed = Zoom()
+// On a phone, the tiles of the whole map would be too small for a finger.
+pub var zoomed = Zoom(scale: if Window.size().0 < 520 { 2.0 } else { 1.0 })
 
 pub fn point_under(event: PointerEvent) -> Point {
   camera.point_under(@zoomed, Frame { width: event.width, height: event.height }, event.x, event.y)

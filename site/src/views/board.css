@@ -28,3 +28,13 @@
 
 .cursor { fill: #38678c1a; stroke: var(--even); stroke-width: 2 }
 .cursor.erasing { fill: #b44a3033; stroke: var(--odd) }
+
+@media (max-width: 32rem) {
+  .hint { height: 3.6rem; padding: 0 9rem 0 0.75rem; font-size: 0.95rem }
+}
+
+@media print {
+  .board { display: block }
+  .board > :global(:not(svg)) { display: none }
+  #map { height: auto }
+}

@@ -18,3 +18,19 @@ h1 { margin: 2px 0 6px; font: 700 2.2rem/1.15 var(--font-heading); overflow-wrap
 
 .sections { flex: none; margin: 4px 18px 0 }
 .leaf { flex: 1; min-height: 0; padding: 14px 18px; overflow-y: auto }
+
+footer { display: flex; align-items: center; gap: 14px; padding: 12px 18px; border-top: 1px solid var(--rule) }
+footer p { margin: 0 }
+footer button { flex: none }
+
+@media (max-width: 56rem) {
+  aside { width: auto; border-top: 1px solid var(--rule); border-inline-start: none }
+}
+
+/* On paper the title goes above the map, and whichever section is open goes below it. */
+@media print {
+  aside { display: contents }
+  header { order: -1 }
+  .leaf { overflow: visible }
+  .rename, .sections, footer { display: none }
+}

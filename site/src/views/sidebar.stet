@@ -40,6 +40,12 @@ pub view Sidebar() {
         }
       </tabs.Panel>
     }
+    if desk.is_sample {
+      <footer>
+        <p>"This town is a sample. Draw on it, or start your own."</p>
+        <button class="primary" on.click={desk.start_blank()}>"Blank map"</button>
+      </footer>
+    }
   </aside>
 }
 

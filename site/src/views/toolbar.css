@@ -19,3 +19,10 @@ button[aria-pressed="true"] { background: var(--highlight); box-shadow: inset 0 
 
 .actions { margin-inline-start: auto }
 .actions button:disabled { opacity: 0.35; background: none }
+
+@media (max-width: 32rem) {
+  .tools:first-child { width: 100% }
+  .tools:first-child button { flex: 1; flex-direction: column; gap: 1px; height: 46px; padding: 0; font-size: 0.8rem }
+  .landmarks, .actions { gap: 0 }
+  .landmarks button, .actions button { width: 34px; min-width: 0; padding: 0 }
+}

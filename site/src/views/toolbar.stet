@@ -61,6 +61,7 @@ view Actions() {
       view label() { <Icon name={icons.menu}/> }
       <MenuItem on.click={desk.start_blank()}>"Start a blank map"</MenuItem>
       <MenuItem on.click={desk.open_sample()}>"Open the sample town"</MenuItem>
+      <MenuItem on.click={commands.print()}>"Print the atlas"</MenuItem>
     </Menu>
   </div>
 }
