@@ -10,12 +10,10 @@ const least_setback = 33.0
 // Where the route ends at a junction, it stops short by `inset`.
 pub fn road(route: [Step], land: Ground, inset: F64 = 0.0) -> Text {
   ends = [route[0].reversed(), route[route.size - 1]]
-  is_ring = ends[0].to == ends[1].to
+  if ends[0].to == ends[1].to { return ring(route, land) }
   tips = ends.map(
-    end => center(end.to).toward(
-      center(end.from),
-      if land.arm_count(end.to) > 2 and not is_ring { inset } else { 0.0 },
-    )
+    end => center(end.to)
+      .toward(center(end.from), if land.arm_count(end.to) > 2 { inset } else { 0.0 })
   )
   var path = "M{tips[0].text()}"
   for i in 1..route.size { path.add(corner(route[i - 1], route[i], land)) }
@@ -25,6 +23,11 @@ pub fn road(route: [Step], land: Ground, inset: F64 = 0.0) -> Text {
   }
 
   path
+}
+
+fn ring(route: [Step], land: Ground) -> Text {
+  corners = List.filled_by(route.size, i => corner(route[i], route[(i + 1) % route.size], land))
+  "M{center(route[0].from).mix(center(route[0].to), 0.5).text()}{corners.join("")}Z"
 }
 
 // Bends are rounded, except at a junction, where the other roads have to meet this one squarely.

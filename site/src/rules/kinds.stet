@@ -30,7 +30,7 @@ pub fn kind_of(route: [Step], lining: [Home], land: Ground) -> Kind {
     return if turns.all(turn => turn.abs() == 2) { :square } else { :circus }
   }
 
-  if turns.size >= 2 and not is_winding and not is_mostly_straight(route) { return :crescent }
+  if sweeps_round(turns) and not is_mostly_straight(route) { return :crescent }
   if is_local and dead_ends == 1 and route.size <= 5 { return :close }
   if is_local and dead_ends == 0 and route.size <= 3 { return :passage }
   if trees_along(route, land) >= max(4, route.size / 2) { return :avenue }
@@ -41,6 +41,13 @@ pub fn kind_of(route: [Step], lining: [Home], land: Ground) -> Kind {
 
 fn turns_along(route: [Step]) -> List<Int> {
   List.filled_by(route.size - 1, i => Int(route[i].turn_to(route[i + 1]))).filter(turn => turn != 0)
+}
+
+// Whether several turns add up to a right angle or more, with only slight kinks the other way.
+fn sweeps_round(turns: [Int]) -> Bool {
+  total = turns.sum()
+  kinks = turns.split_where(turn => turn * total > 0)
+  turns.size >= 2 and total.abs() >= 2 and kinks.all(kink => kink.sum().abs() <= 1)
 }
 
 fn is_mostly_straight(route: [Step]) -> Bool {

@@ -29,6 +29,10 @@ test "bends that go one way make a crescent, and both ways a lane" {
   expect kind([(2, 0), (2, 4), (7, 4)]) == :road
 }
 
+test "an arc with kinks in it is still a crescent" {
+  expect kind([(2, 0), (4, 2), (5, 2), (6, 3), (9, 3), (10, 2), (11, 2), (13, 0)]) == :crescent
+}
+
 test "a hook at the end of a long straight isn't a crescent" {
   expect kind([(2, 0), (2, 12), (3, 13), (5, 13)]) == :road
 }

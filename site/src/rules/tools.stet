@@ -1,14 +1,15 @@
 // The tools, and what a stroke of each one does.
 import ./grid { Tile }
-import ./ground { Piece }
+import ./ground { Ground, Piece }
+import ./smoothing
 import ./town { Change }
 
 pub type Tool = look | road | piece(Piece) | eraser
 
-pub fn Tool.change(self, tiles: [Tile]) -> Change? {
+pub fn Tool.change(self, tiles: [Tile], land: Ground) -> Change? {
   match self {
     :look => none
-    :road => :pave(tiles)
+    :road => :pave(smoothing.smoothed(tiles, land))
     :piece(:landmark(landmark)) => :place(:landmark(landmark), tiles.last_items(1))
     :piece(piece) => :place(piece, tiles)
     :eraser => :clear(tiles)

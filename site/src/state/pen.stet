@@ -15,7 +15,7 @@ pub var cursor: Tile? = none
 var held: Stroke? = none
 
 pub live is_down = @held is not none
-live change = if @held is some(line) { @tool.change(line.tiles()) } else { none }
+live change = if @held is some(line) { @tool.change(line.tiles(), desk.current.land) } else { none }
 
 // The page shows what a stroke would do, names and numbers included, before it's let go.
 live trial = tried(desk.current, @change)

@@ -21,7 +21,8 @@
 }
 
 #map.looking { cursor: pointer }
-#map:focus-visible { outline-offset: -3px }
+#map:focus { outline: none }
+#map:focus-visible { outline: 2px solid #38678c88; outline-offset: -3px }
 
 /* What's under the pointer is redrawn during a stroke, so only the map itself takes events. */
 .drawing { pointer-events: none }
