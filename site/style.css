@@ -6,7 +6,7 @@
 :root {
   color-scheme: light;
   --paper: #fbf7ea;
-  --background: #fffdf6;
+  --background: light-dark(#fffdf6, #1c1917);
   --ink: #3b3326;
   --rule: #3b33262e;
   --road: #fffefa;

@@ -8,9 +8,13 @@ import ./numbering
 import ./routes { Route, covers }
 
 pub type Layout { pub readonly route: Route, pub readonly homes: List<Home> }
+  // allow(slow-guard): The map limits how long a route can be.
   claim routes.is_walk(@route)
   // Every home takes its left and right from the one direction that the route runs in.
+  // allow(slow-guard): The map limits how many homes there can be.
   claim every home in @homes { @route.has(home.frontage) }
+  // No two homes have the same number.
+  // allow(slow-guard): The map limits how many homes there can be.
   claim every j in 0..@homes.size {
     every i in 0..j { @homes[i].number != @homes[j].number }
   }

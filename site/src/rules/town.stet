@@ -40,8 +40,42 @@ pub type Town {
   claim streets.share_out(@streets, @land.roads)
   claim streets.have_different_names(@streets)
 
-// A town that's read back is tested against those claims, and against those of its parts.
-pub Town is Json
+pub data SavedTown is Json {
+  name: Text,
+  land: Ground,
+  streets: List<Street>,
+  notices: List<Notice>,
+  day: Int,
+  next_id: Int,
+}
+
+// A saved town is surveyed again as it's read. That leaves a sound one as it was, and puts right
+// one that has been edited by hand.
+pub Town is StandIn {
+  fn stand_in(self) -> SavedTown {
+    SavedTown {
+      name: @name,
+      land: @land,
+      streets: @streets,
+      notices: @notices,
+      day: @day,
+      next_id: @next_id,
+    }
+  }
+
+  fn from_stand_in(take saved: SavedTown) -> Town? {
+    found = survey.survey(saved.land, saved.streets, none, saved.next_id)
+    next_id = saved.next_id + found.count(street => street.id >= saved.next_id)
+    Town {
+      name: saved.name,
+      land: saved.land,
+      streets: found,
+      notices: saved.notices,
+      day: saved.day,
+      next_id,
+    }
+  }
+}
 
 pub fn Town.new(name: Str) -> Town { Town { name } }
 
@@ -64,7 +98,7 @@ pub fn Town.after(self, change: Change) -> Town {
     every street in result.streets { streets.keeps_numbers(street.layout, @streets) }
   }
 
-  var ground = @land
+  var ground = copy @land
   match change {
     :pave(stroke) => {
       ground.pave(stroke)
@@ -88,9 +122,9 @@ fn Town.resurveyed(self, land: Ground, before: [Street], origin: Tile? = none) -
   claim every street in result.streets { streets.keeps_numbers(street.layout, before) }
 
   found = survey.survey(land, before, origin, @next_id)
-  if land == @land and found == @streets { return Town { ..self, land, streets: found } }
+  if land == @land and found == @streets { return Town { ..copy self, land, streets: found } }
   next_id = @next_id + found.count(street => street.id >= @next_id)
-  var town = Town { ..self, land, streets: found, day: @day + 1, next_id }
+  var town = Town { ..copy self, land, streets: found, day: @day + 1, next_id }
   town.notices.extend(@notices_of(town))
   town
 }

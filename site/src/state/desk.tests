@@ -37,14 +37,14 @@ test "two tabs share the town, and neither can undo the other's work" {
   expect door(first, 3, 4) == "3" and first.is_disabled("Undo")
 }
 
-test "a saved town in which two streets share a name isn't opened" {
+test "a saved town in which two streets share a name is put right" {
   tab = blank_map()
   draw(tab, "Road", [(2, 5), (9, 5)])
   draw(tab, "Road", [(2, 9), (9, 9)])
   text = tab.stored(:local, "town") else panic("the town was saved")
   tab.store(:local, "town", text.replace("Brunel", "Lovelace"))
   tab.reload()
-  expect lettered(tab)[0] == "High Street"
+  expect lettered(tab) == ["Lovelace Road", "1st Road"]
 }
 
 test "drawing goes on when the browser has no room to save" {
