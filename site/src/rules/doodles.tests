@@ -137,5 +137,7 @@ test "surveying an unchanged town again changes nothing" (seed: u16) {
 }
 
 test "a saved town reads back the same" (seed: u16) {
-  doodle(seed, (_, _, after) => { expect json.try_decode<Town>(json.encode(after)) == after })
+  doodle(seed, (_, _, after) => {
+    expect json.decode<town.SavedTown>(json.encode(after.saved())).restored() == after
+  })
 }

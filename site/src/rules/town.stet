@@ -49,32 +49,22 @@ pub data SavedTown is Json {
   next_id: Int,
 }
 
-// A saved town is surveyed again as it's read. That leaves a sound one as it was, and puts right
-// one that has been edited by hand.
-pub Town is StandIn {
-  fn stand_in(self) -> SavedTown {
-    SavedTown {
-      name: @name,
-      land: @land,
-      streets: @streets,
-      notices: @notices,
-      day: @day,
-      next_id: @next_id,
-    }
+pub fn Town.saved(self) -> SavedTown {
+  SavedTown {
+    name: @name,
+    land: @land,
+    streets: @streets,
+    notices: @notices,
+    day: @day,
+    next_id: @next_id,
   }
+}
 
-  fn from_stand_in(take saved: SavedTown) -> Town? {
-    found = survey.survey(saved.land, saved.streets, none, saved.next_id)
-    next_id = saved.next_id + found.count(street => street.id >= saved.next_id)
-    Town {
-      name: saved.name,
-      land: saved.land,
-      streets: found,
-      notices: saved.notices,
-      day: saved.day,
-      next_id,
-    }
-  }
+// Surveying it again leaves a sound town as it was, and puts right one that was edited by hand.
+pub fn SavedTown.restored(self) -> Town {
+  found = survey.survey(@land, @streets, none, @next_id)
+  next_id = @next_id + found.count(street => street.id >= @next_id)
+  Town { name: @name, land: @land, streets: found, notices: @notices, day: @day, next_id }
 }
 
 pub fn Town.new(name: Str) -> Town { Town { name } }

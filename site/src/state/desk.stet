@@ -11,9 +11,9 @@ import ../rules/town { Change, Renumbering, Town }
 
 var history = History<Town>.new(max_steps: 200)
 
-live saved = storage.slot("town", sample_town, on.outside_change: forget_history())
+live saved = storage.slot("town", sample_town.saved(), on.outside_change: forget_history())
 
-pub live current = @saved.value
+pub live current = @saved.value.restored()
 pub live is_sample = @current == sample_town
 pub live can_undo = @history.can_undo()
 pub live can_redo = @history.can_redo()
@@ -108,7 +108,7 @@ pub fn redo() {
 }
 
 fn save(changed: Town) {
-  @saved.set(changed)
+  @saved.set(changed.saved())
   forget_news()
 }
 
