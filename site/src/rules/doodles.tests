@@ -115,6 +115,21 @@ test "new road only renumbers homes by joining them to another street's homes" (
   })
 }
 
+test "a stroke from a street's dead end never renumbers that street, wherever it goes" (seed: u16) {
+  doodle(seed, (before, change, after) => {
+    :pave(stroke) = change else return
+    if before.land.arm_count(stroke[0]) != 1 { return }
+    later = after.addresses()
+    for street in before.streets {
+      if not street.layout.route.any(step => step.from == stroke[0] or step.to == stroke[0]) {
+        continue
+      }
+
+      expect street.layout.homes.all(home => later[home.plot].home.number == home.number)
+    }
+  })
+}
+
 test "whenever a stretch of road changes its name, the gazette gives both names" (seed: u16) {
   doodle(seed, (before, _, after) => {
     expect after.notices.starts_with(before.notices)

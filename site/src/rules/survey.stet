@@ -93,15 +93,15 @@ fn outward(route: [Step], land: Ground) -> Route {
 // homes on it, that's the one being extended, which is where the stroke began.
 fn precedence(street: Street, route: [Step], origin: Tile?) -> (Bool, Int, Int, Int) {
   home_count = street.layout.homes.count(home => covers(route, home.frontage))
-  shared = street.layout.route.filter(step => covers(route, step))
+  shared = street.layout.route.count(step => covers(route, step))
   var nearness = 0
   if origin is some(start) {
-    for step in shared {
+    for step in street.layout.route {
       nearness = max(nearness, 2 - min(start.distance(step.from), start.distance(step.to)))
     }
   }
 
-  (home_count == 0, -nearness, -home_count, -Int(shared.size))
+  (home_count == 0, -nearness, -home_count, -shared)
 }
 
 // The houses that have no number, but have a road running past.

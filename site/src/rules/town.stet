@@ -93,7 +93,7 @@ pub fn Town.after(self, change: Change) -> Town {
     :pave(stroke) => {
       ground.pave(stroke)
       town = @resurveyed(ground, @streets, stroke.first())
-      @refuse_doubling_back(town)
+      @refuse_doubling_back(town, stroke)
       town
     }
     :place(piece, tiles) => {
@@ -131,9 +131,13 @@ fn Town.notices_of(self, after: Town) -> List<Notice> {
 
 // A street that's led round into one of its own corners may then run backward past some of its
 // homes. They would have to change their numbers or be on the wrong side, so it isn't allowed.
-fn Town.refuse_doubling_back(self, after: Town) {
+fn Town.refuse_doubling_back(self, after: Town, stroke: [Tile]) {
+  start = stroke.first() else return
+  extended = if @land.arm_count(start) == 1 { @street_at(start)?.id } else { none }
   for move in @renumberings(after) {
-    if move.was.street == move.now.street { fail Refusal.doubles_back(move.was.street_name) }
+    if move.was.street == move.now.street or move.was.street == extended {
+      fail Refusal.doubles_back(move.was.street_name)
+    }
   }
 }
 
