@@ -18,6 +18,12 @@ pub live is_sample = @current == sample_town
 pub live can_undo = @history.can_undo()
 pub live can_redo = @history.can_redo()
 
+task warn_of_a_lost_town {
+  run while @saved.is_unreadable
+
+  toasts.show("The saved town couldn't be read, so this is the sample.", kind: :error)
+}
+
 // The town that a change would make, while the person is being asked about it.
 pub var proposal: Town? = none
 
@@ -38,9 +44,11 @@ pub action make(change: Change) {
     @proposal = changed
     is_agreed = await agrees_to(moves)
     @proposal = none
-
-    // Another tab may have changed the town in the meantime.
-    if not is_agreed or @current != base { return }
+    if not is_agreed { return }
+    if @current != base {
+      toasts.show("Another tab has changed the town, so draw that again.", kind: :warning)
+      return
+    }
   }
 
   adopt(changed)

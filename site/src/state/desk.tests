@@ -47,6 +47,13 @@ test "a saved town in which two streets share a name is put right" {
   expect lettered(tab) == ["Lovelace Road", "1st Road"]
 }
 
+test "the page says when a saved town can't be read" {
+  tab = open_tab("/")
+  tab.store(:local, "town", "scribble")
+  tab.reload()
+  expect tab.has_text(css(".toast"), "couldn't be read") and lettered(tab).size == 8
+}
+
 test "drawing goes on when the browser has no room to save" {
   tab = blank_map()
   tab.set_storage_full(true)
@@ -83,6 +90,7 @@ test "an answer that comes after another tab's change doesn't erase that change"
   draw(open_tab("/"), "House", [(2, 6)])
   tab.click("Renumber")
   expect door(tab, 2, 6) == "4" and door(tab, 8, 4) == "1"
+  expect tab.has_text(css(".toast"), "Another tab has changed the town")
 }
 
 test "a road that would swap its own street's sides is refused, with the reason" {

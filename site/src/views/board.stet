@@ -23,6 +23,7 @@ pub view Board() {
       on.pointerup={controls.lift(event)}
       on.pointercancel={controls.interrupt(event)}
       on.pointerleave={pen.leave()}
+      on.contextmenu={event.prevent_default()}
       on.wheel={controls.scroll(event)}
       on.keydown={controls.press_key(event)}
     >

@@ -1,6 +1,6 @@
 import test_tabs { css, open_tab }
 
-import ../hands { door, draw, hold, lettered, point }
+import ../hands { blank_map, door, draw, hold, lettered, point }
 
 with test_tabs
 
@@ -67,4 +67,22 @@ test "the line under the map says what a stroke does, and whose door is pointed 
   tab.pointer_up()
   draw(tab, "House", [(5, 0)])
   expect tab.has_text(css(".hint"), "once a road runs past") and door(tab, 5, 0) == "?"
+}
+
+test "a wobbly arc is drawn as a smooth crescent" {
+  tab = blank_map()
+  draw(tab, "Road", [(1, 5), (2, 4), (3, 4), (4, 3), (7, 3), (9, 5)])
+  expect lettered(tab) == ["Lovelace Crescent"]
+  expect tab.attribute(css(".surface"), "d")
+    == "M60 220L127.3 152.7Q140 140 158 140L282 140Q300 140 312.7 152.7L380 220"
+}
+
+test "a garden path leads to the house's own street, and a road over water has a bridge" {
+  tab = blank_map()
+  draw(tab, "Road", [(1, 5), (6, 5)])
+  draw(tab, "House", [(2, 4)])
+  draw(tab, "Road", [(3, 5), (3, 2)])
+  draw(tab, "Water", [(5, 5)])
+  expect tab.attribute(css(".garden-paths"), "d") == "M100 180L100 220"
+  expect tab.attribute(css(".bridges"), "d") == "M220 220L194 220M220 220L246 220"
 }
