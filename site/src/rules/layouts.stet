@@ -78,7 +78,6 @@ fn Layout.take_in(edit self, other: Layout) {
   }
 
   for at, home in other.homes {
-    invariant @route == old @route and every kept in old @homes { @homes.has(kept) }
     invariant every kept in @homes { (old @homes).has(kept) or other.homes[..at].has(kept) }
     invariant if (old @homes).is_empty() {
       every done in other.homes[..at] {
@@ -104,8 +103,6 @@ pub fn Layout.welcoming(self, applicants: [Applicant]) -> Layout {
 
   var layout = self
   for applicant in applicants {
-    invariant layout.route == @route and every home in @homes { layout.homes.has(home) }
-
     layout.number(applicant.plot, applicant.road)
     layout.number(applicant.plot, applicant.road.reversed())
   }

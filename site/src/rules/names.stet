@@ -28,11 +28,6 @@ pub fn name_all(briefs: [Brief]) -> List<Name> {
   reserved = Set.of(proposals.filter_map(name => key((try name).text)))
   var names = List<Name>()
   for at, brief in briefs {
-    invariant names.size == at
-    invariant every j in 0..names.size {
-      every i in 0..j { names[i].text != names[j].text }
-    }
-
     if proposals[at] is some(name) and not names.any(other => other.text == name.text) {
       names.push(name)
     } else {

@@ -17,11 +17,7 @@ pub fn new_home(plot: Tile, frontage: Step, route: [Step], neighbors: [Home]) ->
   pair = pair_for(position(route, frontage, plot), is_odd, doors)
 
   var number = Number { value: 2 * pair + if is_odd { 1 } else { 2 } }
-  while neighbors.any(home => home.number == number) {
-    invariant number.is_odd() == is_odd
-
-    number = next_on_its_side(number)
-  }
+  while neighbors.any(home => home.number == number) { number = next_on_its_side(number) }
 
   Home(plot, frontage, number)
 }

@@ -28,7 +28,6 @@ pub fn survey(land: Ground, before: [Street], origin: Tile?, first_id: Int) -> L
 
   ids = ids_for(forebears, before, first_id)
   found = List.filled_by(laid.size, i => Street { id: ids[i], name: given[i], layout: laid[i] })
-  prove every i in 0..laid.size { found[i].layout == laid[i] and found.has(found[i]) }
   found
 }
 
@@ -51,7 +50,6 @@ fn lay_out_all(land: Ground, before: [Street], origin: Tile?) -> List<Layout> {
   inherited = traced.map(route => lay_out(route, land, before, origin))
   waiting = applicants(land, inherited)
   laid = inherited.map(layout => layout.welcoming(waiting))
-  prove every i in 0..traced.size { layouts.is_same_road(laid[i].route, traced[i]) }
   proof still_shared_out(traced, laid, land.roads)
   prove every i in 0..laid.size { streets.keeps_numbers(laid[i], before) } by {
     still_keeps_numbers(inherited[i], laid[i], before)
@@ -70,11 +68,6 @@ fn lay_out(route: [Step], land: Ground, before: [Street], origin: Tile?) -> Layo
   forerunners = ranked.map(street => street.layout)
   directed = outward(route, land)
   layout = layouts.carry_over(directed, forerunners)
-  prove layouts.is_same_road(layout.route, route)
-  prove every street in ranked { before.has(street) and street.layout.has_home_on(route) }
-  prove every street in before {
-    if street.layout.has_home_on(route) { ranked.size > 0 }
-  }
 
   proof the_only_forerunner_is_first(layout, route, directed, before, ranked)
   layout

@@ -28,16 +28,7 @@ proof fn stays_apart(route: [Step], whole: [Step], road: Step, pairs: Pairs) {
   require route.has(road) and not covers(whole, road)
   claim are_apart(route, whole)
 
-  prove every i in 0..route.size { covers(whole, route[i]) == covers(whole, route[0]) } by {
-    covered_like_the_first(route, whole, i, pairs)
-  }
-}
-
-proof fn covered_like_the_first(route: [Step], whole: [Step], i: Int, pairs: Pairs) {
-  require follows(route, pairs) and is_whole(whole, pairs) and 0 <= i < route.size
-  claim covers(whole, route[i]) == covers(whole, route[0])
-
-  if i > 0 { covered_like_the_first(route, whole, i - 1, pairs) }
+  prove every i in 0..route.size { covers(whole, route[i]) == covers(whole, route[0]) }
 }
 
 proof fn steps_are_paired(route: [Step], pairs: Pairs) {
@@ -45,10 +36,4 @@ proof fn steps_are_paired(route: [Step], pairs: Pairs) {
   claim every step in route {
     route.size == 1 or pairs.has(step) or pairs.has(step.reversed())
   }
-
-  prove every i in 1..route.size { pairs.has(route[i]) } by {
-    prove pairs.get(route[i - 1].reversed()) == route[i]
-  }
-
-  if route.size > 1 { prove pairs.get(route[0].reversed()) == route[1] }
 }

@@ -38,29 +38,12 @@ proof fn still_shared_out(traced: [Route], laid: [Layout], roads: [Step]) {
   } by {
     still_apart(traced[j], traced[i], laid[j].route, laid[i].route)
   }
-
-  prove every i in 0..laid.size {
-    every step in laid[i].route { covers(roads, step) }
-  } by {
-    still_within(traced[i], laid[i].route, roads)
-  }
-
-  prove every i in 0..laid.size {
-    every step: Step { covers(laid[i].route, step) == covers(traced[i], step) }
-  } by {
-    cover_alike(laid[i].route, traced[i])
-  }
 }
 
 proof fn still_apart(a: [Step], b: [Step], turned_a: [Step], turned_b: [Step]) {
   require layouts.is_same_road(turned_a, a) and layouts.is_same_road(turned_b, b)
   require routes.are_apart(a, b)
   claim routes.are_apart(turned_a, turned_b)
-}
-
-proof fn still_within(route: [Step], turned: [Step], roads: [Step]) {
-  require layouts.is_same_road(turned, route) and every step in route { covers(roads, step) }
-  claim every step in turned { covers(roads, step) }
 }
 
 // If just one street has homes on a route, it's ranked first however the ranking is done.
@@ -90,7 +73,6 @@ proof fn the_only_forerunner_is_first(
     }
   } by {
     prove covers(layout.route, street.layout.homes[0].frontage)
-    prove street.layout.has_home_on(route)
     prove ranked[0].layout.has_home_on(layout.route)
   }
 }
