@@ -18,6 +18,16 @@ test "the sample's streets are lettered, and its busy corners have crossings" {
   expect tab.count(css(".zebra")) == 7
 }
 
+test "names, stripes and the margin's references are drawn where they belong" {
+  tab = open_tab("/")
+  expect tab.attribute(css("textPath", text: "Pond Close"), "href") == "#baseline-4"
+  expect tab.attribute(css("#baseline-4"), "d")?.starts_with("M176 580L") == true
+  expect tab.count(css(".zebra[transform='translate(340 402) rotate(90)']")) == 1
+  expect tab.texts(css(".reference[y='-13']")).join("") == "ABCDEFG"
+  expect tab.texts(css(".reference[x='-13']")).join("") == "12345"
+  expect tab.texts(css(".reference[x='240']")) == ["B", "B"]
+}
+
 test "the sample offers a blank map, and only the sample does" {
   tab = open_tab("/")
   tab.click("Blank map")

@@ -1,6 +1,6 @@
 import test_tabs { css, open_tab }
 
-import ../hands { draw, lettered }
+import ../hands { blank_map, draw, lettered }
 
 with test_tabs
 
@@ -13,6 +13,26 @@ test "looking at a house gives its street's story and doors, in order" {
   expect tab.texts(css(".formerly")) == ["Formerly Austen Close, Austen Crescent."]
   expect tab.texts(css(".odd li")).join(" ") == "7 9 11 13 15 17 19 21 23 25"
   expect tab.texts(css(".even li")).join(" ") == "6 18 20"
+}
+
+test "a street that's extended backward keeps its numbers, and lists its letters among them" {
+  tab = blank_map()
+  draw(tab, "Road", [(5, 5), (9, 5)])
+  draw(tab, "House", [(5, 4), (6, 4)])
+  draw(tab, "Road", [(5, 5), (2, 5)])
+  draw(tab, "House", [(4, 4), (3, 4)])
+  draw(tab, "Look", [(7, 5)])
+  expect tab.texts(css(".odd li")) == ["1", "1A", "1B", "3"]
+}
+
+test "the card of a street that's undone doesn't come back for the next street" {
+  tab = blank_map()
+  draw(tab, "Road", [(5, 5), (9, 5)])
+  tab.click("Lovelace Road")
+  expect tab.count(css(".nameplate")) == 1
+  tab.click("Undo")
+  draw(tab, "Road", [(5, 8), (9, 8)])
+  expect tab.count(css(".nameplate")) == 0
 }
 
 test "a street can be given any name but another's, and handed back" {
