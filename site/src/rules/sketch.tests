@@ -19,3 +19,9 @@ pub fn built(changes: [Change]) -> Town {
   for change in changes { town = town.after(change) }
   town
 }
+
+// The numbers on the doors along a line, with "?" for a plot that has none.
+pub fn doors(town: Town, corners: [(Int, Int)]) -> Text {
+  addresses = town.addresses()
+  tiles(corners).map(plot => addresses.get(plot)?.home.number.text() else "?").join(" ")
+}

@@ -47,6 +47,21 @@ test "a saved town in which two streets share a name is put right" {
   expect lettered(tab) == ["Lovelace Road", "1st Road"]
 }
 
+// This was saved before corner houses had addresses, so the one at (15, 4) is waiting.
+const old_bend: [u8] = embed "../old_saves/bend.json"
+
+test "an old save keeps its numbers, and its corner house gets one when it's opened" {
+  tab = open_tab("/")
+  tab.store(:local, "town", old_bend.utf8_lossy())
+  tab.reload()
+  expect tab.texts(css(".house")).join(" ") == "1 3 5 7 9 9A 11 13 15 17 19"
+
+  draw(tab, "Road", [(14, 5), (14, 1)])
+  tab.reload()
+  expect tab.texts(css(".house")).join(" ") == "1 3 5 7 9 9A 11 13 15 17 19"
+  expect lettered(tab).size == 2
+}
+
 test "the page says when a saved town can't be read" {
   tab = open_tab("/")
   tab.store(:local, "town", "scribble")

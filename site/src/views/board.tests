@@ -86,3 +86,25 @@ test "a garden path leads to the house's own street, and a road over water has a
   expect tab.attribute(css(".garden-paths"), "d") == "M100 180L100 220"
   expect tab.attribute(css(".bridges"), "d") == "M220 220L194 220M220 220L246 220"
 }
+
+test "a corner house is counted as a home in the census, the index and its street's card" {
+  tab = blank_map()
+  draw(tab, "Road", [(10, 5), (14, 5), (14, 9)])
+  draw(tab, "House", [(10, 4), (15, 4), (15, 9)])
+  expect tab.texts(css(".house")).join(" ") == "1 3 5 7 9 11 13 15 17 19 21"
+  expect tab.texts(css(".census")) == ["1 street · 11 addresses · 0 busy corners"]
+  expect tab.texts(css(".index td")) == ["Lovelace Terrace", "C2–D3", "11"]
+  draw(tab, "Look", [(15, 4)])
+  expect tab.texts(css(".odd li")).join(" ") == "1 3 5 7 9 11 13 15 17 19 21"
+}
+
+test "a corner house's path leads to the bend, and then to the road that goes straight on" {
+  tab = blank_map()
+  draw(tab, "Road", [(10, 5), (14, 5), (14, 9)])
+  draw(tab, "House", [(15, 4)])
+  expect door(tab, 15, 4) == "11"
+  expect tab.attribute(css(".garden-paths"), "d") == "M620 180L580 220"
+  draw(tab, "Road", [(14, 5), (18, 5)])
+  expect door(tab, 15, 4) == "11" and not tab.is_visible(css("dialog"))
+  expect tab.attribute(css(".garden-paths"), "d") == "M620 180L620 220"
+}

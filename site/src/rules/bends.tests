@@ -1,0 +1,53 @@
+// Houses round a bend, and what becomes of them when the roads change.
+import ./sketch { at, built, doors, houses, road, tiles }
+
+const bend = road([(10, 5), (14, 5), (14, 9)])
+const outside: List<(Int, Int)> = [(10, 4), (15, 4), (15, 9)]
+
+test "a corner house takes the number between its neighbors'" {
+  town = built([bend, houses(outside)])
+  expect doors(town, outside) == "1 3 5 7 9 11 13 15 17 19 21"
+}
+
+test "a right angle between two slanting roads has a corner too" {
+  town = built([road([(2, 2), (5, 5), (8, 2)]), houses([(2, 3), (5, 6), (8, 3)])])
+  expect doors(town, [(2, 3), (5, 6), (8, 3)]) == "2 4 6 8 10 12 14"
+}
+
+test "houses beyond a dead end wait, until the road turns and leaves one on its corner" {
+  town = built([bend, houses([(13, 10), (15, 10)])])
+  expect doors(town, [(13, 10), (15, 10)]) == "? ? ?"
+  expect town.after(road([(14, 9), (18, 9)])).waiting_count() == 0
+}
+
+test "a corner house keeps its number whichever way a new road straightens the bend" {
+  for end in [(18, 5), (17, 8), (14, 1), (11, 2)] {
+    town = built([bend, houses([(15, 4)]), road([(14, 5), end])])
+    expect doors(town, [(15, 4)]) == "11"
+    expect town.street_at(at(15, 4))?.id == town.street_at(at(end.0, end.1))?.id
+  }
+}
+
+test "a corner house waits again if either leg of its bend is dug up" {
+  for leg in [(13, 5), (14, 6)] {
+    expect built([bend, houses([(15, 4)]), :clear(tiles([leg]))]).waiting_count() == 1
+  }
+}
+
+test "a home keeps its number when erasing leaves it on a corner" {
+  town = built([
+    road([(14, 5), (18, 5)]),
+    houses([(15, 4)]),
+    road([(14, 5), (10, 5)]),
+    road([(14, 5), (14, 9)]),
+  ])
+  expect doors(town, [(15, 4)]) == "3"
+  expect doors(town.after(:clear(tiles([(15, 5)]))), [(15, 4)]) == "3"
+}
+
+test "a corner house goes to a road that's nearer than the bend, but not to a set-back row" {
+  beside = built([bend, road([(10, 3), (18, 3)]), houses([(15, 4)])])
+  expect beside.street_at(at(15, 4))?.id == 2
+  set_back = built([road([(14, 1), (18, 5)]), bend, houses([(15, 4)])])
+  expect set_back.street_at(at(15, 4))?.id == 2
+}
