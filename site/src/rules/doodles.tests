@@ -22,10 +22,11 @@ fn doodle<E>(seed: u16, check: fn(Town, Change, Town) fails E) fails E | town.Re
       corners.push(nearby[rng.below(nearby.size)])
     }
 
-    change: Change = match rng.below(9) {
+    change: Change = match rng.below(10) {
       0..=4 => :pave(grid.line(corners))
       5 | 6 => :place(:house, grid.line(corners))
       7 => :place([Piece.water, :trees, :landmark(:mill)][rng.below(3)], corners)
+      8 => :place(:house, before.streets.flat_map(street => outside_corners(street.layout.route)))
       else => :clear(corners)
     }
 
@@ -65,15 +66,43 @@ test "a street goes through every junction by a straightest pair" (seed: u16) {
   })
 }
 
-test "a house has one address if a road runs past it, and none otherwise" (seed: u16) {
+test "a house has one address if a road runs past it or round it, and none otherwise" (seed: u16) {
   doodle(seed, (_, _, after) => {
     numbered = after.streets.flat_map(street => street.layout.homes.map(home => home.plot))
     expect numbered.all(plot => after.land.pieces.get(plot) == :house)
+    corners = after.streets.flat_map(street => outside_corners(street.layout.route))
     for plot in after.land.tiles_with(:house) {
-      is_served = after.land.roads.any(road => is_abreast(road, plot))
+      is_served = corners.has(plot) or after.land.roads.any(road => is_abreast(road, plot))
       expect numbered.count(other => other == plot) == if is_served { 1 } else { 0 }
     }
   })
+}
+
+test "a home faces a road that runs past it, or else is on a corner of its own street" (seed: u16) {
+  doodle(seed, (_, _, after) => {
+    for street in after.streets {
+      corners = outside_corners(street.layout.route)
+      for home in street.layout.homes {
+        expect is_abreast(home.frontage, home.plot) or corners.has(home.plot)
+      }
+    }
+  })
+}
+
+// Seen from a bend, its outside corner is three eighths of a circle away from both of its legs.
+fn outside_corners(route: [Step]) -> List<Tile> {
+  var found = List<Tile>()
+  for i, step in route {
+    next = route[(i + 1) % route.size]
+    if step.to != next.from { continue }
+    found.extend(
+      step.to.neighbors().filter(
+        plot => [step.from, next.to].all(leg => -0.8 < sharpness(leg, step.to, plot) < -0.6)
+      )
+    )
+  }
+
+  found
 }
 
 fn is_abreast(road: Step, plot: Tile) -> Bool {
