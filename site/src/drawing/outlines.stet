@@ -92,7 +92,8 @@ pub fn house_center(plot: Tile, home: Home?) -> Point {
   front.toward(center(plot), max(front.distance(center(plot)), least_setback))
 }
 
+// A corner house's gate is at the bend, where its frontage ends.
 fn gate(home: Home) -> Point {
-  share = F64(homes.gate(home.frontage, home.plot)) / 2.0
+  share = F64(homes.along(home.frontage, home.plot).clamp(0, 2)) / 2.0
   center(home.frontage.from).mix(center(home.frontage.to), share)
 }

@@ -2,6 +2,7 @@
 import json { Json }
 
 import ./grid { Step, Tile }
+import ./junctions
 
 // 0 is no letter, and 1 is A.
 pub type Suffix = Int where 0 <= it <= 26
@@ -15,18 +16,20 @@ pub fn Number.text(self) -> Text {
 }
 
 // `frontage` points the way that the street runs. Odd numbers are on its left, and even numbers are
-// on its right.
+// on its right. A corner house faces one of the two legs of its bend.
 pub type Home { pub readonly plot: Tile, pub readonly frontage: Step, pub readonly number: Number }
-  claim runs_past(@frontage, @plot)
+  claim borders(@frontage, @plot)
   claim @number.is_odd() == is_on_left(@frontage, @plot)
 
 pub Home is Json
 
 pub fn Home.new(plot: Tile, frontage: Step, number: Number) -> Home {
-  proved require runs_past(frontage, plot) and number.is_odd() == is_on_left(frontage, plot)
+  proved require borders(frontage, plot) and number.is_odd() == is_on_left(frontage, plot)
 
   Home { plot, frontage, number }
 }
+
+pub fn Home.is_on_corner(self) -> Bool { not runs_past(@frontage, @plot) }
 
 // These measure a plot from the start of a step, in units of which the step has `length`.
 fn length(step: Step) -> Int {
@@ -49,14 +52,50 @@ pub fn runs_past(step: Step, plot: Tile) -> Bool {
   0 <= ahead(step, plot) <= length(step) and 0 < rightward(step, plot).abs() <= length(step)
 }
 
-// Where the garden path meets the road, in halves of the step.
-pub fn gate(frontage: Step, plot: Tile) -> Int { 2 * ahead(frontage, plot) / length(frontage) }
+// The step runs past the plot, or else a right-angle bend at one of its ends would have the plot on
+// its outside corner.
+pub fn borders(step: Step, plot: Tile) -> Bool {
+  runs_past(step, plot)
+    or (-1 <= ahead(step, plot) <= length(step) + 1 and rightward(step, plot).abs() == 1)
+}
 
-// The nearest of these segments that runs past the plot. A tie goes to the first.
+// How far along the step a plot lies, in halves of the step. A corner is before 0 or after 2.
+pub fn along(frontage: Step, plot: Tile) -> Int { 2 * ahead(frontage, plot) / length(frontage) }
+
+// The step that a house on the plot would face, in the street that `step` belongs to. If the plot
+// is just off one end, that depends on where the street goes from there: on past the plot, round
+// it, or neither.
+pub fn frontage_by(step: Step, plot: Tile, roads: [Step]) -> Step? {
+  claim if runs_past(step, plot) { result == step }
+  claim if result is not none { borders(step, plot) }
+
+  if runs_past(step, plot) { return step }
+  if not borders(step, plot) { return none }
+  adjoining = if ahead(step, plot) > 0 {
+    try junctions.onward(step, roads)
+  } else {
+    (try junctions.onward(step.reversed(), roads)).reversed()
+  }
+
+  if is_on_left(adjoining, plot) != is_on_left(step, plot) { return none }
+  if runs_past(adjoining, plot) { adjoining } else { step }
+}
+
+// The nearest of these segments that runs past the plot or round it. A tie goes to the first.
 pub fn nearest_frontage(roads: [Step], plot: Tile) -> Step? {
-  claim if result is some(road) { roads.has(road) and runs_past(road, plot) }
-  claim (result is none) == every road in roads { not runs_past(road, plot) }
+  claim if result is some(road) { roads.has(road) and frontage_by(road, plot, roads) == road }
+  claim (result is none) == every road in roads { frontage_by(road, plot, roads) != road }
 
-  passing = roads.filter(road => runs_past(road, plot))
-  passing.min_by(road => 2 * rightward(road, plot).pow(2) / length(road))
+  serving = roads.filter(road => frontage_by(road, plot, roads) == road)
+  serving.min_by(road => Int(standing(road, plot)))
+}
+
+// Where a plot stands, from the nearest to its road to the farthest. A slanting road cuts the
+// corners of the plots that share a side with its tiles, and has a set-back row between them.
+pub type Standing = against_slant | beside | on_corner | set_back
+
+pub fn standing(frontage: Step, plot: Tile) -> Standing {
+  if not runs_past(frontage, plot) { return :on_corner }
+  if not frontage.is_diagonal() { return :beside }
+  if ahead(frontage, plot) == 1 { :against_slant } else { :set_back }
 }

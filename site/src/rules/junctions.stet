@@ -95,3 +95,9 @@ pub fn pair_up(arms: [Step]) -> Pairs {
 
   pairs
 }
+
+// The step that a street takes after this one, unless it ends there.
+pub fn onward(step: Step, roads: [Step]) -> Step? {
+  meeting = roads.filter(road => road.from == step.to or road.to == step.to)
+  pair_up(arms_of(meeting)).get(step.reversed())
+}

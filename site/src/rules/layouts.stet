@@ -3,7 +3,7 @@ import json { Json }
 
 import ./grid { Step, Tile }
 import ./ground { Ground }
-import ./homes { Home, is_on_left, runs_past }
+import ./homes { Home, borders, frontage_by, is_on_left }
 import ./numbering
 import ./routes { Route, covers }
 
@@ -40,6 +40,33 @@ pub spec fn is_same_road(a: [Step], b: [Step]) -> Bool {
 
 pub fn Layout.has_home_on(self, route: [Step]) -> Bool {
   @homes.any(home => covers(route, home.frontage))
+}
+
+// A corner house counts as being on both legs of its bend, since it may go with either.
+pub spec fn has_home_by(layout: Layout, route: [Step]) -> Bool {
+  any home in layout.homes {
+    any step in layout.route {
+      covers(route, step)
+        and (step == home.frontage or (home.is_on_corner() and borders(step, home.plot)))
+    }
+  }
+}
+
+// The two have the same plot and number. Only a corner house may have come to face another step.
+pub spec fn is_same_home(was: Home, now: Home) -> Bool {
+  now == was or (was.is_on_corner() and now.plot == was.plot and now.number == was.number)
+}
+
+pub spec fn keeps_homes(layout: Layout, earlier: Layout) -> Bool {
+  every was in earlier.homes {
+    any now in layout.homes { is_same_home(was, now) }
+  }
+}
+
+pub spec fn is_refacing(layout: Layout, earlier: Layout) -> Bool {
+  layout.route == earlier.route
+    and layout.homes.size == earlier.homes.size
+    and every i in 0..earlier.homes.size { is_same_home(earlier.homes[i], layout.homes[i]) }
 }
 
 // Lays out a route that takes over from some earlier ones. It runs the way that suits the first of
@@ -113,24 +140,52 @@ pub fn Layout.welcoming(self, applicants: [Applicant]) -> Layout {
 fn Layout.number(edit self, plot: Tile, frontage: Step) {
   claim @route == old @route and every home in old @homes { @homes.has(home) }
 
-  if @route.has(frontage) and runs_past(frontage, plot) {
+  if @route.has(frontage) and borders(frontage, plot) {
     @homes.push(numbering.new_home(plot, frontage, @route, @homes))
   }
 }
 
 // A gate is often where two segments meet. If one has been dug up, the home now faces the other.
+// A home that has nothing left to face is left out.
 pub fn Layout.refaced(self, land: Ground) -> Layout {
-  standing = @route.filter(step => land.are_joined(step.from, step.to))
   var layout = Layout(@route)
   for home in @homes {
     if land.pieces.get(home.plot) != :house { continue }
-    if standing.has(home.frontage) {
-      layout.keep(home)
-    } else if homes.nearest_frontage(standing, home.plot) is some(step)
-        and is_on_left(step, home.plot) == home.number.is_odd() {
-      layout.keep(Home(home.plot, step, home.number))
-    }
+    layout.keep(facing_its_road(home, @route, land) else continue)
   }
 
   layout
+}
+
+// A new road can straighten a bend, and so part its two legs. The corner house then goes with the
+// leg whose street carries on past it, and faces the new road once that's in its route.
+pub fn Layout.with_corners_refaced(self, land: Ground) -> Layout {
+  claim is_refacing(result, self)
+
+  refaced = @homes.map(home => if home.is_on_corner() {
+    facing_its_road(home, @route, land) else home
+  } else {
+    home
+  })
+
+  Layout { route: @route, homes: refaced }
+}
+
+fn facing_its_road(home: Home, route: [Step], land: Ground) -> Home? {
+  claim if result is some(now) {
+    now.plot == home.plot and now.number == home.number and (now == home or route.has(now.frontage))
+  }
+
+  (plot, frontage) = (home.plot, home.frontage)
+  if land.are_joined(frontage.from, frontage.to)
+      and frontage_by(frontage, plot, land.roads) == frontage {
+    return home
+  }
+
+  choices = route.filter(
+    step => frontage_by(step, plot, land.roads) is not none
+      and is_on_left(step, plot) == home.number.is_odd()
+      and land.are_joined(step.from, step.to)
+  )
+  Home(plot, try choices.min_by(step => Int(homes.standing(step, plot))), home.number)
 }

@@ -1,9 +1,9 @@
 // Finds a number for a new home, without disturbing its neighbors.
 import ./grid { Step, Tile }
-import ./homes { Home, Number, gate, is_on_left }
+import ./homes { Home, Number, along, is_on_left }
 
 pub fn new_home(plot: Tile, frontage: Step, route: [Step], neighbors: [Home]) -> Home {
-  proved require homes.runs_past(frontage, plot)
+  proved require homes.borders(frontage, plot)
   claim result.plot == plot and result.frontage == frontage
   claim every neighbor in neighbors { neighbor.number != result.number }
 
@@ -25,10 +25,17 @@ pub fn new_home(plot: Tile, frontage: Step, route: [Step], neighbors: [Home]) ->
 // Numbers come in pairs that face each other. Pair 0 is 1 and 2, pair 1 is 3 and 4, and so on.
 data Door { position: Int, pair: Int, is_odd: Bool }
 
-// How far along the route a plot's gate is, in half steps.
+// How far along the route a plot is, in half steps.
 fn position(route: [Step], frontage: Step, plot: Tile) -> Int {
   step = route.find(frontage) else panic("a home faces a step of its own street")
-  2 * step + gate(frontage, plot)
+  var start = 0
+  for i in 0..step { start += stride(route[i], route[i + 1]) }
+  start + along(frontage, plot)
+}
+
+// How far it is from the start of one step to the start of the next, round the outside of any bend.
+fn stride(step: Step, next: Step) -> Int {
+  if step.turn_to(next).abs() != 2 { 2 } else if step.is_diagonal() { 4 } else { 6 }
 }
 
 // Each step of the street has a pair of its own, so numbers are saved for the empty plots. Where

@@ -43,15 +43,14 @@ pub spec fn have_different_names(streets: [Street]) -> Bool {
 
 // `route` has all of this street, and no other street's homes.
 pub spec fn only_extends(route: [Step], street: Street, all: [Street]) -> Bool {
-  layouts.extends(route, street.layout.route)
-    and every other in all { other == street or not other.layout.has_home_on(route) }
+  layouts.extends(route, street.layout.route) and every other in all {
+    other == street or not layouts.has_home_by(other.layout, route)
+  }
 }
 
-// A street that has grown, or hasn't changed, has all its homes just as they were.
+// A street that has grown, or hasn't changed, has all its homes with the numbers that they had.
 pub spec fn keeps_numbers(layout: Layout, before: [Street]) -> Bool {
   every street in before {
-    if only_extends(layout.route, street, before) {
-      every home in street.layout.homes { layout.homes.has(home) }
-    }
+    if only_extends(layout.route, street, before) { layouts.keeps_homes(layout, street.layout) }
   }
 }

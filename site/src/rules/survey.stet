@@ -17,8 +17,14 @@ pub fn survey(land: Ground, before: [Street], origin: Tile?, first_id: Int) -> L
   claim streets.have_different_names(result)
   claim every street in result { streets.keeps_numbers(street.layout, before) }
 
-  laid = lay_out_all(land, before, origin)
-  forebears = match_up(laid, before, origin)
+  refaced =
+    before.map(street => Street { ..street, layout: street.layout.with_corners_refaced(land) })
+  laid = lay_out_all(land, refaced, origin)
+  prove every layout in laid { streets.keeps_numbers(layout, before) } by {
+    keeps_numbers_from_before_refacing(layout, before, refaced)
+  }
+
+  forebears = match_up(laid, refaced, origin)
   river = namesakes.river_tiles(land)
   given = names.name_all(List.filled_by(laid.size, i => Brief {
     kind: kinds.kind_of(laid[i].route, laid[i].homes, land),
@@ -49,10 +55,11 @@ fn lay_out_all(land: Ground, before: [Street], origin: Tile?) -> List<Layout> {
   traced = routes.trace(land.roads)
   inherited = traced.map(route => lay_out(route, land, before, origin))
   waiting = applicants(land, inherited)
-  laid = inherited.map(layout => layout.welcoming(waiting))
+  refaced = inherited.map(layout => layout.with_corners_refaced(land))
+  laid = refaced.map(layout => layout.welcoming(waiting))
   proof still_shared_out(traced, laid, land.roads)
   prove every i in 0..laid.size { streets.keeps_numbers(laid[i], before) } by {
-    still_keeps_numbers(inherited[i], laid[i], before)
+    still_keeps_numbers(inherited[i], refaced[i], laid[i], before)
   }
 
   laid
@@ -97,7 +104,7 @@ fn precedence(street: Street, route: [Step], origin: Tile?) -> (Bool, Int, Int, 
   (home_count == 0, -nearness, -home_count, -shared)
 }
 
-// The houses that have no number, but have a road running past.
+// The houses that have no number, but have a road running past or round them.
 fn applicants(land: Ground, laid: [Layout]) -> List<Applicant> {
   numbered = Set.of(laid.flat_map(layout => layout.homes.map(home => home.plot)))
   land.tiles_with(:house)

@@ -157,7 +157,7 @@ pub fn Town.addresses(self) -> Map<Tile, Address> {
   found
 }
 
-// How many houses have no road running past, and so no address.
+// How many houses have no road running past or round them, and so no address.
 pub fn Town.waiting_count(self) -> Int { @land.tiles_with(:house).size - @addresses().size }
 
 pub data Renumbering { was: Address, now: Address }

@@ -115,5 +115,5 @@ test "a road that would swap its own street's sides is refused, with the reason"
   draw(tab, "House", [(3, 8)])
   draw(tab, "Road", [(4, 9), (8, 9), (8, 5), (4, 5)])
   expect tab.has_text(css(".toast"), "would turn Lovelace Road back on itself")
-  expect door(tab, 3, 8) == "14" and lettered(tab) == ["Lovelace Road"]
+  expect door(tab, 3, 8) == "18" and lettered(tab) == ["Lovelace Road"]
 }

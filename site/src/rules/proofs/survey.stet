@@ -77,8 +77,36 @@ proof fn the_only_forerunner_is_first(
   }
 }
 
-proof fn still_keeps_numbers(layout: Layout, fuller: Layout, before: [Street]) {
-  require streets.keeps_numbers(layout, before)
-  require fuller.route == layout.route and every home in layout.homes { fuller.homes.has(home) }
+proof fn still_keeps_numbers(layout: Layout, refaced: Layout, fuller: Layout, before: [Street]) {
+  require streets.keeps_numbers(layout, before) and layouts.is_refacing(refaced, layout)
+  require fuller.route == refaced.route and every home in refaced.homes { fuller.homes.has(home) }
   claim streets.keeps_numbers(fuller, before)
+
+  prove layouts.keeps_homes(fuller, layout)
+}
+
+// Refacing can't bring a home onto a route that it wasn't already by.
+proof fn keeps_numbers_from_before_refacing(layout: Layout, before: [Street], refaced: [Street]) {
+  require refaced.size == before.size
+  require every i in 0..before.size { layouts.is_refacing(refaced[i].layout, before[i].layout) }
+  require every i in 0..before.size {
+    every j in 0..before.size {
+      if before[i] == before[j] { refaced[i] == refaced[j] }
+    }
+  }
+
+  require streets.keeps_numbers(layout, refaced)
+  claim streets.keeps_numbers(layout, before)
+
+  prove every i in 0..before.size {
+    if layouts.has_home_by(refaced[i].layout, layout.route) {
+      layouts.has_home_by(before[i].layout, layout.route)
+    }
+  }
+
+  prove every i in 0..before.size {
+    if streets.only_extends(layout.route, before[i], before) {
+      streets.only_extends(layout.route, refaced[i], refaced)
+    }
+  }
 }
