@@ -51,3 +51,16 @@ test "a corner house goes to a road that's nearer than the bend, but not to a se
   set_back = built([road([(14, 1), (18, 5)]), bend, houses([(15, 4)])])
   expect set_back.street_at(at(15, 4))?.id == 2
 }
+
+test "a corner house that loses its number in a join goes to its nearest road, like any other" {
+  town = built([
+    bend,
+    houses([(15, 4)]),
+    road([(12, 3), (18, 3)]),
+    road([(14, 16), (14, 12)]),
+    houses([(13, 16)]),
+  ])
+  moves = town.renumberings(town.after(road([(14, 12), (14, 9)])))
+  expect moves.map(move => "{move.was.text()} to {move.now.text()}")
+    == ["11 Lovelace Road to 8 Brunel Road"]
+}

@@ -5,6 +5,7 @@ import random
 
 import ./grid { Step, Tile }
 import ./ground { Piece }
+import ./routes { covers }
 import ./sketch { at }
 import ./town { Change, Town }
 
@@ -137,8 +138,17 @@ test "new road only renumbers homes by joining them to another street's homes" (
       now = later[plot]
       if now.home.number == was.home.number { continue }
       expect change is :pave(_) and now.street != was.street
+
+      // A home that loses its number goes to its nearest road, so look at the road that it had.
+      had = before.streets
+        .flat_map(street => street.layout.route)
+        .filter(
+          step => step == was.home.frontage or outside_corners([was.home.frontage, step]).has(plot)
+        )
+      heirs = after.streets.filter(street => had.any(step => covers(street.layout.route, step)))
       expect earlier.any(
-        (other, neighbor) => neighbor.street != was.street and later[other].street == now.street
+        (other, neighbor) => neighbor.street != was.street
+          and heirs.any(heir => heir.id == later[other].street)
       )
     }
   })
