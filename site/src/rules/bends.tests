@@ -1,5 +1,8 @@
 // Houses round a bend, and what becomes of them when the roads change.
+import json
+
 import ./sketch { at, built, doors, houses, road, tiles }
+import ./town { SavedTown }
 
 const bend = road([(10, 5), (14, 5), (14, 9)])
 const outside: List<(Int, Int)> = [(10, 4), (15, 4), (15, 9)]
@@ -63,4 +66,14 @@ test "a corner house that loses its number in a join goes to its nearest road, l
   moves = town.renumberings(town.after(road([(14, 12), (14, 9)])))
   expect moves.map(move => "{move.was.text()} to {move.now.text()}")
     == ["11 Lovelace Road to 8 Brunel Road"]
+}
+
+// This was saved before corner houses had addresses. It has 15 homes, and three corners waiting.
+const old_square: [u8] = embed "../old_saves/square.json"
+
+test "if its corner houses earn an old save's street a new name, the gazette says so, once" {
+  opened = json.decode<SavedTown>(old_square).restored()
+  expect opened.notices.map(notice => "{notice.day}: {notice.event.headline()}")
+    == ["1: Lovelace Square is opened.", "4: Lovelace Square is renamed High Square."]
+  expect opened.saved().restored() == opened
 }

@@ -60,11 +60,14 @@ pub fn Town.saved(self) -> SavedTown {
   }
 }
 
-// Surveying it again leaves a sound town as it was, and puts right one that was edited by hand.
+// Surveying it again leaves a sound town as it was, and puts right one that was edited by hand. An
+// older save may have corner houses waiting, and as homes they can earn their street a new name.
 pub fn SavedTown.restored(self) -> Town {
   found = survey.survey(@land, @streets, none, @next_id)
   next_id = @next_id + found.count(street => street.id >= @next_id)
-  Town { name: @name, land: @land, streets: found, notices: @notices, day: @day, next_id }
+  news = gazette.notices(@day + 1, @streets, found)
+  day = if news.is_empty() { @day } else { @day + 1 }
+  Town { name: @name, land: @land, streets: found, notices: @notices + news, day, next_id }
 }
 
 pub fn Town.new(name: Str) -> Town { Town { name } }
