@@ -77,3 +77,49 @@ test "if its corner houses earn an old save's street a new name, the gazette say
     == ["1: Lovelace Square is opened.", "4: Lovelace Square is renamed High Square."]
   expect opened.saved().restored() == opened
 }
+
+test "houses that are dragged backward round a bend get the same numbers" {
+  town = built([bend, houses(outside.reversed())])
+  expect doors(town, outside) == "1 3 5 7 9 11 13 15 17 19 21"
+}
+
+test "a crescent saves a number for each plot round its outside" {
+  crescent = road([(3, 10), (3, 8), (5, 6), (8, 6), (10, 8), (10, 10)])
+  row: List<(Int, Int)> = [(2, 10), (2, 8), (5, 5), (8, 5), (11, 8), (11, 10)]
+  town = built([crescent, houses(each(row, row.reversed()))])
+  expect doors(town, row) == "1 3 5 7 9 11 13 15 17 19 21 23 25 27"
+}
+
+test "a square's numbers go once round it, from 1" {
+  town = built([
+    road([(3, 3), (7, 3), (7, 7), (3, 7), (3, 3)]),
+    houses([(3, 2), (8, 2), (8, 8), (2, 8), (2, 2)]),
+  ])
+  expect doors(town, [(4, 2), (8, 2), (8, 8), (2, 8), (2, 2), (3, 2)])
+    == "1 3 5 7 9 11 13 15 17 19 21 23 25 27 29 31 33 35 37 39 41 43 45 47"
+}
+
+test "a street that's extended into a ring has plain numbers for its new side" {
+  town = built([
+    road([(3, 3), (7, 3), (7, 7), (3, 7)]),
+    houses([(3, 2), (5, 2)]),
+    road([(3, 7), (3, 3)]),
+    houses([(2, 2), (2, 8)]),
+  ])
+  expect doors(town, [(2, 8), (2, 2), (5, 2)]) == "35 37 39 41 43 45 47 1 3 5"
+}
+
+test "an old save's ring keeps its numbers, and still has those that it saved below its lowest" {
+  town = json.decode<SavedTown>(old_square).restored().after(houses([(5, 2)]))
+  expect doors(town, [(3, 2), (8, 2), (8, 8), (2, 8), (2, 7)])
+    == "31 33 3 5 7 7A 9 11 13 15 17 17A 19 21 23 25 27 27A 29"
+}
+
+test "a set-back plot has a number saved if its street hooks round to share a side with it" {
+  hook = road([(5, 5), (7, 7), (8, 7), (9, 6), (9, 5), (8, 5)])
+
+  // The plot is in this older road's set-back row as well.
+  rival = road([(7, 3), (8, 4), (9, 3)])
+  town = built([rival, hook, houses([(6, 5), (7, 6), (7, 5)])])
+  expect doors(town, [(6, 5), (7, 5), (7, 6)]) == "1 3 5"
+}
