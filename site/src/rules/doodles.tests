@@ -5,6 +5,7 @@ import random
 
 import ./grid { Step, Tile }
 import ./ground { Piece }
+import ./homes { Home }
 import ./routes { covers }
 import ./sketch { at }
 import ./town { Change, Town }
@@ -110,6 +111,56 @@ fn is_abreast(road: Step, plot: Tile) -> Bool {
   min(plot.distance(road.from), plot.distance(road.to)) == 1
     and sharpness(plot, road.from, road.to) > -0.01
     and sharpness(plot, road.to, road.from) > -0.01
+}
+
+test "on finished roads, houses take plain, rising numbers, in any order" (seed: u16) {
+  var rng = random.new(seed)
+  var paved = Town("Doodle")
+  for _ in 0..=rng.below(3) { paved = paved.after(:pave(winding_road(edit rng))) }
+
+  var plots = paved.streets.flat_map(street => saved_plots(street.layout.route))
+  in_order = paved.after(:place(:house, plots))
+  for street in in_order.streets {
+    route = street.layout.route
+    passed = street.layout.homes.sorted_by(
+      home => (route.find(home.frontage) else panic("a home faces its own street"), progress(home))
+    )
+    expect passed.all(home => home.number.suffix == 0)
+    for _, side in passed.map(home => home.number.value).group_by(value => value % 2) {
+      // A ring has no first house, so its numbers may fall anywhere, but only once in a circuit.
+      falls = List.filled_by(side.size, i => side[i] > side[(i + 1) % side.size])
+      is_ring = route[0].from == route[route.size - 1].to
+      expect falls.count(fall => fall) <= 1 and (is_ring or side == side.sorted())
+    }
+  }
+
+  rng.shuffle(edit plots)
+  expect paved.after(:place(:house, plots)).addresses() == in_order.addresses()
+}
+
+// One in three comes back to where it began.
+fn winding_road(edit rng: random.Rng) -> List<Tile> {
+  var corners: List<Tile> = [at(3 + rng.below(patch), 3 + rng.below(patch))]
+  for i in 0..=rng.below(8) {
+    nearby = corners[i].within(3)
+    corners.push(nearby[rng.below(nearby.size)])
+  }
+
+  if rng.below(3) == 0 { corners.push(corners[0]) }
+  grid.line(corners)
+}
+
+// The plots that share a side with one of a street's tiles and that it runs past, and its corners.
+fn saved_plots(route: [Step]) -> List<Tile> {
+  touching = route
+    .flat_map(step => [step.from, step.to])
+    .flat_map(tile => tile.neighbors().filter(plot => plot.x == tile.x or plot.y == tile.y))
+  touching.filter(plot => route.any(step => is_abreast(step, plot))) + outside_corners(route)
+}
+
+// Of two homes that face the same step, the one that's passed later has more.
+fn progress(home: Home) -> Int {
+  home.frontage.dx() * home.plot.x + home.frontage.dy() * home.plot.y
 }
 
 test "someone who walks up a street has the odd numbers on their left" (seed: u16) {
