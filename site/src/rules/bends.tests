@@ -1,6 +1,7 @@
 // Houses round a bend, and what becomes of them when the roads change.
 import json
 
+import ./sample { sample_town }
 import ./sketch { at, built, doors, houses, road, tiles }
 import ./town { SavedTown }
 
@@ -97,6 +98,13 @@ test "a square's numbers go once round it, from 1" {
   ])
   expect doors(town, [(4, 2), (8, 2), (8, 8), (2, 8), (2, 2), (3, 2)])
     == "1 3 5 7 9 11 13 15 17 19 21 23 25 27 29 31 33 35 37 39 41 43 45 47"
+}
+
+test "the sample's Market Square has a number saved at each corner" {
+  corners = [at(19, 12), at(19, 18), at(12, 18), at(12, 12)]
+  addresses = sample_town.after(:place(:house, corners)).addresses()
+  expect corners.map(plot => addresses[plot].text())
+    == ["11 Market Square", "23 Market Square", "37 Market Square", "49 Market Square"]
 }
 
 test "a street that's extended into a ring has plain numbers for its new side" {

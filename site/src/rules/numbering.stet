@@ -1,6 +1,7 @@
 // Finds a number for a new home, without disturbing its neighbors.
 import ./grid { Step, Tile }
-import ./homes { Home, Number, along, is_on_left }
+import ./homes { Home, Number, is_on_left }
+import ./ruler { Ruler }
 
 pub fn new_home(plot: Tile, frontage: Step, route: [Step], neighbors: [Home]) -> Home {
   proved require homes.borders(frontage, plot)
@@ -8,13 +9,21 @@ pub fn new_home(plot: Tile, frontage: Step, route: [Step], neighbors: [Home]) ->
   claim every neighbor in neighbors { neighbor.number != result.number }
 
   is_odd = is_on_left(frontage, plot)
-  doors = neighbors.map(home => Door {
-    position: position(route, home.frontage, home.plot),
+  measure = Ruler(route)
+  var here = measure.position(frontage, plot)
+  var doors = neighbors.map(home => Door {
+    position: measure.position(home.frontage, home.plot),
     pair: (home.number.value - 1) / 2,
     is_odd: home.number.is_odd(),
   })
 
-  pair = pair_for(position(route, frontage, plot), is_odd, doors)
+  if measure.circuit is some(circuit) {
+    start = start_of_ring(doors, circuit)
+    here = (here - start).floor_mod(circuit)
+    for edit door in doors { door.position = (door.position - start).floor_mod(circuit) }
+  }
+
+  pair = pair_for(here, is_odd, doors)
 
   var number = Number { value: 2 * pair + if is_odd { 1 } else { 2 } }
   while neighbors.any(home => home.number == number) { number = next_on_its_side(number) }
@@ -25,20 +34,19 @@ pub fn new_home(plot: Tile, frontage: Step, route: [Step], neighbors: [Home]) ->
 // Numbers come in pairs that face each other. Pair 0 is 1 and 2, pair 1 is 3 and 4, and so on.
 data Door { position: Int, pair: Int, is_odd: Bool }
 
-// How far along the route a plot is, in half steps.
-fn position(route: [Step], frontage: Step, plot: Tile) -> Int {
-  step = route.find(frontage) else panic("a home faces a step of its own street")
-  var start = 0
-  for i in 0..step { start += stride(route[i], route[i + 1]) }
-  start + along(frontage, plot)
+// A ring has no ends, so it starts where its numbers drop. That's far enough back from the lowest
+// to leave room for number 1, but no farther than the highest.
+fn start_of_ring(doors: [Door], circuit: Int) -> Int {
+  var lap = doors.sorted_by(door => (door.position, door.pair))
+  first = lap.first() else return 0
+  lap.push(Door { ..first, position: first.position + circuit })
+  gaps = List.filled_by(doors.size, i => (lap[i], lap[i + 1]))
+  (highest, lowest) = gaps.max_by(((a, b)) => (a.pair - b.pair, b.position - a.position))
+    else panic("there's a gap after each door")
+  max(2 * (lowest.position / 2 - lowest.pair), highest.position + 1)
 }
 
-// How far it is from the start of one step to the start of the next, round the outside of any bend.
-fn stride(step: Step, next: Step) -> Int {
-  if step.turn_to(next).abs() != 2 { 2 } else if step.is_diagonal() { 4 } else { 6 }
-}
-
-// Each step of the street has a pair of its own, so numbers are saved for the empty plots. Where
+// Each plot along the street has a pair of its own, so numbers are saved for the empty ones. Where
 // there's none to spare, the home shares its neighbor's, and will be told apart by a letter.
 fn pair_for(here: Int, is_odd: Bool, doors: [Door]) -> Int {
   nearest = doors.min_by(door => (door.position - here).abs()) else return here / 2

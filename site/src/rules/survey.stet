@@ -7,6 +7,7 @@ import ./layouts { Applicant, Layout }
 import ./names { Brief }
 import ./namesakes
 import ./routes { Route, covers }
+import ./ruler
 import ./streets { Street }
 
 part proofs/survey
@@ -109,7 +110,15 @@ fn applicants(land: Ground, laid: [Layout]) -> List<Applicant> {
   numbered = Set.of(laid.flat_map(layout => layout.homes.map(home => home.plot)))
   land.tiles_with(:house)
     .filter(plot => not numbered.has(plot))
-    .filter_map(plot => Applicant { plot, road: try homes.nearest_frontage(land.roads, plot) })
+    .filter_map(plot => Applicant { plot, road: try road_for(plot, land, laid) })
+}
+
+// Of two set-back rows, one that has a number saved for the plot comes first.
+fn road_for(plot: Tile, land: Ground, laid: [Layout]) -> Step? {
+  nearest = try homes.nearest_frontage(land.roads, plot)
+  if homes.standing(nearest, plot) != :set_back { return nearest }
+  hooks = laid.flat_map(layout => ruler.hooks_of(layout.route))
+  hooks.first_where(hook => hook.plot == plot)?.step else nearest
 }
 
 // For each layout, the position of the old street that it carries on, or none if it's a new street.

@@ -1,0 +1,62 @@
+// Measures how far along a street each plot is, in halves of a plot.
+//
+// Each plot that the street saves a number for has an odd position, which no other such plot on its
+// side has. The set-back row is at the even positions between them. A bend is measured round its
+// outside, so the two sides stay in step, and the inside skips.
+import ./grid { Step, Tile }
+import ./homes { along, runs_past, standing }
+
+pub type Ruler {
+  // Where each step starts, before any room is made for hooks.
+  starts: Map<Step, Int>,
+  hooks: Set<Int>,
+  // How far it is round, if the street is a ring.
+  pub readonly circuit: Int?,
+}
+
+pub fn Ruler.new(route: [Step]) -> Ruler {
+  var starts = Map<Step, Int>()
+  var start = if route[0].is_diagonal() { 0 } else { 1 }
+  for i, step in route {
+    starts[step] = start
+    start += stride(step, route[(i + 1) % route.size])
+  }
+
+  hooks = Set.of(hooks_of(route).map(hook => starts[hook.step] + along(hook.step, hook.plot)))
+  is_ring = route[0].from == route[route.size - 1].to
+  circuit = start - starts[route[0]] + 2 * hooks.size
+  Ruler { starts, hooks, circuit: if is_ring { circuit } else { none } }
+}
+
+pub fn Ruler.position(self, frontage: Step, plot: Tile) -> Int {
+  place = @starts[frontage] + along(frontage, plot)
+  position = place + @hooks.count(hook => hook < place) + @hooks.count(hook => hook <= place)
+  if @circuit is some(circuit) { position.floor_mod(circuit) } else { position }
+}
+
+// How far it is from the start of one step to the start of the next.
+fn stride(step: Step, next: Step) -> Int {
+  match step.turn_to(next).abs() {
+    0 => 2
+    2 => if step.is_diagonal() { 4 } else { 6 }
+    else => 3
+  }
+}
+
+// A plot in a step's set-back row, which has a number saved all the same, since the street hooks
+// round and ends on a tile that shares a side with it.
+pub data Hook { plot: Tile, step: Step }
+
+pub fn hooks_of(route: [Step]) -> List<Hook> {
+  var found = List<Hook>()
+  for end in [route[0].from, route[route.size - 1].to] {
+    for plot in end.neighbors().filter(plot => plot.x == end.x or plot.y == end.y) {
+      passing = route.filter(step => runs_past(step, plot))
+      if passing.all(step => standing(step, plot) == :set_back) {
+        found.extend(passing.map(step => Hook { plot, step }))
+      }
+    }
+  }
+
+  found
+}
