@@ -32,6 +32,12 @@ test "a corner house keeps its number whichever way a new road straightens the b
   }
 }
 
+test "a corner house faces the slanting road that takes its street on" {
+  town = built([bend, houses([(15, 4)]), road([(14, 5), (17, 8)]), houses([(15, 5)])])
+  expect town.addresses()[at(15, 4)].home.frontage.to == at(15, 6)
+  expect doors(town, [(15, 4), (15, 5)]) == "11 13"
+}
+
 test "a corner house waits again if either leg of its bend is dug up" {
   for leg in [(13, 5), (14, 6)] {
     expect built([bend, houses([(15, 4)]), :clear(tiles([leg]))]).waiting_count() == 1
