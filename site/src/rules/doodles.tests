@@ -17,18 +17,24 @@ const patch = 9
 fn doodle<E>(seed: u16, check: fn(Town, Change, Town) fails E) fails E | town.Refusal {
   var rng = random.new(seed)
   var before = Town("Doodle")
-  for _ in 0..24 {
+  for _ in 0..30 {
     var corners: List<Tile> = [at(rng.below(patch), rng.below(patch))]
     for i in 0..rng.below(3) {
       nearby = corners[i].within(2)
       corners.push(nearby[rng.below(nearby.size)])
     }
 
-    change: Change = match rng.below(10) {
+    change: Change = match rng.below(11) {
       0..=4 => :pave(grid.line(corners))
       5 | 6 => :place(:house, grid.line(corners))
       7 => :place([Piece.water, :trees, :landmark(:mill)][rng.below(3)], corners)
       8 => :place(:house, before.streets.flat_map(street => outside_corners(street.layout.route)))
+      9 => {
+        // A road from a corner house's bend may straighten it.
+        homes = before.streets.flat_map(street => street.layout.homes)
+        leg = homes.last_where(home => home.is_on_corner())?.frontage else continue
+        :pave(grid.line([[leg.from, leg.to][rng.below(2)], corners[0]]))
+      }
       else => :clear(corners)
     }
 
