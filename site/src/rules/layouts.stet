@@ -187,5 +187,8 @@ fn facing_its_road(home: Home, route: [Step], land: Ground) -> Home? {
       and is_on_left(step, plot) == home.number.is_odd()
       and land.are_joined(step.from, step.to)
   )
-  Home(plot, try choices.min_by(step => Int(homes.standing(step, plot))), home.number)
+
+  // A leg that only leads to the home's road is the last resort.
+  best = choices.min_by(step => (frontage_by(step, plot, land.roads) != step, Int(homes.standing(step, plot))))
+  Home(plot, try best, home.number)
 }
