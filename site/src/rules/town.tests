@@ -57,6 +57,18 @@ test "a street can't be extended so that it runs backward past its own homes" {
   )
 }
 
+test "that road is refused even if the home could have gone to a nearer street" {
+  town = built([
+    road([(0, 5), (4, 5), (4, 9), (8, 9)]),
+    houses([(1, 4)]),
+    houses([(3, 10)]),
+    road([(2, 8), (2, 12)]),
+  ])
+  expect town.after(road([(4, 5), (10, 5), (10, 9), (8, 9)])) fails Refusal.doubles_back(
+    "Lovelace Road"
+  )
+}
+
 test "a chosen name has to be new, and lasts until it's released" {
   town = built([road([(0, 0), (4, 0)]), road([(0, 5), (4, 5)])])
   expect town.with_street_named(2, " lovelace  ROAD") fails Refusal.name_taken("Lovelace Road")
