@@ -76,8 +76,10 @@ test "a corner house that loses its number in a join goes to its nearest road, l
 }
 
 test "a join that takes a corner house's number isn't refused for the leg that's left behind" {
-  town = built([bend, houses([(10, 4), (15, 4)]), road([(14, 2), (14, 0)]), houses([(13, 0)])])
-  expect town.renumberings(town.after(road([(14, 2), (14, 5)]))).map(move => move.was.home.plot) == [at(15, 4)]
+  town =
+    built([bend, houses([(10, 4)]), houses([(15, 4)]), road([(14, 2), (14, 0)]), houses([(13, 0)])])
+  expect town.renumberings(town.after(road([(14, 2), (14, 5)]))).map(move => move.was.home.plot)
+    == [at(15, 4)]
 }
 
 // This was saved before corner houses had addresses. It has 15 homes, and three corners waiting.

@@ -7,6 +7,7 @@ import ./grid { Tile }
 import ./ground { Ground, Piece }
 import ./homes { Home }
 import ./names { Name }
+import ./routes { covers }
 import ./streets { Street }
 import ./survey
 
@@ -138,10 +139,20 @@ fn Town.refuse_doubling_back(self, after: Town, stroke: [Tile]) {
   start = stroke.first() else return
   extended = if @land.arm_count(start) == 1 { @street_at(start)?.id } else { none }
   for move in @renumberings(after) {
-    if move.was.street == move.now.street or move.was.street == extended {
+    if move.was.street == move.now.street
+        or move.was.street == extended
+        or @keeps_road_of(move.was, after) {
       fail Refusal.doubles_back(move.was.street_name)
     }
   }
+}
+
+// Whether the road that this home faced is still in the same street afterward.
+fn Town.keeps_road_of(self, address: Address, after: Town) -> Bool {
+  was = @street(address.street) else panic("an address is in one of its town's streets")
+  now = after.street(address.street) else return false
+  was.layout.with_corners_refaced(after.land).homes
+    .any(home => home.plot == address.home.plot and covers(now.layout.route, home.frontage))
 }
 
 // A home as the post office knows it.

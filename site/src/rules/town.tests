@@ -65,7 +65,7 @@ test "that road is refused even if the home could have gone to a nearer street" 
     road([(2, 8), (2, 12)]),
   ])
   expect town.after(road([(4, 5), (10, 5), (10, 9), (8, 9)])) fails Refusal.doubles_back(
-    "Lovelace Road"
+    "Lovelace Lane"
   )
 }
 
