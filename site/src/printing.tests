@@ -1,7 +1,9 @@
 // What goes on paper. These read the whole page, so they hold however it's put together.
+import json
 import test_tabs { BrowserTab, css, open_tab }
 
 import ./hands { choose }
+import ./rules/sketch { built, road }
 
 with test_tabs
 
@@ -41,4 +43,41 @@ test "the paper has the map, the whole index and the gazette, and the sidebar is
     "Lovelace Road is opened.",
   ]) is none
   expect tab.texts(css("aside")) == sidebar
+}
+
+test "nothing that's done in the sidebar changes the paper, and printing changes nothing there" {
+  set_time_limit(2m)
+  tab = open_tab("/")
+  untouched = paper(tab)
+  for control in [
+    "Old names", "Homes", "Find a street", "Rename the town", "Mill Crescent", "Rename", "Back",
+    "Gazette",
+  ] {
+    if control == "Find a street" { tab.type(control, "Mill") } else { tab.click(control) }
+    screen = tab.screen()
+    expect paper(tab) == untouched
+    expect tab.screen() == screen
+  }
+}
+
+test "lists that are too long for the sidebar are printed whole, and stay scrolled" {
+  set_time_limit(2m)
+  town = built(List.filled_by(70, i => road([(i % 7 * 4, i / 7 * 2), (i % 7 * 4 + 1, i / 7 * 2)])))
+  tab = open_tab("/")
+  tab.store(:local, "town", json.encode(town.saved()))
+  (section, box, list) =
+    each(("Index", ".entries", ".entries table"), ("Gazette", ".leaf", ".leaf ol"))
+  tab.click(section)
+  tab.scroll_by(css(box), 0.0, 900.0)
+  scrolled = tab.bounding_box(css(list)).y
+  expect scrolled < 0.0
+
+  printed = paper(tab)
+  for street in town.streets {
+    expect printed.contains("{street.name.text} {street.layout.route[0].from.square()} 0")
+  }
+
+  expect first_missing(printed, town.notices.reversed().map(notice => notice.event.headline()))
+    is none
+  expect tab.bounding_box(css(list)).y == scrolled
 }
