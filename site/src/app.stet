@@ -3,6 +3,7 @@ import widgets/toasts
 import widgets/tooltips
 
 import ./state/commands
+import ./views/back_matter { BackMatter }
 import ./views/board { Board }
 import ./views/help { Help }
 import ./views/sidebar { Sidebar }
@@ -15,6 +16,7 @@ view Page() {
       <Board/>
     </main>
     <Sidebar/>
+    <BackMatter/>
     if commands.shows_help { <Help/> }
     <dialog.ConfirmDialog/>
     <toasts.ToastList/>

@@ -189,6 +189,8 @@ fn facing_its_road(home: Home, route: [Step], land: Ground) -> Home? {
   )
 
   // A leg that only leads to the home's road is the last resort.
-  best = choices.min_by(step => (frontage_by(step, plot, land.roads) != step, Int(homes.standing(step, plot))))
+  best = choices.min_by(
+    step => (frontage_by(step, plot, land.roads) != step, Int(homes.standing(step, plot)))
+  )
   Home(plot, try best, home.number)
 }

@@ -30,7 +30,10 @@ path { fill: none; stroke-linecap: round; stroke-linejoin: round }
 .tint-3 { stroke: #e2eefa }
 .tint-4 { stroke: #e2f4e2 }
 .tint-5 { stroke: #eee6f8 }
-.tint.chosen { stroke: #ffc933 }
+
+@media screen {
+  .tint.chosen { stroke: #ffc933 }
+}
 
 .zebra path { stroke: var(--ink); stroke-width: 2.8; stroke-linecap: butt }
 .zebra circle { fill: #f7a823; stroke: var(--ink); stroke-width: 0.8 }

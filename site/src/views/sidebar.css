@@ -27,10 +27,13 @@ footer button { flex: none }
   aside { width: auto; border-top: 1px solid var(--rule); border-inline-start: none }
 }
 
-/* On paper the title goes above the map, and whichever section is open goes below it. */
+@media screen {
+  .census.covered { display: none }
+}
+
+/* Only the title is printed, above the map. The index and the gazette are in back_matter.stet. */
 @media print {
   aside { display: contents }
   header { order: -1 }
-  .leaf { overflow: visible }
-  .rename, .sections, footer { display: none }
+  .rename, .sections, .leaf, footer, header :global(form) { display: none }
 }

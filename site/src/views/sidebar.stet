@@ -65,8 +65,7 @@ view Title() {
     </button>
     if @is_renaming {
       <NameForm subject={:whole_town} name={desk.current.name} on.close={@is_renaming = false}/>
-    } else {
-      <p class="census">{index.census(desk.current)}</p>
     }
+    <p class="census" class.covered={@is_renaming}>{index.census(desk.current)}</p>
   </header>
 }

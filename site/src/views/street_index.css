@@ -8,7 +8,3 @@
 .entry.former { font-weight: 400; font-style: italic }
 
 small { display: block; color: var(--muted-foreground) }
-
-@media print {
-  .finding { display: none }
-}

@@ -4,18 +4,19 @@ import ../rules/index { Entry }
 import ../state/desk
 import ../state/finder
 
+pub const columns = [
+  data_table.column("name", "Street", width: 164),
+  data_table.column("squares", "Map", width: 80, searchable: false),
+  data_table.column("homes", "Homes", width: 80, numeric: true, searchable: false),
+]
+
 pub view StreetIndex() {
   var with_former_names = false
-  live columns = [
-    data_table.column("name", "Street", width: 164),
-    data_table.column("squares", "Map", width: 80, searchable: false),
-    data_table.column("homes", "Homes", width: 80, numeric: true, searchable: false),
-  ]
   live entries = index.entries(desk.current, @with_former_names)
   live table = data_table.table(
     @entries,
     entry => "{entry.street} {entry.name}",
-    @columns,
+    columns,
     default_sort: "name",
     is_paged: false,
   )
