@@ -64,6 +64,9 @@ pub fn Town.saved(self) -> SavedTown {
 // Surveying it again leaves a sound town as it was, and puts right one that was edited by hand. An
 // older save may have corner houses waiting, and as homes they can earn their street a new name.
 pub fn SavedTown.restored(self) -> Town {
+  // Opening a town never renumbers its homes.
+  claim every street in result.streets { streets.keeps_numbers(street.layout, @streets) }
+
   found = survey.survey(@land, @streets, none, @next_id)
   next_id = @next_id + found.count(street => street.id >= @next_id)
   news = gazette.notices(@day + 1, @streets, found)
