@@ -47,6 +47,10 @@ pub fn Step.dy(self) -> Int { @to.y - @from.y }
 pub fn Step.is_diagonal(self) -> Bool { @dx() != 0 and @dy() != 0 }
 pub fn Step.reversed(self) -> Step { Step { from: @to, to: @from } }
 
+pub spec fn Step.joins(self, a: Tile, b: Tile) -> Bool {
+  (@from == a and @to == b) or (@from == b and @to == a)
+}
+
 // An angle in eighths of a circle, where a turn to the right is positive.
 pub type Turn = Int where -3 <= it <= 4
 

@@ -6,13 +6,42 @@ pub type Piece = house | trees | water | landmark(Landmark)
 
 pub fn Piece.is_building(self) -> Bool { self is :house | :landmark(_) }
 
-pub data Ground {
+pub type Ground {
   // Each road tile, and the tiles that it's joined to.
-  links: Map<Tile, List<Tile>> = Map(),
+  pub readonly links: Map<Tile, List<Tile>> = Map(),
   // The same segments, oldest first, each the way that it was drawn.
-  roads: List<Step> = [],
-  pieces: Map<Tile, Piece> = Map(),
+  pub readonly roads: List<Step> = [],
+  pub readonly pieces: Map<Tile, Piece> = Map(),
 }
+  // The links and the segments say the same thing, and say it once.
+  claim every road in @roads {
+    is_linked(@links, road.from, road.to) and is_linked(@links, road.to, road.from)
+  }
+  claim every tile, joined in @links {
+    every other in joined {
+      any road in @roads { road.joins(tile, other) }
+    }
+  }
+  claim every _, joined in @links {
+    every j in 0..joined.size {
+      every i in 0..j { joined[i] != joined[j] }
+    }
+  }
+  // No building stands in a road.
+  claim every tile, piece in @pieces { not (piece.is_building() and @links.has(tile)) }
+
+spec fn is_linked(links: Map<Tile, List<Tile>>, from: Tile, to: Tile) -> Bool {
+  links.get(from) is some(joined) and joined.has(to)
+}
+
+// Every segment and every house is still there.
+pub spec fn builds_on(later: Ground, earlier: Ground) -> Bool {
+  (every road in earlier.roads { later.roads.has(road) }) and every plot, piece in earlier.pieces {
+    if piece == :house { later.pieces.get(plot) == :house }
+  }
+}
+
+pub fn Ground.new() -> Ground { Ground {} }
 
 // The links aren't saved. They're made again from the roads, so that the two can't disagree.
 pub data SavedGround { paved: List<Tile>, roads: List<Step>, pieces: Map<Tile, Piece> }
@@ -23,6 +52,9 @@ pub Ground is StandIn {
   }
 
   fn from_stand_in(take saved: SavedGround) -> Ground? {
+    // What doesn't fit is left out, so the claims on Ground make no save unreadable.
+    claim result is not none
+
     var ground = Ground {}
     for tile in saved.paved { ground.links[tile] = [] }
     for road in saved.roads { ground.join(road.from, road.to) }
@@ -62,6 +94,8 @@ pub fn Ground.is_crossed(self, step: Step) -> Bool {
 // A building clears trees from its plot, and water can flow under a road. Otherwise the tile has to
 // be empty.
 pub fn Ground.place(edit self, piece: Piece, tile: Tile) {
+  claim builds_on(self, old self) and @roads == old @roads
+
   if @is_road(tile) and piece != :water { return }
   if @pieces.get(tile) is some(there) and not (there == :trees and piece.is_building()) { return }
   @pieces[tile] = piece
@@ -69,17 +103,35 @@ pub fn Ground.place(edit self, piece: Piece, tile: Tile) {
 
 // Clearing a bridge leaves its water.
 pub fn Ground.clear(edit self, tile: Tile) {
+  // Only what's on the tile goes.
+  claim every road: Step {
+    @roads.has(road) == ((old @roads).has(road) and road.from != tile and road.to != tile)
+  }
+
+  claim every plot: Tile { plot == tile or @pieces.get(plot) == (old @pieces).get(plot) }
+
   joined = @links.swap_remove(tile) else {
     @pieces.swap_remove(tile)
     return
   }
 
-  for neighbor in joined { @links[neighbor].retain(other => other != tile) }
+  for at, neighbor in joined {
+    invariant every from, left in @links {
+      (old @links).has(from) and every other in left {
+        is_linked(old @links, from, other) and not (other == tile and joined[..at].has(from))
+      }
+    }
+
+    @links[neighbor].retain(other => other != tile)
+  }
+
   @roads.retain(road => road.from != tile and road.to != tile)
 }
 
 // Lays a road along a stroke. It fells trees and bridges water, but breaks off at a building.
 pub fn Ground.pave(edit self, stroke: [Tile]) {
+  claim builds_on(self, old self)
+
   fresh = Set.of(stroke.filter(tile => not @is_road(tile) and not @has_building(tile)))
   for tile in fresh {
     @links[tile] = []

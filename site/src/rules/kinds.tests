@@ -3,7 +3,7 @@ import ./sketch { at, steps, tiles }
 
 // The kind of a street that's drawn on a map whose top row is already a road.
 fn kind(corners: [(Int, Int)], houses: [(Int, Int)] = [], trees: [(Int, Int)] = []) -> Kind {
-  var land = Ground {}
+  var land = Ground()
   land.pave(tiles([(0, 0), (20, 0)]))
   land.pave(tiles(corners))
   for tile in tiles(trees) { land.place(:trees, tile) }

@@ -1,7 +1,7 @@
 import ./sketch { steps, tiles }
 
 fn found_with(piece: ground.Piece, corners: [(Int, Int)]) -> List<Namesake> {
-  var land = Ground {}
+  var land = Ground()
   for tile in tiles(corners) { land.place(piece, tile) }
   around(steps([(5, 5), (9, 5)]), 0, land, river_tiles(land))
 }

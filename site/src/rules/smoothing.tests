@@ -3,8 +3,8 @@ import ./sketch { built, houses, road, tiles }
 const zigzag = [(1, 5), (2, 4), (3, 4), (4, 3), (7, 3)]
 
 test "a zigzag and a notch are ironed out" {
-  expect smoothed(tiles(zigzag), Ground {}) == tiles([(1, 5), (3, 3), (7, 3)])
-  expect smoothed(tiles([(1, 5), (2, 4), (2, 3), (3, 3), (4, 2)]), Ground {})
+  expect smoothed(tiles(zigzag), Ground()) == tiles([(1, 5), (3, 3), (7, 3)])
+  expect smoothed(tiles([(1, 5), (2, 4), (2, 3), (3, 3), (4, 2)]), Ground())
     == tiles([(1, 5), (4, 2)])
 }
 
@@ -15,12 +15,12 @@ test "a kink stays if it goes round a house, or meets a road" {
 
 test "corners and winding that were meant are left alone" {
   meant = tiles([(1, 5), (3, 5), (4, 4), (5, 4), (6, 5), (8, 5), (8, 8), (10, 8), (10, 11)])
-  expect smoothed(meant, Ground {}) == meant
+  expect smoothed(meant, Ground()) == meant
 }
 
 test "a smoothed road is unbroken, keeps its ends and stays near the stroke" (corners: List<Tile>) {
   stroke = grid.line(corners)
-  smooth = smoothed(stroke, Ground {})
+  smooth = smoothed(stroke, Ground())
   expect smooth.first() == stroke.first() and smooth.last() == stroke.last()
   for i in 1..smooth.size {
     expect smooth[i].distance(smooth[i - 1]) == 1

@@ -32,7 +32,7 @@ pub fn Refusal.message(self) -> Text {
 
 pub type Town {
   pub readonly name: Text,
-  pub readonly land: Ground = Ground {},
+  pub readonly land: Ground = Ground(),
   pub readonly streets: List<Street> = [],
   pub readonly notices: List<Notice> = [],
   day: Int = 0,

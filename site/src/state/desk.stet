@@ -86,7 +86,7 @@ pub fn open_sample() { replace_with(sample_town) }
 action replace_with(other: Town) {
   skip if running
 
-  if @current.land != Ground {} and not @is_sample {
+  if @current.land != Ground() and not @is_sample {
     is_sure = await dialog.confirm(
       "Replace {@current.name}?",
       detail: "Undo will bring it back, but only until you leave this page.",
