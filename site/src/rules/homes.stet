@@ -1,6 +1,7 @@
 // A house, the stretch of road that it faces, and the number on its door.
 import json { Json }
 
+import ./compass
 import ./grid { Step, Tile }
 import ./junctions
 
@@ -50,6 +51,12 @@ pub fn is_on_left(step: Step, plot: Tile) -> Bool { rightward(step, plot) < 0 }
 // pass it on either hand.
 pub fn runs_past(step: Step, plot: Tile) -> Bool {
   0 <= ahead(step, plot) <= length(step) and 0 < rightward(step, plot).abs() <= length(step)
+}
+
+// The sums above mean what the rules say.
+pub proof fn sides_agree_with_the_compass(step: Step, plot: Tile) {
+  claim is_on_left(step, plot) == compass.is_left(step, plot)
+  claim runs_past(step, plot) == compass.is_abreast(step, plot)
 }
 
 // The step runs past the plot, or else a right-angle bend at one of its ends would have the plot on

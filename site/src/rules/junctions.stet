@@ -2,6 +2,7 @@
 //
 // An arm is a step that leads out of a tile along a road. At each tile the arms are paired off,
 // straightest first, and a street that comes in by one arm goes out by its partner.
+import ./compass
 import ./grid { Step }
 
 // A street may turn through a right angle. At a sharper corner, it ends.
@@ -13,6 +14,7 @@ pub type Pairs = Map<Step, Step>
 pub fn bend(arm: Step, other: Step) -> Int { 4 - arm.turn_to(other).abs() }
 
 pub proof fn bends_are_angles(a: Step, b: Step) {
+  claim bend(a, b) == compass.bend(a, b)
   claim bend(a, b) == bend(b, a) and 0 <= bend(a, b) and bend(a, a) == 4
   claim (bend(a, b) == 0) == (a.dx() == -b.dx() and a.dy() == -b.dy())
 }
