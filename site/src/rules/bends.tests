@@ -115,7 +115,7 @@ test "a square's numbers go once round it, from 1" {
 
 test "the sample's Market Square has a number saved at each corner" {
   corners = [at(19, 12), at(19, 18), at(12, 18), at(12, 12)]
-  addresses = sample_town.after(:place(:house, corners)).addresses()
+  addresses = sample_town().after(:place(:house, corners)).addresses()
   expect corners.map(plot => addresses[plot].text())
     == ["11 Market Square", "23 Market Square", "37 Market Square", "49 Market Square"]
 }

@@ -77,6 +77,8 @@ pub fn Ground.tiles_with(self, piece: Piece) -> List<Tile> {
 }
 
 pub fn Ground.are_joined(self, a: Tile, b: Tile) -> Bool {
+  claim result == any road in @roads { road.joins(a, b) }
+
   @links.get(a) is some(joined) and joined.has(b)
 }
 

@@ -3,7 +3,8 @@ import json { Json }
 
 import ./compass
 import ./grid { Step, Tile }
-import ./junctions
+import ./junctions { Pairs }
+import ./routes
 
 // 0 is no letter, and 1 is A.
 pub type Suffix = Int where 0 <= it <= 26
@@ -69,31 +70,79 @@ pub fn borders(step: Step, plot: Tile) -> Bool {
 // How far along the step a plot lies, in halves of the step. A corner is before 0 or after 2.
 pub fn along(frontage: Step, plot: Tile) -> Int { 2 * ahead(frontage, plot) / length(frontage) }
 
+// A street that comes in by this arm turns a right angle, and has the plot on the outside of it.
+pub spec fn bends_round(arm: Step, plot: Tile, pairs: Pairs) -> Bool {
+  pairs.get(arm) is some(partner) and compass.is_outside_corner(arm, partner, plot)
+}
+
+// The segment runs past the plot, or is a leg of a bend that goes round it.
+pub spec fn serves(road: Step, plot: Tile, pairs: Pairs) -> Bool {
+  opaque
+  runs_past(road, plot)
+    or bends_round(road, plot, pairs)
+    or bends_round(road.reversed(), plot, pairs)
+}
+
+// The plot is just off the end of this step, and the street's next one passes it on the same hand.
+pub spec fn leads_past(step: Step, plot: Tile, pairs: Pairs) -> Bool {
+  borders(step, plot)
+    and ahead(step, plot) > length(step)
+    and pairs.get(step.reversed()) is some(next)
+    and runs_past(next, plot)
+    and is_on_left(next, plot) == is_on_left(step, plot)
+}
+
+// The segment serves the plot, or else its street does so just beyond one of its ends.
+pub spec fn leads_to(road: Step, plot: Tile, pairs: Pairs) -> Bool {
+  opaque
+  serves(road, plot, pairs)
+    or leads_past(road, plot, pairs)
+    or leads_past(road.reversed(), plot, pairs)
+}
+
 // The step that a house on the plot would face, in the street that `step` belongs to. If the plot
 // is just off one end, that depends on where the street goes from there: on past the plot, round
 // it, or neither.
-pub fn frontage_by(step: Step, plot: Tile, roads: [Step]) -> Step? {
-  claim if runs_past(step, plot) { result == step }
-  claim if result is not none { borders(step, plot) }
+pub fn frontage_by(step: Step, plot: Tile, pairs: Pairs) -> Step? {
+  proved require routes.is_symmetric(pairs)
+  claim (result == step) == serves(step, plot, pairs)
+  claim (result is not none) == leads_to(step, plot, pairs)
+  claim if result is some(frontage) and frontage != step {
+    runs_past(frontage, plot)
+      and (pairs.get(step.reversed()) == frontage or pairs.get(step) == frontage.reversed())
+  }
+
+  claim if result is some(frontage) {
+    borders(step, plot) and is_on_left(frontage, plot) == is_on_left(step, plot)
+  }
 
   if runs_past(step, plot) { return step }
   if not borders(step, plot) { return none }
   adjoining = if ahead(step, plot) > 0 {
-    try junctions.onward(step, roads)
+    try pairs.get(step.reversed())
   } else {
-    (try junctions.onward(step.reversed(), roads)).reversed()
+    (try pairs.get(step)).reversed()
   }
 
   if is_on_left(adjoining, plot) != is_on_left(step, plot) { return none }
-  if runs_past(adjoining, plot) { adjoining } else { step }
+  if runs_past(adjoining, plot) { return adjoining }
+  if borders(adjoining, plot) { step } else { none }
+}
+
+pub fn is_frontage(step: Step, plot: Tile, pairs: Pairs) -> Bool {
+  proved require routes.is_symmetric(pairs)
+  claim result == serves(step, plot, pairs)
+
+  frontage_by(step, plot, pairs) == step
 }
 
 // The nearest of these segments that runs past the plot or round it. A tie goes to the first.
-pub fn nearest_frontage(roads: [Step], plot: Tile) -> Step? {
-  claim if result is some(road) { roads.has(road) and frontage_by(road, plot, roads) == road }
-  claim (result is none) == every road in roads { frontage_by(road, plot, roads) != road }
+pub fn nearest_frontage(roads: [Step], plot: Tile, pairs: Pairs) -> Step? {
+  proved require routes.is_symmetric(pairs)
+  claim if result is some(road) { roads.has(road) and serves(road, plot, pairs) }
+  claim (result is none) == every road in roads { not serves(road, plot, pairs) }
 
-  serving = roads.filter(road => frontage_by(road, plot, roads) == road)
+  serving = roads.filter(road => is_frontage(road, plot, pairs))
   serving.min_by(road => Int(standing(road, plot)))
 }
 

@@ -17,5 +17,6 @@ test "north is on the left of someone who's walking east" {
 
 test "a house faces the nearer of two roads" {
   slant = steps([(5, 3), (6, 4)])
-  expect nearest_frontage(steps([(3, 5), (7, 5)]) + slant, at(5, 4)) == slant[0]
+  roads = steps([(3, 5), (7, 5)]) + slant
+  expect nearest_frontage(roads, at(5, 4), junctions.pairs_of(roads)) == slant[0]
 }

@@ -4,6 +4,7 @@
 // straightest first, and a street that comes in by one arm goes out by its partner.
 import ./compass
 import ./grid { Step }
+import ./routes { covers }
 
 // A street may turn through a right angle. At a sharper corner, it ends.
 const sharpest_bend = 2
@@ -98,8 +99,24 @@ pub fn pair_up(arms: [Step]) -> Pairs {
   pairs
 }
 
-// The step that a street takes after this one, unless it ends there.
-pub fn onward(step: Step, roads: [Step]) -> Step? {
-  meeting = roads.filter(road => road.from == step.to or road.to == step.to)
-  pair_up(arms_of(meeting)).get(step.reversed())
+// How every junction of these roads is paired.
+pub fn pairs_of(roads: [Step]) -> Pairs {
+  claim pair_off(result, roads)
+
+  pair_up(arms_of(roads))
+}
+
+// What `pair_up` claims, in terms of the roads.
+pub spec fn pair_off(pairs: Pairs, roads: [Step]) -> Bool {
+  (every arm, partner in pairs {
+    covers(roads, arm)
+      and arm.from == partner.from
+      and pairs.get(partner) == arm
+      and bend(arm, partner) <= 2
+  })
+    and every a: Step {
+      every b: Step {
+        if covers(roads, a) and covers(roads, b) { is_settled(pairs, a, b, 2) }
+      }
+    }
 }

@@ -1,3 +1,4 @@
+import ./junctions
 import ./numbering
 import ./sketch { at, steps, tiles }
 
@@ -11,7 +12,8 @@ fn kind(corners: [(Int, Int)], houses: [(Int, Int)] = [], trees: [(Int, Int)] = 
   route = steps(corners)
   var lining = List<Home>()
   for (x, y) in houses {
-    frontage = homes.nearest_frontage(route, at(x, y)) else panic("no road runs past the plot")
+    frontage = homes.nearest_frontage(route, at(x, y), junctions.pairs_of(route))
+      else panic("no road runs past the plot")
     lining.push(numbering.new_home(at(x, y), frontage, route, lining))
   }
 

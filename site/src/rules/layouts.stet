@@ -3,7 +3,8 @@ import json { Json }
 
 import ./grid { Step, Tile }
 import ./ground { Ground }
-import ./homes { Home, borders, frontage_by, is_on_left }
+import ./homes { Home, borders, frontage_by, is_frontage, is_on_left }
+import ./junctions { Pairs }
 import ./numbering
 import ./routes { Route, covers }
 
@@ -147,11 +148,13 @@ fn Layout.number(edit self, plot: Tile, frontage: Step) {
 
 // A gate is often where two segments meet. If one has been dug up, the home now faces the other.
 // A home that has nothing left to face is left out.
-pub fn Layout.refaced(self, land: Ground) -> Layout {
+pub fn Layout.refaced(self, land: Ground, pairs: Pairs) -> Layout {
+  proved require routes.is_symmetric(pairs)
+
   var layout = Layout(@route)
   for home in @homes {
     if land.pieces.get(home.plot) != :house { continue }
-    layout.keep(facing_its_road(home, @route, land) else continue)
+    layout.keep(facing_its_road(home, @route, land, pairs) else continue)
   }
 
   layout
@@ -159,11 +162,12 @@ pub fn Layout.refaced(self, land: Ground) -> Layout {
 
 // A new road can straighten a bend, and so part its two legs. The corner house then goes with the
 // leg whose street carries on past it, and faces the new road once that's in its route.
-pub fn Layout.with_corners_refaced(self, land: Ground) -> Layout {
+pub fn Layout.with_corners_refaced(self, land: Ground, pairs: Pairs) -> Layout {
+  proved require routes.is_symmetric(pairs)
   claim is_refacing(result, self)
 
   refaced = @homes.map(home => if home.is_on_corner() {
-    facing_its_road(home, @route, land) else home
+    facing_its_road(home, @route, land, pairs) else home
   } else {
     home
   })
@@ -171,26 +175,38 @@ pub fn Layout.with_corners_refaced(self, land: Ground) -> Layout {
   Layout { route: @route, homes: refaced }
 }
 
-fn facing_its_road(home: Home, route: [Step], land: Ground) -> Home? {
+fn facing_its_road(home: Home, route: [Step], land: Ground, pairs: Pairs) -> Home? {
+  proved require routes.is_symmetric(pairs)
   claim if result is some(now) {
     now.plot == home.plot and now.number == home.number and (now == home or route.has(now.frontage))
   }
 
   (plot, frontage) = (home.plot, home.frontage)
-  if land.are_joined(frontage.from, frontage.to)
-      and frontage_by(frontage, plot, land.roads) == frontage {
+  if land.are_joined(frontage.from, frontage.to) and is_frontage(frontage, plot, pairs) {
     return home
   }
 
-  choices = route.filter(
-    step => frontage_by(step, plot, land.roads) is not none
-      and is_on_left(step, plot) == home.number.is_odd()
-      and land.are_joined(step.from, step.to)
-  )
+  choices = route.filter(step => could_face(home, step, land, pairs))
 
   // A leg that only leads to the home's road is the last resort.
-  best = choices.min_by(
-    step => (frontage_by(step, plot, land.roads) != step, Int(homes.standing(step, plot)))
-  )
+  best =
+    choices.min_by(step => (not is_frontage(step, plot, pairs), Int(homes.standing(step, plot))))
   Home(plot, try best, home.number)
+}
+
+fn could_face(home: Home, step: Step, land: Ground, pairs: Pairs) -> Bool {
+  proved require routes.is_symmetric(pairs)
+  claim result == is_open_to(home, step, land.roads, pairs)
+  claim if result { borders(step, home.plot) }
+
+  frontage_by(step, home.plot, pairs) is not none
+    and is_on_left(step, home.plot) == home.number.is_odd()
+    and land.are_joined(step.from, step.to)
+}
+
+// The step is still a road, leads to the home, and has it on the right side for its number.
+pub spec fn is_open_to(home: Home, step: Step, roads: [Step], pairs: Pairs) -> Bool {
+  covers(roads, step)
+    and homes.leads_to(step, home.plot, pairs)
+    and is_on_left(step, home.plot) == home.number.is_odd()
 }

@@ -4,7 +4,7 @@ fn built(corners: [(Int, Int)], plots: [(Int, Int)]) -> Layout {
   route = steps(corners)
   applicants = plots.filter_map(((x, y)) => Applicant {
     plot: at(x, y),
-    road: try homes.nearest_frontage(route, at(x, y)),
+    road: try homes.nearest_frontage(route, at(x, y), junctions.pairs_of(route)),
   })
 
   Layout(route).welcoming(applicants)

@@ -1,11 +1,13 @@
 import random
 
+import ./junctions { pairs_of }
 import ./sketch { at, steps }
 
 fn build(edit built: List<Home>, route: [Step], plots: [(Int, Int)]) -> Text {
   for (x, y) in plots {
     plot = at(x, y)
-    frontage = homes.nearest_frontage(route, plot) else panic("no road runs past the plot")
+    frontage =
+      homes.nearest_frontage(route, plot, pairs_of(route)) else panic("no road runs past the plot")
     built.push(new_home(plot, frontage, route, built))
   }
 
@@ -57,7 +59,7 @@ test "a straight street is numbered by its half steps, even as it grows at both 
     var plots = at(9, 9).within(8).filter(plot => not built.any(home => home.plot == plot))
     rng.shuffle(edit plots)
     for plot in plots[..plots.size / 2] {
-      frontage = homes.nearest_frontage(route, plot) else continue
+      frontage = homes.nearest_frontage(route, plot, pairs_of(route)) else continue
       doors = built.map(home => (half_steps(route[0], home.plot), home.number))
       pair = straight_pair(half_steps(route[0], plot), is_on_left(frontage, plot), doors)
       home = new_home(plot, frontage, route, built)

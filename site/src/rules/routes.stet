@@ -36,7 +36,9 @@ pub spec fn are_apart(a: [Step], b: [Step]) -> Bool {
 }
 
 // Each route runs the way that its oldest segment was drawn.
-pub fn trace(roads: [Step]) -> List<Route> {
+pub fn trace(roads: [Step], pairs: Pairs) -> List<Route> {
+  proved require junctions.pair_off(pairs, roads)
+
   // Every segment is in exactly one route, and the routes have nothing else.
   claim every road in roads {
     any route in result { covers(route, road) }
@@ -51,11 +53,8 @@ pub fn trace(roads: [Step]) -> List<Route> {
   }
 
   // They go through each junction just as its arms are paired.
-  spec straightest = junctions.pair_up(junctions.arms_of(roads))
-  claim every route in result { follows(route, straightest) and is_whole(route, straightest) }
+  claim every route in result { follows(route, pairs) and is_whole(route, pairs) }
 
-  arms = junctions.arms_of(roads)
-  pairs = junctions.pair_up(arms)
   var routes = List<Route>(), traced = Set<Step>()
   for at, road in roads {
     invariant every step in traced {
@@ -90,7 +89,7 @@ pub fn trace(roads: [Step]) -> List<Route> {
   routes
 }
 
-spec fn is_symmetric(pairs: Pairs) -> Bool {
+pub spec fn is_symmetric(pairs: Pairs) -> Bool {
   every arm, partner in pairs { arm.from == partner.from and pairs.get(partner) == arm }
 }
 

@@ -1,9 +1,16 @@
 // The town that a first visit opens on. It's built stroke by stroke, as a person would build it.
+import json
+
 import ./grid { Tile }
 import ./ground { Piece }
-import ./town { Change, Town }
+import ./town { Change, SavedTown, Town }
 
-pub const sample_town = build()
+// It's kept as a save, since the prover can't follow the claims on Ground into a constant's Maps.
+const saved = json.encode(build().saved())
+
+pub fn sample_town() -> Town {
+  (json.decode<SavedTown>(saved) catch _ { panic("a saved town reads back") }).restored()
+}
 
 fn build() -> Town {
   var built = Town("Little Doodling")

@@ -2,6 +2,7 @@
 import ./grid { Step, Tile }
 import ./ground { Ground }
 import ./homes
+import ./junctions { Pairs }
 import ./kinds
 import ./layouts { Applicant, Layout }
 import ./names { Brief }
@@ -18,9 +19,13 @@ pub fn survey(land: Ground, before: [Street], origin: Tile?, first_id: Int) -> L
   claim streets.have_different_names(result)
   claim every street in result { streets.keeps_numbers(street.layout, before) }
 
-  refaced =
-    before.map(street => Street { ..street, layout: street.layout.with_corners_refaced(land) })
-  laid = lay_out_all(land, refaced, origin)
+  pairs = junctions.pairs_of(land.roads)
+  refaced = before.map(street => Street {
+    ..street,
+    layout: street.layout.with_corners_refaced(land, pairs),
+  })
+
+  laid = lay_out_all(land, pairs, refaced, origin)
   prove every layout in laid { streets.keeps_numbers(layout, before) } by {
     keeps_numbers_from_before_refacing(layout, before, refaced)
   }
@@ -38,7 +43,8 @@ pub fn survey(land: Ground, before: [Street], origin: Tile?, first_id: Int) -> L
   found
 }
 
-fn lay_out_all(land: Ground, before: [Street], origin: Tile?) -> List<Layout> {
+fn lay_out_all(land: Ground, pairs: Pairs, before: [Street], origin: Tile?) -> List<Layout> {
+  proved require junctions.pair_off(pairs, land.roads)
   claim every road in land.roads {
     any layout in result { covers(layout.route, road) }
   }
@@ -53,10 +59,10 @@ fn lay_out_all(land: Ground, before: [Street], origin: Tile?) -> List<Layout> {
 
   claim every layout in result { streets.keeps_numbers(layout, before) }
 
-  traced = routes.trace(land.roads)
+  traced = routes.trace(land.roads, pairs)
   inherited = traced.map(route => lay_out(route, land, before, origin))
-  waiting = applicants(land, inherited)
-  refaced = inherited.map(layout => layout.with_corners_refaced(land))
+  waiting = applicants(land, pairs, inherited)
+  refaced = inherited.map(layout => layout.with_corners_refaced(land, pairs))
   laid = refaced.map(layout => layout.welcoming(waiting))
   proof still_shared_out(traced, laid, land.roads)
   prove every i in 0..laid.size { streets.keeps_numbers(laid[i], before) } by {
@@ -106,16 +112,20 @@ fn precedence(street: Street, route: [Step], origin: Tile?) -> (Bool, Int, Int, 
 }
 
 // The houses that have no number, but have a road running past or round them.
-fn applicants(land: Ground, laid: [Layout]) -> List<Applicant> {
+fn applicants(land: Ground, pairs: Pairs, laid: [Layout]) -> List<Applicant> {
+  proved require routes.is_symmetric(pairs)
+
   numbered = Set.of(laid.flat_map(layout => layout.homes.map(home => home.plot)))
   land.tiles_with(:house)
     .filter(plot => not numbered.has(plot))
-    .filter_map(plot => Applicant { plot, road: try road_for(plot, land, laid) })
+    .filter_map(plot => Applicant { plot, road: try road_for(plot, land, pairs, laid) })
 }
 
 // Of two set-back rows, one that has a number saved for the plot comes first.
-fn road_for(plot: Tile, land: Ground, laid: [Layout]) -> Step? {
-  nearest = try homes.nearest_frontage(land.roads, plot)
+fn road_for(plot: Tile, land: Ground, pairs: Pairs, laid: [Layout]) -> Step? {
+  proved require routes.is_symmetric(pairs)
+
+  nearest = try homes.nearest_frontage(land.roads, plot, pairs)
   if homes.standing(nearest, plot) != :set_back { return nearest }
   hooks = laid.flat_map(layout => ruler.hooks_of(layout.route))
   hooks.first_where(hook => hook.plot == plot)?.step else nearest

@@ -6,6 +6,7 @@ import ./gazette { Notice }
 import ./grid { Tile }
 import ./ground { Ground, Piece }
 import ./homes { Home }
+import ./junctions { Pairs }
 import ./names { Name }
 import ./routes { covers }
 import ./streets { Street }
@@ -109,7 +110,9 @@ pub fn Town.after(self, change: Change) -> Town {
     }
     :clear(tiles) => {
       for tile in Set.of(tiles) { ground.clear(tile) }
-      standing = @streets.map(street => Street { ..street, layout: street.layout.refaced(ground) })
+      pairs = junctions.pairs_of(ground.roads)
+      standing =
+        @streets.map(street => Street { ..street, layout: street.layout.refaced(ground, pairs) })
       @resurveyed(ground, standing)
     }
   }
@@ -140,21 +143,26 @@ fn Town.notices_of(self, after: Town) -> List<Notice> {
 // homes. They would have to change their numbers or be on the wrong side, so it isn't allowed.
 fn Town.refuse_doubling_back(self, after: Town, stroke: [Tile]) {
   start = stroke.first() else return
+  moves = @renumberings(after)
+  if moves.is_empty() { return }
+  pairs = junctions.pairs_of(after.land.roads)
   extended = if @land.arm_count(start) == 1 { @street_at(start)?.id } else { none }
-  for move in @renumberings(after) {
+  for move in moves {
     if move.was.street == move.now.street
         or move.was.street == extended
-        or @keeps_road_of(move.was, after) {
+        or @keeps_road_of(move.was, after, pairs) {
       fail Refusal.doubles_back(move.was.street_name)
     }
   }
 }
 
 // Whether the road that this home faced is still in the same street afterward.
-fn Town.keeps_road_of(self, address: Address, after: Town) -> Bool {
+fn Town.keeps_road_of(self, address: Address, after: Town, pairs: Pairs) -> Bool {
+  proved require routes.is_symmetric(pairs)
+
   was = @street(address.street) else panic("an address is in one of its town's streets")
   now = after.street(address.street) else return false
-  was.layout.with_corners_refaced(after.land).homes
+  was.layout.with_corners_refaced(after.land, pairs).homes
     .any(home => home.plot == address.home.plot and covers(now.layout.route, home.frontage))
 }
 

@@ -6,15 +6,16 @@ import widgets/toasts
 
 import ../rules/crier
 import ../rules/ground { Ground }
-import ../rules/sample { sample_town }
+import ../rules/sample
 import ../rules/town { Change, Renumbering, Town }
 
 var history = History<Town>.new(max_steps: 200)
 
-live saved = storage.slot("town", sample_town.saved(), on.outside_change: forget_history())
+live sample_town = sample.sample_town()
+live saved = storage.slot("town", @sample_town.saved(), on.outside_change: forget_history())
 
 pub live current = @saved.value.restored()
-pub live is_sample = @current == sample_town
+pub live is_sample = @current == @sample_town
 pub live can_undo = @history.can_undo()
 pub live can_redo = @history.can_redo()
 
@@ -80,7 +81,7 @@ pub fn rename(subject: Subject, typed: Str) {
 pub fn release_name(id: Int) { adopt(@current.with_street_released(id)) }
 
 pub fn start_blank() { replace_with(Town("New Town")) }
-pub fn open_sample() { replace_with(sample_town) }
+pub fn open_sample() { replace_with(@sample_town) }
 
 // Undo doesn't outlast a reload, so this asks before it puts someone's own work away.
 action replace_with(other: Town) {
