@@ -74,7 +74,7 @@ pub spec fn is_refacing(layout: Layout, earlier: Layout) -> Bool {
 // them. Each of the others keeps its numbers if they fit, and otherwise its homes are left out.
 pub fn carry_over(route: [Step], forerunners: [Layout]) -> Layout {
   proved require routes.is_walk(route)
-  claim is_same_road(result.route, route)
+  claim is_same_road(result.route, route) and routes.is_same_line(result.route, route)
   claim if forerunners.size > 0 and extends(route, forerunners[0].route) {
     every home in forerunners[0].homes { result.homes.has(home) }
   }

@@ -31,6 +31,22 @@ spec fn is_whole(route: [Step], pairs: Pairs) -> Bool {
   every arm, partner in pairs { covers(route, arm) == covers(route, partner) }
 }
 
+// The route goes through each junction just as its arms are paired.
+pub spec fn is_traced(route: [Step], pairs: Pairs) -> Bool {
+  follows(route, pairs) and is_whole(route, pairs)
+}
+
+// The route takes `next` straight after `step`. A ring's first step comes after its last.
+pub spec fn goes_from(route: [Step], step: Step, next: Step) -> Bool {
+  (any i in 1..route.size { route[i - 1] == step and route[i] == next })
+    or (route.last() == step and route.first() == next and step.to == next.from)
+}
+
+// The two are the same, or one is the other from end to start.
+pub spec fn is_same_line(a: [Step], b: [Step]) -> Bool {
+  a == b or (a.size == b.size and every i in 0..b.size { a[i] == b[b.size - 1 - i].reversed() })
+}
+
 pub spec fn are_apart(a: [Step], b: [Step]) -> Bool {
   every step in a { not covers(b, step) }
 }
@@ -52,8 +68,7 @@ pub fn trace(roads: [Step], pairs: Pairs) -> List<Route> {
     is_walk(route) and every step in route { covers(roads, step) }
   }
 
-  // They go through each junction just as its arms are paired.
-  claim every route in result { follows(route, pairs) and is_whole(route, pairs) }
+  claim every route in result { is_traced(route, pairs) }
 
   var routes = List<Route>(), traced = Set<Step>()
   for at, road in roads {

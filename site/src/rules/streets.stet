@@ -1,8 +1,12 @@
 // A named street, and the rules that a town's streets keep between them.
+import ./compass
 import ./grid { Step }
+import ./junctions { Pairs }
 import ./layouts { Layout }
 import ./names { Name }
 import ./routes { covers }
+
+part proofs/streets
 
 // The id stays the same through any renaming, and is never given to another street.
 pub data Street { key id: Int, name: Name, layout: Layout }
@@ -33,6 +37,39 @@ pub spec fn share_out(streets: [Street], roads: [Step]) -> Bool {
     and every street in streets {
       every step in street.layout.route { covers(roads, step) }
     }
+}
+
+pub spec fn are_traced(streets: [Street], pairs: Pairs) -> Bool {
+  every street in streets { routes.is_traced(street.layout.route, pairs) }
+}
+
+// Whichever two roads meet at a right angle or straighter, a street goes through by one of them, at
+// least as straight as it would by both. So the straightest pair continues, and then the
+// straightest of the rest. No street turns by more than a right angle.
+pub spec fn go_straightest(streets: [Street], roads: [Step]) -> Bool {
+  opaque
+  (every a: Step {
+    every b: Step {
+      if covers(roads, a) and covers(roads, b) and a.from == b.from and compass.bend(a, b) <= 2 {
+        go_through(streets, a, compass.bend(a, b)) or go_through(streets, b, compass.bend(a, b))
+      }
+    }
+  })
+    and every street in streets {
+      route = street.layout.route
+      every i in 1..route.size { compass.bend(route[i - 1].reversed(), route[i]) <= 2 }
+    }
+}
+
+// A street goes through a junction by this arm, and bends there by `limit` or less.
+spec fn go_through(streets: [Street], arm: Step, limit: Int) -> Bool {
+  any street in streets {
+    any other: Step {
+      compass.bend(arm, other) <= limit
+        and (routes.goes_from(street.layout.route, arm.reversed(), other)
+          or routes.goes_from(street.layout.route, other.reversed(), arm))
+    }
+  }
 }
 
 pub spec fn have_different_names(streets: [Street]) -> Bool {

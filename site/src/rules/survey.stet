@@ -16,6 +16,8 @@ part proofs/survey
 // `origin` is where the latest stroke began. New streets get ids from `first_id` up.
 pub fn survey(land: Ground, before: [Street], origin: Tile?, first_id: Int) -> List<Street> {
   claim streets.share_out(result, land.roads)
+  claim streets.go_straightest(result, land.roads)
+  claim if junctions.pairs_of(land.roads) returns paired { streets.are_traced(result, paired) }
   claim streets.have_different_names(result)
   claim every street in result { streets.keeps_numbers(street.layout, before) }
 
@@ -40,6 +42,7 @@ pub fn survey(land: Ground, before: [Street], origin: Tile?, first_id: Int) -> L
 
   ids = ids_for(forebears, before, first_id)
   found = List.filled_by(laid.size, i => Street { id: ids[i], name: given[i], layout: laid[i] })
+  proof streets.tracing_goes_straightest(found, pairs, land.roads)
   found
 }
 
@@ -57,10 +60,11 @@ fn lay_out_all(land: Ground, pairs: Pairs, before: [Street], origin: Tile?) -> L
     every step in layout.route { covers(land.roads, step) }
   }
 
+  claim every layout in result { routes.is_traced(layout.route, pairs) }
   claim every layout in result { streets.keeps_numbers(layout, before) }
 
   traced = routes.trace(land.roads, pairs)
-  inherited = traced.map(route => lay_out(route, land, before, origin))
+  inherited = traced.map(route => lay_out(route, land, pairs, before, origin))
   waiting = applicants(land, pairs, inherited)
   refaced = inherited.map(layout => layout.with_corners_refaced(land, pairs))
   laid = refaced.map(layout => layout.welcoming(waiting))
@@ -72,9 +76,11 @@ fn lay_out_all(land: Ground, pairs: Pairs, before: [Street], origin: Tile?) -> L
   laid
 }
 
-fn lay_out(route: [Step], land: Ground, before: [Street], origin: Tile?) -> Layout {
+fn lay_out(route: [Step], land: Ground, pairs: Pairs, before: [Street], origin: Tile?) -> Layout {
   proved require routes.is_walk(route)
-  claim layouts.is_same_road(result.route, route)
+    and routes.is_symmetric(pairs)
+    and routes.is_traced(route, pairs)
+  claim layouts.is_same_road(result.route, route) and routes.is_traced(result.route, pairs)
   claim streets.keeps_numbers(result, before)
 
   lived_in = before.filter(street => street.layout.has_home_on(route))
@@ -83,13 +89,15 @@ fn lay_out(route: [Step], land: Ground, before: [Street], origin: Tile?) -> Layo
   directed = outward(route, land)
   layout = layouts.carry_over(directed, forerunners)
 
+  proof routes.still_traced(route, directed, pairs)
+  proof routes.still_traced(directed, layout.route, pairs)
   proof the_only_forerunner_is_first(layout, route, directed, before, ranked)
   layout
 }
 
 // A dead end is numbered from its mouth, so that its numbers go up as it's extended.
 fn outward(route: [Step], land: Ground) -> Route {
-  claim layouts.is_same_road(result, route)
+  claim layouts.is_same_road(result, route) and routes.is_same_line(result, route)
   claim if routes.is_walk(route) { routes.is_walk(result) }
 
   is_inward = land.arm_count(route[0].from) == 1 and land.arm_count(route[route.size - 1].to) > 1

@@ -40,6 +40,9 @@ pub type Town {
   next_id: Int = 1,
 }
   claim streets.share_out(@streets, @land.roads)
+  claim streets.go_straightest(@streets, @land.roads)
+  // So the streets depend only on the roads, and on the order that they were drawn in.
+  claim if junctions.pairs_of(@land.roads) returns paired { streets.are_traced(@streets, paired) }
   claim streets.have_different_names(@streets)
 
 pub data SavedTown is Json {
