@@ -147,32 +147,24 @@ fn Layout.number(edit self, plot: Tile, frontage: Step) {
 }
 
 // A gate is often where two segments meet. If one has been dug up, the home now faces the other.
-// A home that has nothing left to face is left out.
+// A home that has lost its house, or has nothing left to face, is left out.
+//
+// A new road can straighten a bend, and so part its two legs. The corner house then goes with the
+// leg whose street carries on past it, and faces the new road once that's in its route.
 pub fn Layout.refaced(self, land: Ground, pairs: Pairs) -> Layout {
   proved require routes.is_symmetric(pairs)
 
-  var layout = Layout(@route)
+  var kept = List<Home>()
   for home in @homes {
     if land.pieces.get(home.plot) != :house { continue }
-    layout.keep(facing_its_road(home, @route, land, pairs) else continue)
+    kept.push(facing_its_road(home, @route, land, pairs) else continue)
   }
 
-  layout
+  Layout { route: @route, homes: kept }
 }
 
-// A new road can straighten a bend, and so part its two legs. The corner house then goes with the
-// leg whose street carries on past it, and faces the new road once that's in its route.
-pub fn Layout.with_corners_refaced(self, land: Ground, pairs: Pairs) -> Layout {
-  proved require routes.is_symmetric(pairs)
-  claim is_refacing(result, self)
-
-  refaced = @homes.map(home => if home.is_on_corner() {
-    facing_its_road(home, @route, land, pairs) else home
-  } else {
-    home
-  })
-
-  Layout { route: @route, homes: refaced }
+pub fn Layout.with_only(self, is_kept: fn(Home) -> Bool) -> Layout {
+  Layout { route: @route, homes: @homes.filter(is_kept) }
 }
 
 fn facing_its_road(home: Home, route: [Step], land: Ground, pairs: Pairs) -> Home? {

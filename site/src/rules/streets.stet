@@ -1,6 +1,7 @@
 // A named street, and the rules that a town's streets keep between them.
 import ./compass
-import ./grid { Step }
+import ./grid { Step, Tile }
+import ./homes { Home }
 import ./junctions { Pairs }
 import ./layouts { Layout }
 import ./names { Name }
@@ -22,6 +23,21 @@ pub fn owners(streets: [Street]) -> Map<Step, Int> {
   }
 
   found
+}
+
+// A house that's listed more than once, as it can be in an edited save, keeps its first address.
+pub fn without_repeated_homes(streets: [Street]) -> List<Street> {
+  var first = Map<Tile, (Int, Home)>()
+  for index, street in streets {
+    for home in street.layout.homes {
+      if not first.has(home.plot) { first[home.plot] = (index, home) }
+    }
+  }
+
+  List.filled_by(streets.size, i => Street {
+    ..streets[i],
+    layout: streets[i].layout.with_only(home => first.get(home.plot) == (i, home)),
+  })
 }
 
 // Every segment is in exactly one street, and the streets have no other segments.

@@ -22,10 +22,7 @@ pub fn survey(land: Ground, before: [Street], origin: Tile?, first_id: Int) -> L
   claim every street in result { streets.keeps_numbers(street.layout, before) }
 
   pairs = junctions.pairs_of(land.roads)
-  refaced = before.map(street => Street {
-    ..street,
-    layout: street.layout.with_corners_refaced(land, pairs),
-  })
+  refaced = before.map(street => Street { ..street, layout: street.layout.refaced(land, pairs) })
 
   laid = lay_out_all(land, pairs, refaced, origin)
   prove every layout in laid { streets.keeps_numbers(layout, before) } by {
@@ -65,8 +62,8 @@ fn lay_out_all(land: Ground, pairs: Pairs, before: [Street], origin: Tile?) -> L
 
   traced = routes.trace(land.roads, pairs)
   inherited = traced.map(route => lay_out(route, land, pairs, before, origin))
-  waiting = applicants(land, pairs, inherited)
-  refaced = inherited.map(layout => layout.with_corners_refaced(land, pairs))
+  refaced = inherited.map(layout => layout.refaced(land, pairs))
+  waiting = applicants(land, pairs, refaced)
   laid = refaced.map(layout => layout.welcoming(waiting))
   proof still_shared_out(traced, laid, land.roads)
   prove every i in 0..laid.size { streets.keeps_numbers(laid[i], before) } by {

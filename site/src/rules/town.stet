@@ -71,7 +71,7 @@ pub fn SavedTown.restored(self) -> Town {
   // Opening a town never renumbers its homes.
   claim every street in result.streets { streets.keeps_numbers(street.layout, @streets) }
 
-  found = survey.survey(@land, @streets, none, @next_id)
+  found = survey.survey(@land, streets.without_repeated_homes(@streets), none, @next_id)
   next_id = @next_id + found.count(street => street.id >= @next_id)
   news = gazette.notices(@day + 1, @streets, found)
   day = if news.is_empty() { @day } else { @day + 1 }
@@ -113,10 +113,7 @@ pub fn Town.after(self, change: Change) -> Town {
     }
     :clear(tiles) => {
       for tile in Set.of(tiles) { ground.clear(tile) }
-      pairs = junctions.pairs_of(ground.roads)
-      standing =
-        @streets.map(street => Street { ..street, layout: street.layout.refaced(ground, pairs) })
-      @resurveyed(ground, standing)
+      @resurveyed(ground, @streets)
     }
   }
 }
@@ -165,7 +162,7 @@ fn Town.keeps_road_of(self, address: Address, after: Town, pairs: Pairs) -> Bool
 
   was = @street(address.street) else panic("an address is in one of its town's streets")
   now = after.street(address.street) else return false
-  was.layout.with_corners_refaced(after.land, pairs).homes
+  was.layout.refaced(after.land, pairs).homes
     .any(home => home.plot == address.home.plot and covers(now.layout.route, home.frontage))
 }
 
