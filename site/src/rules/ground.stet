@@ -73,6 +73,11 @@ pub fn Ground.has_building(self, tile: Tile) -> Bool {
 }
 
 pub fn Ground.tiles_with(self, piece: Piece) -> List<Tile> {
+  claim every tile: Tile { result.has(tile) == (@pieces.get(tile) == piece) }
+  claim every j in 0..result.size {
+    every i in 0..j { result[i] != result[j] }
+  }
+
   @pieces.filter((_, placed) => placed == piece).keys()
 }
 
@@ -80,6 +85,13 @@ pub fn Ground.are_joined(self, a: Tile, b: Tile) -> Bool {
   claim result == any road in @roads { road.joins(a, b) }
 
   @links.get(a) is some(joined) and joined.has(b)
+}
+
+// Whether this segment is a road, whichever way that was drawn.
+pub fn Ground.has_road(self, step: Step) -> Bool {
+  claim result == (@roads.has(step) or @roads.has(step.reversed()))
+
+  @are_joined(step.from, step.to)
 }
 
 // A road whose last step heads off the map goes on to the next town, so it isn't a dead end.

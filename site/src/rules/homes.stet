@@ -67,6 +67,13 @@ pub fn borders(step: Step, plot: Tile) -> Bool {
     or (-1 <= ahead(step, plot) <= length(step) + 1 and rightward(step, plot).abs() == 1)
 }
 
+// Whichever way a segment is traveled, it has the same plots, on opposite hands.
+pub proof fn reversing_swaps_sides(step: Step, plot: Tile) {
+  claim runs_past(step.reversed(), plot) == runs_past(step, plot)
+  claim borders(step.reversed(), plot) == borders(step, plot)
+  claim if borders(step, plot) { is_on_left(step.reversed(), plot) != is_on_left(step, plot) }
+}
+
 // How far along the step a plot lies, in halves of the step. A corner is before 0 or after 2.
 pub fn along(frontage: Step, plot: Tile) -> Int { 2 * ahead(frontage, plot) / length(frontage) }
 
@@ -81,6 +88,12 @@ pub spec fn serves(road: Step, plot: Tile, pairs: Pairs) -> Bool {
   runs_past(road, plot)
     or bends_round(road, plot, pairs)
     or bends_round(road.reversed(), plot, pairs)
+}
+
+pub proof fn serving_goes_both_ways(road: Step, plot: Tile, pairs: Pairs) {
+  claim serves(road.reversed(), plot, pairs) == serves(road, plot, pairs)
+
+  reversing_swaps_sides(road, plot)
 }
 
 // The plot is just off the end of this step, and the street's next one passes it on the same hand.
@@ -132,6 +145,8 @@ pub fn frontage_by(step: Step, plot: Tile, pairs: Pairs) -> Step? {
 pub fn is_frontage(step: Step, plot: Tile, pairs: Pairs) -> Bool {
   proved require routes.is_symmetric(pairs)
   claim result == serves(step, plot, pairs)
+  claim if runs_past(step, plot) { result }
+  claim if result { borders(step, plot) and leads_to(step, plot, pairs) }
 
   frontage_by(step, plot, pairs) == step
 }
@@ -139,7 +154,10 @@ pub fn is_frontage(step: Step, plot: Tile, pairs: Pairs) -> Bool {
 // The nearest of these segments that runs past the plot or round it. A tie goes to the first.
 pub fn nearest_frontage(roads: [Step], plot: Tile, pairs: Pairs) -> Step? {
   proved require routes.is_symmetric(pairs)
-  claim if result is some(road) { roads.has(road) and serves(road, plot, pairs) }
+  claim if result is some(road) {
+    roads.has(road) and serves(road, plot, pairs) and borders(road, plot)
+  }
+
   claim (result is none) == every road in roads { not serves(road, plot, pairs) }
 
   serving = roads.filter(road => is_frontage(road, plot, pairs))

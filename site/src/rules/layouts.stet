@@ -64,10 +64,14 @@ pub spec fn keeps_homes(layout: Layout, earlier: Layout) -> Bool {
   }
 }
 
-pub spec fn is_refacing(layout: Layout, earlier: Layout) -> Bool {
-  layout.route == earlier.route
-    and layout.homes.size == earlier.homes.size
-    and every i in 0..earlier.homes.size { is_same_home(earlier.homes[i], layout.homes[i]) }
+// A home only comes to face another step if it's on a corner, or its own has been dug up.
+pub spec fn may_face(home: Home, step: Step, roads: [Step]) -> Bool {
+  step == home.frontage
+    or (borders(step, home.plot) and (home.is_on_corner() or not covers(roads, home.frontage)))
+}
+
+pub spec fn becomes(was: Home, now: Home, roads: [Step]) -> Bool {
+  now.plot == was.plot and now.number == was.number and may_face(was, now.frontage, roads)
 }
 
 // Lays out a route that takes over from some earlier ones. It runs the way that suits the first of
@@ -75,6 +79,10 @@ pub spec fn is_refacing(layout: Layout, earlier: Layout) -> Bool {
 pub fn carry_over(route: [Step], forerunners: [Layout]) -> Layout {
   proved require routes.is_walk(route)
   claim is_same_road(result.route, route) and routes.is_same_line(result.route, route)
+  claim every home in result.homes {
+    any forerunner in forerunners { forerunner.homes.has(home) }
+  }
+
   claim if forerunners.size > 0 and extends(route, forerunners[0].route) {
     every home in forerunners[0].homes { result.homes.has(home) }
   }
@@ -86,6 +94,10 @@ pub fn carry_over(route: [Step], forerunners: [Layout]) -> Layout {
   layout.take_in(senior)
   spec first = layout
   for junior in forerunners[1..] {
+    invariant every home in layout.homes {
+      any forerunner in forerunners { forerunner.homes.has(home) }
+    }
+
     invariant layout.route == first.route and every home in first.homes { layout.homes.has(home) }
 
     has_clash = junior.homes.any(home => covers(route, home.frontage) and layout.has_number(home))
@@ -99,6 +111,7 @@ fn Layout.has_number(self, home: Home) -> Bool { @homes.any(other => other.numbe
 
 fn Layout.take_in(edit self, other: Layout) {
   claim @route == old @route and every home in old @homes { @homes.has(home) }
+  claim every home in @homes { (old @homes).has(home) or other.homes.has(home) }
   claim if (old @homes).is_empty() {
     every home in other.homes {
       if @route.has(home.frontage) { @homes.has(home) }
@@ -125,22 +138,72 @@ fn Layout.keep(edit self, home: Home) {
 // A house that's waiting for a number, and the segment that it faces.
 pub data Applicant { plot: Tile, road: Step }
 
+pub spec fn apply_once(applicants: [Applicant]) -> Bool {
+  every j in 0..applicants.size {
+    every i in 0..j { applicants[i].plot != applicants[j].plot }
+  }
+}
+
+pub spec fn is_granted(applicant: Applicant, home: Home) -> Bool {
+  home.plot == applicant.plot
+    and (home.frontage == applicant.road or home.frontage == applicant.road.reversed())
+}
+
 // Gives a number to each applicant that faces this route.
 pub fn Layout.welcoming(self, applicants: [Applicant]) -> Layout {
   claim result.route == @route and every home in @homes { result.homes.has(home) }
+  claim every applicant in applicants {
+    if covers(@route, applicant.road) and borders(applicant.road, applicant.plot) {
+      any home in result.homes { is_granted(applicant, home) }
+    }
+  }
+
+  claim every home in result.homes {
+    @homes.has(home) or any applicant in applicants { is_granted(applicant, home) }
+  }
+
+  claim if apply_once(applicants) {
+    every a in result.homes {
+      every b in result.homes { a == b or a.plot != b.plot or @homes.has(a) or @homes.has(b) }
+    }
+  }
 
   var layout = self
-  for applicant in applicants {
-    layout.number(applicant.plot, applicant.road)
-    layout.number(applicant.plot, applicant.road.reversed())
+  for at, applicant in applicants {
+    invariant layout.route == @route and every home in @homes { layout.homes.has(home) }
+    invariant every done in applicants[..at] {
+      if covers(@route, done.road) and borders(done.road, done.plot) {
+        any home in layout.homes { is_granted(done, home) }
+      }
+    }
+
+    invariant every home in layout.homes {
+      @homes.has(home) or any done in applicants[..at] { is_granted(done, home) }
+    }
+
+    invariant if apply_once(applicants) {
+      every a in layout.homes {
+        every b in layout.homes { a == b or a.plot != b.plot or @homes.has(a) or @homes.has(b) }
+      }
+    }
+
+    layout.number(applicant)
   }
 
   layout
 }
 
-fn Layout.number(edit self, plot: Tile, frontage: Step) {
-  claim @route == old @route and every home in old @homes { @homes.has(home) }
+fn Layout.number(edit self, applicant: Applicant) {
+  claim @route == old @route
+  claim if covers(@route, applicant.road) and borders(applicant.road, applicant.plot) {
+    @homes.last() is some(home) and is_granted(applicant, home) and @homes == old @homes + [home]
+  } else {
+    @homes == old @homes
+  }
 
+  (plot, road) = (applicant.plot, applicant.road)
+  proof homes.reversing_swaps_sides(road, plot)
+  frontage = if @route.has(road) { road } else { road.reversed() }
   if @route.has(frontage) and borders(frontage, plot) {
     @homes.push(numbering.new_home(plot, frontage, @route, @homes))
   }
@@ -152,10 +215,35 @@ fn Layout.number(edit self, plot: Tile, frontage: Step) {
 // A new road can straighten a bend, and so part its two legs. The corner house then goes with the
 // leg whose street carries on past it, and faces the new road once that's in its route.
 pub fn Layout.refaced(self, land: Ground, pairs: Pairs) -> Layout {
-  proved require routes.is_symmetric(pairs)
+  proved require junctions.pair_off(pairs, land.roads)
+  claim result.route == @route
+  claim every now in result.homes {
+    land.pieces.get(now.plot) == :house
+      and is_open_to(now, now.frontage, land.roads, pairs)
+      and any was in @homes { becomes(was, now, land.roads) }
+  }
+
+  claim if routes.is_traced(@route, pairs) {
+    every now in result.homes { homes.serves(now.frontage, now.plot, pairs) }
+  }
 
   var kept = List<Home>()
-  for home in @homes {
+  for at, home in @homes {
+    invariant every now in kept {
+      land.pieces.get(now.plot) == :house
+        and @route.has(now.frontage)
+        and is_open_to(now, now.frontage, land.roads, pairs)
+        and any was in @homes[..at] { becomes(was, now, land.roads) }
+    }
+
+    invariant every j in 0..kept.size {
+      every i in 0..j { kept[i].number != kept[j].number }
+    }
+
+    invariant if routes.is_traced(@route, pairs) {
+      every now in kept { homes.serves(now.frontage, now.plot, pairs) }
+    }
+
     if land.pieces.get(home.plot) != :house { continue }
     kept.push(facing_its_road(home, @route, land, pairs) else continue)
   }
@@ -168,22 +256,79 @@ pub fn Layout.with_only(self, is_kept: fn(Home) -> Bool) -> Layout {
 }
 
 fn facing_its_road(home: Home, route: [Step], land: Ground, pairs: Pairs) -> Home? {
-  proved require routes.is_symmetric(pairs)
+  proved require junctions.pair_off(pairs, land.roads)
+  proved require routes.is_walk(route) and route.has(home.frontage)
+  claim (result is none) == every step in route { not is_open_to(home, step, land.roads, pairs) }
   claim if result is some(now) {
-    now.plot == home.plot and now.number == home.number and (now == home or route.has(now.frontage))
+    becomes(home, now, land.roads)
+      and route.has(now.frontage)
+      and is_open_to(now, now.frontage, land.roads, pairs)
   }
 
-  (plot, frontage) = (home.plot, home.frontage)
-  if land.are_joined(frontage.from, frontage.to) and is_frontage(frontage, plot, pairs) {
-    return home
+  claim if result is some(now) and routes.is_traced(route, pairs) {
+    homes.serves(now.frontage, now.plot, pairs)
+  }
+
+  if land.has_road(home.frontage) and is_frontage(home.frontage, home.plot, pairs) { return home }
+  prove home.is_on_corner() or not covers(land.roads, home.frontage)
+  Home(home.plot, try new_frontage(home, route, land, pairs), home.number)
+}
+
+fn new_frontage(home: Home, route: [Step], land: Ground, pairs: Pairs) -> Step? {
+  proved require junctions.pair_off(pairs, land.roads) and routes.is_walk(route)
+  claim (result is none) == every step in route { not is_open_to(home, step, land.roads, pairs) }
+  claim if result is some(step) {
+    route.has(step) and is_open_to(home, step, land.roads, pairs) and borders(step, home.plot)
+  }
+
+  claim if result is some(step) and routes.is_traced(route, pairs) {
+    homes.serves(step, home.plot, pairs)
   }
 
   choices = route.filter(step => could_face(home, step, land, pairs))
+  prove every step in choices {
+    route.has(step) and is_open_to(home, step, land.roads, pairs) and borders(step, home.plot)
+  }
+
+  prove every step in route {
+    choices.has(step) == is_open_to(home, step, land.roads, pairs)
+  }
+
+  if homes.nearest_frontage(choices, home.plot, pairs) is some(best) { return best }
 
   // A leg that only leads to the home's road is the last resort.
-  best =
-    choices.min_by(step => (not is_frontage(step, plot, pairs), Int(homes.standing(step, plot))))
-  Home(plot, try best, home.number)
+  leg = try choices.first()
+  proof what_leads_to_a_plot_comes_to_it(home, route, leg, land.roads, pairs)
+  leg
+}
+
+proof fn what_leads_to_a_plot_comes_to_it(
+  home: Home,
+  route: [Step],
+  step: Step,
+  roads: [Step],
+  pairs: Pairs,
+) {
+  require junctions.pair_off(pairs, roads) and routes.is_walk(route)
+  require route.has(step) and is_open_to(home, step, roads, pairs)
+  claim if routes.is_traced(route, pairs) {
+    any next in route {
+      is_open_to(home, next, roads, pairs) and homes.serves(next, home.plot, pairs)
+    }
+  }
+
+  if routes.is_traced(route, pairs)
+      and frontage_by(step, home.plot, pairs) is some(next)
+      and next != step {
+    if pairs.get(step.reversed()) == next {
+      routes.takes_its_pairs(route, step, next, pairs, roads)
+    } else {
+      routes.takes_its_pairs(route, next, step, pairs, roads)
+    }
+
+    prove frontage_by(next, home.plot, pairs) == next
+    prove route.has(next) and is_open_to(home, next, roads, pairs)
+  }
 }
 
 fn could_face(home: Home, step: Step, land: Ground, pairs: Pairs) -> Bool {
@@ -193,7 +338,7 @@ fn could_face(home: Home, step: Step, land: Ground, pairs: Pairs) -> Bool {
 
   frontage_by(step, home.plot, pairs) is not none
     and is_on_left(step, home.plot) == home.number.is_odd()
-    and land.are_joined(step.from, step.to)
+    and land.has_road(step)
 }
 
 // The step is still a road, leads to the home, and has it on the right side for its number.

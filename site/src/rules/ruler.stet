@@ -48,6 +48,8 @@ fn stride(step: Step, next: Step) -> Int {
 pub data Hook { plot: Tile, step: Step }
 
 pub fn hooks_of(route: [Step]) -> List<Hook> {
+  claim every hook in result { route.has(hook.step) and runs_past(hook.step, hook.plot) }
+
   var found = List<Hook>()
   for end in [route[0].from, route[route.size - 1].to] {
     for plot in end.neighbors().filter(plot => plot.x == end.x or plot.y == end.y) {

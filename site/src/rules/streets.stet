@@ -1,6 +1,8 @@
 // A named street, and the rules that a town's streets keep between them.
+import ./addressing
 import ./compass
 import ./grid { Step, Tile }
+import ./ground { Ground }
 import ./homes { Home }
 import ./junctions { Pairs }
 import ./layouts { Layout }
@@ -27,10 +29,31 @@ pub fn owners(streets: [Street]) -> Map<Step, Int> {
 
 // A house that's listed more than once, as it can be in an edited save, keeps its first address.
 pub fn without_repeated_homes(streets: [Street]) -> List<Street> {
+  claim addressing.have_one_address(layouts_of(result))
+  claim if addressing.have_one_address(layouts_of(streets)) { result == streets }
+
   var first = Map<Tile, (Int, Home)>()
   for index, street in streets {
-    for home in street.layout.homes {
+    invariant are_listed(first, streets)
+    invariant every done in streets[..index] {
+      every home in done.layout.homes { first.has(home.plot) }
+    }
+
+    for at, home in street.layout.homes {
+      invariant are_listed(first, streets)
+      invariant every done in streets[..index] {
+        every own in done.layout.homes { first.has(own.plot) }
+      }
+
+      invariant every own in street.layout.homes[..at] { first.has(own.plot) }
+
       if not first.has(home.plot) { first[home.plot] = (index, home) }
+    }
+  }
+
+  prove if addressing.have_one_address(layouts_of(streets)) {
+    every i in 0..streets.size {
+      every home in streets[i].layout.homes { first.get(home.plot) == (i, home) }
     }
   }
 
@@ -38,6 +61,22 @@ pub fn without_repeated_homes(streets: [Street]) -> List<Street> {
     ..streets[i],
     layout: streets[i].layout.with_only(home => first.get(home.plot) == (i, home)),
   })
+}
+
+spec fn are_listed(found: Map<Tile, (Int, Home)>, streets: [Street]) -> Bool {
+  every plot, (index, home) in found {
+    0 <= index < streets.size and streets[index].layout.homes.has(home) and home.plot == plot
+  }
+}
+
+pub spec fn layouts_of(streets: [Street]) -> [Layout] { streets.map(street => street.layout) }
+
+// A house has one address if a street runs past it or round it, and none otherwise.
+pub spec fn address_every_house(streets: [Street], land: Ground) -> Bool {
+  all = layouts_of(streets)
+  addressing.have_one_address(all)
+    and addressing.are_passed(all, land)
+    and addressing.leave_nobody_out(all, land)
 }
 
 // Every segment is in exactly one street, and the streets have no other segments.

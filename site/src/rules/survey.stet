@@ -1,4 +1,5 @@
 // Works out the streets afresh after a change, keeping all that it can of the old ones.
+import ./addressing { has_address, have_one_address }
 import ./grid { Step, Tile }
 import ./ground { Ground }
 import ./homes
@@ -15,21 +16,18 @@ part proofs/survey
 
 // `origin` is where the latest stroke began. New streets get ids from `first_id` up.
 pub fn survey(land: Ground, before: [Street], origin: Tile?, first_id: Int) -> List<Street> {
+  proved require have_one_address(streets.layouts_of(before))
   claim streets.share_out(result, land.roads)
   claim streets.go_straightest(result, land.roads)
   claim if junctions.pairs_of(land.roads) returns paired { streets.are_traced(result, paired) }
+  claim streets.address_every_house(result, land)
   claim streets.have_different_names(result)
-  claim every street in result { streets.keeps_numbers(street.layout, before) }
 
   pairs = junctions.pairs_of(land.roads)
-  refaced = before.map(street => Street { ..street, layout: street.layout.refaced(land, pairs) })
+  earlier = refaced(before.map(street => street.layout), land, pairs)
+  laid = welcome(refaced(inherit(earlier, land, pairs, origin), land, pairs), land, pairs)
 
-  laid = lay_out_all(land, pairs, refaced, origin)
-  prove every layout in laid { streets.keeps_numbers(layout, before) } by {
-    keeps_numbers_from_before_refacing(layout, before, refaced)
-  }
-
-  forebears = match_up(laid, refaced, origin)
+  forebears = match_up(laid, earlier, streets.owners(before), origin)
   river = namesakes.river_tiles(land)
   given = names.name_all(List.filled_by(laid.size, i => Brief {
     kind: kinds.kind_of(laid[i].route, laid[i].homes, land),
@@ -39,56 +37,106 @@ pub fn survey(land: Ground, before: [Street], origin: Tile?, first_id: Int) -> L
 
   ids = ids_for(forebears, before, first_id)
   found = List.filled_by(laid.size, i => Street { id: ids[i], name: given[i], layout: laid[i] })
+  prove streets.layouts_of(found) == laid
   proof streets.tracing_goes_straightest(found, pairs, land.roads)
   found
 }
 
-fn lay_out_all(land: Ground, pairs: Pairs, before: [Street], origin: Tile?) -> List<Layout> {
-  proved require junctions.pair_off(pairs, land.roads)
-  claim every road in land.roads {
-    any layout in result { covers(layout.route, road) }
+// The layouts share out the roads between them, and go through each junction as it's paired.
+spec fn follow_the_roads(all: [Layout], roads: [Step], pairs: Pairs) -> Bool {
+  (every road in roads {
+    any layout in all { covers(layout.route, road) }
+  })
+    and (every j in 0..all.size {
+      every i in 0..j { routes.are_apart(all[j].route, all[i].route) }
+    })
+    and every layout in all {
+      routes.is_traced(layout.route, pairs) and every step in layout.route { covers(roads, step) }
+    }
+}
+
+spec fn have_same_routes(a: [Layout], b: [Layout]) -> Bool {
+  a.size == b.size and every i in 0..a.size { a[i].route == b[i].route }
+}
+
+spec fn are_served(all: [Layout], land: Ground, pairs: Pairs) -> Bool {
+  every layout in all {
+    every home in layout.homes {
+      land.pieces.get(home.plot) == :house and homes.serves(home.frontage, home.plot, pairs)
+    }
+  }
+}
+
+fn refaced(all: [Layout], land: Ground, pairs: Pairs) -> List<Layout> {
+  proved require junctions.pair_off(pairs, land.roads) and have_one_address(all)
+  claim have_same_routes(result, all) and have_one_address(result)
+  claim if follow_the_roads(all, land.roads, pairs) {
+    follow_the_roads(result, land.roads, pairs) and are_served(result, land, pairs)
   }
 
-  claim every j in 0..result.size {
-    every i in 0..j { routes.are_apart(result[j].route, result[i].route) }
-  }
+  found = all.map(layout => layout.refaced(land, pairs))
+  proof same_routes_follow_the_roads(all, found, land.roads, pairs)
+  found
+}
 
-  claim every layout in result {
-    every step in layout.route { covers(land.roads, step) }
-  }
-
-  claim every layout in result { routes.is_traced(layout.route, pairs) }
-  claim every layout in result { streets.keeps_numbers(layout, before) }
+// Traces the roads, and hands each route the homes that keep their numbers on it.
+fn inherit(before: [Layout], land: Ground, pairs: Pairs, origin: Tile?) -> List<Layout> {
+  proved require junctions.pair_off(pairs, land.roads) and have_one_address(before)
+  claim follow_the_roads(result, land.roads, pairs) and have_one_address(result)
 
   traced = routes.trace(land.roads, pairs)
   inherited = traced.map(route => lay_out(route, land, pairs, before, origin))
-  refaced = inherited.map(layout => layout.refaced(land, pairs))
-  waiting = applicants(land, pairs, refaced)
-  laid = refaced.map(layout => layout.welcoming(waiting))
-  proof still_shared_out(traced, laid, land.roads)
-  prove every i in 0..laid.size { streets.keeps_numbers(laid[i], before) } by {
-    still_keeps_numbers(inherited[i], refaced[i], laid[i], before)
+  proof still_shared_out(traced, inherited, land.roads)
+  proof each_home_goes_to_one_route(before, inherited)
+  inherited
+}
+
+// Numbers the houses that are waiting, if they have a road now.
+fn welcome(all: [Layout], land: Ground, pairs: Pairs) -> List<Layout> {
+  proved require junctions.pair_off(pairs, land.roads) and follow_the_roads(all, land.roads, pairs)
+  proved require have_one_address(all) and are_served(all, land, pairs)
+  claim have_same_routes(result, all) and follow_the_roads(result, land.roads, pairs)
+  claim have_one_address(result)
+  claim addressing.are_passed(result, land) and addressing.leave_nobody_out(result, land)
+
+  waiting = applicants(land, pairs, all)
+  laid = all.map(layout => layout.welcoming(waiting))
+  proof same_routes_follow_the_roads(all, laid, land.roads, pairs)
+  proof each_applicant_gets_one_address(all, waiting, laid)
+  prove are_served(laid, land, pairs) by {
+    prove every layout in laid {
+      every home in layout.homes {
+        land.pieces.get(home.plot) == :house and homes.serves(home.frontage, home.plot, pairs)
+      }
+    } by {
+      homes.serving_goes_both_ways(home.frontage, home.plot, pairs)
+    }
   }
 
+  prove every applicant in waiting { has_address(laid, applicant.plot) }
+  prove every plot: Tile {
+    if has_address(all, plot) { has_address(laid, plot) }
+  }
+
+  proof the_served_are_passed(laid, land, pairs)
   laid
 }
 
-fn lay_out(route: [Step], land: Ground, pairs: Pairs, before: [Street], origin: Tile?) -> Layout {
+fn lay_out(route: [Step], land: Ground, pairs: Pairs, before: [Layout], origin: Tile?) -> Layout {
   proved require routes.is_walk(route)
-    and routes.is_symmetric(pairs)
-    and routes.is_traced(route, pairs)
+  proved require routes.is_symmetric(pairs) and routes.is_traced(route, pairs)
   claim layouts.is_same_road(result.route, route) and routes.is_traced(result.route, pairs)
-  claim streets.keeps_numbers(result, before)
+  claim every home in result.homes {
+    any earlier in before { earlier.homes.has(home) }
+  }
 
-  lived_in = before.filter(street => street.layout.has_home_on(route))
-  ranked = lived_in.sorted_by(street => precedence(street, route, origin))
-  forerunners = ranked.map(street => street.layout)
+  lived_in = before.filter(earlier => earlier.has_home_on(route))
+  forerunners = lived_in.sorted_by(earlier => precedence(earlier, route, origin))
   directed = outward(route, land)
   layout = layouts.carry_over(directed, forerunners)
 
   proof routes.still_traced(route, directed, pairs)
   proof routes.still_traced(directed, layout.route, pairs)
-  proof the_only_forerunner_is_first(layout, route, directed, before, ranked)
   layout
 }
 
@@ -103,12 +151,12 @@ fn outward(route: [Step], land: Ground) -> Route {
 
 // Says which old street has the best right to a route, where the lowest is best. Of those that have
 // homes on it, that's the one being extended, which is where the stroke began.
-fn precedence(street: Street, route: [Step], origin: Tile?) -> (Bool, Int, Int, Int) {
-  home_count = street.layout.homes.count(home => covers(route, home.frontage))
-  shared = street.layout.route.count(step => covers(route, step))
+fn precedence(earlier: Layout, route: [Step], origin: Tile?) -> (Bool, Int, Int, Int) {
+  home_count = earlier.homes.count(home => covers(route, home.frontage))
+  shared = earlier.route.count(step => covers(route, step))
   var nearness = 0
   if origin is some(start) {
-    for step in street.layout.route {
+    for step in earlier.route {
       nearness = max(nearness, 2 - min(start.distance(step.from), start.distance(step.to)))
     }
   }
@@ -118,27 +166,71 @@ fn precedence(street: Street, route: [Step], origin: Tile?) -> (Bool, Int, Int, 
 
 // The houses that have no number, but have a road running past or round them.
 fn applicants(land: Ground, pairs: Pairs, laid: [Layout]) -> List<Applicant> {
-  proved require routes.is_symmetric(pairs)
+  proved require routes.is_symmetric(pairs) and follow_the_roads(laid, land.roads, pairs)
+  claim layouts.apply_once(result)
+  claim every applicant in result {
+    land.pieces.get(applicant.plot) == :house
+      and not has_address(laid, applicant.plot)
+      and is_road_for(applicant.plot, applicant.road, land, pairs)
+  }
+
+  claim every plot: Tile {
+    if land.pieces.get(plot) == :house and is_served(plot, land, pairs) {
+      has_address(laid, plot) or any applicant in result { applicant.plot == plot }
+    }
+  }
 
   numbered = Set.of(laid.flat_map(layout => layout.homes.map(home => home.plot)))
-  land.tiles_with(:house)
-    .filter(plot => not numbered.has(plot))
-    .filter_map(plot => Applicant { plot, road: try road_for(plot, land, pairs, laid) })
+  prove every plot: Tile { numbered.has(plot) == has_address(laid, plot) }
+  plots = land.tiles_with(:house)
+  var found = List<Applicant>()
+  for at, plot in plots {
+    invariant layouts.apply_once(found)
+    invariant every applicant in found {
+      plots[..at].has(applicant.plot)
+        and not numbered.has(applicant.plot)
+        and is_road_for(applicant.plot, applicant.road, land, pairs)
+    }
+
+    invariant every done in plots[..at] {
+      if is_served(done, land, pairs) and not numbered.has(done) {
+        any applicant in found { applicant.plot == done }
+      }
+    }
+
+    if numbered.has(plot) { continue }
+    found.push(Applicant { plot, road: road_for(plot, land, pairs, laid) else continue })
+  }
+
+  found
+}
+
+spec fn is_served(plot: Tile, land: Ground, pairs: Pairs) -> Bool {
+  any road in land.roads { homes.serves(road, plot, pairs) }
+}
+
+spec fn is_road_for(plot: Tile, road: Step, land: Ground, pairs: Pairs) -> Bool {
+  covers(land.roads, road) and homes.serves(road, plot, pairs) and homes.borders(road, plot)
 }
 
 // Of two set-back rows, one that has a number saved for the plot comes first.
 fn road_for(plot: Tile, land: Ground, pairs: Pairs, laid: [Layout]) -> Step? {
-  proved require routes.is_symmetric(pairs)
+  proved require routes.is_symmetric(pairs) and follow_the_roads(laid, land.roads, pairs)
+  claim (result is not none) == is_served(plot, land, pairs)
+  claim if result is some(road) { is_road_for(plot, road, land, pairs) }
 
   nearest = try homes.nearest_frontage(land.roads, plot, pairs)
   if homes.standing(nearest, plot) != :set_back { return nearest }
   hooks = laid.flat_map(layout => ruler.hooks_of(layout.route))
+  prove every hook in hooks {
+    covers(land.roads, hook.step) and homes.runs_past(hook.step, hook.plot)
+  }
+
   hooks.first_where(hook => hook.plot == plot)?.step else nearest
 }
 
 // For each layout, the position of the old street that it carries on, or none if it's a new street.
-fn match_up(laid: [Layout], before: [Street], origin: Tile?) -> List<Int?> {
-  owners = streets.owners(before)
+fn match_up(laid: [Layout], before: [Layout], owners: Map<Step, Int>, origin: Tile?) -> List<Int?> {
   var overlaps = Set<(Int, Int)>()
   for now, layout in laid {
     for step in layout.route { overlaps.add((now, owners.get(step) else continue)) }

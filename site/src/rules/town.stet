@@ -2,6 +2,7 @@
 import json { Json }
 import unicode
 
+import ./addressing
 import ./gazette { Notice }
 import ./grid { Tile }
 import ./ground { Ground, Piece }
@@ -43,6 +44,7 @@ pub type Town {
   claim streets.go_straightest(@streets, @land.roads)
   // So the streets depend only on the roads, and on the order that they were drawn in.
   claim if junctions.pairs_of(@land.roads) returns paired { streets.are_traced(@streets, paired) }
+  claim streets.address_every_house(@streets, @land)
   claim streets.have_different_names(@streets)
 
 pub data SavedTown is Json {
@@ -68,9 +70,6 @@ pub fn Town.saved(self) -> SavedTown {
 // Surveying it again leaves a sound town as it was, and puts right one that was edited by hand. An
 // older save may have corner houses waiting, and as homes they can earn their street a new name.
 pub fn SavedTown.restored(self) -> Town {
-  // Opening a town never renumbers its homes.
-  claim every street in result.streets { streets.keeps_numbers(street.layout, @streets) }
-
   found = survey.survey(@land, streets.without_repeated_homes(@streets), none, @next_id)
   next_id = @next_id + found.count(street => street.id >= @next_id)
   news = gazette.notices(@day + 1, @streets, found)
@@ -94,11 +93,6 @@ pub proof fn no_two_homes_share_an_address(town: Town, a: (Size, Size), b: (Size
 }
 
 pub fn Town.after(self, change: Change) -> Town {
-  // Extending a street never renumbers its homes, and nor does building beside it.
-  claim if succeeds and change is not :clear(_) {
-    every street in result.streets { streets.keeps_numbers(street.layout, @streets) }
-  }
-
   var ground = copy @land
   match change {
     :pave(stroke) => {
@@ -119,7 +113,7 @@ pub fn Town.after(self, change: Change) -> Town {
 }
 
 fn Town.resurveyed(self, land: Ground, before: [Street], origin: Tile? = none) -> Town {
-  claim every street in result.streets { streets.keeps_numbers(street.layout, before) }
+  proved require addressing.have_one_address(streets.layouts_of(before))
 
   found = survey.survey(land, before, origin, @next_id)
   if land == @land and found == @streets { return Town { ..copy self, land, streets: found } }
@@ -158,7 +152,7 @@ fn Town.refuse_doubling_back(self, after: Town, stroke: [Tile]) {
 
 // Whether the road that this home faced is still in the same street afterward.
 fn Town.keeps_road_of(self, address: Address, after: Town, pairs: Pairs) -> Bool {
-  proved require routes.is_symmetric(pairs)
+  proved require junctions.pair_off(pairs, after.land.roads)
 
   was = @street(address.street) else panic("an address is in one of its town's streets")
   now = after.street(address.street) else return false

@@ -1,10 +1,5 @@
 part of survey
 
-proof fn cover_alike(a: [Step], b: [Step]) {
-  require layouts.is_same_road(a, b)
-  claim every step: Step { covers(a, step) == covers(b, step) }
-}
-
 // Turning some of the routes round doesn't change which segments each one has.
 proof fn still_shared_out(traced: [Route], laid: [Layout], roads: [Step]) {
   require laid.size == traced.size
@@ -46,67 +41,67 @@ proof fn still_apart(a: [Step], b: [Step], turned_a: [Step], turned_b: [Step]) {
   claim routes.are_apart(turned_a, turned_b)
 }
 
-// If just one street has homes on a route, it's ranked first however the ranking is done.
-proof fn the_only_forerunner_is_first(
-  layout: Layout,
-  route: [Step],
-  directed: [Step],
-  before: [Street],
-  ranked: [Street],
-) {
-  require layouts.is_same_road(layout.route, route) and layouts.is_same_road(layout.route, directed)
-  require every street in ranked { before.has(street) and street.layout.has_home_on(route) }
-  require every street in before {
-    if street.layout.has_home_on(route) { ranked.size > 0 }
+proof fn same_routes_follow_the_roads(all: [Layout], later: [Layout], roads: [Step], pairs: Pairs) {
+  require have_same_routes(later, all)
+  claim if follow_the_roads(all, roads, pairs) { follow_the_roads(later, roads, pairs) }
+}
+
+spec fn are_all_apart(all: [Layout]) -> Bool {
+  every j in 0..all.size {
+    every i in 0..j { routes.are_apart(all[j].route, all[i].route) }
+  }
+}
+
+proof fn each_home_goes_to_one_route(before: [Layout], after: [Layout]) {
+  require have_one_address(before) and are_all_apart(after)
+  require every layout in after {
+    every home in layout.homes {
+      any earlier in before { earlier.homes.has(home) }
+    }
   }
 
-  require if ranked.size > 0 and layouts.extends(directed, ranked[0].layout.route) {
-    every home in ranked[0].layout.homes { layout.homes.has(home) }
+  claim have_one_address(after)
+}
+
+proof fn each_applicant_gets_one_address(all: [Layout], waiting: [Applicant], laid: [Layout]) {
+  require have_one_address(all) and have_same_routes(laid, all) and are_all_apart(laid)
+  require layouts.apply_once(waiting)
+  require every applicant in waiting { not has_address(all, applicant.plot) }
+  require every i in 0..laid.size {
+    every home in laid[i].homes {
+      all[i].homes.has(home) or any applicant in waiting { layouts.is_granted(applicant, home) }
+    }
   }
 
-  claim streets.keeps_numbers(layout, before)
+  require every i in 0..laid.size {
+    every a in laid[i].homes {
+      every b in laid[i].homes {
+        a == b or a.plot != b.plot or all[i].homes.has(a) or all[i].homes.has(b)
+      }
+    }
+  }
 
-  cover_alike(layout.route, route)
-  prove every street in before {
-    if streets.only_extends(layout.route, street, before) and street.layout.homes.size > 0 {
-      ranked.size > 0 and ranked[0] == street and layouts.extends(directed, street.layout.route)
+  claim have_one_address(laid)
+}
+
+proof fn the_served_are_passed(laid: [Layout], land: Ground, pairs: Pairs) {
+  require junctions.pair_off(pairs, land.roads) and follow_the_roads(laid, land.roads, pairs)
+  require are_served(laid, land, pairs)
+  require every plot: Tile {
+    if land.pieces.get(plot) == :house and is_served(plot, land, pairs) { has_address(laid, plot) }
+  }
+
+  claim addressing.are_passed(laid, land) and addressing.leave_nobody_out(laid, land)
+
+  prove every layout in laid {
+    every step in layout.route {
+      every plot: Tile {
+        addressing.passes(layout.route, step, plot) == homes.serves(step, plot, pairs)
+          and (is_served(plot, land, pairs) or not homes.serves(step, plot, pairs))
+      }
     }
   } by {
-    prove covers(layout.route, street.layout.homes[0].frontage)
-    prove ranked[0].layout.has_home_on(layout.route)
-  }
-}
-
-proof fn still_keeps_numbers(layout: Layout, refaced: Layout, fuller: Layout, before: [Street]) {
-  require streets.keeps_numbers(layout, before) and layouts.is_refacing(refaced, layout)
-  require fuller.route == refaced.route and every home in refaced.homes { fuller.homes.has(home) }
-  claim streets.keeps_numbers(fuller, before)
-
-  prove layouts.keeps_homes(fuller, layout)
-}
-
-// Refacing can't bring a home onto a route that it wasn't already by.
-proof fn keeps_numbers_from_before_refacing(layout: Layout, before: [Street], refaced: [Street]) {
-  require refaced.size == before.size
-  require every i in 0..before.size { layouts.is_refacing(refaced[i].layout, before[i].layout) }
-  require every i in 0..before.size {
-    every j in 0..before.size {
-      if before[i] == before[j] { refaced[i] == refaced[j] }
-    }
-  }
-
-  require streets.keeps_numbers(layout, refaced)
-  claim streets.keeps_numbers(layout, before)
-
-  prove every i in 0..before.size {
-    if layouts.has_home_by(refaced[i].layout, layout.route) {
-      layouts.has_home_by(before[i].layout, layout.route)
-    }
-  }
-
-  prove every i in 0..before.size {
-    if streets.only_extends(layout.route, before[i], before) {
-      streets.only_extends(layout.route, refaced[i], refaced)
-    }
+    addressing.passing_is_serving(layout.route, step, plot, pairs, land.roads)
+    homes.serving_goes_both_ways(step, plot, pairs)
   }
 }
