@@ -92,17 +92,21 @@ pub spec fn serves(road: Step, plot: Tile, pairs: Pairs) -> Bool {
 
 pub proof fn serving_goes_both_ways(road: Step, plot: Tile, pairs: Pairs) {
   claim serves(road.reversed(), plot, pairs) == serves(road, plot, pairs)
+  claim leads_to(road.reversed(), plot, pairs) == leads_to(road, plot, pairs)
 
   reversing_swaps_sides(road, plot)
 }
 
-// The plot is just off the end of this step, and the street's next one passes it on the same hand.
-pub spec fn leads_past(step: Step, plot: Tile, pairs: Pairs) -> Bool {
+// The plot is just off the end of this step, and the next one passes it on the same hand.
+pub spec fn goes_on_past(step: Step, next: Step, plot: Tile) -> Bool {
   borders(step, plot)
     and ahead(step, plot) > length(step)
-    and pairs.get(step.reversed()) is some(next)
     and runs_past(next, plot)
     and is_on_left(next, plot) == is_on_left(step, plot)
+}
+
+pub spec fn leads_past(step: Step, plot: Tile, pairs: Pairs) -> Bool {
+  pairs.get(step.reversed()) is some(next) and goes_on_past(step, next, plot)
 }
 
 // The segment serves the plot, or else its street does so just beyond one of its ends.

@@ -120,3 +120,15 @@ pub spec fn pair_off(pairs: Pairs, roads: [Step]) -> Bool {
       }
     }
 }
+
+pub proof fn opposite_arms_pair_up(a: Step, b: Step, pairs: Pairs, roads: [Step]) {
+  require pair_off(pairs, roads) and covers(roads, a) and covers(roads, b)
+  require a.from == b.from and bend(a, b) == 0
+  claim pairs.get(a) == b
+
+  prove is_settled(pairs, a, b, 2)
+
+  bends_are_angles(a, b)
+  if pairs.get(a) is some(partner) { bends_are_angles(a, partner) }
+  if pairs.get(b) is some(partner) { bends_are_angles(b, partner) }
+}

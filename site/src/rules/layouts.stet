@@ -74,6 +74,50 @@ pub spec fn becomes(was: Home, now: Home, roads: [Step]) -> Bool {
   now.plot == was.plot and now.number == was.number and may_face(was, now.frontage, roads)
 }
 
+pub spec fn is_refacing(later: Layout, layout: Layout, roads: [Step]) -> Bool {
+  later.route == layout.route and every now in later.homes {
+    any was in layout.homes { becomes(was, now, roads) }
+  }
+}
+
+pub spec fn keeps_all_it_can(later: Layout, layout: Layout, land: Ground, pairs: Pairs) -> Bool {
+  every was in layout.homes {
+    if has_something_to_face(was, layout.route, land, pairs) {
+      any now in later.homes {
+        becomes(was, now, land.roads) and is_open_to(now, now.frontage, land.roads, pairs)
+      }
+    }
+  }
+}
+
+pub spec fn has_something_to_face(home: Home, route: [Step], land: Ground, pairs: Pairs) -> Bool {
+  land.pieces.get(home.plot) == :house
+    and any step in route { is_open_to(home, step, land.roads, pairs) }
+}
+
+// The route runs backward past the home and forward past one of the rival's, or else the two
+// streets bring the same number to it.
+pub spec fn is_in_the_way(route: [Step], home: Home, own: Layout, rival: Layout) -> Bool {
+  (route.has(home.frontage.reversed()) and any other in rival.homes { route.has(other.frontage) })
+    or (rival != own and route.has(home.frontage) and any a in own.homes {
+      any b in rival.homes {
+        a.number == b.number and covers(route, a.frontage) and covers(route, b.frontage)
+      }
+    })
+}
+
+// The forerunner at this position has all its homes by the route in the layout, apart from any
+// that it or an earlier forerunner is in the way of.
+pub spec fn has_taken_in(layout: Layout, forerunners: [Layout], at: Size) -> Bool {
+  at < forerunners.size and every home in forerunners[at].homes {
+    if covers(layout.route, home.frontage) {
+      layout.homes.has(home) or any k in 0..=at {
+        is_in_the_way(layout.route, home, forerunners[at], forerunners[k])
+      }
+    }
+  }
+}
+
 // Lays out a route that takes over from some earlier ones. It runs the way that suits the first of
 // them. Each of the others keeps its numbers if they fit, and otherwise its homes are left out.
 pub fn carry_over(route: [Step], forerunners: [Layout]) -> Layout {
@@ -83,28 +127,77 @@ pub fn carry_over(route: [Step], forerunners: [Layout]) -> Layout {
     any forerunner in forerunners { forerunner.homes.has(home) }
   }
 
-  claim if forerunners.size > 0 and extends(route, forerunners[0].route) {
-    every home in forerunners[0].homes { result.homes.has(home) }
+  claim if forerunners.size > 0 and forerunners[0].has_home_on(route) {
+    every at in 0..forerunners.size { has_taken_in(result, forerunners, at) }
   }
 
   senior = forerunners.first() else return Layout(route)
-  is_forward =
-    senior.homes.all(home => route.has(home.frontage) or not covers(route, home.frontage))
-  var layout = Layout(if is_forward { route.list() } else { routes.reversed(route) })
+  var layout = Layout(suiting(route, senior))
   layout.take_in(senior)
-  spec first = layout
-  for junior in forerunners[1..] {
+  spec directed = layout.route
+  spec is_led = any home in senior.homes { directed.has(home.frontage) }
+  for at in 1..forerunners.size {
+    invariant layout.route == directed
     invariant every home in layout.homes {
-      any forerunner in forerunners { forerunner.homes.has(home) }
+      any k in 0..at { forerunners[k].homes.has(home) }
     }
 
-    invariant layout.route == first.route and every home in first.homes { layout.homes.has(home) }
+    invariant if is_led {
+      every k in 0..at { has_taken_in(layout, forerunners, k) }
+    }
 
-    has_clash = junior.homes.any(home => covers(route, home.frontage) and layout.has_number(home))
-    if not has_clash { layout.take_in(junior) }
+    spec earlier = layout
+    if layout.has_room_for(forerunners[at]) { layout.take_in(forerunners[at]) }
+    proof if is_led { one_more_is_taken_in(earlier, layout, forerunners, at) }
   }
 
   layout
+}
+
+// The route the way that the senior's homes have it, or backward if any of them has it backward.
+fn suiting(route: [Step], senior: Layout) -> Route {
+  proved require routes.is_walk(route)
+  claim routes.is_walk(result)
+    and is_same_road(result, route)
+    and routes.is_same_line(result, route)
+  claim if senior.has_home_on(route) {
+    any home in senior.homes { result.has(home.frontage) }
+  }
+
+  is_forward =
+    senior.homes.all(home => route.has(home.frontage) or not covers(route, home.frontage))
+  if is_forward { route.list() } else { routes.reversed(route) }
+}
+
+fn Layout.has_room_for(self, junior: Layout) -> Bool {
+  not junior.homes.any(home => covers(@route, home.frontage) and @has_number(home))
+}
+
+proof fn one_more_is_taken_in(earlier: Layout, layout: Layout, forerunners: [Layout], at: Size) {
+  require 0 < at < forerunners.size and layout.route == earlier.route
+  require any home in forerunners[0].homes { layout.route.has(home.frontage) }
+  require every home in earlier.homes {
+    layout.homes.has(home) and any k in 0..at { forerunners[k].homes.has(home) }
+  }
+
+  require every k in 0..at { has_taken_in(earlier, forerunners, k) }
+  require if earlier.has_room_for(forerunners[at]) {
+    every home in forerunners[at].homes {
+      if layout.route.has(home.frontage) { layout.homes.has(home) }
+    }
+  }
+
+  claim every k in 0..at + 1 { has_taken_in(layout, forerunners, k) }
+
+  prove every k in 0..at { has_taken_in(layout, forerunners, k) }
+
+  if forerunners[..at].find(forerunners[at]) is some(k) {
+    prove has_taken_in(layout, forerunners, k)
+    prove has_taken_in(layout, forerunners, at)
+  } else {
+    prove every k in 0..at { forerunners[k] != forerunners[at] }
+    prove has_taken_in(layout, forerunners, at)
+  }
 }
 
 fn Layout.has_number(self, home: Home) -> Bool { @homes.any(other => other.number == home.number) }
@@ -112,18 +205,14 @@ fn Layout.has_number(self, home: Home) -> Bool { @homes.any(other => other.numbe
 fn Layout.take_in(edit self, other: Layout) {
   claim @route == old @route and every home in old @homes { @homes.has(home) }
   claim every home in @homes { (old @homes).has(home) or other.homes.has(home) }
-  claim if (old @homes).is_empty() {
-    every home in other.homes {
-      if @route.has(home.frontage) { @homes.has(home) }
-    }
+  claim every home in other.homes {
+    if @route.has(home.frontage) and not (old self).has_number(home) { @homes.has(home) }
   }
 
   for at, home in other.homes {
     invariant every kept in @homes { (old @homes).has(kept) or other.homes[..at].has(kept) }
-    invariant if (old @homes).is_empty() {
-      every done in other.homes[..at] {
-        if @route.has(done.frontage) { @homes.has(done) }
-      }
+    invariant every done in other.homes[..at] {
+      if @route.has(done.frontage) and not (old self).has_number(done) { @homes.has(done) }
     }
 
     @keep(home)
@@ -216,13 +305,8 @@ fn Layout.number(edit self, applicant: Applicant) {
 // leg whose street carries on past it, and faces the new road once that's in its route.
 pub fn Layout.refaced(self, land: Ground, pairs: Pairs) -> Layout {
   proved require junctions.pair_off(pairs, land.roads)
-  claim result.route == @route
-  claim every now in result.homes {
-    land.pieces.get(now.plot) == :house
-      and is_open_to(now, now.frontage, land.roads, pairs)
-      and any was in @homes { becomes(was, now, land.roads) }
-  }
-
+  claim is_refacing(result, self, land.roads) and keeps_all_it_can(result, self, land, pairs)
+  claim every now in result.homes { land.pieces.get(now.plot) == :house }
   claim if routes.is_traced(@route, pairs) {
     every now in result.homes { homes.serves(now.frontage, now.plot, pairs) }
   }
@@ -234,6 +318,12 @@ pub fn Layout.refaced(self, land: Ground, pairs: Pairs) -> Layout {
         and @route.has(now.frontage)
         and is_open_to(now, now.frontage, land.roads, pairs)
         and any was in @homes[..at] { becomes(was, now, land.roads) }
+    }
+
+    invariant every was in @homes[..at] {
+      if has_something_to_face(was, @route, land, pairs) {
+        any now in kept { becomes(was, now, land.roads) }
+      }
     }
 
     invariant every j in 0..kept.size {

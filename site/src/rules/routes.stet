@@ -12,6 +12,10 @@ pub fn covers(route: [Step], segment: Step) -> Bool {
   route.has(segment) or route.has(segment.reversed())
 }
 
+pub spec fn touches(route: [Step], tile: Tile) -> Bool {
+  any step in route { step.from == tile or step.to == tile }
+}
+
 // The route is unbroken, and goes over no segment twice.
 pub spec fn is_walk(route: [Step]) -> Bool {
   route.size > 0

@@ -4,6 +4,7 @@ import ./grid { Step, Tile }
 import ./ground { Ground }
 import ./homes
 import ./junctions { Pairs }
+import ./keeping
 import ./kinds
 import ./layouts { Applicant, Layout }
 import ./names { Brief }
@@ -22,10 +23,28 @@ pub fn survey(land: Ground, before: [Street], origin: Tile?, first_id: Int) -> L
   claim if junctions.pairs_of(land.roads) returns paired { streets.are_traced(result, paired) }
   claim streets.address_every_house(result, land)
   claim streets.have_different_names(result)
+  claim keeping.lose_only_by_clashes(
+    streets.layouts_of(before),
+    streets.layouts_of(result),
+    land,
+    origin,
+  )
 
   pairs = junctions.pairs_of(land.roads)
   earlier = refaced(before.map(street => street.layout), land, pairs)
-  laid = welcome(refaced(inherit(earlier, land, pairs, origin), land, pairs), land, pairs)
+  heirs = inherit(earlier, land, pairs, origin)
+  settled = refaced(heirs, land, pairs)
+  laid = welcome(settled, land, pairs)
+  proof keeping.through_the_survey(
+    streets.layouts_of(before),
+    earlier,
+    heirs,
+    settled,
+    laid,
+    land,
+    pairs,
+    origin,
+  )
 
   forebears = match_up(laid, earlier, streets.owners(before), origin)
   river = namesakes.river_tiles(land)
@@ -69,7 +88,7 @@ spec fn are_served(all: [Layout], land: Ground, pairs: Pairs) -> Bool {
 
 fn refaced(all: [Layout], land: Ground, pairs: Pairs) -> List<Layout> {
   proved require junctions.pair_off(pairs, land.roads) and have_one_address(all)
-  claim have_same_routes(result, all) and have_one_address(result)
+  claim keeping.are_refaced(result, all, land, pairs) and have_one_address(result)
   claim if follow_the_roads(all, land.roads, pairs) {
     follow_the_roads(result, land.roads, pairs) and are_served(result, land, pairs)
   }
@@ -83,6 +102,7 @@ fn refaced(all: [Layout], land: Ground, pairs: Pairs) -> List<Layout> {
 fn inherit(before: [Layout], land: Ground, pairs: Pairs, origin: Tile?) -> List<Layout> {
   proved require junctions.pair_off(pairs, land.roads) and have_one_address(before)
   claim follow_the_roads(result, land.roads, pairs) and have_one_address(result)
+  claim keeping.are_handed_on(before, result, land.roads, origin)
 
   traced = routes.trace(land.roads, pairs)
   inherited = traced.map(route => lay_out(route, land, pairs, before, origin))
@@ -95,7 +115,7 @@ fn inherit(before: [Layout], land: Ground, pairs: Pairs, origin: Tile?) -> List<
 fn welcome(all: [Layout], land: Ground, pairs: Pairs) -> List<Layout> {
   proved require junctions.pair_off(pairs, land.roads) and follow_the_roads(all, land.roads, pairs)
   proved require have_one_address(all) and are_served(all, land, pairs)
-  claim have_same_routes(result, all) and follow_the_roads(result, land.roads, pairs)
+  claim keeping.are_added_to(result, all) and follow_the_roads(result, land.roads, pairs)
   claim have_one_address(result)
   claim addressing.are_passed(result, land) and addressing.leave_nobody_out(result, land)
 
@@ -130,13 +150,24 @@ fn lay_out(route: [Step], land: Ground, pairs: Pairs, before: [Layout], origin: 
     any earlier in before { earlier.homes.has(home) }
   }
 
+  claim every own in before {
+    every home in own.homes {
+      if covers(route, home.frontage) { keeping.is_handed_on(home, own, result, before, origin) }
+    }
+  }
+
   lived_in = before.filter(earlier => earlier.has_home_on(route))
   forerunners = lived_in.sorted_by(earlier => precedence(earlier, route, origin))
+  prove every j in 0..forerunners.size {
+    every i in 0..j { keeping.may_outrank(forerunners[i], forerunners[j], origin) }
+  }
+
   directed = outward(route, land)
   layout = layouts.carry_over(directed, forerunners)
 
   proof routes.still_traced(route, directed, pairs)
   proof routes.still_traced(directed, layout.route, pairs)
+  proof the_forerunners_are_handed_on(layout, route, directed, before, forerunners, origin)
   layout
 }
 
@@ -152,11 +183,18 @@ fn outward(route: [Step], land: Ground) -> Route {
 // Says which old street has the best right to a route, where the lowest is best. Of those that have
 // homes on it, that's the one being extended, which is where the stroke began.
 fn precedence(earlier: Layout, route: [Step], origin: Tile?) -> (Bool, Int, Int, Int) {
+  claim result.0 == not earlier.has_home_on(route)
+  claim if origin is some(start) {
+    result.1 >= -2 and (result.1 == -2) == routes.touches(earlier.route, start)
+  }
+
   home_count = earlier.homes.count(home => covers(route, home.frontage))
   shared = earlier.route.count(step => covers(route, step))
   var nearness = 0
   if origin is some(start) {
-    for step in earlier.route {
+    for at, step in earlier.route {
+      invariant nearness <= 2 and (nearness == 2) == routes.touches(earlier.route[..at], start)
+
       nearness = max(nearness, 2 - min(start.distance(step.from), start.distance(step.to)))
     }
   }

@@ -105,3 +105,43 @@ proof fn the_served_are_passed(laid: [Layout], land: Ground, pairs: Pairs) {
     homes.serving_goes_both_ways(step, plot, pairs)
   }
 }
+
+proof fn the_forerunners_are_handed_on(
+  layout: Layout,
+  route: [Step],
+  directed: [Step],
+  before: [Layout],
+  ranked: [Layout],
+  origin: Tile?,
+) {
+  require layouts.is_same_road(layout.route, route) and layouts.is_same_road(directed, route)
+  require every own in ranked { before.has(own) and own.has_home_on(route) }
+  require every own in before { ranked.has(own) or not own.has_home_on(route) }
+  require every j in 0..ranked.size {
+    every i in 0..j { keeping.may_outrank(ranked[i], ranked[j], origin) }
+  }
+
+  require if ranked.size > 0 and ranked[0].has_home_on(directed) {
+    every at in 0..ranked.size { layouts.has_taken_in(layout, ranked, at) }
+  }
+
+  claim every own in before {
+    every home in own.homes {
+      if covers(route, home.frontage) { keeping.is_handed_on(home, own, layout, before, origin) }
+    }
+  }
+
+  prove every step: Step {
+    covers(route, step) == covers(layout.route, step)
+      and covers(route, step) == covers(directed, step)
+  }
+
+  prove every at in 0..ranked.size { layouts.has_taken_in(layout, ranked, at) }
+  prove every at in 0..ranked.size {
+    every home in ranked[at].homes {
+      if covers(route, home.frontage) {
+        keeping.is_handed_on(home, ranked[at], layout, before, origin)
+      }
+    }
+  }
+}
