@@ -1,5 +1,6 @@
 // When a home keeps its number, however the roads change. These are claims' words, and are never
 // run.
+import ./addressing
 import ./compass
 import ./grid { Step, Tile }
 import ./ground { Ground }

@@ -26,12 +26,12 @@ pub spec fn is_walk(route: [Step]) -> Bool {
 }
 
 // The route only ever goes from an arm to its partner.
-spec fn follows(route: [Step], pairs: Pairs) -> Bool {
+pub spec fn follows(route: [Step], pairs: Pairs) -> Bool {
   every i in 1..route.size { pairs.get(route[i - 1].reversed()) == route[i] }
 }
 
 // The route never stops short, so it has both arms of a pair or neither.
-spec fn is_whole(route: [Step], pairs: Pairs) -> Bool {
+pub spec fn is_whole(route: [Step], pairs: Pairs) -> Bool {
   every arm, partner in pairs { covers(route, arm) == covers(route, partner) }
 }
 

@@ -5,6 +5,7 @@ import ./grid { Step, Tile }
 import ./ground { Ground }
 import ./homes { Home }
 import ./junctions { Pairs }
+import ./keeping
 import ./layouts { Layout }
 import ./names { Name }
 import ./routes { covers }
@@ -133,6 +134,13 @@ pub spec fn have_different_names(streets: [Street]) -> Bool {
   }
 }
 
+// The streets are sound for this ground, as every town's are, and as an edited save's may not be.
+pub spec fn fit(streets: [Street], land: Ground) -> Bool {
+  share_out(streets, land.roads)
+    and addressing.have_one_address(layouts_of(streets))
+    and addressing.are_passed(layouts_of(streets), land)
+}
+
 // `route` has all of this street, and no other street's homes.
 pub spec fn only_extends(route: [Step], street: Street, all: [Street]) -> Bool {
   layouts.extends(route, street.layout.route) and every other in all {
@@ -145,4 +153,32 @@ pub spec fn keeps_numbers(layout: Layout, before: [Street]) -> Bool {
   every street in before {
     if only_extends(layout.route, street, before) { layouts.keeps_homes(layout, street.layout) }
   }
+}
+
+// The house on this home's plot has the same number in these streets.
+pub spec fn still_number(streets: [Street], home: Home) -> Bool {
+  any street in streets {
+    any now in street.layout.homes { now.plot == home.plot and now.number == home.number }
+  }
+}
+
+pub spec fn keep_every_number(after: [Street], before: [Street]) -> Bool {
+  every street in before {
+    every home in street.layout.homes { still_number(after, home) }
+  }
+}
+
+pub spec fn keep_every_home(after: [Street], before: [Street]) -> Bool {
+  every street in before {
+    every home in street.layout.homes { addressing.has_address(layouts_of(after), home.plot) }
+  }
+}
+
+pub spec fn lose_only_by_clashes(
+  before: [Street],
+  after: [Street],
+  land: Ground,
+  origin: Tile?,
+) -> Bool {
+  keeping.lose_only_by_clashes(layouts_of(before), layouts_of(after), land, origin)
 }

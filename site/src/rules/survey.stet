@@ -2,7 +2,7 @@
 import ./addressing { has_address, have_one_address }
 import ./grid { Step, Tile }
 import ./ground { Ground }
-import ./homes
+import ./homes { Home }
 import ./junctions { Pairs }
 import ./keeping
 import ./kinds
@@ -20,15 +20,18 @@ pub fn survey(land: Ground, before: [Street], origin: Tile?, first_id: Int) -> L
   proved require have_one_address(streets.layouts_of(before))
   claim streets.share_out(result, land.roads)
   claim streets.go_straightest(result, land.roads)
-  claim if junctions.pairs_of(land.roads) returns paired { streets.are_traced(result, paired) }
+  claim junctions.pairs_of(land.roads) returns _
+  claim streets.are_traced(result, junctions.pairs_of(land.roads))
   claim streets.address_every_house(result, land)
   claim streets.have_different_names(result)
-  claim keeping.lose_only_by_clashes(
-    streets.layouts_of(before),
-    streets.layouts_of(result),
-    land,
-    origin,
-  )
+  claim streets.lose_only_by_clashes(before, result, land, origin)
+  claim every street in before {
+    every home in street.layout.homes {
+      if keeping.is_spared(home, street.layout, land) {
+        has_address(streets.layouts_of(result), home.plot)
+      }
+    }
+  }
 
   pairs = junctions.pairs_of(land.roads)
   earlier = refaced(before.map(street => street.layout), land, pairs)
@@ -57,6 +60,14 @@ pub fn survey(land: Ground, before: [Street], origin: Tile?, first_id: Int) -> L
   ids = ids_for(forebears, before, first_id)
   found = List.filled_by(laid.size, i => Street { id: ids[i], name: given[i], layout: laid[i] })
   prove streets.layouts_of(found) == laid
+  prove every street in before {
+    every home in street.layout.homes {
+      if keeping.is_spared(home, street.layout, land) { has_address(laid, home.plot) }
+    }
+  } by {
+    the_spared_are_served(home, street.layout, land, pairs)
+  }
+
   proof streets.tracing_goes_straightest(found, pairs, land.roads)
   found
 }
@@ -118,6 +129,11 @@ fn welcome(all: [Layout], land: Ground, pairs: Pairs) -> List<Layout> {
   claim keeping.are_added_to(result, all) and follow_the_roads(result, land.roads, pairs)
   claim have_one_address(result)
   claim addressing.are_passed(result, land) and addressing.leave_nobody_out(result, land)
+  claim every plot: Tile {
+    if land.pieces.get(plot) == :house and is_served(plot, land, pairs) {
+      has_address(result, plot)
+    }
+  }
 
   waiting = applicants(land, pairs, all)
   laid = all.map(layout => layout.welcoming(waiting))

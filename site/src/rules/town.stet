@@ -5,7 +5,7 @@ import unicode
 import ./addressing
 import ./gazette { Notice }
 import ./grid { Tile }
-import ./ground { Ground, Piece }
+import ./ground { Ground, Piece, builds_on }
 import ./homes { Home }
 import ./junctions { Pairs }
 import ./names { Name }
@@ -19,6 +19,11 @@ pub type Change =
   | pave(stroke: List<Tile>)
   | place(piece: Piece, tiles: List<Tile>)
   | clear(tiles: List<Tile>)
+
+// Where a stroke of road began.
+pub fn Change.origin(self) -> Tile? {
+  if self is :pave(stroke) { stroke.first() } else { none }
+}
 
 pub type Refusal = doubles_back(street: Text) | blank_name | long_name | name_taken(street: Text)
 
@@ -70,11 +75,42 @@ pub fn Town.saved(self) -> SavedTown {
 // Surveying it again leaves a sound town as it was, and puts right one that was edited by hand. An
 // older save may have corner houses waiting, and as homes they can earn their street a new name.
 pub fn SavedTown.restored(self) -> Town {
+  claim junctions.pairs_of(@land.roads) returns _
+
+  // Opening a town never renumbers its homes, unless the save's streets don't match its map.
+  claim if streets.fit(@streets, @land) {
+    every street in result.streets { streets.keeps_numbers(street.layout, @streets) }
+  }
+
+  claim if streets.fit(@streets, @land)
+      and streets.are_traced(@streets, junctions.pairs_of(@land.roads)) {
+    streets.keep_every_number(result.streets, @streets)
+  }
+
+  // Even then, a home that has its house and its road only loses its number by a clash.
+  claim if addressing.have_one_address(streets.layouts_of(@streets)) {
+    streets.lose_only_by_clashes(@streets, result.streets, @land, none)
+  }
+
   found = survey.survey(@land, streets.without_repeated_homes(@streets), none, @next_id)
+  proof if streets.fit(@streets, @land) {
+    streets.extending_keeps_numbers(@streets, found, @land, @land, none)
+    spec pairs = junctions.pairs_of(@land.roads)
+    if streets.are_traced(@streets, pairs) {
+      streets.the_same_roads_keep_every_number(@streets, found, @land.roads, pairs)
+    }
+  }
+
   next_id = @next_id + found.count(street => street.id >= @next_id)
   news = gazette.notices(@day + 1, @streets, found)
   day = if news.is_empty() { @day } else { @day + 1 }
   Town { name: @name, land: @land, streets: found, notices: @notices + news, day, next_id }
+}
+
+pub proof fn a_town_opens_with_the_numbers_that_it_was_saved_with(town: Town) {
+  claim if town.saved().restored() returns opened {
+    streets.keep_every_number(opened.streets, town.streets)
+  }
 }
 
 pub fn Town.new(name: Str) -> Town { Town { name } }
@@ -93,16 +129,40 @@ pub proof fn no_two_homes_share_an_address(town: Town, a: (Size, Size), b: (Size
 }
 
 pub fn Town.after(self, change: Change) -> Town {
+  // Whatever is joined, split or erased, a home that still has its house and its road only loses
+  // its number by a clash with another home.
+  claim if succeeds {
+    streets.lose_only_by_clashes(@streets, result.streets, result.land, change.origin())
+  }
+
+  // Extending a street never renumbers its homes, and no home loses its address to a new road.
+  claim if succeeds and change is not :clear(_) {
+    streets.keep_every_home(result.streets, @streets)
+      and every street in result.streets { streets.keeps_numbers(street.layout, @streets) }
+  }
+
+  // Building renumbers nobody.
+  claim if change is :place(_, _) {
+    succeeds and streets.keep_every_number(result.streets, @streets)
+  }
+
+  claim if change is :clear(_) { succeeds }
+
   var ground = copy @land
   match change {
     :pave(stroke) => {
       ground.pave(stroke)
-      town = @resurveyed(ground, @streets, stroke.first())
+      town = @resurveyed(ground, @streets, change.origin())
       @refuse_doubling_back(town, stroke)
       town
     }
     :place(piece, tiles) => {
-      for tile in tiles { ground.place(piece, tile) }
+      for tile in tiles {
+        invariant builds_on(ground, @land) and ground.roads == @land.roads
+
+        ground.place(piece, tile)
+      }
+
       @resurveyed(ground, @streets)
     }
     :clear(tiles) => {
@@ -113,9 +173,34 @@ pub fn Town.after(self, change: Change) -> Town {
 }
 
 fn Town.resurveyed(self, land: Ground, before: [Street], origin: Tile? = none) -> Town {
-  proved require addressing.have_one_address(streets.layouts_of(before))
+  proved require streets.layouts_of(before) == streets.layouts_of(@streets)
+  claim result.land == land and streets.lose_only_by_clashes(@streets, result.streets, land, origin)
+  claim if builds_on(land, @land) {
+    streets.keep_every_home(result.streets, @streets)
+      and every street in result.streets { streets.keeps_numbers(street.layout, @streets) }
+  }
+
+  claim if builds_on(land, @land) and land.roads == @land.roads {
+    streets.keep_every_number(result.streets, @streets)
+  }
 
   found = survey.survey(land, before, origin, @next_id)
+  proof if builds_on(land, @land) {
+    streets.building_spares_every_home(@streets, @land, land)
+    prove before.size == @streets.size
+      and every i in 0..before.size { before[i].layout == @streets[i].layout }
+    prove streets.keep_every_home(found, @streets)
+    streets.extending_keeps_numbers(@streets, found, @land, land, origin)
+    if land.roads == @land.roads {
+      streets.the_same_roads_keep_every_number(
+        @streets,
+        found,
+        land.roads,
+        junctions.pairs_of(land.roads),
+      )
+    }
+  }
+
   if land == @land and found == @streets { return Town { ..copy self, land, streets: found } }
   next_id = @next_id + found.count(street => street.id >= @next_id)
   var town = Town { ..copy self, land, streets: found, day: @day + 1, next_id }
@@ -203,6 +288,8 @@ pub fn Town.street_at(self, tile: Tile) -> read Street? {
 pub fn Town.named(self, typed: Str) -> Town { Town { ..self, name: tidy(typed) } }
 
 pub fn Town.with_street_named(self, id: Int, typed: Str) -> Town {
+  claim if succeeds { streets.keep_every_number(result.streets, @streets) }
+
   text = tidy(typed)
   for other in @streets {
     if other.id != id and names.key(other.name.text) == names.key(text) {
@@ -215,6 +302,8 @@ pub fn Town.with_street_named(self, id: Int, typed: Str) -> Town {
 
 // Lets the survey name a street again, in place of a name that was chosen for it.
 pub fn Town.with_street_released(self, id: Int) -> Town {
+  claim streets.keep_every_number(result.streets, @streets)
+
   @with_name(id, Name { text: "", origin: :pending })
 }
 

@@ -272,3 +272,42 @@ proof fn what_is_handed_on_is_kept(
     if layouts.becomes(now, last, land.roads) { layouts.becomes(was, last, land.roads) }
   }
 }
+
+pub proof fn the_passed_are_spared(home: Home, own: Layout, land: Ground) {
+  require own.homes.has(home) and land.pieces.get(home.plot) == :house
+  require addressing.passes(own.route, home.frontage, home.plot)
+  require every step in own.route { covers(land.roads, step) }
+  claim is_spared(home, own, land)
+
+  homes.sides_agree_with_the_compass(home.frontage, home.plot)
+  prove own.route.has(home.frontage)
+  prove every other: Step {
+    if routes.goes_from(own.route, other, home.frontage)
+        and compass.is_outside_corner(other.reversed(), home.frontage, home.plot) {
+      own.route.has(other) and compass.is_left(other, home.plot) == home.number.is_odd()
+    }
+  } by {
+    legs_have_the_corner_on_one_side(other, home.frontage, home.plot)
+  }
+
+  unfold addressing.passes(own.route, home.frontage, home.plot)
+  unfold is_spared(home, own, land)
+}
+
+// A street that's all there, and all one way round, can only clash with another that has homes.
+pub proof fn clashes_need_a_rival(
+  route: [Step],
+  home: Home,
+  own: Layout,
+  rival: Layout,
+  roads: [Step],
+) {
+  require routes.is_walk(route) and layouts.extends(route, own.route)
+  require every step in rival.route { covers(roads, step) }
+  require rival == own or not layouts.has_home_by(rival, route)
+  claim not clashes(route, home, own, rival, roads)
+
+  prove every step in route { not route.has(step.reversed()) }
+  prove every other in rival.homes { covers(roads, other.frontage) }
+  prove rival == own or every other in rival.homes { not is_by(route, other, rival, roads) }
+}

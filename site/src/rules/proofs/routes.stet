@@ -23,7 +23,7 @@ proof fn ends_make_whole(route: [Step], pairs: Pairs) {
 }
 
 // A route that has one segment outside a whole route can never get into it.
-proof fn stays_apart(route: [Step], whole: [Step], road: Step, pairs: Pairs) {
+pub proof fn stays_apart(route: [Step], whole: [Step], road: Step, pairs: Pairs) {
   require follows(route, pairs) and is_whole(whole, pairs)
   require route.has(road) and not covers(whole, road)
   claim are_apart(route, whole)
@@ -103,5 +103,32 @@ pub proof fn turns_by_pairs(route: [Step], step: Step, next: Step, pairs: Pairs,
   if route.last() == step and route.first() == next and step.to == next.from {
     prove covers(roads, step.reversed()) and covers(roads, next)
     prove pairs.has(step.reversed()) or pairs.has(next)
+  }
+}
+
+// A traced route that has the first step of another has all of it, one way round or the other.
+pub proof fn one_step_brings_the_rest(route: [Step], longer: [Step], pairs: Pairs, roads: [Step]) {
+  require junctions.pair_off(pairs, roads) and route.size > 0 and follows(route, pairs)
+  require is_walk(longer) and is_traced(longer, pairs) and covers(longer, route[0])
+  claim (every step in route { longer.has(step) })
+    or every step in route { longer.has(step.reversed()) }
+
+  prove every i in 1..route.size {
+    if longer.has(route[i - 1]) { longer.has(route[i]) }
+  } by {
+    takes_its_pairs(longer, route[i - 1], route[i], pairs, roads)
+  }
+
+  prove every i in 1..route.size {
+    if longer.has(route[i - 1].reversed()) { longer.has(route[i].reversed()) }
+  } by {
+    prove pairs.get(route[i - 1].reversed()) == route[i]
+    takes_its_pairs(longer, route[i].reversed(), route[i - 1].reversed(), pairs, roads)
+  }
+
+  if longer.has(route[0]) {
+    prove every i in 0..route.size { longer.has(route[i]) }
+  } else {
+    prove every i in 0..route.size { longer.has(route[i].reversed()) }
   }
 }

@@ -48,3 +48,160 @@ proof fn pairs_go_through(all: [Street], arm: Step, limit: Int, pairs: Pairs, ro
     }
   }
 }
+
+// Only erasing can take a home's house or its road away.
+pub proof fn building_spares_every_home(before: [Street], was: Ground, land: Ground) {
+  require fit(before, was) and ground.builds_on(land, was)
+  claim every street in before {
+    every home in street.layout.homes { keeping.is_spared(home, street.layout, land) }
+  }
+
+  prove every street in before {
+    every home in street.layout.homes { keeping.is_spared(home, street.layout, land) }
+  } by {
+    prove layouts_of(before).has(street.layout)
+    keeping.the_passed_are_spared(home, street.layout, land)
+  }
+}
+
+pub proof fn extending_keeps_numbers(
+  before: [Street],
+  after: [Street],
+  was: Ground,
+  land: Ground,
+  origin: Tile?,
+) {
+  require fit(before, was) and ground.builds_on(land, was) and share_out(after, land.roads)
+  require lose_only_by_clashes(before, after, land, origin)
+  claim every street in after { keeps_numbers(street.layout, before) }
+
+  building_spares_every_home(before, was, land)
+  unfold keeping.lose_only_by_clashes(layouts_of(before), layouts_of(after), land, origin)
+  prove every now in after {
+    every street in before {
+      every home in street.layout.homes {
+        if only_extends(now.layout.route, street, before) {
+          any kept in now.layout.homes { layouts.is_same_home(home, kept) }
+        }
+      }
+    }
+  } by {
+    prove layouts_of(before).has(street.layout)
+    an_extension_has_no_clash(home, street, now, before, after, land.roads, origin)
+  }
+}
+
+proof fn an_extension_has_no_clash(
+  home: Home,
+  street: Street,
+  now: Street,
+  before: [Street],
+  after: [Street],
+  roads: [Step],
+  origin: Tile?,
+) {
+  require share_out(after, roads) and after.has(now) and street.layout.homes.has(home)
+  require every other in before {
+    every step in other.layout.route { covers(roads, step) }
+  }
+
+  require before.has(street) and only_extends(now.layout.route, street, before)
+  require keeping.is_accounted_for(
+    home,
+    street.layout,
+    layouts_of(before),
+    layouts_of(after),
+    roads,
+    origin,
+  )
+  claim any kept in now.layout.homes { layouts.is_same_home(home, kept) }
+
+  spec route = now.layout.route
+  prove every heir in after {
+    if keeping.is_by(heir.layout.route, home, street.layout, roads) { heir == now }
+  }
+
+  prove every rival in before {
+    not keeping.clashes(route, home, street.layout, rival.layout, roads)
+  } by {
+    keeping.clashes_need_a_rival(route, home, street.layout, rival.layout, roads)
+  }
+
+  prove every heir in layouts_of(after) {
+    every rival in layouts_of(before) {
+      not keeping.clashes(heir.route, home, street.layout, rival, roads)
+    }
+  }
+
+  prove keeping.has_kept(now.layout, home, street.layout, roads)
+  prove covers(roads, home.frontage)
+}
+
+// The same roads are traced into the same streets, so each is an extension of itself.
+pub proof fn the_same_roads_keep_every_number(
+  before: [Street],
+  after: [Street],
+  roads: [Step],
+  pairs: Pairs,
+) {
+  require junctions.pair_off(pairs, roads)
+  require share_out(before, roads) and are_traced(before, pairs)
+  require share_out(after, roads) and are_traced(after, pairs)
+  require every street in after { keeps_numbers(street.layout, before) }
+  claim keep_every_number(after, before)
+
+  prove every street in before {
+    every home in street.layout.homes { still_number(after, home) }
+  } by {
+    spec first = street.layout.route[0]
+    prove covers(roads, first)
+    prove any now in after { covers(now.layout.route, first) }
+    if after.first_where(now => covers(now.layout.route, first)) is some(now) {
+      a_street_extends_itself(street, now.layout, before, roads, pairs)
+      prove layouts.keeps_homes(now.layout, street.layout)
+    }
+  }
+}
+
+proof fn a_street_extends_itself(
+  street: Street,
+  now: Layout,
+  before: [Street],
+  roads: [Step],
+  pairs: Pairs,
+) {
+  require junctions.pair_off(pairs, roads)
+    and share_out(before, roads)
+    and are_traced(before, pairs)
+  require before.has(street)
+    and routes.is_traced(now.route, pairs)
+    and covers(now.route, street.layout.route[0])
+  claim only_extends(now.route, street, before)
+
+  spec first = street.layout.route[0]
+  spec shared = if now.route.has(first) { first } else { first.reversed() }
+  routes.one_step_brings_the_rest(street.layout.route, now.route, pairs, roads)
+  prove street.layout.route.has(first)
+  prove every other in before {
+    if other != street { not layouts.has_home_by(other.layout, now.route) }
+  } by {
+    a_segment_has_one_street(street, other, first, before, roads)
+    routes.stays_apart(now.route, other.layout.route, shared, pairs)
+  }
+}
+
+pub proof fn a_segment_has_one_street(
+  a: Street,
+  b: Street,
+  step: Step,
+  all: [Street],
+  roads: [Step],
+) {
+  require share_out(all, roads) and all.has(a) and all.has(b)
+  claim a == b or not (covers(a.layout.route, step) and covers(b.layout.route, step))
+
+  if all.find(a) is some(i) and all.find(b) is some(j) {
+    if i < j { prove routes.are_apart(b.layout.route, a.layout.route) }
+    if j < i { prove routes.are_apart(a.layout.route, b.layout.route) }
+  }
+}

@@ -145,3 +145,19 @@ proof fn the_forerunners_are_handed_on(
     }
   }
 }
+
+proof fn the_spared_are_served(home: Home, own: Layout, land: Ground, pairs: Pairs) {
+  require junctions.pair_off(pairs, land.roads) and keeping.is_spared(home, own, land)
+  claim land.pieces.get(home.plot) == :house and is_served(home.plot, land, pairs)
+
+  keeping.the_spared_have_a_road(home, own, land, pairs)
+  if own.route.first_where(step => layouts.is_open_to(home, step, land.roads, pairs))
+      is some(step) {
+    if homes.frontage_by(step, home.plot, pairs) is some(frontage) {
+      prove frontage == step or pairs.has(frontage) or pairs.has(frontage.reversed())
+      prove covers(land.roads, step)
+      prove covers(land.roads, frontage) and homes.serves(frontage, home.plot, pairs)
+      homes.serving_goes_both_ways(frontage, home.plot, pairs)
+    }
+  }
+}
