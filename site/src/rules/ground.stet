@@ -68,6 +68,24 @@ pub fn Ground.is_road(self, tile: Tile) -> Bool { @links.has(tile) }
 // How many roads lead out of this tile.
 pub fn Ground.arm_count(self, tile: Tile) -> Int { @links.get(tile)?.size else 0 }
 
+// `last` is the only segment that comes to its tile.
+pub spec fn Ground.ends_with(self, last: Step) -> Bool {
+  (@roads.has(last) or @roads.has(last.reversed())) and every road in @roads {
+    if road.from == last.to or road.to == last.to { road.joins(last.from, last.to) }
+  }
+}
+
+pub proof fn a_dead_end_has_one_arm(land: Ground, last: Step) {
+  require land.ends_with(last)
+  claim land.arm_count(last.to) == 1 and land.pieces.get(last.to) != :house
+
+  prove is_linked(land.links, last.to, last.from)
+
+  spec joined = land.links[last.to]
+  prove every other in joined { other == last.from }
+  if joined.size > 1 { prove joined[0] == joined[1] }
+}
+
 pub fn Ground.has_building(self, tile: Tile) -> Bool {
   @pieces.get(tile) is some(piece) and piece.is_building()
 }

@@ -4,7 +4,7 @@ import unicode
 
 import ./addressing
 import ./gazette { Notice }
-import ./grid { Tile }
+import ./grid { Step, Tile }
 import ./ground { Ground, Piece, builds_on }
 import ./homes { Home }
 import ./junctions { Pairs }
@@ -141,6 +141,15 @@ pub fn Town.after(self, change: Change) -> Town {
       and every street in result.streets { streets.keeps_numbers(street.layout, @streets) }
   }
 
+  // Nor does a stroke from a street's dead end, wherever it goes. That's refused if it would.
+  claim if succeeds {
+    every street in @streets {
+      if @is_extended(street, change.origin()) {
+        every home in street.layout.homes { streets.still_number(result.streets, home) }
+      }
+    }
+  }
+
   // Building renumbers nobody.
   claim if change is :place(_, _) {
     succeeds and streets.keep_every_number(result.streets, @streets)
@@ -153,7 +162,7 @@ pub fn Town.after(self, change: Change) -> Town {
     :pave(stroke) => {
       ground.pave(stroke)
       town = @resurveyed(ground, @streets, change.origin())
-      @refuse_doubling_back(town, stroke)
+      @refuse_doubling_back(town, change.origin())
       town
     }
     :place(piece, tiles) => {
@@ -218,15 +227,67 @@ fn Town.notices_of(self, after: Town) -> List<Notice> {
   gazette.notices(after.day, @streets, after.streets) + renumbered
 }
 
+// A stroke that begins here starts from one of this street's dead ends.
+pub spec fn Town.is_extended(self, street: Street, origin: Tile?) -> Bool {
+  any last: Step {
+    last.to == origin and covers(street.layout.route, last) and @land.ends_with(last)
+  }
+}
+
+proof fn a_dead_end_is_in_one_street(town: Town, street: Street, end: Tile) {
+  require town.streets.has(street) and town.is_extended(street, end)
+  claim town.land.arm_count(end) == 1 and town.land.pieces.get(end) != :house
+  claim routes.touches(street.layout.route, end)
+  claim every other in town.streets {
+    other == street or not routes.touches(other.layout.route, end)
+  }
+
+  prove every last: Step {
+    if last.to == end and covers(street.layout.route, last) and town.land.ends_with(last) {
+      town.land.arm_count(end) == 1 and town.land.pieces.get(end) != :house
+    }
+  } by {
+    ground.a_dead_end_has_one_arm(town.land, last)
+  }
+
+  prove every last: Step {
+    every other in town.streets {
+      if last.to == end and covers(street.layout.route, last) and town.land.ends_with(last) {
+        other == street or not routes.touches(other.layout.route, end)
+      }
+    }
+  } by {
+    streets.a_segment_has_one_street(street, other, last, town.streets, town.land.roads)
+  }
+}
+
 // A street that's led round into one of its own corners may then run backward past some of its
 // homes. They would have to change their numbers or be on the wrong side, so it isn't allowed.
-fn Town.refuse_doubling_back(self, after: Town, stroke: [Tile]) {
-  start = stroke.first() else return
+fn Town.refuse_doubling_back(self, after: Town, origin: Tile?) {
+  proved require streets.keep_every_home(after.streets, @streets)
+  claim if streets.keep_every_number(after.streets, @streets) { succeeds }
+  claim if succeeds {
+    every street in @streets {
+      if @is_extended(street, origin) {
+        every home in street.layout.homes { streets.still_number(after.streets, home) }
+      }
+    }
+  }
+
+  start = origin else return
   moves = @renumberings(after)
   if moves.is_empty() { return }
   pairs = junctions.pairs_of(after.land.roads)
   extended = if @land.arm_count(start) == 1 { @street_at(start)?.id } else { none }
-  for move in moves {
+  prove every street in @streets {
+    if @is_extended(street, origin) { extended == street.id }
+  } by {
+    a_dead_end_is_in_one_street(self, street, start)
+  }
+
+  for at, move in moves {
+    invariant every passed in moves[..at] { passed.was.street != extended }
+
     if move.was.street == move.now.street
         or move.was.street == extended
         or @keeps_road_of(move.was, after, pairs) {
@@ -250,15 +311,58 @@ pub data Address { street: Int, street_name: Text, home: Home }
 
 pub fn Address.text(self) -> Text { "{@home.number.text()} {@street_name}" }
 
+pub spec fn address_of(home: Home, street: Street) -> Address {
+  Address { street: street.id, street_name: street.name.text, home }
+}
+
+pub spec fn Town.has_address(self, address: Address) -> Bool {
+  any street in @streets {
+    street.layout.homes.has(address.home) and address == address_of(address.home, street)
+  }
+}
+
 pub fn Town.addresses(self) -> Map<Tile, Address> {
+  claim every plot, address in result { address.home.plot == plot and @has_address(address) }
+  claim every street in @streets {
+    every home in street.layout.homes { result.get(home.plot) == address_of(home, street) }
+  }
+
   var found = Map<Tile, Address>()
-  for street in @streets {
-    for home in street.layout.homes {
+  for index, street in @streets {
+    invariant every plot, address in found { address.home.plot == plot and @has_address(address) }
+    invariant every done in @streets[..index] {
+      every home in done.layout.homes { found.has(home.plot) }
+    }
+
+    for at, home in street.layout.homes {
+      invariant every plot, address in found { address.home.plot == plot and @has_address(address) }
+      invariant every done in @streets[..index] {
+        every own in done.layout.homes { found.has(own.plot) }
+      }
+
+      invariant every own in street.layout.homes[..at] { found.has(own.plot) }
+
       found[home.plot] = Address { street: street.id, street_name: street.name.text, home }
     }
   }
 
+  proof a_plot_has_one_address(self)
   found
+}
+
+pub proof fn a_plot_has_one_address(town: Town) {
+  claim every a in town.streets {
+    every b in town.streets {
+      every first in a.layout.homes {
+        every second in b.layout.homes {
+          if first.plot == second.plot { a == b and first == second }
+        }
+      }
+    }
+  }
+
+  spec all = streets.layouts_of(town.streets)
+  prove every i in 0..town.streets.size { all[i] == town.streets[i].layout }
 }
 
 // How many houses have no road running past or round them, and so no address.
@@ -268,6 +372,21 @@ pub data Renumbering { was: Address, now: Address }
 
 // The homes that have a number in both towns, but not the same one.
 pub fn Town.renumberings(self, after: Town) -> List<Renumbering> {
+  claim every move in result {
+    @has_address(move.was)
+      and after.has_address(move.now)
+      and move.now.home.plot == move.was.home.plot
+      and not streets.still_number(after.streets, move.was.home)
+  }
+
+  claim every street in @streets {
+    every home in street.layout.homes {
+      streets.still_number(after.streets, home)
+        or not addressing.has_address(streets.layouts_of(after.streets), home.plot)
+        or any move in result { move.was == address_of(home, street) }
+    }
+  }
+
   later = after.addresses()
   moves = @addresses().filter_map((plot, was) => Renumbering { was, now: try later.get(plot) })
   moves.filter(move => move.was.home.number != move.now.home.number)
@@ -280,6 +399,14 @@ pub fn Town.street(self, id: Int) -> read Street? {
 // The street of the house or the road on this tile. At a junction, one that goes through comes
 // first.
 pub fn Town.street_at(self, tile: Tile) -> read Street? {
+  claim if @land.pieces.get(tile) != :house and @land.arm_count(tile) > 0 {
+    every street in @streets {
+      if routes.touches(street.layout.route, tile) {
+        result is some(found) and @streets.has(found) and routes.touches(found.layout.route, tile)
+      }
+    }
+  }
+
   if @addresses().get(tile) is some(address) { return @street(address.street) }
   if @land.arm_count(tile) == 0 { return none }
   @streets.max_by(street => street.layout.route.count(step => step.from == tile or step.to == tile))
