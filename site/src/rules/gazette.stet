@@ -1,5 +1,7 @@
 // The town's official record, which has a notice for every change of name or number.
+import ./grid { Step }
 import ./names { Name }
+import ./routes
 import ./streets { Street }
 
 // Each change to the town takes a day. `street` is the id of the street that the notice is about.
@@ -39,18 +41,48 @@ pub fn Event.former_name(self) -> Text? {
   }
 }
 
+pub spec fn Event.tells_of(self, was: Text, now: Text) -> Bool {
+  match self {
+    :renamed(from, to) => from == was and to.text == now
+    :part_renamed(from, to) | :merged(from, to) => from == was and to == now
+    else => false
+  }
+}
+
+// If any road has gone from the one street to the other, and so changed its name, a notice says so.
+pub spec fn is_recorded(news: [Notice], was: Street, now: Street) -> Bool {
+  if was.name.text != now.name.text and not routes.are_apart(now.layout.route, was.layout.route) {
+    any notice in news {
+      notice.street == now.id and notice.event.tells_of(was.name.text, now.name.text)
+    }
+  }
+}
+
+pub spec fn record_every_renaming(news: [Notice], before: [Street], after: [Street]) -> Bool {
+  every now in after {
+    every was in before { is_recorded(news, was, now) }
+  }
+}
+
 // What happened to the streets' names between one survey and the next.
 pub fn notices(day: Int, before: [Street], after: [Street]) -> List<Notice> {
+  claim if streets.are_apart(before) { record_every_renaming(result, before, after) }
+
   owners = streets.owners(before)
   surviving = Set.of(after.map(street => street.id))
   var found = List<Notice>(), still_paved = Set<Int>()
-  for street in after {
-    sources = Set.of(street.layout.route.filter_map(step => owners.get(step))).map(i => before[i])
+  for at, street in after {
+    invariant if streets.are_apart(before) { record_every_renaming(found, before, after[..at]) }
+
+    sources = sources_of(street.layout.route, before, owners)
     if sources.is_empty() {
       found.push(Notice { day, street: street.id, event: :opened(street.name) })
     }
 
-    for source in sources {
+    for i, source in sources {
+      invariant if streets.are_apart(before) { record_every_renaming(found, before, after[..at]) }
+      invariant every was in sources[..i] { is_recorded(found, was, street) }
+
       still_paved.add(source.id)
       event = passing_on(source, street, surviving.has(source.id)) else continue
       found.push(Notice { day, street: street.id, event })
@@ -58,10 +90,40 @@ pub fn notices(day: Int, before: [Street], after: [Street]) -> List<Notice> {
   }
 
   for street in before.filter(street => not still_paved.has(street.id)) {
+    invariant if streets.are_apart(before) { record_every_renaming(found, before, after) }
+
     found.push(Notice { day, street: street.id, event: :closed(street.name.text) })
   }
 
   found
+}
+
+// The streets that this route's road used to be in.
+fn sources_of(route: [Step], before: [Street], owners: Map<Step, Int>) -> List<Street> {
+  proved require streets.are_owners(owners, before)
+  claim if streets.are_apart(before) {
+    every was in before { result.has(was) or routes.are_apart(route, was.layout.route) }
+  }
+
+  positions = Set.of(route.filter_map(step => owners.get(step)))
+  prove every step in route {
+    if owners.get(step) is some(i) { positions.has(i) }
+  }
+
+  sources = positions.map(i => before[i])
+  prove every i in positions { sources.has(before[i]) }
+  prove every step in route {
+    every j in 0..before.size {
+      if streets.are_apart(before) and routes.covers(before[j].layout.route, step) {
+        owners.get(step) == j
+      }
+    }
+  } by {
+    prove owners.has(step)
+    streets.a_segment_has_one_place(before, owners[step], j, step)
+  }
+
+  sources
 }
 
 // What to say when some road that was in `source` is now in `street`.

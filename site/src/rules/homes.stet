@@ -17,6 +17,14 @@ pub fn Number.text(self) -> Text {
   if @suffix == 0 { "{@value}" } else { "{@value}{grid.letter(@suffix - 1)}" }
 }
 
+pub proof fn numbers_are_written_differently(a: Number, b: Number) {
+  claim (a.text() == b.text()) == (a == b)
+  claim not a.text().has(' ')
+
+  int_reads_back(a.value, 0)
+  distinct_ints_print_differently(a.value, b.value)
+}
+
 // `frontage` points the way that the street runs. Odd numbers are on its left, and even numbers are
 // on its right. A corner house faces one of the two legs of its bend.
 pub type Home { pub readonly plot: Tile, pub readonly frontage: Step, pub readonly number: Number }

@@ -17,6 +17,8 @@ pub data Street { key id: Int, name: Name, layout: Layout }
 
 // For each step, in both directions, the position in the list of the street that has it.
 pub fn owners(streets: [Street]) -> Map<Step, Int> {
+  claim are_owners(result, streets)
+
   var found = Map<Step, Int>()
   for index, street in streets {
     for step in street.layout.route {
@@ -26,6 +28,15 @@ pub fn owners(streets: [Street]) -> Map<Step, Int> {
   }
 
   found
+}
+
+pub spec fn are_owners(found: Map<Step, Int>, streets: [Street]) -> Bool {
+  (every step, index in found {
+    0 <= index < streets.size and covers(streets[index].layout.route, step)
+  })
+    and every street in streets {
+      every step in street.layout.route { found.has(step) and found.has(step.reversed()) }
+    }
 }
 
 // A house that's listed more than once, as it can be in an edited save, keeps its first address.
@@ -85,14 +96,18 @@ pub spec fn share_out(streets: [Street], roads: [Step]) -> Bool {
   (every road in roads {
     any street in streets { covers(street.layout.route, road) }
   })
-    and every j in 0..streets.size {
-      every i in 0..j {
-        routes.are_apart(streets[j].layout.route, streets[i].layout.route)
-      }
-    }
+    and are_apart(streets)
     and every street in streets {
       every step in street.layout.route { covers(roads, step) }
     }
+}
+
+pub spec fn are_apart(streets: [Street]) -> Bool {
+  every j in 0..streets.size {
+    every i in 0..j {
+      routes.are_apart(streets[j].layout.route, streets[i].layout.route)
+    }
+  }
 }
 
 pub spec fn are_traced(streets: [Street], pairs: Pairs) -> Bool {

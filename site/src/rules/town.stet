@@ -126,6 +126,25 @@ pub proof fn no_two_homes_share_an_address(town: Town, a: (Size, Size), b: (Size
 
   claim first.name.text != second.name.text
     or first.layout.homes[a.1].number != second.layout.homes[b.1].number
+  claim address_of(first.layout.homes[a.1], first).text()
+    != address_of(second.layout.homes[b.1], second).text()
+
+  addresses_are_written_differently(
+    address_of(first.layout.homes[a.1], first),
+    address_of(second.layout.homes[b.1], second),
+  )
+}
+
+// A chosen name may begin with a number or a letter, but the door's number ends at the first space.
+proof fn addresses_are_written_differently(a: Address, b: Address) {
+  claim if a.text() == b.text() {
+    a.home.number == b.home.number and a.street_name == b.street_name
+  }
+
+  homes.numbers_are_written_differently(a.home.number, b.home.number)
+  homes.numbers_are_written_differently(b.home.number, a.home.number)
+  prove a.text().cut(' ') == (a.home.number.text(), some(a.street_name))
+  prove b.text().cut(' ') == (b.home.number.text(), some(b.street_name))
 }
 
 pub fn Town.after(self, change: Change) -> Town {
@@ -156,6 +175,7 @@ pub fn Town.after(self, change: Change) -> Town {
   }
 
   claim if change is :clear(_) { succeeds }
+  claim if succeeds { result.carries_on_the_gazette(self) }
 
   var ground = copy @land
   match change {
@@ -183,6 +203,7 @@ pub fn Town.after(self, change: Change) -> Town {
 
 fn Town.resurveyed(self, land: Ground, before: [Street], origin: Tile? = none) -> Town {
   proved require streets.layouts_of(before) == streets.layouts_of(@streets)
+  claim result.carries_on_the_gazette(self)
   claim result.land == land and streets.lose_only_by_clashes(@streets, result.streets, land, origin)
   claim if builds_on(land, @land) {
     streets.keep_every_home(result.streets, @streets)
@@ -217,7 +238,15 @@ fn Town.resurveyed(self, land: Ground, before: [Street], origin: Tile? = none) -
   town
 }
 
+// The gazette keeps all that it had, and its new notices tell of every road whose name has changed.
+pub spec fn Town.carries_on_the_gazette(self, before: Town) -> Bool {
+  before.notices.is_prefix_of(@notices)
+    and gazette.record_every_renaming(@notices[before.notices.size..], before.streets, @streets)
+}
+
 fn Town.notices_of(self, after: Town) -> List<Notice> {
+  claim gazette.record_every_renaming(result, @streets, after.streets)
+
   renumbered = @renumberings(after).map(move => Notice {
     day: after.day,
     street: move.now.street,
@@ -415,7 +444,9 @@ pub fn Town.street_at(self, tile: Tile) -> read Street? {
 pub fn Town.named(self, typed: Str) -> Town { Town { ..self, name: tidy(typed) } }
 
 pub fn Town.with_street_named(self, id: Int, typed: Str) -> Town {
-  claim if succeeds { streets.keep_every_number(result.streets, @streets) }
+  claim if succeeds {
+    streets.keep_every_number(result.streets, @streets) and result.carries_on_the_gazette(self)
+  }
 
   text = tidy(typed)
   for other in @streets {
@@ -429,7 +460,7 @@ pub fn Town.with_street_named(self, id: Int, typed: Str) -> Town {
 
 // Lets the survey name a street again, in place of a name that was chosen for it.
 pub fn Town.with_street_released(self, id: Int) -> Town {
-  claim streets.keep_every_number(result.streets, @streets)
+  claim streets.keep_every_number(result.streets, @streets) and result.carries_on_the_gazette(self)
 
   @with_name(id, Name { text: "", origin: :pending })
 }

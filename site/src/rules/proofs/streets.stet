@@ -200,8 +200,18 @@ pub proof fn a_segment_has_one_street(
   require share_out(all, roads) and all.has(a) and all.has(b)
   claim a == b or not (covers(a.layout.route, step) and covers(b.layout.route, step))
 
-  if all.find(a) is some(i) and all.find(b) is some(j) {
-    if i < j { prove routes.are_apart(b.layout.route, a.layout.route) }
-    if j < i { prove routes.are_apart(a.layout.route, b.layout.route) }
+  if all.find(a) is some(i) and all.find(b) is some(j) { a_segment_has_one_place(all, i, j, step) }
+}
+
+pub proof fn a_segment_has_one_place(all: [Street], i: Int, j: Int, step: Step) {
+  require are_apart(all) and 0 <= i < all.size and 0 <= j < all.size
+  claim i == j or not (covers(all[i].layout.route, step) and covers(all[j].layout.route, step))
+
+  if i < j {
+    prove routes.are_apart(all[j].layout.route, all[i].layout.route)
+  }
+
+  if j < i {
+    prove routes.are_apart(all[i].layout.route, all[j].layout.route)
   }
 }
