@@ -6,6 +6,8 @@ import ./compass
 import ./grid { Step }
 import ./routes { covers }
 
+part proofs/junctions
+
 // A street may turn through a right angle. At a sharper corner, it ends.
 const sharpest_bend = 2
 
@@ -24,6 +26,10 @@ pub proof fn bends_are_angles(a: Step, b: Step) {
 pub fn arms_of(roads: [Step]) -> List<Step> {
   claim every arm: Step {
     result.has(arm) == (roads.has(arm) or roads.has(arm.reversed()))
+  }
+
+  claim result.size == 2 * roads.size and every i in 0..roads.size {
+    result[2 * i] == roads[i] and result[2 * i + 1] == roads[i].reversed()
   }
 
   roads.flat_map(road => [road, road.reversed()])
@@ -54,12 +60,26 @@ pub spec fn are_straightest(pairs: Pairs, arms: [Step], limit: Int) -> Bool {
   }
 }
 
+// If an arm continues into the newer of two that are equally straight, the older wasn't free. It
+// continues too, at least as straight.
+pub spec fn favor_the_older(pairs: Pairs, arms: [Step]) -> Bool {
+  opaque
+  every arm, partner in pairs {
+    every i in 0..arms.size {
+      if arms[i].from == arm.from and bend(arm, arms[i]) == bend(arm, partner) {
+        arms[..i].has(partner) or continues_within(pairs, arms[i], bend(arm, partner))
+      }
+    }
+  }
+}
+
 // The arms are oldest first, and older ones win ties. So a new road only takes a street's place at
 // a junction by being straighter.
 pub fn pair_up(arms: [Step]) -> Pairs {
   claim are_mutual(result, arms)
   claim are_straightest(result, arms, 2)
   claim every arm, partner in result { bend(arm, partner) <= 2 }
+  claim favor_the_older(result, arms)
 
   prove every a: Step {
     every b: Step {
@@ -76,13 +96,16 @@ pub fn pair_up(arms: [Step]) -> Pairs {
   }
 
   var pairs = Pairs()
+  prove favor_the_older(pairs, arms)
   for limit in 0..sharpest_bend + 1 {
     invariant are_mutual(pairs, arms) and are_straightest(pairs, arms, limit - 1)
     invariant every a, b in pairs { bend(a, b) < limit }
+    invariant favor_the_older(pairs, arms)
 
     for at, arm in arms {
       invariant are_mutual(pairs, arms) and are_straightest(pairs, arms, limit - 1)
       invariant every a, b in pairs { bend(a, b) <= limit }
+      invariant favor_the_older(pairs, arms)
       invariant every a in arms[..at] {
         every b in arms { is_settled(pairs, a, b, limit) }
       }
@@ -91,8 +114,11 @@ pub fn pair_up(arms: [Step]) -> Pairs {
       found =
         by_tile[arm.from].first_where(other => not pairs.has(other) and bend(arm, other) == limit)
       partner = found else continue
+      spec earlier = pairs
+      proof a_group_is_in_order(arms, arm, partner, pairs, limit)
       pairs[arm] = partner
       pairs[partner] = arm
+      proof still_favor_the_older(earlier, pairs, arms, at, partner, limit)
     }
   }
 
@@ -101,7 +127,7 @@ pub fn pair_up(arms: [Step]) -> Pairs {
 
 // How every junction of these roads is paired.
 pub fn pairs_of(roads: [Step]) -> Pairs {
-  claim pair_off(result, roads)
+  claim pair_off(result, roads) and favor_the_older(result, arms_of(roads))
 
   pair_up(arms_of(roads))
 }
@@ -119,16 +145,4 @@ pub spec fn pair_off(pairs: Pairs, roads: [Step]) -> Bool {
         if covers(roads, a) and covers(roads, b) { is_settled(pairs, a, b, 2) }
       }
     }
-}
-
-pub proof fn opposite_arms_pair_up(a: Step, b: Step, pairs: Pairs, roads: [Step]) {
-  require pair_off(pairs, roads) and covers(roads, a) and covers(roads, b)
-  require a.from == b.from and bend(a, b) == 0
-  claim pairs.get(a) == b
-
-  prove is_settled(pairs, a, b, 2)
-
-  bends_are_angles(a, b)
-  if pairs.get(a) is some(partner) { bends_are_angles(a, partner) }
-  if pairs.get(b) is some(partner) { bends_are_angles(b, partner) }
 }
