@@ -291,8 +291,10 @@ fn match_up(laid: [Layout], before: [Layout], owners: Map<Step, Int>, origin: Ti
   }
 
   var forebears = List<Int?>.filled(laid.size, none)
-  ranked =
-    overlaps.keys().sorted_by(((now, then)) => precedence(before[then], laid[now].route, origin))
+
+  // A tie goes to the earlier street, as it does in `lay_out`, so the name goes with the numbers.
+  ranked = overlaps.keys()
+    .sorted_by(((now, then)) => (precedence(before[then], laid[now].route, origin), then))
   for (now, then) in ranked {
     if forebears[now] is none and not forebears.has(then) { forebears[now] = then }
   }

@@ -50,6 +50,13 @@ test "when two streets become one, the one that was extended keeps its numbers" 
     == "1A Brunel Road, 1 Brunel Road, 3 Brunel Road"
 }
 
+test "when two streets are evenly matched, the older keeps both its numbers and its name" {
+  east: List<Change> = [road([(6, 5), (9, 5)]), houses([(6, 4)])]
+  west: List<Change> = [road([(1, 5), (4, 5)]), houses([(1, 4)])]
+  expect directory(built(east + west + [road([(5, 5)])])) == "1A Lovelace Road, 1 Lovelace Road"
+  expect directory(built(west + east + [road([(5, 5)])])) == "1 Lovelace Road, 11 Lovelace Road"
+}
+
 test "a street can't be extended so that it runs backward past its own homes" {
   town = built([road([(0, 5), (4, 5), (4, 9)]), houses([(1, 4)]), houses([(3, 8)])])
   expect town.after(road([(4, 9), (8, 9), (8, 5), (4, 5)])) fails Refusal.doubles_back(
