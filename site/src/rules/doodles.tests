@@ -38,7 +38,7 @@ fn doodle<E>(seed: u16, check: fn(Town, Change, Town) fails E) fails E | town.Re
       else => :clear(corners)
     }
 
-    after = before.after(change) catch :doubles_back(_) { continue }
+    after = before.after(change) catch :doubles_back(_) | :splits_and_joins(_) { continue }
     check(before, change, after)
     before = after
   }

@@ -25,12 +25,19 @@ pub fn Change.origin(self) -> Tile? {
   if self is :pave(stroke) { stroke.first() } else { none }
 }
 
-pub type Refusal = doubles_back(street: Text) | blank_name | long_name | name_taken(street: Text)
+pub type Refusal =
+  | doubles_back(street: Text)
+  | splits_and_joins(street: Text)
+  | blank_name
+  | long_name
+  | name_taken(street: Text)
 
 pub fn Refusal.message(self) -> Text {
   match self {
     :doubles_back(street) =>
       "That road would turn {street} back on itself, and swap its odd and even sides."
+    :splits_and_joins(street) =>
+      "That road would split one street and join two at once, and renumber homes within {street}."
     :blank_name => "Type a name first."
     :long_name => "A name can have {longest_name} characters at most."
     :name_taken(street) => "There's already a street called {street}."
@@ -169,6 +176,9 @@ pub fn Town.after(self, change: Change) -> Town {
     }
   }
 
+  // No stroke renumbers a home that stays in its street. That's refused too.
+  claim if succeeds and change.origin() is not none { @renumbers_within_no_street(result) }
+
   // Building renumbers nobody.
   claim if change is :place(_, _) {
     succeeds and streets.keep_every_number(result.streets, @streets)
@@ -182,7 +192,7 @@ pub fn Town.after(self, change: Change) -> Town {
     :pave(stroke) => {
       ground.pave(stroke)
       town = @resurveyed(ground, @streets, change.origin())
-      @refuse_doubling_back(town, change.origin())
+      @refuse_renumbering_within(town, change.origin())
       town
     }
     :place(piece, tiles) => {
@@ -292,9 +302,11 @@ proof fn a_dead_end_is_in_one_street(town: Town, street: Street, end: Tile) {
 
 // A street that's led round into one of its own corners may then run backward past some of its
 // homes. They would have to change their numbers or be on the wrong side, so it isn't allowed.
-fn Town.refuse_doubling_back(self, after: Town, origin: Tile?) {
+// Nor is a road that splits and joins streets so that a home is renumbered without leaving its own.
+fn Town.refuse_renumbering_within(self, after: Town, origin: Tile?) {
   proved require streets.keep_every_home(after.streets, @streets)
   claim if streets.keep_every_number(after.streets, @streets) { succeeds }
+  claim if succeeds and origin is not none { @renumbers_within_no_street(after) }
   claim if succeeds {
     every street in @streets {
       if @is_extended(street, origin) {
@@ -305,6 +317,7 @@ fn Town.refuse_doubling_back(self, after: Town, origin: Tile?) {
 
   start = origin else return
   moves = @renumberings(after)
+  proof a_plot_has_one_address(after)
   if moves.is_empty() { return }
   pairs = junctions.pairs_of(after.land.roads)
   extended = if @land.arm_count(start) == 1 { @street_at(start)?.id } else { none }
@@ -315,12 +328,41 @@ fn Town.refuse_doubling_back(self, after: Town, origin: Tile?) {
   }
 
   for at, move in moves {
-    invariant every passed in moves[..at] { passed.was.street != extended }
+    invariant every passed in moves[..at] {
+      passed.was.street != extended and passed.was.street != passed.now.street
+    }
 
     if move.was.street == move.now.street
         or move.was.street == extended
         or @keeps_road_of(move.was, after, pairs) {
-      fail Refusal.doubles_back(move.was.street_name)
+      name = move.was.street_name
+      fail if @turns_back(move.was.street, after) {
+        Refusal.doubles_back(name)
+      } else {
+        Refusal.splits_and_joins(name)
+      }
+    }
+  }
+}
+
+// Whether one of the later streets runs forward along part of this one, and backward along another.
+fn Town.turns_back(self, id: Int, after: Town) -> Bool {
+  was = @street(id) else panic("an address is in one of its town's streets")
+  after.streets.any(
+    now => was.layout.route.any(step => now.layout.route.has(step))
+      and was.layout.route.any(step => now.layout.route.has(step.reversed()))
+  )
+}
+
+// No house has a different number in a street that has the same id as before.
+pub spec fn Town.renumbers_within_no_street(self, after: Town) -> Bool {
+  every was in @streets {
+    every now in after.streets {
+      every home in was.layout.homes {
+        every later in now.layout.homes {
+          if now.id == was.id and later.plot == home.plot { later.number == home.number }
+        }
+      }
     }
   }
 }

@@ -76,6 +76,51 @@ test "that road is refused even if the home could have gone to a nearer street" 
   )
 }
 
+test "a road that splits and joins streets, and renumbers within one, is refused for that reason" {
+  town = built([
+    road([(4, 6), (6, 7), (4, 6)]),
+    houses([(3, 6)]),
+    road([(3, 4), (5, 5)]),
+    houses([(6, 5), (6, 3)]),
+  ])
+  expect town.after(road([(5, 6), (3, 5), (1, 4)])) fails Refusal.splits_and_joins("Austen Road")
+}
+
+// A street along the fifth row, with homes from its number 1 up, which may be drawn either way.
+fn terrace(west: Int, is_eastward: Bool, homes: Int) -> List<Change> {
+  if is_eastward {
+    [road([(west, 5), (west + 3, 5)]), houses([(west, 4), (west + homes - 1, 4)])]
+  } else {
+    [road([(west + 3, 5), (west, 5)]), houses([(west + 3, 6), (west + 4 - homes, 6)])]
+  }
+}
+
+test "in a join, the street that's drawn from keeps its addresses, or else the fuller or the older" {
+  (west_homes, east_homes) = (each(1, 2), each(1, 2))
+  west = terrace(1, each(true, false), west_homes)
+  east = terrace(6, each(true, false), east_homes)
+  is_west_older = each(true, false)
+  town = built(if is_west_older { west + east } else { east + west })
+
+  start = each(4, 5, 6)
+  joined = town.after(road([(start, 5), (10 - start, 5)]))
+  is_even = west_homes == east_homes
+  west_wins = if start != 5 {
+    start == 4
+  } else if is_even {
+    is_west_older
+  } else {
+    west_homes > east_homes
+  }
+
+  later = joined.addresses()
+  expect joined.streets.size == 1
+  for plot, was in town.addresses() {
+    is_kept = later[plot].street == was.street and later[plot].home == was.home
+    expect is_kept == ((plot.x < 5) == west_wins)
+  }
+}
+
 test "a chosen name has to be new, and lasts until it's released" {
   town = built([road([(0, 0), (4, 0)]), road([(0, 5), (4, 5)])])
   expect town.with_street_named(2, " lovelace  ROAD") fails Refusal.name_taken("Lovelace Road")
