@@ -34,3 +34,10 @@ test "a house that's saved in two streets stays in the first" {
   expect opened.streets.map(own => own.layout.homes.map(home => home.number.text()))
     == [["5"], ["8"]]
 }
+
+test "two saved streets with one id are told apart, and a new street doesn't take either's" {
+  saved = built([street, road([(2, 9), (6, 9)])]).saved()
+  alike = saved.streets.map(own => Street { ..own, id: 4 })
+  opened = SavedTown { ..saved, streets: alike, next_id: 1 }.restored()
+  expect opened.after(road([(2, 12), (6, 12)])).streets.map(own => own.id) == [4, 5, 6]
+}

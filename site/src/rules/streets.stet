@@ -143,6 +143,21 @@ spec fn go_through(streets: [Street], arm: Step, limit: Int) -> Bool {
   }
 }
 
+// The lowest id, from `least` up, that's above all of these streets'.
+pub fn next_id(streets: [Street], least: Int) -> Int {
+  claim result >= least and every street in streets { street.id < result }
+
+  var next = least
+  for street in streets { next = max(next, street.id + 1) }
+  next
+}
+
+pub spec fn have_different_ids(streets: [Street]) -> Bool {
+  every j in 0..streets.size {
+    every i in 0..j { streets[i].id != streets[j].id }
+  }
+}
+
 pub spec fn have_different_names(streets: [Street]) -> Bool {
   every j in 0..streets.size {
     every i in 0..j { streets[i].name.text != streets[j].name.text }

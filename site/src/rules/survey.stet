@@ -23,7 +23,7 @@ pub fn survey(land: Ground, before: [Street], origin: Tile?, first_id: Int) -> L
   claim junctions.pairs_of(land.roads) returns _
   claim streets.are_traced(result, junctions.pairs_of(land.roads))
   claim streets.address_every_house(result, land)
-  claim streets.have_different_names(result)
+  claim streets.have_different_names(result) and streets.have_different_ids(result)
   claim streets.lose_only_by_clashes(before, result, land, origin)
   claim every street in before {
     every home in street.layout.homes {
@@ -302,10 +302,17 @@ fn match_up(laid: [Layout], before: [Layout], owners: Map<Step, Int>, origin: Ti
   forebears
 }
 
+// Only an edited save can have two streets with one id, or one that's above `first_id`.
 fn ids_for(forebears: [Int?], before: [Street], first_id: Int) -> List<Int> {
-  var ids = List<Int>(), next_id = first_id
+  claim every j in 0..result.size {
+    every i in 0..j { result[i] != result[j] }
+  }
+
+  var ids = List<Int>(), next_id = streets.next_id(before, first_id)
   for forebear in forebears {
-    if forebear is some(index) {
+    invariant (every id in ids { id < next_id }) and every street in before { street.id < next_id }
+
+    if forebear is some(index) and not ids.has(before[index].id) {
       ids.push(before[index].id)
     } else {
       ids.push(next_id)

@@ -57,7 +57,7 @@ pub type Town {
   // So the streets depend only on the roads, and on the order that they were drawn in.
   claim if junctions.pairs_of(@land.roads) returns paired { streets.are_traced(@streets, paired) }
   claim streets.address_every_house(@streets, @land)
-  claim streets.have_different_names(@streets)
+  claim streets.have_different_names(@streets) and streets.have_different_ids(@streets)
 
 pub data SavedTown is Json {
   name: Text,
@@ -108,7 +108,7 @@ pub fn SavedTown.restored(self) -> Town {
     }
   }
 
-  next_id = @next_id + found.count(street => street.id >= @next_id)
+  next_id = streets.next_id(found, @next_id)
   news = gazette.notices(@day + 1, @streets, found)
   day = if news.is_empty() { @day } else { @day + 1 }
   Town { name: @name, land: @land, streets: found, notices: @notices + news, day, next_id }
@@ -242,7 +242,7 @@ fn Town.resurveyed(self, land: Ground, before: [Street], origin: Tile? = none) -
   }
 
   if land == @land and found == @streets { return Town { ..copy self, land, streets: found } }
-  next_id = @next_id + found.count(street => street.id >= @next_id)
+  next_id = streets.next_id(found, @next_id)
   var town = Town { ..copy self, land, streets: found, day: @day + 1, next_id }
   town.notices.extend(@notices_of(town))
   town
