@@ -144,3 +144,9 @@ test "a set-back plot has a number saved if its street hooks round to share a si
   town = built([rival, hook, houses([(6, 5), (7, 6), (7, 5)])])
   expect doors(town, [(6, 5), (7, 5), (7, 6)]) == "1 3 5"
 }
+
+test "a plot that a street hooks round still goes to a nearer road" {
+  hook = road([(5, 5), (7, 7), (8, 7), (9, 6), (9, 5), (8, 5)])
+  town = built([road([(4, 4), (12, 4)]), hook, houses([(7, 5)])])
+  expect town.street_at(at(7, 5))?.id == 1
+}

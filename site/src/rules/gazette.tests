@@ -46,3 +46,30 @@ test "each home that's renumbered has a notice" {
     "5: 1 Brunel Road is now 15 Lovelace Road.",
   ]
 }
+
+test "every home that a join renumbers is listed under the street that it joins" {
+  town = built([
+    road([(0, 5), (3, 5)]),
+    houses([(0, 4)]),
+    road([(7, 5), (9, 5)]),
+    houses([(7, 4), (8, 4)]),
+    road([(3, 5), (7, 5)]),
+  ])
+  expect town.notices[3..].map(notice => "{notice.street}: {notice.event.headline()}")
+    == ["1: 1 Brunel Road is now 15 Lovelace Road.", "1: 3 Brunel Road is now 17 Lovelace Road."]
+}
+
+test "a street's former names are those that it had or absorbed, and not its own or a neighbor's" {
+  mill = tiles([(0, 9)])
+  town = built([
+    road([(0, 7), (3, 7)]),
+    road([(5, 7), (7, 7)]),
+    road([(0, 1), (9, 1)]),
+    road([(3, 7), (5, 7)]),
+    :place(:landmark(:mill), mill),
+    :clear(mill),
+  ])
+  expect town.streets.map(street => street.name.text) == ["Lovelace Road", "Austen Road"]
+  expect town.streets.map(street => former_names(town.notices, street))
+    == [["Brunel Road", "Mill Road"], []]
+}

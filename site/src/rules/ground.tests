@@ -45,6 +45,14 @@ test "a road fells trees, bridges water and breaks off at a house" {
   expect ground.tiles_with(:water) == [at(2, 0)] and ground.roads.size == 2
 }
 
+test "only water can be put on a road" {
+  var ground = paved([[(0, 0), (2, 0)]])
+  for piece in [Piece.trees, :house, :landmark(:mill)] { ground.place(piece, at(1, 0)) }
+  expect ground.pieces.is_empty()
+  ground.place(:water, at(1, 0))
+  expect ground.tiles_with(:water) == [at(1, 0)]
+}
+
 type Corner = Int where 0 <= it < 5
 type Work = pave(List<(Corner, Corner)>) | place(Piece, Corner, Corner) | clear(Corner, Corner)
 

@@ -55,3 +55,21 @@ test "what lines a road can make it a terrace, a street or an avenue" {
   expect kind(road, trees: [(2, 4), (4, 4)]) == :road
   expect kind(road, trees: [(2, 4), (5, 4)]) == :avenue
 }
+
+test "a terrace can be on the even side" {
+  expect kind([(2, 5), (9, 5)], houses: [(2, 6), (3, 6), (4, 6), (5, 6)]) == :terrace
+}
+
+test "a long avenue needs a tree for every two segments" {
+  expect kind([(2, 5), (14, 5)], trees: [(2, 4), (6, 4)]) == :road
+  expect kind([(2, 5), (14, 5)], trees: [(2, 4), (7, 4)]) == :avenue
+}
+
+test "a passage has three segments at most" {
+  length = each(3, 4)
+  var land = Ground()
+  for y in [0, length] { land.pave(tiles([(0, y), (9, y)])) }
+  land.pave(tiles([(4, 0), (4, length)]))
+  expect kind_of(steps([(4, 0), (4, length)]), [], land)
+    == if length == 3 { :passage } else { :road }
+}

@@ -35,3 +35,9 @@ test "streets are numbered when the words run out" {
   expect [23, 24, 26, 35, 45].map(i => all[i])
     == ["Purcell Road", "1st Road", "3rd Road", "12th Road", "22nd Road"]
 }
+
+test "homes come before landmarks, and then a bridge, water and trees" {
+  worst_first: List<Namesake> = [:woods, :pond, :bridge, :landmark(:mill), :bustle]
+  expect List.filled_by(5, i => texts([brief(:road, worst_first[..i + 1])])[0])
+    == ["Oak Road", "Pond Road", "Bridge Road", "Mill Road", "High Road"]
+}

@@ -21,3 +21,17 @@ test "it takes three trees to make a wood" {
   expect found_with(:trees, [(5, 3), (6, 3)]) == [:worthy]
   expect found_with(:trees, [(5, 3), (7, 3)]) == [:woods, :worthy]
 }
+
+test "it takes sixteen homes to make a high street" {
+  route = steps([(5, 5), (9, 5)])
+  expect around(route, 15, Ground(), Set()) == [:worthy]
+  expect around(route, 16, Ground(), Set()) == [:bustle, :worthy]
+}
+
+test "the nearer of two landmarks comes first" {
+  var land = Ground()
+  land.place(:landmark(:mill), sketch.at(4, 3))
+  land.place(:landmark(:inn), sketch.at(9, 6))
+  expect around(steps([(5, 5), (9, 5)]), 0, land, Set())
+    == [:landmark(:inn), :landmark(:mill), :worthy]
+}

@@ -131,3 +131,32 @@ test "a chosen name has to be new, and lasts until it's released" {
   expect named.street(2)?.name.text == "The Shambles"
   expect named.with_street_released(2).street(2)?.name.text == "Pond Road"
 }
+
+test "a name can have 28 characters of any kind, and a street can change its own capitals" {
+  town = built([road([(0, 0), (4, 0)])])
+  expect town.with_street_named(1, "é".repeat(28)) succeeds
+  expect town.with_street_named(1, "LOVELACE Road").street(1)?.name.text == "LOVELACE Road"
+}
+
+test "a street with no homes keeps its name on the longer piece" {
+  cut = each(3, 6)
+  town = built([road([(0, 5), (9, 5)]), :clear(tiles([(cut, 5)]))])
+  expect town.street_at(sketch.at(9 - cut, 5))?.name.text == "Lovelace Road"
+}
+
+test "a stroke that starts just off a street's end is drawn from that street" {
+  town = built([
+    road([(0, 5), (3, 5)]),
+    houses([(0, 4)]),
+    road([(7, 5), (9, 5)]),
+    houses([(7, 4), (8, 4)]),
+  ])
+  expect directory(town.after(road([(4, 5), (6, 5)])))
+    == "1 Lovelace Road, 15 Lovelace Road, 17 Lovelace Road"
+}
+
+test "a closed street's id isn't given to the next one" {
+  line = [(0, 5), (3, 5)]
+  expect built([road(line), :clear(tiles(line)), road(line)]).streets.map(street => street.id)
+    == [2]
+}

@@ -100,6 +100,21 @@ test "no home is renumbered unless the person agrees" {
   expect [door(tab, 1, 4), door(tab, 8, 4)] == ["1", "15"] and lettered(tab) == ["Lovelace Road"]
 }
 
+test "erasing asks too, before it moves a home to another street" {
+  tab = blank_map()
+  draw(tab, "Road", [(1, 5), (9, 5)])
+  draw(tab, "House", [(4, 4)])
+  draw(tab, "Road", [(1, 3), (9, 3)])
+  draw(tab, "Erase", [(4, 5)])
+  expect tab.has_text(css("dialog"), "7 Lovelace Road would become 8 Brunel Road.")
+  tab.click("Cancel")
+  expect door(tab, 4, 4) == "7" and lettered(tab).size == 2
+
+  draw(tab, "Erase", [(4, 5)])
+  tab.click("Renumber")
+  expect door(tab, 4, 4) == "8" and lettered(tab).size == 3
+}
+
 test "an answer that comes after another tab's change doesn't erase that change" {
   tab = joining_two_streets()
   draw(open_tab("/"), "House", [(2, 6)])
