@@ -7,6 +7,8 @@ import ./junctions { Pairs }
 import ./layouts { Layout }
 import ./routes { covers, goes_from }
 
+part proofs/addressing
+
 // The step is a leg of one of the route's right-angle bends, and the plot is on the outside of it.
 pub spec fn goes_round(route: [Step], step: Step, plot: Tile) -> Bool {
   any other: Step {
@@ -61,51 +63,4 @@ pub spec fn leave_nobody_out(all: [Layout], land: Ground) -> Bool {
       }
     }
   }
-}
-
-// The survey asks the pairs where a street goes, and that's where its route does go.
-pub proof fn passing_is_serving(
-  route: [Step],
-  step: Step,
-  plot: Tile,
-  pairs: Pairs,
-  roads: [Step],
-) {
-  require junctions.pair_off(pairs, roads)
-    and routes.is_walk(route)
-    and routes.is_traced(route, pairs)
-  require route.has(step) and every own in route { covers(roads, own) }
-  claim passes(route, step, plot) == serves(step, plot, pairs)
-
-  homes.sides_agree_with_the_compass(step, plot)
-  if pairs.get(step.reversed()) is some(next) {
-    routes.takes_its_pairs(route, step, next, pairs, roads)
-    prove if homes.bends_round(step.reversed(), plot, pairs) { goes_round(route, step, plot) }
-  }
-
-  if pairs.get(step) is some(arm) {
-    routes.takes_its_pairs(route, arm.reversed(), step, pairs, roads)
-    prove if homes.bends_round(step, plot, pairs) { goes_round(route, step, plot) }
-  }
-
-  prove every other: Step {
-    if goes_from(route, step, other) and compass.is_outside_corner(step.reversed(), other, plot) {
-      homes.bends_round(step.reversed(), plot, pairs)
-    }
-  } by {
-    junctions.bends_are_angles(step.reversed(), other)
-    routes.turns_by_pairs(route, step, other, pairs, roads)
-  }
-
-  prove every other: Step {
-    if goes_from(route, other, step) and compass.is_outside_corner(other.reversed(), step, plot) {
-      homes.bends_round(step, plot, pairs)
-    }
-  } by {
-    junctions.bends_are_angles(other.reversed(), step)
-    routes.turns_by_pairs(route, other, step, pairs, roads)
-  }
-
-  unfold passes(route, step, plot)
-  unfold serves(step, plot, pairs)
 }

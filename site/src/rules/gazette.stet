@@ -80,7 +80,6 @@ pub fn notices(day: Int, before: [Street], after: [Street]) -> List<Notice> {
     }
 
     for i, source in sources {
-      invariant if streets.are_apart(before) { record_every_renaming(found, before, after[..at]) }
       invariant every was in sources[..i] { is_recorded(found, was, street) }
 
       still_paved.add(source.id)
@@ -90,8 +89,6 @@ pub fn notices(day: Int, before: [Street], after: [Street]) -> List<Notice> {
   }
 
   for street in before.filter(street => not still_paved.has(street.id)) {
-    invariant if streets.are_apart(before) { record_every_renaming(found, before, after) }
-
     found.push(Notice { day, street: street.id, event: :closed(street.name.text) })
   }
 
@@ -119,7 +116,6 @@ fn sources_of(route: [Step], before: [Street], owners: Map<Step, Int>) -> List<S
       }
     }
   } by {
-    prove owners.has(step)
     streets.a_segment_has_one_place(before, owners[step], j, step)
   }
 

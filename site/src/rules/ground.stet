@@ -79,10 +79,7 @@ pub proof fn a_dead_end_has_one_arm(land: Ground, last: Step) {
   require land.ends_with(last)
   claim land.arm_count(last.to) == 1 and land.pieces.get(last.to) != :house
 
-  prove is_linked(land.links, last.to, last.from)
-
   spec joined = land.links[last.to]
-  prove every other in joined { other == last.from }
   if joined.size > 1 { prove joined[0] == joined[1] }
 }
 

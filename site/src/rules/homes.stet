@@ -20,9 +20,6 @@ pub fn Number.text(self) -> Text {
 pub proof fn numbers_are_written_differently(a: Number, b: Number) {
   claim (a.text() == b.text()) == (a == b)
   claim not a.text().has(' ')
-
-  int_reads_back(a.value, 0)
-  distinct_ints_print_differently(a.value, b.value)
 }
 
 // `frontage` points the way that the street runs. Odd numbers are on its left, and even numbers are
@@ -101,8 +98,6 @@ pub spec fn serves(road: Step, plot: Tile, pairs: Pairs) -> Bool {
 pub proof fn serving_goes_both_ways(road: Step, plot: Tile, pairs: Pairs) {
   claim serves(road.reversed(), plot, pairs) == serves(road, plot, pairs)
   claim leads_to(road.reversed(), plot, pairs) == leads_to(road, plot, pairs)
-
-  reversing_swaps_sides(road, plot)
 }
 
 // The plot is just off the end of this step, and the next one passes it on the same hand.

@@ -8,6 +8,8 @@ import ./junctions { Pairs }
 import ./numbering
 import ./routes { Route, covers }
 
+part proofs/layouts
+
 pub type Layout { pub readonly route: Route, pub readonly homes: List<Home> }
   // allow(slow-guard): The map limits how long a route can be.
   claim routes.is_walk(@route)
@@ -137,7 +139,6 @@ pub fn carry_over(route: [Step], forerunners: [Layout]) -> Layout {
   spec directed = layout.route
   spec is_led = any home in senior.homes { directed.has(home.frontage) }
   for at in 1..forerunners.size {
-    invariant layout.route == directed
     invariant every home in layout.homes {
       any k in 0..at { forerunners[k].homes.has(home) }
     }
@@ -171,33 +172,6 @@ fn suiting(route: [Step], senior: Layout) -> Route {
 
 fn Layout.has_room_for(self, junior: Layout) -> Bool {
   not junior.homes.any(home => covers(@route, home.frontage) and @has_number(home))
-}
-
-proof fn one_more_is_taken_in(earlier: Layout, layout: Layout, forerunners: [Layout], at: Size) {
-  require 0 < at < forerunners.size and layout.route == earlier.route
-  require any home in forerunners[0].homes { layout.route.has(home.frontage) }
-  require every home in earlier.homes {
-    layout.homes.has(home) and any k in 0..at { forerunners[k].homes.has(home) }
-  }
-
-  require every k in 0..at { has_taken_in(earlier, forerunners, k) }
-  require if earlier.has_room_for(forerunners[at]) {
-    every home in forerunners[at].homes {
-      if layout.route.has(home.frontage) { layout.homes.has(home) }
-    }
-  }
-
-  claim every k in 0..at + 1 { has_taken_in(layout, forerunners, k) }
-
-  prove every k in 0..at { has_taken_in(layout, forerunners, k) }
-
-  if forerunners[..at].find(forerunners[at]) is some(k) {
-    prove has_taken_in(layout, forerunners, k)
-    prove has_taken_in(layout, forerunners, at)
-  } else {
-    prove every k in 0..at { forerunners[k] != forerunners[at] }
-    prove has_taken_in(layout, forerunners, at)
-  }
 }
 
 fn Layout.has_number(self, home: Home) -> Bool { @homes.any(other => other.number == home.number) }
@@ -259,7 +233,6 @@ pub fn Layout.welcoming(self, applicants: [Applicant]) -> Layout {
 
   var layout = self
   for at, applicant in applicants {
-    invariant layout.route == @route and every home in @homes { layout.homes.has(home) }
     invariant every done in applicants[..at] {
       if covers(@route, done.road) and borders(done.road, done.plot) {
         any home in layout.homes { is_granted(done, home) }
@@ -268,12 +241,6 @@ pub fn Layout.welcoming(self, applicants: [Applicant]) -> Layout {
 
     invariant every home in layout.homes {
       @homes.has(home) or any done in applicants[..at] { is_granted(done, home) }
-    }
-
-    invariant if apply_once(applicants) {
-      every a in layout.homes {
-        every b in layout.homes { a == b or a.plot != b.plot or @homes.has(a) or @homes.has(b) }
-      }
     }
 
     layout.number(applicant)
@@ -390,35 +357,6 @@ fn new_frontage(home: Home, route: [Step], land: Ground, pairs: Pairs) -> Step? 
   leg = try choices.first()
   proof what_leads_to_a_plot_comes_to_it(home, route, leg, land.roads, pairs)
   leg
-}
-
-proof fn what_leads_to_a_plot_comes_to_it(
-  home: Home,
-  route: [Step],
-  step: Step,
-  roads: [Step],
-  pairs: Pairs,
-) {
-  require junctions.pair_off(pairs, roads) and routes.is_walk(route)
-  require route.has(step) and is_open_to(home, step, roads, pairs)
-  claim if routes.is_traced(route, pairs) {
-    any next in route {
-      is_open_to(home, next, roads, pairs) and homes.serves(next, home.plot, pairs)
-    }
-  }
-
-  if routes.is_traced(route, pairs)
-      and frontage_by(step, home.plot, pairs) is some(next)
-      and next != step {
-    if pairs.get(step.reversed()) == next {
-      routes.takes_its_pairs(route, step, next, pairs, roads)
-    } else {
-      routes.takes_its_pairs(route, next, step, pairs, roads)
-    }
-
-    prove frontage_by(next, home.plot, pairs) == next
-    prove route.has(next) and is_open_to(home, next, roads, pairs)
-  }
 }
 
 fn could_face(home: Home, step: Step, land: Ground, pairs: Pairs) -> Bool {

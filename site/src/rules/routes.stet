@@ -124,7 +124,6 @@ fn route_through(road: Step, pairs: Pairs) -> Route {
   proof reversing_follows(behind, start, pairs)
   route = continued(start, pairs)
   prove route[start.size - 1] == road
-  prove route[0] == behind[behind.size - 1].reversed()
   prove every step in start { route.has(step) }
   prove stops_at(start, route[0], pairs)
   proof ends_make_whole(route, pairs)

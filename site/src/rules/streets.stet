@@ -51,14 +51,7 @@ pub fn without_repeated_homes(streets: [Street]) -> List<Street> {
       every home in done.layout.homes { first.has(home.plot) }
     }
 
-    for at, home in street.layout.homes {
-      invariant are_listed(first, streets)
-      invariant every done in streets[..index] {
-        every own in done.layout.homes { first.has(own.plot) }
-      }
-
-      invariant every own in street.layout.homes[..at] { first.has(own.plot) }
-
+    for home in street.layout.homes {
       if not first.has(home.plot) { first[home.plot] = (index, home) }
     }
   }

@@ -137,7 +137,6 @@ fn welcome(all: [Layout], land: Ground, pairs: Pairs) -> List<Layout> {
 
   waiting = applicants(land, pairs, all)
   laid = all.map(layout => layout.welcoming(waiting))
-  proof same_routes_follow_the_roads(all, laid, land.roads, pairs)
   proof each_applicant_gets_one_address(all, waiting, laid)
   prove are_served(laid, land, pairs) by {
     prove every layout in laid {
@@ -174,14 +173,12 @@ fn lay_out(route: [Step], land: Ground, pairs: Pairs, before: [Layout], origin: 
 
   lived_in = before.filter(earlier => earlier.has_home_on(route))
   forerunners = lived_in.sorted_by(earlier => precedence(earlier, route, origin))
-  prove every j in 0..forerunners.size {
-    every i in 0..j { keeping.may_outrank(forerunners[i], forerunners[j], origin) }
-  }
-
   directed = outward(route, land)
   layout = layouts.carry_over(directed, forerunners)
 
   proof routes.still_traced(route, directed, pairs)
+
+  // The route may have been turned round a second time, to suit its homes.
   proof routes.still_traced(directed, layout.route, pairs)
   proof the_forerunners_are_handed_on(layout, route, directed, before, forerunners, origin)
   layout
@@ -208,9 +205,7 @@ fn precedence(earlier: Layout, route: [Step], origin: Tile?) -> (Bool, Int, Int,
   shared = earlier.route.count(step => covers(route, step))
   var nearness = 0
   if origin is some(start) {
-    for at, step in earlier.route {
-      invariant nearness <= 2 and (nearness == 2) == routes.touches(earlier.route[..at], start)
-
+    for step in earlier.route {
       nearness = max(nearness, 2 - min(start.distance(step.from), start.distance(step.to)))
     }
   }
@@ -239,7 +234,6 @@ fn applicants(land: Ground, pairs: Pairs, laid: [Layout]) -> List<Applicant> {
   plots = land.tiles_with(:house)
   var found = List<Applicant>()
   for at, plot in plots {
-    invariant layouts.apply_once(found)
     invariant every applicant in found {
       plots[..at].has(applicant.plot)
         and not numbered.has(applicant.plot)

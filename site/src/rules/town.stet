@@ -13,6 +13,8 @@ import ./routes { covers }
 import ./streets { Street }
 import ./survey
 
+part proofs/town
+
 pub const longest_name = 28
 
 pub type Change =
@@ -142,18 +144,6 @@ pub proof fn no_two_homes_share_an_address(town: Town, a: (Size, Size), b: (Size
   )
 }
 
-// A chosen name may begin with a number or a letter, but the door's number ends at the first space.
-proof fn addresses_are_written_differently(a: Address, b: Address) {
-  claim if a.text() == b.text() {
-    a.home.number == b.home.number and a.street_name == b.street_name
-  }
-
-  homes.numbers_are_written_differently(a.home.number, b.home.number)
-  homes.numbers_are_written_differently(b.home.number, a.home.number)
-  prove a.text().cut(' ') == (a.home.number.text(), some(a.street_name))
-  prove b.text().cut(' ') == (b.home.number.text(), some(b.street_name))
-}
-
 pub fn Town.after(self, change: Change) -> Town {
   // Whatever is joined, split or erased, a home that still has its house and its road only loses
   // its number by a clash with another home.
@@ -229,7 +219,6 @@ fn Town.resurveyed(self, land: Ground, before: [Street], origin: Tile? = none) -
     streets.building_spares_every_home(@streets, @land, land)
     prove before.size == @streets.size
       and every i in 0..before.size { before[i].layout == @streets[i].layout }
-    prove streets.keep_every_home(found, @streets)
     streets.extending_keeps_numbers(@streets, found, @land, land, origin)
     if land.roads == @land.roads {
       streets.the_same_roads_keep_every_number(
@@ -270,33 +259,6 @@ fn Town.notices_of(self, after: Town) -> List<Notice> {
 pub spec fn Town.is_extended(self, street: Street, origin: Tile?) -> Bool {
   any last: Step {
     last.to == origin and covers(street.layout.route, last) and @land.ends_with(last)
-  }
-}
-
-proof fn a_dead_end_is_in_one_street(town: Town, street: Street, end: Tile) {
-  require town.streets.has(street) and town.is_extended(street, end)
-  claim town.land.arm_count(end) == 1 and town.land.pieces.get(end) != :house
-  claim routes.touches(street.layout.route, end)
-  claim every other in town.streets {
-    other == street or not routes.touches(other.layout.route, end)
-  }
-
-  prove every last: Step {
-    if last.to == end and covers(street.layout.route, last) and town.land.ends_with(last) {
-      town.land.arm_count(end) == 1 and town.land.pieces.get(end) != :house
-    }
-  } by {
-    ground.a_dead_end_has_one_arm(town.land, last)
-  }
-
-  prove every last: Step {
-    every other in town.streets {
-      if last.to == end and covers(street.layout.route, last) and town.land.ends_with(last) {
-        other == street or not routes.touches(other.layout.route, end)
-      }
-    }
-  } by {
-    streets.a_segment_has_one_street(street, other, last, town.streets, town.land.roads)
   }
 }
 
@@ -431,9 +393,6 @@ pub proof fn a_plot_has_one_address(town: Town) {
       }
     }
   }
-
-  spec all = streets.layouts_of(town.streets)
-  prove every i in 0..town.streets.size { all[i] == town.streets[i].layout }
 }
 
 // How many houses have no road running past or round them, and so no address.

@@ -33,12 +33,6 @@ proof fn a_group_is_in_order(arms: [Step], arm: Step, partner: Step, pairs: Pair
     if arms[i].from == arm.from and not pairs.has(arms[i]) and bend(arm, arms[i]) == limit {
       arms[..i + 1].has(partner)
     }
-  } by {
-    spec older = arms[..i + 1].filter(other => other.from == arm.from)
-    prove arms.filter(other => other.from == arm.from)
-      == older + arms[i + 1..].filter(other => other.from == arm.from)
-    prove older.has(arms[i])
-    prove older.has(partner)
   }
 }
 
@@ -68,17 +62,13 @@ proof fn still_favor_the_older(
 
   claim favor_the_older(pairs, arms)
 
-  unfold favor_the_older(earlier, arms)
-  unfold is_oldest_choice(partner, arm, arms, earlier, limit)
   bends_are_angles(arm, partner)
   prove every i in 0..arms.size {
     if arms[i].from == arm.from and bend(partner, arms[i]) == limit {
       arms[..i].has(arm) or continues_within(pairs, arms[i], limit)
     }
   } by {
-    bends_are_angles(partner, arms[i])
     if i < at { prove is_settled(earlier, arms[i], partner, limit) }
-    if i > at { prove arms[..i][at] == arm }
   }
 
   prove every i in 0..arms.size {

@@ -7,8 +7,6 @@ proof fn straighter_roads_pass_the_corner(arm: Step, other: Step, partner: Step,
   claim partner == other
     or (compass.bend(arm, partner) == 2 and compass.bend(partner, other) == 0)
     or homes.goes_on_past(arm.reversed(), partner, plot)
-
-  cases compass.bearing(arm)
 }
 
 proof fn legs_have_the_corner_on_one_side(step: Step, next: Step, plot: Tile) {
@@ -35,9 +33,6 @@ proof fn a_continuing_leg_leads_to_its_corner(
     if compass.bend(arm, partner) == 2 and compass.bend(partner, other) == 0 {
       junctions.opposite_arms_pair_up(partner, other, pairs, roads)
     }
-
-    unfold homes.leads_to(arm, plot, pairs)
-    unfold homes.serves(arm, plot, pairs)
   }
 }
 
@@ -49,7 +44,6 @@ pub proof fn the_spared_have_a_road(home: Home, own: Layout, land: Ground, pairs
 
   spec plot = home.plot
   spec roads = land.roads
-  unfold is_spared(home, own, land)
   prove not routes.touches(roads, plot)
   prove every step in own.route {
     if covers(roads, step)
@@ -59,8 +53,6 @@ pub proof fn the_spared_have_a_road(home: Home, own: Layout, land: Ground, pairs
     }
   } by {
     homes.sides_agree_with_the_compass(step, plot)
-    unfold homes.leads_to(step, plot, pairs)
-    unfold homes.serves(step, plot, pairs)
   }
 
   prove every step in own.route {
@@ -92,8 +84,9 @@ proof fn a_leg_leads_to_the_corner(
   claim homes.leads_to(step, plot, pairs) or homes.leads_to(next, plot, pairs)
 
   junctions.bends_are_angles(step.reversed(), next)
-  prove covers(roads, step.reversed())
   prove pairs.has(step.reversed()) or pairs.has(next)
+
+  // Whichever leg it is that continues, it leads to the corner.
   a_continuing_leg_leads_to_its_corner(step.reversed(), next, plot, pairs, roads)
   a_continuing_leg_leads_to_its_corner(next, step.reversed(), plot, pairs, roads)
   homes.serving_goes_both_ways(step, plot, pairs)
@@ -266,7 +259,6 @@ proof fn what_is_handed_on_is_kept(
   require laid.route == heir.route and every home in settled.homes { laid.homes.has(home) }
   claim has_kept(laid, was, own, land.roads)
 
-  prove heir.route.has(now.frontage)
   prove any last in settled.homes { layouts.becomes(now, last, land.roads) }
   prove every last in settled.homes {
     if layouts.becomes(now, last, land.roads) { layouts.becomes(was, last, land.roads) }
@@ -286,12 +278,9 @@ pub proof fn the_passed_are_spared(home: Home, own: Layout, land: Ground) {
         and compass.is_outside_corner(other.reversed(), home.frontage, home.plot) {
       own.route.has(other) and compass.is_left(other, home.plot) == home.number.is_odd()
     }
-  } by {
-    legs_have_the_corner_on_one_side(other, home.frontage, home.plot)
   }
 
   unfold addressing.passes(own.route, home.frontage, home.plot)
-  unfold is_spared(home, own, land)
 }
 
 // A street that's all there, and all one way round, can only clash with another that has homes.
@@ -308,6 +297,5 @@ pub proof fn clashes_need_a_rival(
   claim not clashes(route, home, own, rival, roads)
 
   prove every step in route { not route.has(step.reversed()) }
-  prove every other in rival.homes { covers(roads, other.frontage) }
   prove rival == own or every other in rival.homes { not is_by(route, other, rival, roads) }
 }

@@ -66,8 +66,6 @@ proof fn ends_only_pair_up(route: [Step], pairs: Pairs) {
   }
 
   if pairs.get(route[0]) is some(arm) {
-    prove covers(route, arm)
-    prove every i in 0..route.size { route[i] != arm }
     prove every i in 0..last { route[i] != arm.reversed() }
   }
 }
@@ -97,8 +95,6 @@ pub proof fn turns_by_pairs(route: [Step], step: Step, next: Step, pairs: Pairs,
   require goes_from(route, step, next) and junctions.bend(step.reversed(), next) <= 2
   claim pairs.get(step.reversed()) == next
 
-  prove every arm, partner in pairs { arm != partner } by { junctions.bends_are_angles(arm, arm) }
-
   ends_only_pair_up(route, pairs)
   if route.last() == step and route.first() == next and step.to == next.from {
     prove covers(roads, step.reversed()) and covers(roads, next)
@@ -124,11 +120,5 @@ pub proof fn one_step_brings_the_rest(route: [Step], longer: [Step], pairs: Pair
   } by {
     prove pairs.get(route[i - 1].reversed()) == route[i]
     takes_its_pairs(longer, route[i].reversed(), route[i - 1].reversed(), pairs, roads)
-  }
-
-  if longer.has(route[0]) {
-    prove every i in 0..route.size { longer.has(route[i]) }
-  } else {
-    prove every i in 0..route.size { longer.has(route[i].reversed()) }
   }
 }

@@ -13,6 +13,8 @@ pub proof fn tracing_goes_straightest(all: [Street], pairs: Pairs, roads: [Step]
   } by {
     junctions.bends_are_angles(a, b)
     pairs_go_through(all, a, compass.bend(a, b), pairs, roads)
+
+    // The arm that's paired so straight may be either one.
     pairs_go_through(all, b, compass.bend(a, b), pairs, roads)
   }
 
@@ -23,10 +25,7 @@ pub proof fn tracing_goes_straightest(all: [Street], pairs: Pairs, roads: [Step]
   } by {
     spec route = street.layout.route
     prove pairs.get(route[i - 1].reversed()) == route[i]
-    junctions.bends_are_angles(route[i - 1].reversed(), route[i])
   }
-
-  unfold go_straightest(all, roads)
 }
 
 proof fn pairs_go_through(all: [Street], arm: Step, limit: Int, pairs: Pairs, roads: [Step]) {
@@ -37,7 +36,6 @@ proof fn pairs_go_through(all: [Street], arm: Step, limit: Int, pairs: Pairs, ro
 
   if pairs.get(arm) is some(partner) {
     junctions.bends_are_angles(arm, partner)
-    prove any street in all { covers(street.layout.route, arm) }
     if all.first_where(street => covers(street.layout.route, arm)) is some(street) {
       spec route = street.layout.route
       if route.has(arm) {
@@ -127,13 +125,6 @@ proof fn an_extension_has_no_clash(
     keeping.clashes_need_a_rival(route, home, street.layout, rival.layout, roads)
   }
 
-  prove every heir in layouts_of(after) {
-    every rival in layouts_of(before) {
-      not keeping.clashes(heir.route, home, street.layout, rival, roads)
-    }
-  }
-
-  prove keeping.has_kept(now.layout, home, street.layout, roads)
   prove covers(roads, home.frontage)
 }
 
@@ -199,19 +190,9 @@ pub proof fn a_segment_has_one_street(
 ) {
   require share_out(all, roads) and all.has(a) and all.has(b)
   claim a == b or not (covers(a.layout.route, step) and covers(b.layout.route, step))
-
-  if all.find(a) is some(i) and all.find(b) is some(j) { a_segment_has_one_place(all, i, j, step) }
 }
 
 pub proof fn a_segment_has_one_place(all: [Street], i: Int, j: Int, step: Step) {
   require are_apart(all) and 0 <= i < all.size and 0 <= j < all.size
   claim i == j or not (covers(all[i].layout.route, step) and covers(all[j].layout.route, step))
-
-  if i < j {
-    prove routes.are_apart(all[j].layout.route, all[i].layout.route)
-  }
-
-  if j < i {
-    prove routes.are_apart(all[i].layout.route, all[j].layout.route)
-  }
 }

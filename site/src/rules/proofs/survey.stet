@@ -136,7 +136,6 @@ proof fn the_forerunners_are_handed_on(
       and covers(route, step) == covers(directed, step)
   }
 
-  prove every at in 0..ranked.size { layouts.has_taken_in(layout, ranked, at) }
   prove every at in 0..ranked.size {
     every home in ranked[at].homes {
       if covers(route, home.frontage) {
