@@ -41,6 +41,12 @@ pub spec fn builds_on(later: Ground, earlier: Ground) -> Bool {
   }
 }
 
+pub spec fn keeps_all_but(erased: [Tile], later: Ground, earlier: Ground) -> Bool {
+  (every road in earlier.roads {
+    later.roads.has(road) or erased.has(road.from) or erased.has(road.to)
+  }) and every plot, piece in earlier.pieces { later.pieces.get(plot) == piece or erased.has(plot) }
+}
+
 pub fn Ground.new() -> Ground { Ground {} }
 
 // The links aren't saved. They're made again from the roads, so that the two can't disagree.

@@ -5,7 +5,7 @@ import unicode
 import ./addressing
 import ./gazette { Notice }
 import ./grid { Step, Tile }
-import ./ground { Ground, Piece, builds_on }
+import ./ground { Ground, Piece, builds_on, keeps_all_but }
 import ./homes { Home }
 import ./junctions { Pairs }
 import ./names { Name }
@@ -101,6 +101,11 @@ pub fn SavedTown.restored(self) -> Town {
     streets.lose_only_by_clashes(@streets, result.streets, @land, none)
   }
 
+  claim @notices.is_prefix_of(result.notices)
+  claim if streets.are_apart(@streets) {
+    gazette.record_every_renaming(result.notices[@notices.size..], @streets, result.streets)
+  }
+
   found = survey.survey(@land, streets.without_repeated_homes(@streets), none, @next_id)
   proof if streets.fit(@streets, @land) {
     streets.extending_keeps_numbers(@streets, found, @land, @land, none)
@@ -174,7 +179,8 @@ pub fn Town.after(self, change: Change) -> Town {
     succeeds and streets.keep_every_number(result.streets, @streets)
   }
 
-  claim if change is :clear(_) { succeeds }
+  // Erasing spares every road and house that it doesn't touch.
+  claim if change is :clear(tiles) { succeeds and keeps_all_but(tiles, result.land, @land) }
   claim if succeeds { result.carries_on_the_gazette(self) }
 
   var ground = copy @land
@@ -195,7 +201,12 @@ pub fn Town.after(self, change: Change) -> Town {
       @resurveyed(ground, @streets)
     }
     :clear(tiles) => {
-      for tile in Set.of(tiles) { ground.clear(tile) }
+      for tile in Set.of(tiles) {
+        invariant keeps_all_but(tiles, ground, @land)
+
+        ground.clear(tile)
+      }
+
       @resurveyed(ground, @streets)
     }
   }
