@@ -23,7 +23,8 @@ pub proof fn numbers_are_written_differently(a: Number, b: Number) {
 }
 
 // `frontage` points the way that the street runs. Odd numbers are on its left, and even numbers are
-// on its right. A corner house faces one of the two legs of its bend.
+// on its right. A corner house faces one of the two legs of its bend. A home can't tell whether
+// its street really bends there, so that's one of Town's claims.
 pub type Home { pub readonly plot: Tile, pub readonly frontage: Step, pub readonly number: Number }
   claim borders(@frontage, @plot)
   claim @number.is_odd() == is_on_left(@frontage, @plot)
