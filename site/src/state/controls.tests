@@ -1,6 +1,8 @@
+import json
 import test_tabs { BrowserTab, css, open_blank_tab }
 
-import ../hands { choose, door, draw }
+import ../hands { choose, door }
+import ../rules/sketch { built, houses, road }
 
 with test_tabs
 
@@ -20,11 +22,13 @@ fn tap(tab: BrowserTab, x: Int, y: Int) {
 
 // Two streets that each have a number 1, and that a tile of road here would join.
 fn streets_round_a_gap(tab: BrowserTab, x: Int, y: Int) {
-  draw(tab, "Road", [(x - 2, y), (x - 1, y)])
-  draw(tab, "Road", [(x + 1, y), (x + 2, y)])
-  draw(tab, "House", [(x - 2, y - 1)])
-  draw(tab, "House", [(x + 1, y - 1)])
-  tab.click("Road")
+  town = built([
+    road([(x - 2, y), (x - 1, y)]),
+    road([(x + 1, y), (x + 2, y)]),
+    houses([(x - 2, y - 1)]),
+    houses([(x + 1, y - 1)]),
+  ])
+  tab.store(:local, "town", json.encode(town.saved()))
 }
 
 test "a tap doesn't press the Renumber button that appears under the finger" {
@@ -34,4 +38,20 @@ test "a tap doesn't press the Renumber button that appears under the finger" {
   expect tab.is_visible("Renumber 1 home?")
   tab.tap("Cancel")
   expect door(tab, 18, 12) == "1"
+}
+
+test "wherever a tap raises a question, the town waits for the answer" {
+  set_time_limit(2m)
+  tab = blank_map_on_a_phone()
+
+  // These are closer together than a button is large, and cover the middle of the screen.
+  for y in 8..=16 {
+    for x in 10..=18 by 2 {
+      streets_round_a_gap(tab, x, y)
+      saved = tab.stored(:local, "town")
+      tap(tab, x, y)
+      expect tab.is_visible("Renumber 1 home?") and tab.stored(:local, "town") == saved
+      tab.press("escape")
+    }
+  }
 }
