@@ -23,6 +23,8 @@ pub view Board() {
       on.pointerup={controls.lift(event)}
       on.pointercancel={controls.interrupt(event)}
       on.pointerleave={pen.leave()}
+      // A browser follows a tap with a click, which would land on any question that the tap raised.
+      on.touchend={event.prevent_default()}
       on.contextmenu={event.prevent_default()}
       on.wheel={controls.scroll(event)}
       on.keydown={controls.press_key(event)}
