@@ -47,6 +47,12 @@ test "each home that's renumbered has a notice" {
   ]
 }
 
+test "a home that goes to another street has a notice, even if it gets the same number there" {
+  south = [(1, 5), (7, 5)]
+  expect record([road(south), houses([(4, 4)]), road([(7, 3), (1, 3)]), :clear(tiles(south))])[2..]
+    == ["4: Lovelace Road is closed.", "4: 7 Lovelace Road is now 7 Brunel Road."]
+}
+
 test "every home that a join renumbers is listed under the street that it joins" {
   town = built([
     road([(0, 5), (3, 5)]),

@@ -76,6 +76,19 @@ test "that road is refused even if the home could have gone to a nearer street" 
   )
 }
 
+test "that road is refused even if the nearer street would give the home the same number" {
+  town = built([
+    road([(2, 5), (4, 5), (4, 9), (8, 9)]),
+    houses([(2, 4)]),
+    houses([(3, 10)]),
+    road([(2, 19), (2, 8)]),
+  ])
+  expect directory(town) == "1 Lovelace Lane, 20 Lovelace Lane"
+  expect town.after(road([(8, 9), (10, 9), (10, 5), (4, 5)])) fails Refusal.doubles_back(
+    "Lovelace Lane"
+  )
+}
+
 test "a road that splits and joins streets, and renumbers within one, is refused for that reason" {
   town = built([
     road([(4, 6), (6, 7), (4, 6)]),

@@ -115,6 +115,15 @@ test "erasing asks too, before it moves a home to another street" {
   expect door(tab, 4, 4) == "8" and lettered(tab).size == 3
 }
 
+test "erasing asks even if the home would have the same number in the other street" {
+  tab = blank_map()
+  draw(tab, "Road", [(1, 5), (9, 5)])
+  draw(tab, "House", [(4, 4)])
+  draw(tab, "Road", [(7, 3), (1, 3)])
+  draw(tab, "Erase", [(4, 5)])
+  expect tab.has_text(css("body"), "7 Lovelace Road would become 7 Brunel Road.")
+}
+
 test "an answer that comes after another tab's change doesn't erase that change" {
   tab = joining_two_streets()
   draw(open_tab("/"), "House", [(2, 6)])
