@@ -243,6 +243,18 @@ test "whenever a stretch of road changes its name, the gazette gives both names"
   })
 }
 
+test "whenever a home's address changes, the gazette gives both of its streets' names" (seed: u16) {
+  doodle(seed, (before, _, after) => {
+    news = after.notices[before.notices.size..].map(notice => notice.event.headline())
+    later = after.addresses()
+    for plot, was in before.addresses() {
+      now = later.get(plot) else continue
+      if now.text() == was.text() { continue }
+      expect news.any(line => line.contains(was.street_name) and line.contains(now.street_name))
+    }
+  })
+}
+
 test "surveying an unchanged town again changes nothing" (seed: u16) {
   doodle(seed, (_, _, after) => { expect after.after(:clear([])) == after })
 }

@@ -185,6 +185,16 @@ pub spec fn still_number(streets: [Street], home: Home) -> Bool {
   }
 }
 
+// It has the same number, in a street that has the name of its own or some of its road. So it
+// hasn't been handed to another street that happens to have that number free.
+pub spec fn still_address(streets: [Street], home: Home, own: Street) -> Bool {
+  any street in streets {
+    (street.name.text == own.name.text
+        or not routes.are_apart(street.layout.route, own.layout.route))
+      and any now in street.layout.homes { now.plot == home.plot and now.number == home.number }
+  }
+}
+
 pub spec fn keep_every_number(after: [Street], before: [Street]) -> Bool {
   every street in before {
     every home in street.layout.homes { still_number(after, home) }

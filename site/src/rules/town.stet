@@ -166,7 +166,7 @@ pub fn Town.after(self, change: Change) -> Town {
   claim if succeeds {
     every street in @streets {
       if @is_extended(street, change.origin()) {
-        every home in street.layout.homes { streets.still_number(result.streets, home) }
+        every home in street.layout.homes { streets.still_address(result.streets, home, street) }
       }
     }
   }
@@ -248,14 +248,35 @@ fn Town.resurveyed(self, land: Ground, before: [Street], origin: Tile? = none) -
   town
 }
 
-// The gazette keeps all that it had, and its new notices tell of every road whose name has changed.
+// The gazette keeps all that it had. Its new notices tell of every road whose name has changed, and
+// of every home whose address has changed in any other way.
 pub spec fn Town.carries_on_the_gazette(self, before: Town) -> Bool {
   before.notices.is_prefix_of(@notices)
     and gazette.record_every_renaming(@notices[before.notices.size..], before.streets, @streets)
+    and record_every_move(@notices[before.notices.size..], before.streets, @streets)
+}
+
+pub spec fn record_every_move(news: [Notice], before: [Street], after: [Street]) -> Bool {
+  every was in before {
+    every home in was.layout.homes {
+      every now in after {
+        every later in now.layout.homes {
+          if later.plot == home.plot and not streets.still_address(after, home, was) {
+            any notice in news {
+              notice.event is :renumbered(from, to)
+                and from == address_of(home, was).text()
+                and to == address_of(later, now).text()
+            }
+          }
+        }
+      }
+    }
+  }
 }
 
 fn Town.notices_of(self, after: Town) -> List<Notice> {
   claim gazette.record_every_renaming(result, @streets, after.streets)
+  claim record_every_move(result, @streets, after.streets)
 
   renumbered = @renumberings(after).map(move => Notice {
     day: after.day,
