@@ -201,6 +201,12 @@ pub spec fn keep_every_number(after: [Street], before: [Street]) -> Bool {
   }
 }
 
+pub spec fn keep_every_address(after: [Street], before: [Street]) -> Bool {
+  every street in before {
+    every home in street.layout.homes { still_address(after, home, street) }
+  }
+}
+
 pub spec fn keep_every_home(after: [Street], before: [Street]) -> Bool {
   every street in before {
     every home in street.layout.homes { addressing.has_address(layouts_of(after), home.plot) }

@@ -299,12 +299,12 @@ pub spec fn Town.is_extended(self, street: Street, origin: Tile?) -> Bool {
 // Nor is a road that splits and joins streets so that a home is renumbered without leaving its own.
 fn Town.refuse_renumbering_within(self, after: Town, origin: Tile?) {
   proved require streets.keep_every_home(after.streets, @streets)
-  claim if streets.keep_every_number(after.streets, @streets) { succeeds }
+  claim if streets.keep_every_address(after.streets, @streets) { succeeds }
   claim if succeeds and origin is not none { @renumbers_within_no_street(after) }
   claim if succeeds {
     every street in @streets {
       if @is_extended(street, origin) {
-        every home in street.layout.homes { streets.still_number(after.streets, home) }
+        every home in street.layout.homes { streets.still_address(after.streets, home, street) }
       }
     }
   }
@@ -432,26 +432,66 @@ pub fn Town.waiting_count(self) -> Int { @land.tiles_with(:house).size - @addres
 
 pub data Renumbering { was: Address, now: Address }
 
-// The homes that have a number in both towns, but not the same one.
+// The homes that have an address in both towns, but have been given another number or been handed
+// to another street. One whose street has only been renamed, split or joined isn't among them.
 pub fn Town.renumberings(self, after: Town) -> List<Renumbering> {
-  claim every move in result {
-    @has_address(move.was)
-      and after.has_address(move.now)
-      and move.now.home.plot == move.was.home.plot
-      and not streets.still_number(after.streets, move.was.home)
-  }
-
+  claim every move in result { @is_true_of(move, after) }
   claim every street in @streets {
-    every home in street.layout.homes {
-      streets.still_number(after.streets, home)
-        or not addressing.has_address(streets.layouts_of(after.streets), home.plot)
-        or any move in result { move.was == address_of(home, street) }
-    }
+    every home in street.layout.homes { is_listed_if_moved(home, street, result, after) }
   }
 
   later = after.addresses()
-  moves = @addresses().filter_map((plot, was) => Renumbering { was, now: try later.get(plot) })
-  moves.filter(move => move.was.home.number != move.now.home.number)
+  proof a_plot_has_one_address(after)
+  var moves = List<Renumbering>()
+  for index, street in @streets {
+    invariant every move in moves { @is_true_of(move, after) }
+    invariant every done in @streets[..index] {
+      every home in done.layout.homes { is_listed_if_moved(home, done, moves, after) }
+    }
+
+    for at, home in street.layout.homes {
+      invariant every move in moves { @is_true_of(move, after) }
+      invariant every done in @streets[..index] {
+        every own in done.layout.homes { is_listed_if_moved(own, done, moves, after) }
+      }
+
+      invariant every own in street.layout.homes[..at] {
+        is_listed_if_moved(own, street, moves, after)
+      }
+
+      now = later.get(home.plot) else continue
+      if after.keeps_address(home, street, now) { continue }
+      was = Address { street: street.id, street_name: street.name.text, home }
+      moves.push(Renumbering { was, now })
+    }
+  }
+
+  moves
+}
+
+pub spec fn Town.is_true_of(self, move: Renumbering, after: Town) -> Bool {
+  after.has_address(move.now) and move.now.home.plot == move.was.home.plot and any own in @streets {
+    own.layout.homes.has(move.was.home)
+      and move.was == address_of(move.was.home, own)
+      and not streets.still_address(after.streets, move.was.home, own)
+  }
+}
+
+pub spec fn is_listed_if_moved(home: Home, own: Street, moves: [Renumbering], after: Town) -> Bool {
+  streets.still_address(after.streets, home, own)
+    or not addressing.has_address(streets.layouts_of(after.streets), home.plot)
+    or any move in moves { move.was == address_of(home, own) }
+}
+
+// `now` is the address in this town of a home that was in `own`.
+fn Town.keeps_address(self, home: Home, own: Street, now: Address) -> Bool {
+  proved require @has_address(now) and now.home.plot == home.plot
+  claim result == streets.still_address(@streets, home, own)
+
+  proof a_plot_has_one_address(self)
+  if now.home.number != home.number { return false }
+  heir = @street(now.street) else panic("an address is in one of its town's streets")
+  heir.name.text == own.name.text or heir.layout.route.any(step => covers(own.layout.route, step))
 }
 
 pub fn Town.street(self, id: Int) -> read Street? {
