@@ -124,6 +124,16 @@ test "erasing asks even if the home would have the same number in the other stre
   expect tab.has_text(css("body"), "7 Lovelace Road would become 7 Brunel Road.")
 }
 
+test "the question doesn't say that a home is changing streets when it's staying in its own" {
+  tab = blank_map()
+  draw(tab, "Road", [(1, 5), (8, 5), (8, 9), (4, 9), (4, 5)])
+  draw(tab, "House", [(1, 4)])
+  draw(tab, "House", [(3, 8)])
+  draw(tab, "Erase", [(5, 5)])
+  expect tab.texts(css("dialog p"))
+    == ["Not every home can keep its address. 8 Lovelace Crescent would become 35 Lovelace Lane."]
+}
+
 test "an answer that comes after another tab's change doesn't erase that change" {
   tab = joining_two_streets()
   draw(open_tab("/"), "House", [(2, 6)])
