@@ -58,13 +58,13 @@ pub action make(change: Change) {
 
 pub fn forget_news() { @news = none }
 
-// When two streets become one, their numbers can clash. That's never settled without asking.
+// Joining or erasing roads can cost a home its address. That's never settled without asking.
 fn agrees_to(moves: List<Renumbering>) -> Bool {
   examples = moves.first_items(3).map(move => "{move.was.text()} would become {move.now.text()}")
   ending = if moves.size > 3 { ", and so on." } else { "." }
   await dialog.confirm(
     "Renumber {moves.size.with_noun("home", "homes")}?",
-    detail: "This moves homes into another street, where their numbers don't fit. {examples.join(", ")}{ending}",
+    detail: "Not every home can keep its address. {examples.join(", ")}{ending}",
     accept: "Renumber",
   )
 }
