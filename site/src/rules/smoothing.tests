@@ -13,6 +13,12 @@ test "a kink stays if it goes round a house, or meets a road" {
   expect smoothed(tiles(zigzag), built([road([(3, 4), (3, 8)])]).land) == tiles(zigzag)
 }
 
+test "a loop that's closed at a kink stays closed" {
+  loop_with_a_tail = tiles(zigzag + [(7, 8), (3, 8), (3, 4)])
+  land = built([:pave(smoothed(loop_with_a_tail, Ground()))]).land
+  expect land.arm_count(sketch.at(3, 4)) == 3
+}
+
 test "corners and winding that were meant are left alone" {
   meant = tiles([(1, 5), (3, 5), (4, 4), (5, 4), (6, 5), (8, 5), (8, 8), (10, 8), (10, 11)])
   expect smoothed(meant, Ground()) == meant
