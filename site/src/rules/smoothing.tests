@@ -1,3 +1,5 @@
+import random
+
 import ./sketch { built, houses, road, tiles }
 
 const zigzag = [(1, 5), (2, 4), (3, 4), (4, 3), (7, 3)]
@@ -31,5 +33,26 @@ test "a smoothed road is unbroken, keeps its ends and stays near the stroke" (co
   for i in 1..smooth.size {
     expect smooth[i].distance(smooth[i - 1]) == 1
       and stroke.any(tile => tile.distance(smooth[i]) <= 1)
+  }
+}
+
+// The junctions and dead ends of a road, and how many arms each has.
+fn forks_and_ends(line: [Tile]) -> Map<Tile, Int> {
+  var land = Ground()
+  land.pave(line)
+  Map.of(line, tile => (tile, land.arm_count(tile))).filter((_, arms) => arms != 2)
+}
+
+test "smoothing neither makes nor breaks a junction where a stroke meets itself" (seed: u16) {
+  var rng = random.new(seed)
+  for _ in 0..20 {
+    var corners: List<Tile> = [sketch.at(9, 9)]
+    for i in 0..12 {
+      nearby = corners[i].within(3)
+      corners.push(nearby[rng.below(nearby.size)])
+    }
+
+    stroke = grid.line(corners)
+    expect forks_and_ends(smoothed(stroke, Ground())) == forks_and_ends(stroke)
   }
 }
