@@ -3,6 +3,7 @@ import ./grid { Step, Tile }
 import ./ground { Ground }
 
 // The road keeps its ends, stays within a tile of the stroke, and only moves across empty ground.
+// Where it meets itself, it stays as it was drawn.
 pub fn smoothed(stroke: [Tile], land: Ground) -> List<Tile> {
   corridor = Set.of(stroke.flat_map(tile => tile.within(1)))
   free = corridor.filter(tile => not land.is_road(tile) and not land.pieces.has(tile))
@@ -18,8 +19,11 @@ fn with_a_kink_less(road: [Tile], free: Set<Tile>) -> List<Tile>? {
     detour = ironed(all[i - 3], first, second, all[i]) else continue
     (from, to) = (first.start, second.start + second.size)
     tiles = walk(road[from], detour)
-    is_clear = (tiles[..tiles.size - 1] + road[from + 1..to]).all(tile => free.has(tile))
-    if is_clear { return road[..from + 1] + tiles + road[to + 1..] }
+    gained = tiles[..tiles.size - 1]
+    is_clear = (gained + road[from + 1..to]).all(tile => free.has(tile))
+    rest = road[..from] + road[to + 1..]
+    meets_itself = (gained + road[from..to + 1]).any(tile => rest.has(tile))
+    if is_clear and not meets_itself { return road[..from + 1] + tiles + road[to + 1..] }
   }
 
   none
