@@ -39,6 +39,17 @@ test "splitting, joining and closing are recorded" {
   ]
 }
 
+// The longer piece carries on the street, but the name goes with the mill.
+test "when a name stays with the shorter piece, only the other piece is said to change" {
+  mill: Change = :place(:landmark(:mill), tiles([(0, 1)]))
+  cut = [mill, road([(12, 0), (0, 0)]), :clear(tiles([(4, 0)]))]
+  expect record(cut + [road([(4, 0)])]) == [
+    "2: Mill Road is opened.",
+    "3: Part of Mill Road becomes Lovelace Road.",
+    "4: Lovelace Road becomes part of Mill Road.",
+  ]
+}
+
 test "each home that's renumbered has a notice" {
   apart = [road([(0, 5), (3, 5)]), houses([(0, 4)]), road([(7, 5), (9, 5)]), houses([(7, 4)])]
   expect record(apart + [road([(3, 5), (7, 5)])])[2..] == [
