@@ -64,9 +64,15 @@ pub spec fn record_every_renaming(news: [Notice], before: [Street], after: [Stre
   }
 }
 
+// No name is said to become itself.
+pub spec fn tells_of_a_change(event: Event) -> Bool {
+  every name: Text { not event.tells_of(name, name) }
+}
+
 // What happened to the streets' names between one survey and the next.
 pub fn notices(day: Int, before: [Street], after: [Street]) -> List<Notice> {
   claim if streets.are_apart(before) { record_every_renaming(result, before, after) }
+  claim every notice in result { tells_of_a_change(notice.event) }
 
   owners = streets.owners(before)
   surviving = Set.of(after.map(street => street.id))
