@@ -75,7 +75,6 @@ pub fn notices(day: Int, before: [Street], after: [Street]) -> List<Notice> {
   claim every notice in result { tells_of_a_change(notice.event) }
 
   owners = streets.owners(before)
-  surviving = Set.of(after.map(street => street.id))
   var found = List<Notice>(), still_paved = Set<Int>()
   for at, street in after {
     invariant if streets.are_apart(before) { record_every_renaming(found, before, after[..at]) }
@@ -89,7 +88,7 @@ pub fn notices(day: Int, before: [Street], after: [Street]) -> List<Notice> {
       invariant every was in sources[..i] { is_recorded(found, was, street) }
 
       still_paved.add(source.id)
-      event = passing_on(source, street, surviving.has(source.id)) else continue
+      event = passing_on(source, street, sources, after) else continue
       found.push(Notice { day, street: street.id, event })
     }
   }
@@ -128,14 +127,23 @@ fn sources_of(route: [Step], before: [Street], owners: Map<Step, Int>) -> List<S
   sources
 }
 
-// What to say when some road that was in `source` is now in `street`.
-fn passing_on(source: Street, street: Street, source_survives: Bool) -> Event? {
+// What to say when some road that was in `source` is now in `street`, whose road came from
+// `sources`. A reader goes by names, and in a split or a join a name can pass to another id.
+fn passing_on(source: Street, street: Street, sources: [Street], after: [Street]) -> Event? {
   (from, to) = (source.name.text, street.name.text)
-  if source.id == street.id {
-    return if from == to { none } else { :renamed(from, street.name) }
+  if from == to { return none }
+  keeps_a_part = after.any(
+    other => other.id != street.id
+      and (other.id == source.id or other.name.text == from)
+      and other.layout.route.any(step => routes.covers(source.layout.route, step))
+  )
+  if keeps_a_part { return :part_renamed(from, to) }
+  is_new_name = not sources.any(other => other.name.text == to)
+  if source.id == street.id and is_new_name {
+    :renamed(from, street.name)
+  } else {
+    :merged(from, to)
   }
-
-  if source_survives { :part_renamed(from, to) } else { :merged(from, to) }
 }
 
 // The names that a street has had or absorbed, oldest first.
