@@ -29,6 +29,14 @@ test "the town outlasts a reload, and isn't replaced without asking" {
   expect lettered(tab) == ["Lovelace Road"]
 }
 
+test "a town whose map has been erased still has its gazette, and isn't replaced without asking" {
+  tab = blank_map()
+  draw(tab, "Road", [(2, 5), (9, 5)])
+  draw(tab, "Erase", [(2, 5), (9, 5)])
+  choose(tab, "Open the sample town")
+  expect tab.is_visible("Replace New Town?")
+}
+
 test "two tabs share the town, and neither can undo the other's work" {
   first = blank_map()
   draw(first, "Road", [(2, 5), (9, 5)])
