@@ -37,6 +37,23 @@ test "a town whose map has been erased still has its gazette, and isn't replaced
   expect tab.is_visible("Replace New Town?")
 }
 
+fn rename_town(tab: BrowserTab) {
+  tab.click("Rename the town")
+  tab.type("New name", "Much Scribbling")
+  tab.click("Save")
+}
+
+test "the page asks before it replaces any town that it couldn't make again, and no other" {
+  set_time_limit(2m)
+  tab = open_tab("/")
+  choose(tab, each("Start a blank map", "Open the sample town"))
+  untouched = tab.stored(:local, "town")
+  each((), rename_town(tab), draw(tab, "Trees", [(0, 0)]))
+  is_own_work = tab.stored(:local, "town") != untouched
+  choose(tab, each("Start a blank map", "Open the sample town"))
+  expect tab.is_visible(css("dialog")) == is_own_work
+}
+
 test "two tabs share the town, and neither can undo the other's work" {
   first = blank_map()
   draw(first, "Road", [(2, 5), (9, 5)])
