@@ -5,12 +5,12 @@ import widgets/dialog
 import widgets/toasts
 
 import ../rules/crier
-import ../rules/ground { Ground }
 import ../rules/sample
 import ../rules/town { Change, Renumbering, Town }
 
 var history = History<Town>.new(max_steps: 200)
 
+live blank_town = Town("New Town")
 live sample_town = sample.sample_town()
 live saved = storage.slot("town", @sample_town.saved(), on.outside_change: forget_history())
 
@@ -80,14 +80,14 @@ pub fn rename(subject: Subject, typed: Str) {
 
 pub fn release_name(id: Int) { adopt(@current.with_street_released(id)) }
 
-pub fn start_blank() { replace_with(Town("New Town")) }
+pub fn start_blank() { replace_with(@blank_town) }
 pub fn open_sample() { replace_with(@sample_town) }
 
 // Undo doesn't outlast a reload, so this asks before it puts someone's own work away.
 action replace_with(other: Town) {
   skip if running
 
-  if @current.land != Ground() and not @is_sample {
+  if @current != @blank_town and not @is_sample {
     is_sure = await dialog.confirm(
       "Replace {@current.name}?",
       detail: "Undo will bring it back, but only until you leave this page.",
