@@ -54,6 +54,27 @@ test "the page asks before it replaces any town that it couldn't make again, and
   expect tab.is_visible(css("dialog")) == is_own_work
 }
 
+test "Undo brings back a replaced town for as many changes as the page promised" {
+  set_time_limit(5m)
+  tab = blank_map()
+  draw(tab, "Road", [(2, 5), (9, 5)])
+  choose(tab, "Start a blank map")
+  promise = tab.texts(css("dialog p")).join("")
+  tab.click("Replace")
+
+  // A promise that names no limit has to hold for any number.
+  limit = promise.words().filter_map(word => word.to_int()).first() else 250
+  tab.press_in(css("#map"), "down")
+  for i in 1..limit {
+    // This plants a tree and erases it, by turns.
+    tab.press(if i % 2 == 1 { "t" } else { "e" })
+    tab.press("enter")
+  }
+
+  for _ in 0..limit { tab.press("ctrl+z") }
+  expect lettered(tab) == ["Lovelace Road"]
+}
+
 test "two tabs share the town, and neither can undo the other's work" {
   first = blank_map()
   draw(first, "Road", [(2, 5), (9, 5)])
