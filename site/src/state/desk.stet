@@ -8,7 +8,9 @@ import ../rules/crier
 import ../rules/sample
 import ../rules/town { Change, Renumbering, Town }
 
-var history = History<Town>.new(max_steps: 200)
+const undo_steps = 200
+
+var history = History<Town>.new(max_steps: undo_steps)
 
 live blank_town = Town("New Town")
 live sample_town = sample.sample_town()
@@ -90,7 +92,7 @@ action replace_with(other: Town) {
   if @current != @blank_town and not @is_sample {
     is_sure = await dialog.confirm(
       "Replace {@current.name}?",
-      detail: "Undo will bring it back, but only until you leave this page.",
+      detail: "Undo will bring it back, but only until you make {undo_steps} more changes, draw in another tab or leave this page.",
       accept: "Replace",
       is_destructive: true,
     )
