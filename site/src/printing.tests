@@ -81,3 +81,12 @@ test "lists that are too long for the sidebar are printed whole, and stay scroll
     is none
   expect tab.bounding_box(css(list)).y == scrolled
 }
+
+test "the keyboard's cursor isn't printed on the map" {
+  tab = open_tab("/")
+  tab.press_in(css("#map"), "down")
+  expect tab.is_visible(css(".cursor"))
+  choose(tab, "Print the atlas")
+  tab.set_printing(true)
+  expect not tab.is_visible(css(".cursor"))
+}
