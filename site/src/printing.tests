@@ -90,3 +90,20 @@ test "the keyboard's cursor isn't printed on the map" {
   tab.set_printing(true)
   expect not tab.is_visible(css(".cursor"))
 }
+
+fn shapes_on_paper(tab: BrowserTab) -> Int {
+  tab.set_printing(true)
+  count = tab.bounding_boxes(css("#map *")).size
+  tab.set_printing(false)
+  count
+}
+
+test "pointing at the map with any tool adds no shape to the paper" {
+  tab = open_tab("/")
+  untouched = shapes_on_paper(tab)
+  for tool in ["Look", "Road", "House", "Trees", "Water", "Erase", "Mill"] {
+    tab.click(tool)
+    tab.press_in(css("#map"), "down")
+    expect shapes_on_paper(tab) == untouched
+  }
+}
