@@ -38,4 +38,6 @@
   .board { display: block }
   .board > :global(:not(svg)) { display: none }
   #map { height: auto }
+  #map:focus-visible { outline: none }
+  .cursor { display: none }
 }
