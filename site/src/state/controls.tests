@@ -1,7 +1,7 @@
 import json
 import test_tabs { BrowserTab, css, open_blank_tab }
 
-import ../hands { choose, door }
+import ../hands { blank_map, choose, door, draw }
 import ../rules/sketch { built, houses, road }
 
 with test_tabs
@@ -54,4 +54,15 @@ test "wherever a tap raises a question, the town waits for the answer" {
       tab.press("escape")
     }
   }
+}
+
+fn press_all(tab: BrowserTab, keys: Str) {
+  for key in keys.words() { tab.press_in(css("#map"), key) }
+}
+
+test "the keyboard can draw a road beside another without joining them" {
+  tab = blank_map()
+  draw(tab, "Road", [(10, 9), (20, 9)])
+  press_all(tab, "down shift+left shift+left shift+left enter")
+  expect tab.attribute(css(".surface"), "d") == "M420 380L820 380M820 420L700 420"
 }
