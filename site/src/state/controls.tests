@@ -1,7 +1,8 @@
 import json
-import test_tabs { BrowserTab, css, open_blank_tab }
+import random
+import test_tabs { BrowserTab, css, open_blank_tab, open_tab }
 
-import ../hands { blank_map, choose, door, draw }
+import ../hands { blank_map, choose, door, draw, point }
 import ../rules/sketch { built, houses, road }
 
 with test_tabs
@@ -65,4 +66,29 @@ test "the keyboard can draw a road beside another without joining them" {
   draw(tab, "Road", [(10, 9), (20, 9)])
   press_all(tab, "down shift+left shift+left shift+left enter")
   expect tab.attribute(css(".surface"), "d") == "M420 380L820 380M820 420L700 420"
+}
+
+const moves: List<(Text, Int, Int)> = [
+  ("left", -1, 0), ("right", 1, 0), ("up", 0, -1), ("down", 0, 1),
+  ("home", -1, -1), ("pageup", 1, -1), ("end", -1, 1), ("pagedown", 1, 1),
+]
+
+test "any stroke that the pointer can make, the keyboard can make too" {
+  set_time_limit(2m)
+  var rng = random.new(1)
+  tab = open_tab("/")
+  for tool in ["Road", "Road", "House", "Trees", "Water", "Mill", "Erase"] {
+    var way = moves
+    rng.shuffle(edit way)
+    var corners: List<(Int, Int)> = [(8, 12)]
+    for i, (_, dx, dy) in way[..6] { corners.push((corners[i].0 + dx, corners[i].1 + dy)) }
+
+    draw(tab, tool, corners)
+    drawn = tab.stored(:local, "town")
+    tab.click("Undo")
+    point(tab, 8, 12)
+    press_all(tab, way[..6].map(move => "shift+{move.0}").join(" ") + " enter")
+    expect tab.stored(:local, "town") == drawn
+    tab.click("Undo")
+  }
 }
