@@ -21,15 +21,24 @@ pub fn press(event: PointerEvent) {
 }
 
 pub fn move(event: PointerEvent) {
+  if is_drawing_by_keys() { return }
   motion = @pointers.move(event)
   if motion is some(drag) and not pen.is_down { lens.follow(drag) }
   pen.move_to(lens.point_under(event))
 }
 
 pub fn lift(event: PointerEvent) {
+  if is_drawing_by_keys() { return }
   if @pointers.lift(event) { look() }
   pen.lift()
 }
+
+pub fn leave() {
+  if not is_drawing_by_keys() { pen.leave() }
+}
+
+// A mouse that's only nudged meanwhile mustn't drag the stroke away.
+fn is_drawing_by_keys() -> Bool { pen.is_down and @pointers.count() == 0 }
 
 pub fn interrupt(event: PointerEvent) {
   @pointers.cancel(event)
@@ -43,16 +52,28 @@ pub fn scroll(event: PointerEvent) {
 
 pub fn press_key(event: KeyEvent) {
   if event.ctrl or event.meta or event.alt { return }
-  match event.key {
-    "ArrowLeft" => step(-1, 0)
-    "ArrowRight" => step(1, 0)
-    "ArrowUp" => step(0, -1)
-    "ArrowDown" => step(0, 1)
-    "Enter" | " " => if not event.repeat { use_tool() }
-    else => return
+  if event.key is "Enter" | " " {
+    if not event.repeat { use_tool() }
+  } else {
+    (dx, dy) = heading(event.key) else return
+    if event.shift and not pen.is_down { pen.press() }
+    step(dx, dy)
   }
 
   event.prevent_default()
+}
+
+// The slanting moves are where they are on a number pad.
+table heading(key: Str) -> (Int, Int)? {
+  "ArrowLeft"  => (-1, 0)
+  "ArrowRight" => (1, 0)
+  "ArrowUp"    => (0, -1)
+  "ArrowDown"  => (0, 1)
+  "Home"       => (-1, -1)
+  "PageUp"     => (1, -1)
+  "End"        => (-1, 1)
+  "PageDown"   => (1, 1)
+  else         => none
 }
 
 fn step(dx: Int, dy: Int) {

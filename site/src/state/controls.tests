@@ -1,5 +1,4 @@
 import json
-import random
 import test_tabs { BrowserTab, css, open_blank_tab, open_tab }
 
 import ../hands { blank_map, choose, door, draw, point }
@@ -68,27 +67,35 @@ test "the keyboard can draw a road beside another without joining them" {
   expect tab.attribute(css(".surface"), "d") == "M420 380L820 380M820 420L700 420"
 }
 
-const moves: List<(Text, Int, Int)> = [
-  ("left", -1, 0), ("right", 1, 0), ("up", 0, -1), ("down", 0, 1),
-  ("home", -1, -1), ("pageup", 1, -1), ("end", -1, 1), ("pagedown", 1, 1),
-]
-
 test "any stroke that the pointer can make, the keyboard can make too" {
   set_time_limit(2m)
-  var rng = random.new(1)
-  tab = open_tab("/")
-  for tool in ["Road", "Road", "House", "Trees", "Water", "Mill", "Erase"] {
-    var way = moves
-    rng.shuffle(edit way)
-    var corners: List<(Int, Int)> = [(8, 12)]
-    for i, (_, dx, dy) in way[..6] { corners.push((corners[i].0 + dx, corners[i].1 + dy)) }
 
-    draw(tab, tool, corners)
+  // This ring has all eight moves, and takes in some of the sample's Market Square.
+  ring = [(11, 13), (12, 13), (13, 14), (13, 15), (12, 16), (11, 16), (10, 15), (10, 14), (11, 13)]
+  keys = "shift+right pagedown shift+down end shift+left home up shift+pageup enter"
+  tab = open_tab("/")
+  for tool in ["Road", "House", "Trees", "Water", "Mill", "Erase"] {
+    draw(tab, tool, ring)
     drawn = tab.stored(:local, "town")
     tab.click("Undo")
-    point(tab, 8, 12)
-    press_all(tab, way[..6].map(move => "shift+{move.0}").join(" ") + " enter")
+    point(tab, 11, 13)
+    press_all(tab, keys)
     expect tab.stored(:local, "town") == drawn
     tab.click("Undo")
   }
+}
+
+test "a stroke by the keyboard takes no notice of a passing mouse, and is dropped with the focus" {
+  tab = blank_map()
+  point(tab, 2, 2)
+  press_all(tab, "shift+right")
+  point(tab, 9, 9)
+  tab.hover("Help")
+  press_all(tab, "right enter")
+  expect tab.attribute(css(".surface"), "d") == "M100 100L180 100"
+
+  press_all(tab, "shift+down")
+  expect tab.attribute(css(".surface"), "d") != "M100 100L180 100"
+  tab.press("tab")
+  expect tab.attribute(css(".surface"), "d") == "M100 100L180 100"
 }

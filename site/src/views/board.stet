@@ -16,18 +16,19 @@ pub view Board() {
       class.looking={pen.tool == :look}
       viewBox={camera.view_box(lens.zoomed)}
       role="application"
-      aria-label="Map. The arrow keys move, and Enter uses the tool."
+      aria-label="Map. The arrow keys move, or start a stroke with Shift, and Enter uses the tool."
       tabindex="0"
       on.pointerdown={controls.press(event)}
       on.pointermove={controls.move(event)}
       on.pointerup={controls.lift(event)}
       on.pointercancel={controls.interrupt(event)}
-      on.pointerleave={pen.leave()}
+      on.pointerleave={controls.leave()}
       // A browser follows a tap with a click, which would land on any question that the tap raised.
       on.touchend={event.prevent_default()}
       on.contextmenu={event.prevent_default()}
       on.wheel={controls.scroll(event)}
       on.keydown={controls.press_key(event)}
+      on.blur={pen.cancel()}
     >
       <g class="drawing" aria-hidden="true">
         <Atlas shown={pen.preview} chosen={finder.chosen?.id}/>

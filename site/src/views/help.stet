@@ -21,7 +21,9 @@ pub view Help() {
           "Odd numbers have red roofs, and even numbers have blue ones. Extending a street never renumbers it, so a house before number 1 is 1A. If you join two streets, the one that you draw from keeps its numbers."
         </p>
         <h3>"Keys"</h3>
-        <p>"On the map, the arrows move and Enter uses the tool."</p>
+        <p>
+          "On the map, the arrows move and Enter uses the tool. Home, End, Page Up and Page Down move on a slant. Shift with any move starts a stroke, and Enter finishes it."
+        </p>
         <shortcuts.Sheet class="keys" commands={commands.all}/>
       </section>
       <section>
