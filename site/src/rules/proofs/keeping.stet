@@ -9,11 +9,6 @@ proof fn straighter_roads_pass_the_corner(arm: Step, other: Step, partner: Step,
     or homes.goes_on_past(arm.reversed(), partner, plot)
 }
 
-proof fn legs_have_the_corner_on_one_side(step: Step, next: Step, plot: Tile) {
-  require compass.is_outside_corner(step.reversed(), next, plot)
-  claim compass.is_left(step, plot) == compass.is_left(next, plot)
-}
-
 proof fn a_continuing_leg_leads_to_its_corner(
   arm: Step,
   other: Step,
@@ -67,7 +62,6 @@ pub proof fn the_spared_have_a_road(home: Home, own: Layout, land: Ground, pairs
   } by {
     homes.sides_agree_with_the_compass(step, plot)
     homes.sides_agree_with_the_compass(next, plot)
-    legs_have_the_corner_on_one_side(step, next, plot)
     a_leg_leads_to_the_corner(step, next, plot, pairs, roads)
   }
 }
