@@ -1,6 +1,6 @@
 // What goes on paper. These read the whole page, so they hold however it's put together.
 import json
-import test_tabs { BrowserTab, css, open_tab }
+import test_tabs { BrowserTab, css, open_blank_tab, open_tab }
 
 import ./hands { choose }
 import ./rules/sketch { built, road }
@@ -106,4 +106,50 @@ test "pointing at the map with any tool adds no shape to the paper" {
     tab.press_in(css("#map"), "down")
     expect shapes_on_paper(tab) == untouched
   }
+}
+
+// The letters and figures of the margin that aren't cut off by the map's frame.
+fn references_in_sight(tab: BrowserTab) -> Text {
+  frame = tab.bounding_box(css("#map"))
+  references = tab.texts(css(".reference"))
+  var found = ""
+  for i, box in tab.bounding_boxes(css(".reference")) {
+    is_across = frame.x <= box.x and box.x + box.width <= frame.x + frame.width
+    is_down = frame.y <= box.y and box.y + box.height <= frame.y + frame.height
+    if is_across and is_down { found.add(references[i]) }
+  }
+
+  found
+}
+
+const every_reference = "AABBCCDDEEFFGG1122334455"
+
+test "a phone starts zoomed in, and its browser prints the whole map all the same" {
+  tab = open_blank_tab()
+  tab.resize(390, 800)
+  tab.visit("/")
+  expect references_in_sight(tab) != every_reference
+  expect first_missing(paper(tab), ["(Map.", "Vicarage Avenue A2–C2 4", "Lovelace Road is opened."])
+    is none
+  tab.set_printing(true)
+  expect references_in_sight(tab) == every_reference
+}
+
+test "the browser and the menu both print the whole map, and leave the screen zoomed in" {
+  tab = open_tab("/")
+  tab.click("Zoom in")
+  tab.click("Zoom in")
+  zoomed = tab.bounding_box(css(".land"))
+  each((), choose(tab, "Print the atlas"))
+  tab.set_printing(true)
+  expect references_in_sight(tab) == every_reference
+  tab.set_printing(false)
+  expect tab.bounding_box(css(".land")) == zoomed
+}
+
+test "the map is printed even while Help is open" {
+  tab = open_tab("/")
+  untouched = paper(tab)
+  tab.click("Help")
+  expect paper(tab) == untouched and tab.is_visible("How the council works")
 }
