@@ -1,9 +1,10 @@
 // What goes on paper. These read the whole page, so they hold however it's put together.
 import json
+import random
 import test_tabs { BrowserTab, css, open_blank_tab, open_tab }
 
-import ./hands { choose }
-import ./rules/sketch { built, road }
+import ./hands { choose, draw }
+import ./rules/sketch { built, houses, road }
 
 with test_tabs
 
@@ -152,4 +153,61 @@ test "the map is printed even while Help is open" {
   untouched = paper(tab)
   tab.click("Help")
   expect paper(tab) == untouched and tab.is_visible("How the council works")
+}
+
+// The edges of each shape on the map, as shares of its frame's width. The browser rounds the box
+// of a piece of text to the pixel, so those are left out.
+fn shapes(tab: BrowserTab) -> List<F64> {
+  frame = tab.bounding_box(css("#map"))
+  tab.bounding_boxes(css("#map :is(rect, path, circle)")).flat_map(box => {
+    (left, top) = (box.x - frame.x, box.y - frame.y)
+    [left, top, left + box.width, top + box.height].map(edge => edge / frame.width)
+  })
+}
+
+// Whatever is going on, the paper has the words and shapes that it had when the page was opened.
+fn expect_same_paper(tab: BrowserTab, meddle: fn()) {
+  words = paper(tab)
+  tab.set_printing(true)
+  untouched = shapes(tab)
+  tab.set_printing(false)
+
+  meddle()
+  (screen, land, saved) = (tab.screen(), tab.bounding_box(css(".land")), tab.stored(:local, "town"))
+  expect paper(tab) == words
+  tab.set_printing(true)
+  printed = shapes(tab)
+  expect references_in_sight(tab) == every_reference and printed.size == untouched.size
+  for i, edge in printed { expect (edge - untouched[i]).abs() < 0.001 }
+  tab.set_printing(false)
+  expect tab.screen() == screen and tab.bounding_box(css(".land")) == land
+  expect tab.stored(:local, "town") == saved
+}
+
+test "no zooming or panning changes the paper, and printing changes neither" {
+  set_time_limit(2m)
+  tab = open_blank_tab()
+  tab.resize(each(390, 1280), 900)
+  tab.visit("/")
+  var rng = random.new(each(1, 2, 3))
+  expect_same_paper(tab, () => {
+    tab.focus(css("#map"))
+    for _ in 0..=rng.below(4) { tab.press("+") }
+
+    // The map follows the keyboard's cursor.
+    key = ["home", "end", "pageup", "pagedown", "left", "right"][rng.below(6)]
+    for _ in 0..10 { tab.press(key) }
+  })
+}
+
+test "no question that's waiting for an answer changes the paper" {
+  set_time_limit(2m)
+  tab = open_tab("/")
+  town =
+    built([road([(1, 5), (4, 5)]), road([(8, 5), (12, 5)]), houses([(1, 4)]), houses([(8, 4)])])
+  tab.store(:local, "town", json.encode(town.saved()))
+  expect_same_paper(tab, () => {
+    each(choose(tab, "Start a blank map"), draw(tab, "Road", [(4, 5), (8, 5)]))
+    expect tab.is_visible(css("dialog"))
+  })
 }
