@@ -41,5 +41,5 @@ body { background: var(--paper); color: var(--ink) }
 @media print {
   .page { display: flex; flex-direction: column; height: auto }
   .drawing-room { display: block; height: auto }
-  .toolbar { display: none }
+  .toolbar, dialog { display: none }
 }

@@ -17,10 +17,21 @@ fn Frame.across(self) -> Extent { Extent(@width, full_width * @fit()) }
 fn Frame.down(self) -> Extent { Extent(@height, full_height * @fit()) }
 
 pub fn view_box(zoomed: Zoom) -> Text {
-  (width, height) = (full_width / zoomed.scale, full_height / zoomed.scale)
-  left = zoomed.x * full_width - margin - width / 2.0
-  top = zoomed.y * full_height - margin - height / 2.0
-  "{left} {top} {width} {height}"
+  corner = top_left(zoomed)
+  "{corner.x} {corner.y} {full_width / zoomed.scale} {full_height / zoomed.scale}"
+}
+
+// The transform that shrinks the whole sheet into that box.
+pub fn unzooming(zoomed: Zoom) -> Text {
+  corner = top_left(zoomed)
+  "translate({corner.x} {corner.y}) scale({1.0 / zoomed.scale}) translate({margin} {margin})"
+}
+
+fn top_left(zoomed: Zoom) -> Point {
+  Point {
+    x: zoomed.x * full_width - margin - full_width / zoomed.scale / 2.0,
+    y: zoomed.y * full_height - margin - full_height / zoomed.scale / 2.0,
+  }
 }
 
 pub fn point_under(zoomed: Zoom, frame: Frame, x: F64, y: F64) -> Point {

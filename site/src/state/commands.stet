@@ -48,7 +48,6 @@ pub fn close_help() { @shows_help = false }
 pub action print() {
   skip if running
 
-  lens.scale_by(0.0)
   await next_draw()
   Window.print()
 }

@@ -19,7 +19,19 @@ live change = if @held is some(line) { @tool.change(line.tiles(), desk.current.l
 
 // The page shows what a stroke would do, names and numbers included, before it's let go.
 live trial = tried(desk.current, @change)
-pub live preview = desk.proposal else @trial.outcome
+pub live preview = if @is_printing { desk.current } else { desk.proposal else @trial.outcome }
+
+// The paper's map has to agree with its index, so it leaves out a stroke that isn't settled.
+var is_printing = false
+
+task follow_the_printer {
+  loop {
+    await Window.wait_for(["beforeprint"])
+    @is_printing = true
+    await Window.wait_for(["afterprint"])
+    @is_printing = false
+  }
+}
 
 live door = if @cursor is some(tile) and not @is_down {
   crier.door(desk.current, tile)

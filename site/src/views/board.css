@@ -34,6 +34,10 @@
   .hint { height: 3.6rem; padding: 0 9rem 0 0.75rem; font-size: 0.95rem }
 }
 
+@media screen {
+  .drawing { transform: none }
+}
+
 @media print {
   .board { display: block }
   .board > :global(:not(svg)) { display: none }

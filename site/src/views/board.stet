@@ -30,7 +30,8 @@ pub view Board() {
       on.keydown={controls.press_key(event)}
       on.blur={pen.cancel()}
     >
-      <g class="drawing" aria-hidden="true">
+      // A style sheet can't change a viewBox for the paper, but it can turn this off on the screen.
+      <g class="drawing" transform={camera.unzooming(lens.zoomed)} aria-hidden="true">
         <Atlas shown={pen.preview} chosen={finder.chosen?.id}/>
         <Cursor/>
       </g>
