@@ -211,3 +211,14 @@ test "no question that's waiting for an answer changes the paper" {
     expect tab.is_visible(css("dialog"))
   })
 }
+
+test "the map fits on one sheet, whichever way the paper is turned" {
+  tab = open_tab("/")
+
+  // These are A4 and Letter, inside their margins.
+  (width, height) = each((718, 1047), (1047, 718), (740, 980), (980, 740))
+  tab.resize(width, height)
+  tab.set_printing(true)
+  expect tab.bounding_box(css("#map")).height <= F64(height)
+  expect references_in_sight(tab) == every_reference
+}
