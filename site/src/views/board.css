@@ -41,7 +41,7 @@
 @media print {
   .board { display: block }
   .board > :global(:not(svg)) { display: none }
-  #map { height: auto }
+  #map { height: auto; max-height: 100vh }
   #map:focus-visible { outline: none }
   .cursor { display: none }
 }
