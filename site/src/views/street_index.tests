@@ -54,3 +54,44 @@ test "a street that's looked up is marked on the map, as far as its junction" {
   draw(tab, "Look", [(10, 16)])
   expect tab.count(css(".chosen")) == 0
 }
+
+// Brunel Road is renamed Mill Road, and then Lovelace Road is joined to it.
+fn joined_to_mill_road() -> BrowserTab {
+  tab = blank_map()
+  draw(tab, "Road", [(1, 5), (8, 5)])
+  draw(tab, "Road", [(12, 5), (20, 5)])
+  draw(tab, "Mill", [(16, 4)])
+  draw(tab, "Road", [(8, 5), (12, 5)])
+  tab
+}
+
+// This is the same town, as it was saved when a join still lost old names.
+const old_join: [u8] = embed "../old_saves/joined.json"
+
+test "a join keeps both streets' old names, through a reload and in a town that's already saved" {
+  tab = joined_to_mill_road()
+  each((), tab.reload(), tab.store(:local, "town", old_join.utf8_lossy()))
+  saved = tab.stored(:local, "town")
+  tab.click("Old names")
+  expect rows(tab) == [
+    "Brunel Road see Mill Road | A2–F2 | 0",
+    "Lovelace Road see Mill Road | A2–F2 | 0",
+    "Mill Road | A2–F2 | 0",
+  ]
+
+  tab.click("Brunel Road")
+  expect tab.texts(css(".formerly")) == ["Formerly Brunel Road, Lovelace Road."]
+  expect tab.stored(:local, "town") == saved
+}
+
+test "a street that reuses a name inherits nothing, and a second join lists each name once" {
+  tab = joined_to_mill_road()
+  draw(tab, "Road", [(1, 12), (8, 12)])
+  tab.click("Lovelace Road")
+  expect tab.has_text(css(".nameplate"), "Lovelace Road") and tab.count(css(".formerly")) == 0
+
+  draw(tab, "Road", [(8, 12), (20, 12), (20, 5)])
+  draw(tab, "Look", [(3, 5)])
+  expect tab.has_text(css(".nameplate"), "Mill Crescent")
+  expect tab.texts(css(".formerly")) == ["Formerly Brunel Road, Lovelace Road, Mill Road."]
+}
