@@ -6,8 +6,10 @@ import random
 import ./grid { Step, Tile }
 import ./ground { Piece }
 import ./homes { Home }
+import ./index
 import ./routes { covers }
 import ./sketch { at }
+import ./streets { Street }
 import ./town { Change, Town }
 
 // A small patch keeps the roads running into each other.
@@ -283,6 +285,64 @@ test "whenever a home's address changes, the gazette gives both of its streets' 
       now = later.get(plot) else continue
       if now.text() == was.text() { continue }
       expect news.any(line => line.contains(was.street_name) and line.contains(now.street_name))
+    }
+  })
+}
+
+// The streets of this town that have some of another town's street.
+fn parts_of(was: Street, town: Town) -> List<Street> {
+  town.streets.filter(now => was.layout.route.any(step => covers(now.layout.route, step)))
+}
+
+test "every name that a street has had leads to it, so long as it stays in one piece" (seed: u16) {
+  // Each name, and a stretch of the road that had it.
+  var had = Set<(Text, Step)>()
+  doodle(seed, (before, _, after) => {
+    for was in before.streets {
+      route = was.layout.route
+      had.add((was.name.text, route[0]))
+      if not after.streets.any(now => route.all(step => covers(now.layout.route, step))) {
+        had = had.filter(((_, step)) => not covers(route, step))
+      }
+    }
+
+    entries = index.entries(after, with_former_names: true)
+    for (name, step) in had {
+      heir = after.streets.first_where(now => covers(now.layout.route, step))
+      expect entries.count(entry => entry.name == name and entry.street == heir?.id) == 1
+    }
+  })
+}
+
+test "old names are those that watching the map gives, in the order that they went" (seed: u16) {
+  // For each street's id, the names that have gone out of use, and the turn on which each did.
+  var gone = Map<Int, List<(Int, Text)>>(), turn = 0
+  doodle(seed, (before, _, after) => {
+    turn += 1
+    for was in before.streets {
+      parts = parts_of(was, after)
+      earlier = gone.swap_remove(was.id) else []
+      with_its_name = parts.filter(now => now.name.text == was.name.text)
+      var heirs = parts.filter(now => now.id == was.id)
+      if heirs.is_empty() {
+        heirs = if with_its_name.is_empty() { parts } else { with_its_name }
+      }
+
+      for heir in heirs {
+        edit names = gone.get_or_insert(heir.id, [])
+        names.extend(earlier)
+        if with_its_name.is_empty() { names.push((turn, was.name.text)) }
+      }
+    }
+
+    entries =
+      index.entries(after, with_former_names: true).filter(entry => not entry.see.is_empty())
+    for now in after.streets {
+      wanted = (gone.get(now.id) else []).filter(((_, name)) => name != now.name.text).sorted()
+      listed = entries.filter(entry => entry.street == now.id).map(entry => entry.name)
+      expect listed.sorted() == Set.of(wanted.map(((_, name)) => name)).keys().sorted()
+      turns = listed.filter_map(name => wanted.first_where(((_, other)) => other == name)?.0)
+      expect turns == turns.sorted()
     }
   })
 }
