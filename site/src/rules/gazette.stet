@@ -41,6 +41,15 @@ pub fn Event.former_name(self) -> Text? {
   }
 }
 
+// What the notice's street is called afterward, if it says.
+fn Event.given_name(self) -> Text? {
+  match self {
+    :opened(name) | :renamed(_, name) => name.text
+    :part_renamed(_, to) | :merged(_, to) => to
+    :closed(_) | :renumbered(_, _) => none
+  }
+}
+
 pub spec fn Event.tells_of(self, was: Text, now: Text) -> Bool {
   match self {
     :renamed(from, to) => from == was and to.text == now
@@ -146,9 +155,65 @@ fn passing_on(source: Street, street: Street, sources: [Street], after: [Street]
   }
 }
 
-// The names that a street has had or absorbed, oldest first.
-pub fn former_names(record: [Notice], street: Street) -> List<Text> {
-  own = record.filter(notice => notice.street == street.id)
+// One street was absorbed by another. These are their ids.
+pub data Join { absorbed: Int, into: Int }
+
+// Every join, oldest first. A notice gives the absorbed street's name and not its id, and names get
+// reused, so this follows who has each name from day to day.
+pub fn joins(record: [Notice]) -> List<Join> {
+  var found = List<Join>(), holders = Map<Text, Int>()
+  for _, news in record.group_by(notice => notice.day) {
+    for notice in news {
+      if notice.event is :merged(from, _) and holders.get(from) is some(absorbed) {
+        found.push(Join { absorbed, into: notice.street })
+      }
+    }
+
+    // A name can be given up and given out again on the same day.
+    for notice in news {
+      match notice.event {
+        :renamed(name, _) | :merged(name, _) | :closed(name) => holders.swap_remove(name)
+        :part_renamed(name, _) if holders.get(name) == notice.street => holders.swap_remove(name)
+        else => {}
+      }
+    }
+
+    // A street that hands its name to the one that absorbs it has no notice, and so still holds it.
+    for notice in news {
+      name = notice.event.given_name() else continue
+      if holders.get(name) is some(absorbed) and absorbed != notice.street {
+        found.push(Join { absorbed, into: notice.street })
+      }
+
+      holders[name] = notice.street
+    }
+  }
+
+  found
+}
+
+// The old names of a street and of all that it has absorbed, in the order that they first went out
+// of use. `joined` is the record's joins, which one call finds for every street.
+pub fn former_names(record: [Notice], joined: [Join], street: Street) -> List<Text> {
+  claim not result.has(street.name.text)
+  claim every j in 0..result.size {
+    every i in 0..j { result[i] != result[j] }
+  }
+
+  claim every notice in record {
+    if notice.street == street.id and notice.event.former_name() is some(name) {
+      name == street.name.text or result.has(name)
+    }
+  }
+
+  var lineage = Set.of([street.id])
+  for join in reverse joined {
+    invariant lineage.has(street.id)
+
+    if lineage.has(join.into) { lineage.add(join.absorbed) }
+  }
+
+  own = record.filter(notice => lineage.has(notice.street))
   Set.of(own.filter_map(notice => notice.event.former_name()))
     .keys()
     .filter(name => name != street.name.text)

@@ -21,7 +21,8 @@ test "each renaming is recorded, and a day without one has no notice" {
   ]
 
   grown = built(changes)
-  expect former_names(grown.notices, grown.streets[1]) == ["Brunel Close", "Mill Close"]
+  expect former_names(grown.notices, joins(grown.notices), grown.streets[1])
+    == ["Brunel Close", "Mill Close"]
 }
 
 test "a change that does nothing takes no day" {
@@ -87,6 +88,6 @@ test "a street's former names are those that it had or absorbed, and not its own
     :clear(mill),
   ])
   expect town.streets.map(street => street.name.text) == ["Lovelace Road", "Austen Road"]
-  expect town.streets.map(street => former_names(town.notices, street))
+  expect town.streets.map(street => former_names(town.notices, joins(town.notices), street))
     == [["Brunel Road", "Mill Road"], []]
 }

@@ -13,6 +13,7 @@ pub data Entry { street: Int, name: Text, see: Text = "", squares: Text, homes: 
 pub Entry is fields.Fields
 
 pub fn entries(mapped: Town, with_former_names: Bool) -> List<Entry> {
+  joins = if with_former_names { gazette.joins(mapped.notices) } else { [] }
   var found = List<Entry>()
   for street in mapped.streets {
     entry = Entry {
@@ -24,7 +25,7 @@ pub fn entries(mapped: Town, with_former_names: Bool) -> List<Entry> {
 
     found.push(entry)
     if not with_former_names { continue }
-    for name in gazette.former_names(mapped.notices, street) {
+    for name in gazette.former_names(mapped.notices, joins, street) {
       found.push(Entry { ..entry, name, see: entry.name })
     }
   }

@@ -10,7 +10,8 @@ import ./name_form { NameForm }
 
 pub view StreetCard(street: Street) {
   var is_renaming = false
-  live former = gazette.former_names(desk.current.notices, street)
+  live joins = gazette.joins(desk.current.notices)
+  live former = gazette.former_names(desk.current.notices, @joins, street)
 
   <article aria-label={street.name.text}>
     <div class="row">
