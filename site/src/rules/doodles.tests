@@ -289,6 +289,27 @@ test "whenever a home's address changes, the gazette gives both of its streets' 
   })
 }
 
+// Like `doodle`, but with short strokes in a strip beside a mill that comes and goes, so that
+// streets are forever being joined, split, closed and given each other's names.
+fn churn<E>(seed: u16, check: fn(Town, Town) fails E) fails E | town.Refusal {
+  var rng = random.new(seed)
+  var before = Town("Churn")
+  for _ in 0..80 {
+    (from, to) = (at(rng.below(7), rng.below(3)), at(rng.below(7), rng.below(3)))
+    change: Change = match rng.below(10) {
+      0..=3 => :pave(grid.line([from, to]).first_items(3))
+      4..=6 => :clear([from])
+      7 => :clear(grid.line([from, to]))
+      8 => :place(:landmark(:mill), [at(8, 1)])
+      else => :clear([at(8, 1)])
+    }
+
+    after = before.after(change)
+    check(before, after)
+    before = after
+  }
+}
+
 // The streets of this town that have some of another town's street.
 fn parts_of(was: Street, town: Town) -> List<Street> {
   town.streets.filter(now => was.layout.route.any(step => covers(now.layout.route, step)))
@@ -297,7 +318,7 @@ fn parts_of(was: Street, town: Town) -> List<Street> {
 test "every name that a street has had leads to it, so long as it stays in one piece" (seed: u16) {
   // Each name, and a stretch of the road that had it.
   var had = Set<(Text, Step)>()
-  doodle(seed, (before, _, after) => {
+  churn(seed, (before, after) => {
     for was in before.streets {
       route = was.layout.route
       had.add((was.name.text, route[0]))
@@ -317,7 +338,7 @@ test "every name that a street has had leads to it, so long as it stays in one p
 test "old names are those that watching the map gives, in the order that they went" (seed: u16) {
   // For each street's id, the names that have gone out of use, and the turn on which each did.
   var gone = Map<Int, List<(Int, Text)>>(), turn = 0
-  doodle(seed, (before, _, after) => {
+  churn(seed, (before, after) => {
     turn += 1
     for was in before.streets {
       parts = parts_of(was, after)
