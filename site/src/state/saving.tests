@@ -1,6 +1,6 @@
 // What the page makes of a save whose numbers have been edited by hand.
 import json
-import test_tabs { BrowserTab, css, open_blank_tab }
+import test_tabs { BrowserTab, css, open_blank_tab, open_tab }
 
 import ../hands { door, draw, lettered }
 import ../rules/sketch { built, houses, road }
@@ -36,4 +36,39 @@ test "a save with a huge house number is unreadable, and building goes on" {
   expect tab.has_text(css(".toast"), unreadable) and lettered(tab).size == 8
   draw(tab, "House", [(14, 10)])
   expect door(tab, 14, 10) == "30"
+}
+
+// A small town's save, once for each number in it, with that one changed. The map's size is already
+// a limit on each x and y.
+fn saves_with(number: Int) -> List<Text> {
+  save = json.encode(built([road([(1, 5), (8, 5)]), houses([(3, 4)])]).saved())
+  var found = List<Text>()
+  for colon in 3..save.size - 1 {
+    if save[colon] != ':' or not save[colon + 1].is_digit() { continue }
+    (head, tail) = (save[..colon + 1], save[colon + 1..])
+    if head.ends_with(`"x":`) or head.ends_with(`"y":`) { continue }
+    found.push("{head}{number}{tail[tail.skip(0, digits)..]}")
+  }
+
+  found
+}
+
+const digits = ascii_set("0123456789")
+
+test "whichever number is damaged, the page opens, draws, and opens again with what was drawn" {
+  set_time_limit(2m)
+  saves = saves_with(each(Int.max_value(), Int.max_value() - 1, Int.min_value()))
+  expect saves.size == 7
+  tab = open_tab("/")
+  for save in saves {
+    tab.store(:local, "town", save)
+    tab.reload()
+    streets = lettered(tab).size
+    draw(tab, "Road", [(0, 19), (3, 19)])
+    draw(tab, "House", [(7, 4), (7, 6)])
+    tab.click("Gazette")
+    drawn = tab.texts(css("#map text"))
+    tab.reload()
+    expect lettered(tab).size == streets + 1 and tab.texts(css("#map text")) == drawn
+  }
 }
