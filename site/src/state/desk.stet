@@ -6,6 +6,7 @@ import widgets/toasts
 
 import ../rules/crier
 import ../rules/sample
+import ../rules/saves
 import ../rules/town { Change, Renumbering, Town }
 
 const undo_steps = 200
@@ -14,7 +15,7 @@ var history = History<Town>.new(max_steps: undo_steps)
 
 live blank_town = Town("New Town")
 live sample_town = sample.sample_town()
-live saved = storage.slot("town", @sample_town.saved(), on.outside_change: forget_history())
+live saved = storage.slot("town", @sample_town.saved(), from_text: saves.from_text, on.outside_change: forget_history())
 
 pub live current = @saved.value.restored()
 pub live is_sample = @current == @sample_town
@@ -55,7 +56,7 @@ pub action make(change: Change) {
   }
 
   adopt(changed)
-  @news = crier.news(base, changed)
+  @news = crier.news(base, @current)
 }
 
 pub fn forget_news() { @news = none }
@@ -104,6 +105,11 @@ action replace_with(other: Town) {
 
 fn adopt(changed: Town) {
   if changed == @current { return }
+  if not saves.is_within_limit(changed.saved()) {
+    toasts.show("This town has run out of numbers, so that change can't be made.", kind: :warning)
+    return
+  }
+
   @history.record(@current)
   save(changed)
 }

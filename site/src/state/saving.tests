@@ -3,6 +3,7 @@ import json
 import test_tabs { BrowserTab, css, open_blank_tab, open_tab }
 
 import ../hands { door, draw, lettered }
+import ../rules/saves
 import ../rules/sketch { built, houses, road }
 
 with test_tabs
@@ -57,10 +58,10 @@ const digits = ascii_set("0123456789")
 
 test "whichever number is damaged, the page opens, draws, and opens again with what was drawn" {
   set_time_limit(2m)
-  saves = saves_with(each(Int.max_value(), Int.max_value() - 1, Int.min_value()))
-  expect saves.size == 7
+  damaged = saves_with(each(Int.max_value(), Int.max_value() - 1, Int.min_value()))
+  expect damaged.size == 7
   tab = open_tab("/")
-  for save in saves {
+  for save in damaged {
     tab.store(:local, "town", save)
     tab.reload()
     streets = lettered(tab).size
@@ -71,4 +72,36 @@ test "whichever number is damaged, the page opens, draws, and opens again with w
     tab.reload()
     expect lettered(tab).size == streets + 1 and tab.texts(css("#map text")) == drawn
   }
+}
+
+fn readable(number: Int) -> Text {
+  saves_with(number).map(save => if saves.from_text(save) is none { "no" } else { "yes" }).join(" ")
+}
+
+test "a number may be a trillion from zero, and no farther" {
+  // In order: the street's id, the house's number and letter, the notice's day and street, the
+  // town's day, and its next id. The house is on the odd side.
+  expect readable(999_999_999_999) == "yes yes no yes yes yes yes"
+  expect readable(1_000_000_000_001) == "no no no no no no no"
+  expect readable(-1_000_000_000_000) == "yes no no yes yes yes yes"
+  expect readable(-1_000_000_000_001) == "no no no no no no no"
+
+  // A street with this id would put the next id over the limit.
+  expect readable(1_000_000_000_000) == "no no no yes yes yes yes"
+}
+
+test "a town at the limit opens, and a change that would make it unreadable is refused" {
+  lived_in = built([road([(1, 5), (8, 5)]), houses([(3, 4)])])
+  (sound, edited) = each(
+    (`"day":2`, `"day":1000000000000`),
+    (`"next_id":2`, `"next_id":1000000000000`),
+    (`"value":5`, `"value":999999999999`),
+  )
+  tab = opened_with(json.encode(lived_in.saved()).replace(sound, edited))
+  number = door(tab, 3, 4)
+  if number == "5" { draw(tab, "Road", [(1, 9), (8, 9)]) } else { draw(tab, "House", [(4, 4)]) }
+  expect tab.has_text(css(".toast"), "This town has run out of numbers") and tab.is_disabled("Undo")
+  expect not tab.has_text(css(".hint"), "Road is opened")
+  tab.reload()
+  expect lettered(tab) == ["Lovelace Road"] and tab.texts(css(".house")) == [number]
 }
