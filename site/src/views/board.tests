@@ -108,3 +108,15 @@ test "a corner house's path leads to the bend, and then to the road that goes st
   expect door(tab, 15, 4) == "11" and not tab.is_visible(css("dialog"))
   expect tab.attribute(css(".garden-paths"), "d") == "M620 180L620 220"
 }
+
+test "a home whose road is erased faces the earlier of two stretches that are equally near" {
+  tab = blank_map()
+  draw(tab, "Road", [(4, 2), (4, 6), (6, 6), (6, 2)])
+  draw(tab, "House", [(5, 5)])
+  expect door(tab, 5, 5) == "7"
+  draw(tab, "Erase", [(4, 5)])
+  expect door(tab, 5, 5) == "7" and not tab.is_visible(css("dialog"))
+
+  // The path runs south to (5, 6), and not east to (6, 5).
+  expect tab.attribute(css(".garden-paths"), "d") == "M220 220L220 260"
+}
