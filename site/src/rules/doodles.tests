@@ -146,6 +146,25 @@ test "on finished roads, houses take plain, rising numbers, in any order" (seed:
   expect paved.after(:place(:house, plots)).addresses() == in_order.addresses()
 }
 
+// The test above lets a ring's numbers fall once anywhere, so it can't tell if they fall too soon.
+test "a ring that hooks past a plot is numbered from where it starts to where it ends" {
+  ring = [
+    at(10, 10), at(11, 10), at(12, 9), at(11, 8), at(10, 7), at(9, 8), at(10, 9), at(11, 9),
+    at(12, 10), at(11, 11), at(10, 10),
+  ]
+  paved = Town("Doodle").after(:pave(ring))
+  route = paved.streets[0].layout.route
+  var plots = saved_plots(route)
+  var rng = random.new(each(0..10))
+  rng.shuffle(edit plots)
+  passed = paved.after(:place(:house, plots)).streets[0].layout.homes.sorted_by(
+    home => (route.find(home.frontage) else panic("a home faces its own street"), progress(home))
+  )
+  sides = passed.map(home => home.number).group_by(number => number.is_odd())
+  expect sides[true].map(number => number.text()).join(" ") == "11 29 31 33 35"
+  expect sides[false].map(number => number.text()).join(" ") == "8 10 12 14 16 18 20 22"
+}
+
 // One in three comes back to where it began.
 fn winding_road(edit rng: random.Rng) -> List<Tile> {
   var corners: List<Tile> = [at(3 + rng.below(patch), 3 + rng.below(patch))]

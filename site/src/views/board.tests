@@ -120,3 +120,15 @@ test "a home whose road is erased faces the earlier of two stretches that are eq
   // The path runs south to (5, 6), and not east to (6, 5).
   expect tab.attribute(css(".garden-paths"), "d") == "M220 220L220 260"
 }
+
+test "a ring that hooks past a plot doesn't start its numbers again before it has gone round" {
+  tab = blank_map()
+  draw(tab, "Road", [
+    (10, 10), (11, 10), (12, 9), (11, 8), (10, 7), (9, 8), (10, 9), (11, 9), (12, 10), (11, 11),
+    (10, 10),
+  ])
+  draw(tab, "House", [(12, 11)])
+  draw(tab, "House", [(10, 11)])
+  expect [door(tab, 12, 11), door(tab, 10, 11)] == ["31", "35"]
+  expect tab.texts(css(".index td"))[0] == "Lovelace Circus"
+}
