@@ -15,7 +15,13 @@ var history = History<Town>.new(max_steps: undo_steps)
 
 live blank_town = Town("New Town")
 live sample_town = sample.sample_town()
-live saved = storage.slot("town", @sample_town.saved(), from_text: saves.from_text, on.outside_change: forget_history())
+
+live saved = storage.slot(
+  "town",
+  @sample_town.saved(),
+  from_text: saves.from_text,
+  on.outside_change: forget_history(),
+)
 
 pub live current = @saved.value.restored()
 pub live is_sample = @current == @sample_town

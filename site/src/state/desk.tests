@@ -161,6 +161,17 @@ test "erasing asks too, before it moves a home to another street" {
   expect door(tab, 4, 4) == "8" and lettered(tab).size == 3
 }
 
+test "erasing a house's only road leaves it waiting, with no question and no notice about it" {
+  tab = blank_map()
+  draw(tab, "Road", [(1, 5), (9, 5)])
+  draw(tab, "House", [(9, 4)])
+  expect door(tab, 9, 4) == "17"
+  draw(tab, "Erase", [(9, 5)])
+  expect door(tab, 9, 4) == "?" and not tab.is_visible(css("dialog"))
+  tab.click("Gazette")
+  expect tab.texts(css(".headline")) == ["Lovelace Road is opened."]
+}
+
 test "erasing asks even if the home would have the same number in the other street" {
   tab = blank_map()
   draw(tab, "Road", [(1, 5), (9, 5)])
