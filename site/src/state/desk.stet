@@ -111,6 +111,8 @@ action replace_with(other: Town) {
 
 fn adopt(changed: Town) {
   if changed == @current { return }
+
+  // A town that's saved past the limit would be lost at the next reload.
   if not saves.is_within_limit(changed.saved()) {
     toasts.show("This town has run out of numbers, so that change can't be made.", kind: :warning)
     return

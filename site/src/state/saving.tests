@@ -28,7 +28,7 @@ test "a save with a huge day or id is unreadable, and drawing goes on" {
   tab = opened_with(joined.utf8_lossy().replace(sound, damaged))
   expect tab.has_text(css(".toast"), unreadable) and lettered(tab).size == 8
   draw(tab, "Road", [(1, 9), (1, 12)])
-  expect lettered(tab).size == 9
+  expect lettered(tab).size == 9 and tab.texts(css(".hint")) == ["Lovelace Close is opened."]
 }
 
 test "a save with a huge house number is unreadable, and building goes on" {
@@ -101,7 +101,7 @@ test "a town at the limit opens, and a change that would make it unreadable is r
   number = door(tab, 3, 4)
   if number == "5" { draw(tab, "Road", [(1, 9), (8, 9)]) } else { draw(tab, "House", [(4, 4)]) }
   expect tab.has_text(css(".toast"), "This town has run out of numbers") and tab.is_disabled("Undo")
-  expect not tab.has_text(css(".hint"), "Road is opened")
+  expect not tab.has_text(css(".hint"), "is opened")
   tab.reload()
   expect lettered(tab) == ["Lovelace Road"] and tab.texts(css(".house")) == [number]
 }
