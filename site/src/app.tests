@@ -1,4 +1,8 @@
+import json
 import test_tabs { css, open_blank_tab, open_tab }
+
+import ./rules/sample { sample_town }
+import ./rules/town { SavedTown }
 
 with test_tabs
 
@@ -44,4 +48,12 @@ test "on a phone the page fits, and the map starts close enough for a finger" {
 test "clicking and typing at random breaks nothing" {
   set_time_limit(2m)
   open_tab("/").run_random_steps(40)
+}
+
+test "a sample that was saved before houses had old addresses is still the sample" {
+  tab = open_tab("/")
+  tab.store(:local, "town", json.encode(SavedTown { ..sample_town().saved(), given_up: Map() }))
+  tab.reload()
+  tab.click("Blank map")
+  expect tab.count(css(".house")) == 0
 }

@@ -10,6 +10,7 @@ pub fn is_within_limit(saved: SavedTown) -> Bool {
   fits(saved.day)
     and fits(saved.next_id)
     and saved.notices.all(notice => fits(notice.day) and fits(notice.street))
+    and saved.given_up.all((_, days) => days.all((_, day) => fits(day)))
     and saved.streets.all(
       street => fits(street.id) and street.layout.homes.all(home => fits(home.number.value))
     )

@@ -9,6 +9,7 @@ import ./ground { Ground, Piece, builds_on, keeps_all_but }
 import ./homes { Home }
 import ./junctions { Pairs }
 import ./names { Name }
+import ./register { Register }
 import ./routes { covers }
 import ./streets { Street }
 import ./survey
@@ -51,6 +52,7 @@ pub type Town {
   pub readonly land: Ground = Ground(),
   pub readonly streets: List<Street> = [],
   pub readonly notices: List<Notice> = [],
+  pub readonly given_up: Register = Map(),
   day: Int = 0,
   next_id: Int = 1,
 }
@@ -66,6 +68,7 @@ pub data SavedTown is Json {
   land: Ground,
   streets: List<Street>,
   notices: List<Notice>,
+  given_up: Register = Map(),
   day: Int,
   next_id: Int,
 }
@@ -76,6 +79,7 @@ pub fn Town.saved(self) -> SavedTown {
     land: @land,
     streets: @streets,
     notices: @notices,
+    given_up: @given_up,
     day: @day,
     next_id: @next_id,
   }
@@ -118,7 +122,9 @@ pub fn SavedTown.restored(self) -> Town {
   next_id = streets.next_id(found, @next_id)
   news = gazette.notices(@day + 1, @streets, found)
   day = if news.is_empty() { @day } else { @day + 1 }
-  Town { name: @name, land: @land, streets: found, notices: @notices + news, day, next_id }
+  notices = @notices + news
+  given_up = register.of_standing_houses(@given_up, @land)
+  Town { name: @name, land: @land, streets: found, notices, given_up, day, next_id }
 }
 
 pub proof fn a_town_opens_with_the_numbers_that_it_was_saved_with(town: Town) {
@@ -243,8 +249,15 @@ fn Town.resurveyed(self, land: Ground, before: [Street], origin: Tile? = none) -
 
   if land == @land and found == @streets { return Town { ..copy self, land, streets: found } }
   next_id = streets.next_id(found, @next_id)
-  var town = Town { ..copy self, land, streets: found, day: @day + 1, next_id }
+  @followed_by(Town { ..copy self, land, streets: found, day: @day + 1, next_id })
+}
+
+// Does the day's paperwork for a town that has changed since this one.
+fn Town.followed_by(self, take town: Town) -> Town {
   town.notices.extend(@notices_of(town))
+  var given_up = copy @given_up
+  register.record(edit given_up, @addresses(), town.addresses(), town.day)
+  town.given_up = register.of_standing_houses(given_up, town.land)
   town
 }
 
@@ -425,6 +438,12 @@ pub proof fn a_plot_has_one_address(town: Town) {
       }
     }
   }
+}
+
+// The house's addresses apart from its present one, in the order that they first went out of use.
+pub fn Town.old_addresses(self, plot: Tile) -> List<Text> {
+  present = @addresses().get(plot)?.text()
+  (@given_up.get(plot) else return []).keys().filter(address => address != present)
 }
 
 // How many houses have no road running past or round them, and so no address.

@@ -7,7 +7,7 @@ import widgets/toasts
 import ../rules/crier
 import ../rules/sample
 import ../rules/saves
-import ../rules/town { Change, Renumbering, Town }
+import ../rules/town { Change, Renumbering, SavedTown, Town }
 
 const undo_steps = 200
 
@@ -15,6 +15,9 @@ var history = History<Town>.new(max_steps: undo_steps)
 
 live blank_town = Town("New Town")
 live sample_town = sample.sample_town()
+
+// The sample as it was saved before houses had old addresses.
+live old_sample = SavedTown { ..@sample_town.saved(), given_up: Map() }.restored()
 
 live saved = storage.slot(
   "town",
@@ -24,7 +27,7 @@ live saved = storage.slot(
 )
 
 pub live current = @saved.value.restored()
-pub live is_sample = @current == @sample_town
+pub live is_sample = @current == @sample_town or @current == @old_sample
 pub live can_undo = @history.can_undo()
 pub live can_redo = @history.can_redo()
 
