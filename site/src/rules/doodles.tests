@@ -3,6 +3,7 @@
 import json
 import random
 
+import ./directory
 import ./grid { Step, Tile }
 import ./ground { Piece }
 import ./homes { Home }
@@ -385,6 +386,36 @@ test "old names are those that watching the map gives, in the order that they we
       expect turns == turns.sorted()
     }
   })
+}
+
+test "old addresses and the search are what watching the doors gives" (seed: u16) {
+  // Each time that a standing house lost an address, oldest first, and every address there has been.
+  var lost = List<(Tile, Text)>(), seen = Set<Text>()
+  var last = Town("Doodle")
+  doodle(seed, (before, _, after) => {
+    later = after.addresses()
+    for plot, was in before.addresses() {
+      if later.get(plot)?.text() != was.text() { lost.push((plot, was.text())) }
+    }
+
+    lost.retain(((plot, _)) => after.land.pieces.get(plot) == :house)
+    for _, now in later { seen.add(now.text()) }
+    last = after
+  })
+
+  opened = json.decode<town.SavedTown>(json.encode(last.saved())).restored()
+  present = opened.addresses()
+  for plot in at(4, 4).within(12) {
+    own = lost.filter(((other, text)) => other == plot and text != present.get(plot)?.text())
+    expect opened.old_addresses(plot) == Set.of(own.map(((_, text)) => text)).keys()
+  }
+
+  for address in seen {
+    current = present.filter((_, now) => now.text() == address).keys()
+    former = lost.filter(((_, text)) => text == address).map(((plot, _)) => plot)
+    expect directory.holders(opened, address).map(holder => holder.plot)
+      == Set.of(current + former.reversed()).keys()
+  }
 }
 
 test "surveying an unchanged town again changes nothing" (seed: u16) {

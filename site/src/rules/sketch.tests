@@ -1,4 +1,5 @@
 // Short ways to write tiles, roads and towns in tests.
+import ./directory
 import ./grid { Step, Tile }
 import ./town { Change, Town }
 
@@ -24,4 +25,17 @@ pub fn built(changes: [Change]) -> Town {
 pub fn doors(town: Town, corners: [(Int, Int)]) -> Text {
   addresses = town.addresses()
   tiles(corners).map(plot => addresses.get(plot)?.home.number.text() else "?").join(" ")
+}
+
+// The houses that an address leads to, in order.
+pub fn found(town: Town, address: Str) -> List<Text> {
+  directory.holders(town, address).map(holder => {
+    standing = match holder.present {
+      none => "is waiting"
+      some(_) if holder.given_up is none => "has it"
+      some(present) => "is now {present}"
+    }
+
+    "{holder.plot.x},{holder.plot.y} {standing}"
+  })
 }
