@@ -35,3 +35,5 @@ pub fn lettered(tab: BrowserTab) -> List<Text> { tab.texts(css(".street-name")) 
 pub fn door(tab: BrowserTab, x: Int, y: Int) -> Text {
   tab.texts(css(".house[data-plot='{x},{y}']")).join("")
 }
+
+pub fn house_card(tab: BrowserTab) -> List<Text> { tab.texts(css(".address, .old-addresses")) }

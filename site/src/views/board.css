@@ -30,6 +30,9 @@
 .cursor { fill: #38678c1a; stroke: var(--even); stroke-width: 2 }
 .cursor.erasing { fill: #b44a3033; stroke: var(--odd) }
 
+.mark-edge { fill: none; stroke: var(--ink); stroke-width: 8 }
+.mark { fill: none; stroke: #ffc933; stroke-width: 5 }
+
 @media (max-width: 32rem) {
   .hint { height: 3.6rem; padding: 0 9rem 0 0.75rem; font-size: 0.95rem }
 }
@@ -43,5 +46,5 @@
   .board > :global(:not(svg)) { display: none }
   #map { height: auto; max-height: 100vh }
   #map:focus-visible { outline: none }
-  .cursor { display: none }
+  .cursor, .mark, .mark-edge { display: none }
 }

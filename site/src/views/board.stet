@@ -2,6 +2,7 @@
 import extra/zoomable/buttons { Buttons }
 
 import ../drawing/camera
+import ../drawing/outlines
 import ../drawing/sheet { tile_size }
 import ../state/controls
 import ../state/finder
@@ -33,6 +34,7 @@ pub view Board() {
       // A style sheet can't change a viewBox for the paper, but it can turn this off on the screen.
       <g class="drawing" transform={camera.unzooming(lens.zoomed)} aria-hidden="true">
         <Atlas shown={pen.preview} chosen={finder.chosen?.id}/>
+        <Mark/>
         <Cursor/>
       </g>
     </svg>
@@ -43,6 +45,15 @@ pub view Board() {
       on.zoom={lens.scale_by(value)}
     />
   </div>
+}
+
+// A ring round the house that's being looked up.
+view Mark() {
+  plot = finder.house else return
+  middle = outlines.house_center(plot, pen.preview.addresses().get(plot)?.home)
+
+  <circle class="mark-edge" r="25" transform="translate({middle.text()})"/>
+  <circle class="mark" r="25" transform="translate({middle.text()})"/>
 }
 
 view Cursor() {

@@ -18,6 +18,8 @@ h1 { margin: 2px 0 6px; font: 700 2.2rem/1.15 var(--font-heading); overflow-wrap
 
 .sections { flex: none; margin: 4px 18px 0 }
 .leaf { flex: 1; min-height: 0; padding: 14px 18px; overflow-y: auto }
+.cards { display: grid; grid-template-columns: minmax(0, 1fr); align-content: start; gap: 16px }
+.cards > button { justify-self: start }
 
 footer { display: flex; align-items: center; gap: 14px; padding: 12px 18px; border-top: 1px solid var(--rule) }
 footer p { margin: 0 }

@@ -5,6 +5,7 @@ import widgets/tabs
 import ../rules/index
 import ../state/desk
 import ../state/finder
+import ./house_card { HouseCard }
 import ./name_form { NameForm }
 import ./notices { Notices }
 import ./street_card { StreetCard }
@@ -20,8 +21,8 @@ pub view Sidebar() {
 
   <aside aria-label="Atlas" tabindex="-1">
     <Title/>
-    if finder.chosen is some(street) {
-      <div class="leaf"><StreetCard key={street.id} street={street}/></div>
+    if finder.chosen is not none or finder.house is not none {
+      <Cards/>
     } else {
       <tabs.Tabs
         id="sections"
@@ -47,6 +48,16 @@ pub view Sidebar() {
       </footer>
     }
   </aside>
+}
+
+view Cards() {
+  <div class="leaf cards">
+    <button class="ghost small" on.click={finder.close()}>
+      <Icon name={icons.arrow_left}/>"Back"
+    </button>
+    if finder.house is some(plot) { <HouseCard plot={plot}/> }
+    if finder.chosen is some(street) { <StreetCard key={street.id} street={street}/> }
+  </div>
 }
 
 view Title() {

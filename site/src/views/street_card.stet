@@ -5,7 +5,6 @@ import ../rules/gazette
 import ../rules/index
 import ../rules/streets { Street }
 import ../state/desk
-import ../state/finder
 import ./name_form { NameForm }
 
 pub view StreetCard(street: Street) {
@@ -14,15 +13,12 @@ pub view StreetCard(street: Street) {
   live former = gazette.former_names(desk.current.notices, @joins, street)
 
   <article aria-label={street.name.text}>
+    <h2 class="nameplate">{street.name.text}<small>{index.squares(street)}</small></h2>
     <div class="row">
-      <button class="ghost small" on.click={finder.close()}>
-        <Icon name={icons.arrow_left}/>"Back"
-      </button>
-      <button class="ghost small end" on.click={@is_renaming = true}>
+      <button class="small" on.click={@is_renaming = true}>
         <Icon name={icons.pencil}/>"Rename"
       </button>
     </div>
-    <h2 class="nameplate">{street.name.text}<small>{index.squares(street)}</small></h2>
     if @is_renaming {
       <NameForm
         subject={:street(street.id)}
