@@ -37,3 +37,9 @@ pub fn door(tab: BrowserTab, x: Int, y: Int) -> Text {
 }
 
 pub fn house_card(tab: BrowserTab) -> List<Text> { tab.texts(css(".address, .old-addresses")) }
+
+// The houses that the index lists for an address.
+pub fn search(tab: BrowserTab, address: Str) -> List<Text> {
+  tab.type("Find a street", address)
+  tab.texts(css(".holders li"))
+}

@@ -12,6 +12,17 @@ pub fn center(tile: Tile) -> Point {
   Point { x: (F64(tile.x) + 0.5) * tile_size, y: (F64(tile.y) + 0.5) * tile_size }
 }
 
+// The top left and bottom right corners of the smallest box round these tiles.
+pub fn bounds(tiles: [Tile]) -> (Point, Point) {
+  var low = center(tiles[0]), high = center(tiles[0])
+  for middle in tiles.map(center) {
+    low = Point { x: min(low.x, middle.x - tile_size / 2.0), y: min(low.y, middle.y - tile_size / 2.0) }
+    high = Point { x: max(high.x, middle.x + tile_size / 2.0), y: max(high.y, middle.y + tile_size / 2.0) }
+  }
+
+  (low, high)
+}
+
 pub fn tile_under(point: Point) -> Tile? {
   if 0.0 <= point.x < width and 0.0 <= point.y < height { nearest_tile(point) } else { none }
 }

@@ -34,6 +34,11 @@ pub fn find(id: Int) {
   lens.show(sheet.center(route[route.size / 2].from))
 }
 
+pub fn find_house(plot: Tile) {
+  look_at(plot)
+  lens.bring_up([plot])
+}
+
 pub fn look_at(tile: Tile) {
   (@chosen_id, @chosen_plot) = (desk.current.street_at(tile)?.id, tile)
 }

@@ -5,6 +5,7 @@ import extra/zoomable/zoom { Zoom }
 
 import ../drawing/camera { Frame }
 import ../drawing/sheet { Point }
+import ../rules/grid { Tile }
 
 // On a phone, the tiles of the whole map would be too small for a finger.
 pub var zoomed = Zoom(scale: if Window.size().0 < 520 { 2.0 } else { 1.0 })
@@ -17,7 +18,25 @@ pub fn follow(motion: Motion) { @zoomed = camera.moved(@zoomed, frame() else ret
 pub fn scale_by(scale: F64) { @zoomed = camera.scaled(@zoomed, frame() else return, scale) }
 
 pub fn show(point: Point) {
-  @zoomed = camera.showing(@zoomed, frame() else return, point)
+  @zoomed = camera.showing(@zoomed, frame() else return, point, point)
+}
+
+// On a phone the map may be scrolled out of sight, so this moves the page as well.
+pub fn bring_up(tiles: [Tile]) { @wanted = sheet.bounds(tiles) }
+
+var wanted: (Point, Point)? = none
+
+// The control that asked is often gone by the next drawing, and then it couldn't scroll the page.
+task bring_up_what_is_wanted {
+  run while @wanted is not none
+
+  await next_draw()
+  Window.scroll_into_view("board")
+  if @wanted is some((low, high)) and frame() is some(box) {
+    @zoomed = camera.showing(@zoomed, box, low, high)
+  }
+
+  @wanted = none
 }
 
 fn frame() -> Frame? {

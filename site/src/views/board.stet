@@ -11,7 +11,7 @@ import ../state/pen
 import ./atlas { Atlas }
 
 pub view Board() {
-  <div class="board">
+  <div id="board" class="board">
     <svg
       id="map"
       class.looking={pen.tool == :look}

@@ -1,5 +1,6 @@
 // The atlas's front matter and back matter, beside the map.
 import icons { Icon }
+import extra/data_table
 import widgets/tabs
 
 import ../rules/index
@@ -19,6 +20,10 @@ table Section | title: Str {
 pub view Sidebar() {
   var section = Section.index
 
+  // These outlast the index, so that Back finds it as it was left.
+  var query = data_table.Query {}
+  var with_former_names = false
+
   <aside aria-label="Atlas" tabindex="-1">
     <Title/>
     if finder.chosen is not none or finder.house is not none {
@@ -36,7 +41,7 @@ pub view Sidebar() {
       </tabs.Tabs>
       <tabs.Panel id="sections" class="leaf">
         match @section {
-          :index => <StreetIndex/>
+          :index => <StreetIndex query={edit @query} with_former_names={edit @with_former_names}/>
           :gazette => <Notices/>
         }
       </tabs.Panel>

@@ -2,6 +2,7 @@
 
 .finding { display: grid; grid-template-columns: minmax(0, 1fr) auto; align-items: center; gap: 14px }
 .entries { min-height: 0 }
+.holders { flex: none }
 
 .entry { display: inline; font: 700 1.1rem var(--font-heading); text-align: start; overflow-wrap: anywhere }
 .entry:hover { text-decoration: underline }

@@ -1,5 +1,7 @@
 import extra/data_table
 
+import ../rules/directory
+import ../rules/grid
 import ../rules/index { Entry }
 import ../state/desk
 import ../state/finder
@@ -10,15 +12,17 @@ pub const columns = [
   data_table.column("homes", "Homes", width: 80, numeric: true, searchable: false),
 ]
 
-pub view StreetIndex() {
-  var with_former_names = false
+pub view StreetIndex(edit query: data_table.Query, edit with_former_names: Bool) {
+  live is_address = directory.is_address(@query.search)
   live entries = index.entries(desk.current, @with_former_names)
   live table = data_table.table(
     @entries,
     entry => "{entry.street} {entry.name}",
     columns,
+    @query,
     default_sort: "name",
     is_paged: false,
+    on.query: @query = value,
   )
 
   <div class="index">
@@ -26,21 +30,30 @@ pub view StreetIndex() {
       <data_table.Search table={@table} label="Find a street"/>
       <label><input type="checkbox" checked={edit @with_former_names}/>"Old names"</label>
     </div>
-    <data_table.Table
-      table={@table}
-      label="Index of streets"
-      class="entries"
-      cards={false}
-      empty="No streets yet. Drag across the map to draw the first."
-    >
-      view cell(entry, field) {
-        if field == "name" {
-          <EntryName entry={entry}/>
-        } else {
-          "{@table.cell_text(entry, field)}"
+    if @is_address {
+      <Holders address={@query.search}/>
+    } else {
+      <small>"Or type a house's whole address, past or present."</small>
+    }
+
+    // A street's own name can look like an address.
+    if not @is_address or @table.total != 0 {
+      <data_table.Table
+        table={@table}
+        label="Index of streets"
+        class="entries"
+        cards={false}
+        empty="No streets yet. Drag across the map to draw the first."
+      >
+        view cell(entry, field) {
+          if field == "name" {
+            <EntryName entry={entry}/>
+          } else {
+            "{@table.cell_text(entry, field)}"
+          }
         }
-      }
-    </data_table.Table>
+      </data_table.Table>
+    }
   </div>
 }
 
@@ -53,4 +66,33 @@ view EntryName(entry: Entry) {
     {entry.name}
   </button>
   if not entry.see.is_empty() { <small>" see {entry.see}"</small> }
+}
+
+view Holders(address: Str) {
+  live holders = directory.holders(desk.current, address)
+
+  <div class="holders" role="status">
+    if @holders.is_empty() {
+      <p class="muted">"No house has that address, or used to."</p>
+    }
+    <ul class="list">
+      for holder in @holders key holder.plot.y * grid.columns + holder.plot.x {
+        <li>
+          <div>
+            <button class="plain entry" on.click={finder.find_house(holder.plot)}>
+              {holder.present else "Waiting for a road"}
+            </button>
+            <small>
+              if holder.given_up is some(day) {
+                " had that address until day {day}"
+              } else {
+                " has that address now"
+              }
+            </small>
+          </div>
+          " {holder.plot.square()}"
+        </li>
+      }
+    </ul>
+  </div>
 }

@@ -1,6 +1,6 @@
-import test_tabs { BrowserTab, css, open_tab }
+import test_tabs { BrowserTab, css, open_blank_tab, open_tab }
 
-import ../hands { blank_map, draw }
+import ../hands { blank_map, draw, house_card, search }
 
 with test_tabs
 
@@ -94,4 +94,64 @@ test "a street that reuses a name inherits nothing, and a second join lists each
   draw(tab, "Look", [(3, 5)])
   expect tab.has_text(css(".nameplate"), "Mill Crescent")
   expect tab.texts(css(".formerly")) == ["Formerly Brunel Road, Lovelace Road, Mill Road."]
+}
+
+test "an address finds its house and then its former holders, with Old names or without" {
+  tab = blank_map()
+  draw(tab, "Road", [(1, 5), (8, 5)])
+  draw(tab, "House", [(1, 4)])
+  draw(tab, "Erase", [(1, 5), (8, 5)])
+  draw(tab, "Road", [(1, 9), (8, 9)])
+  draw(tab, "House", [(1, 8)])
+  draw(tab, "Mill", [(8, 11)])
+  draw(tab, "Road", [(1, 17), (8, 17)])
+  draw(tab, "House", [(1, 16)])
+  each((), tab.click("Old names"))
+  expect search(tab, " 1  lovelace ROAD") == [
+    "1 Lovelace Road has that address now A5",
+    "1 Mill Road had that address until day 6 A3",
+    "Waiting for a road had that address until day 3 A2",
+  ]
+  expect not tab.is_visible("No house has that address, or used to.")
+
+  tab.click("Waiting for a road")
+  expect house_card(tab) == ["Waiting for a road", "Formerly 1 Lovelace Road."]
+  expect tab.attribute(css(".mark"), "transform") == "translate(60 180)"
+}
+
+test "the index says when no house has had an address, and still finds a street that looks like one" {
+  tab = open_tab("/")
+  expect search(tab, "99 Pond Close") == [] and rows(tab) == []
+  expect tab.is_visible("No house has that address, or used to.")
+  tab.type("Find a street", "Pond")
+  expect not tab.is_visible("No house has that address, or used to.")
+  tab.click("Pond Close")
+  tab.click("Rename")
+  tab.type("New name", "5 Ways")
+  tab.click("Save")
+  tab.click("Back")
+  expect search(tab, "5 ways") == [] and rows(tab) == ["5 Ways | B4–C4 | 5"]
+}
+
+test "Back returns to the search and the tick as they were left" {
+  tab = open_tab("/")
+  tab.click("Old names")
+  (typed, entry) = each(("austen ", "Austen Close"), ("7  high street", "7 High Street"))
+  tab.type("Find a street", typed)
+  listed = tab.texts(css(".index"))
+  tab.click(entry)
+  tab.click("Back")
+  expect tab.value("Find a street") == typed and tab.is_checked("Old names")
+  expect tab.texts(css(".index")) == listed
+}
+
+test "on a phone, choosing a house scrolls back to the map and moves it to the house" {
+  tab = open_blank_tab()
+  tab.resize(360, 640)
+  tab.visit("/")
+  tab.type("Find a street", "7 High Street")
+  tab.click("7 High Street")
+  (map, mark) = (tab.bounding_box(css("#map")), tab.bounding_box(css(".mark")))
+  expect 0.0 <= mark.x and mark.x + mark.width <= 360.0
+  expect 0.0 <= map.y <= mark.y and mark.y + mark.height <= map.y + map.height <= 640.0
 }
