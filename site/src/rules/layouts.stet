@@ -265,6 +265,17 @@ fn Layout.number(edit self, applicant: Applicant) {
   }
 }
 
+// Every home faces the same stretch, and is numbered afresh from the route's start or its end.
+pub fn Layout.renumbered(self, is_from_end: Bool) -> Layout {
+  route = if is_from_end { routes.reversed(@route) } else { @route }
+  gates = @homes.map(home => numbering.Gate {
+    plot: home.plot,
+    frontage: if is_from_end { home.frontage.reversed() } else { home.frontage },
+  })
+
+  Layout { homes: numbering.afresh(gates, route), route }
+}
+
 // A gate is often where two segments meet. If one has been dug up, the home now faces the other.
 // A home that has lost its house, or has nothing left to face, is left out.
 //

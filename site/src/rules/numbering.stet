@@ -1,4 +1,5 @@
-// Finds a number for a new home, without disturbing its neighbors.
+// Finds a number for a new home, without disturbing its neighbors, or numbers a whole street
+// afresh.
 import ./grid { Step, Tile }
 import ./homes { Home, Number, is_on_left }
 import ./ruler { Ruler }
@@ -23,9 +24,56 @@ pub fn new_home(plot: Tile, frontage: Step, route: [Step], neighbors: [Home]) ->
     for edit door in doors { door.position = (door.position - start).floor_mod(circuit) }
   }
 
-  pair = pair_for(here, is_odd, doors)
+  home_with(pair_for(here, is_odd, doors), plot, frontage, neighbors)
+}
 
-  var number = Number { value: 2 * pair + if is_odd { 1 } else { 2 } }
+// A home that has no number yet.
+pub data Gate { plot: Tile, frontage: Step }
+
+// Numbers these as if the whole route had been drawn first.
+pub fn afresh(gates: [Gate], route: [Step]) -> List<Home> {
+  measure = Ruler(route)
+  in_order = gates.sorted_by(gate => measure.position(gate.frontage, gate.plot))
+  pairs = pairs_afresh(in_order, measure)
+
+  // Letters go in order along the street, so a set-back house ahead of number 1 makes that 1A.
+  var numbered = List<Home>()
+  for at, gate in in_order {
+    numbered.push(home_with(pairs[at], gate.plot, gate.frontage, numbered))
+  }
+
+  numbered
+}
+
+// A plot that has a pair saved for it gets that. Then the set-back row is fitted in, in order.
+fn pairs_afresh(in_order: [Gate], measure: Ruler) -> List<Int> {
+  doors = in_order.map(gate => {
+    position = measure.position(gate.frontage, gate.plot)
+    Door { position, pair: position / 2, is_odd: is_on_left(gate.frontage, gate.plot) }
+  })
+
+  var settled = doors.filter(door => not door.is_set_back()), pairs = List<Int>()
+  for door in doors {
+    pair = if door.is_set_back() {
+      pair_for(door.position, door.is_odd, settled)
+    } else {
+      door.pair
+    }
+
+    if door.is_set_back() { settled.push(Door { ..door, pair }) }
+    pairs.push(pair)
+  }
+
+  pairs
+}
+
+// The home gets its side's number from the pair, or else the next letter that's free.
+fn home_with(pair: Int, plot: Tile, frontage: Step, neighbors: [Home]) -> Home {
+  proved require homes.borders(frontage, plot)
+  claim result.plot == plot and result.frontage == frontage
+  claim every neighbor in neighbors { neighbor.number != result.number }
+
+  var number = Number { value: 2 * pair + if is_on_left(frontage, plot) { 1 } else { 2 } }
   while neighbors.any(home => home.number == number) { number = next_on_its_side(number) }
 
   Home(plot, frontage, number)
@@ -33,6 +81,8 @@ pub fn new_home(plot: Tile, frontage: Step, route: [Step], neighbors: [Home]) ->
 
 // Numbers come in pairs that face each other. Pair 0 is 1 and 2, pair 1 is 3 and 4, and so on.
 data Door { position: Int, pair: Int, is_odd: Bool }
+
+fn Door.is_set_back(self) -> Bool { @position % 2 == 0 }
 
 // A ring has no ends, so it starts where its numbers drop. That's far enough back from the lowest
 // to leave room for number 1, but no farther than the highest.

@@ -11,6 +11,7 @@ import ./junctions { Pairs }
 import ./names { Name }
 import ./register { Register }
 import ./routes { covers }
+import ./starts { Start }
 import ./streets { Street }
 import ./survey
 
@@ -560,6 +561,18 @@ pub fn Town.with_street_released(self, id: Int) -> Town {
 fn Town.with_name(self, id: Int, name: Name) -> Town {
   renamed = @streets.map(street => if street.id == id { Street { ..street, name } } else { street })
   @resurveyed(@land, renamed)
+}
+
+// Numbers a street afresh from one of its two starts. If no number would change, no day passes.
+pub fn Town.with_street_renumbered(self, id: Int, start: Start) -> Town {
+  at = @streets.find_where(street => street.id == id) else panic("only a street can be renumbered")
+  was = @streets[at].layout
+  layout = was.renumbered(is_from_end: starts.start_of(was.route) != start)
+  if layout.homes.all(home => was.homes.has(home)) { return self }
+
+  var renumbered = copy @streets
+  renumbered[at].layout = layout
+  @followed_by(Town { ..copy self, streets: renumbered, day: @day + 1 })
 }
 
 fn tidy(typed: Str) -> Text {
