@@ -8,15 +8,18 @@ import ./grid { Step, Tile }
 import ./ground { Piece }
 import ./homes { Home }
 import ./index
+import ./numbering
 import ./routes { covers }
 import ./sketch { at }
+import ./starts
 import ./streets { Street }
 import ./town { Change, Town }
 
 // A small patch keeps the roads running into each other.
 const patch = 9
 
-// Calls `check` with the town before and after each change that isn't refused.
+// Calls `check` with the town before and after each change that isn't refused. In half of the
+// towns, a street is sometimes renumbered between one change and the next.
 fn doodle<E>(seed: u16, check: fn(Town, Change, Town) fails E) fails E | town.Refusal {
   var rng = random.new(seed)
   var before = Town("Doodle")
@@ -44,6 +47,11 @@ fn doodle<E>(seed: u16, check: fn(Town, Change, Town) fails E) fails E | town.Re
     after = before.after(change) catch :doubles_back(_) | :splits_and_joins(_) { continue }
     check(before, change, after)
     before = after
+    if seed % 2 == 1 and rng.below(3) == 0 and not after.streets.is_empty() {
+      street = after.streets[rng.below(after.streets.size)]
+      start = starts.choices(street.layout.route)[rng.below(2)].start
+      before = after.with_street_renumbered(street.id, start)
+    }
   }
 }
 
@@ -388,19 +396,115 @@ test "old names are those that watching the map gives, in the order that they we
   })
 }
 
+// The numbers on each side, in the order that someone walking up the street passes them.
+fn sides_of(street: Street) -> List<List<(Int, Int)>> {
+  route = street.layout.route
+  passed = street.layout.homes.sorted_by(
+    home => (route.find(home.frontage) else panic("a home faces its own street"), progress(home))
+  )
+  passed
+    .map(home => (home.number.value, Int(home.number.suffix)))
+    .group_by(number => number.0 % 2)
+    .values()
+}
+
+test "a renumbered street rises from the chosen end, and nothing else changes" (seed: u16) {
+  var last = Town("Doodle")
+  doodle(seed, (_, _, after) => { last = after })
+  before = if seed % 4 < 2 { last } else { last.after(:place(:house, at(4, 4).within(6))) }
+  for index, was in before.streets {
+    if was.layout.homes.is_empty() { continue }
+    for choice in starts.choices(was.layout.route) {
+      after = before.with_street_renumbered(was.id, choice.start)
+      now = after.streets[index]
+      route = now.layout.route
+      expect route[0] == choice.first
+      for side in sides_of(now) {
+        falls = List.filled_by(side.size, i => side[i] > side[(i + 1) % side.size])
+        is_ring = route[0].from == route[route.size - 1].to
+        expect falls.count(fall => fall) <= 1 and (is_ring or side == side.sorted())
+      }
+
+      (earlier, later) = (before.addresses(), after.addresses())
+      var news = List<Text>()
+      for plot, address in earlier {
+        expect later[plot].street == address.street
+        expect covers([later[plot].home.frontage], address.home.frontage)
+        if later[plot].text() == address.text() { continue }
+        expect address.street == was.id and later[plot].street_name == address.street_name
+        news.push("{address.text()} is now {later[plot].text()}.")
+      }
+
+      expect after.notices[before.notices.size..].map(notice => notice.event.headline()) == news
+      expect after.saved().day == before.saved().day + min(news.size, 1)
+      expect after.saved().restored() == after
+      expect after.with_street_renumbered(was.id, choice.start) == after
+    }
+  }
+}
+
+test "renumbering gives the numbers of a street that's drawn first, from that end" (seed: u16) {
+  var rng = random.new(seed)
+  line = winding_road(edit rng)
+  paved = Town("Doodle").after(:pave(line))
+  [street] = paved.streets else return
+  if street.layout.route[0].from == street.layout.route[street.layout.route.size - 1].to { return }
+
+  var plots = Set.of(line.flat_map(tile => tile.neighbors())).keys()
+  rng.shuffle(edit plots)
+  lived_in = paved.after(:place(:house, plots[..plots.size / 2]))
+  start = starts.choices(street.layout.route)[rng.below(2)].start
+  now = lived_in.with_street_renumbered(street.id, start).streets[0]
+  route = now.layout.route
+
+  // Each house is built facing the stretch that it does face, with the set-back row last.
+  saved = saved_plots(route)
+  in_order = now.layout.homes.sorted_by(
+    home => (not saved.has(home.plot), route.find(home.frontage) else 0, progress(home))
+  )
+  var built = List<Home>()
+  for home in in_order {
+    built.push(numbering.new_home(home.plot, home.frontage, route, built))
+  }
+
+  // Only a set-back house ahead of a side's first number changes whose letter is whose.
+  for model in built {
+    number = now.layout.homes.first_where(home => home.plot == model.plot)?.number
+    expect number == model.number
+      or (model.number.value <= 2 and number?.value == model.number.value)
+  }
+}
+
+test "houses that are built after a renumbering take the numbers that were saved" (seed: u16) {
+  var rng = random.new(seed)
+  paved = Town("Doodle").after(:pave(winding_road(edit rng)))
+  [street] = paved.streets else return
+  var plots = saved_plots(street.layout.route)
+  rng.shuffle(edit plots)
+  start = starts.choices(street.layout.route)[rng.below(2)].start
+  early = paved.after(:place(:house, plots[..1 + rng.below(plots.size)]))
+  if early.addresses().is_empty() { return }
+  filled = early.with_street_renumbered(street.id, start).after(:place(:house, plots))
+  expect filled.with_street_renumbered(street.id, start) == filled
+  expect filled.addresses().all((_, address) => address.home.number.suffix == 0)
+}
+
 test "old addresses and the search are what watching the doors gives" (seed: u16) {
-  // Each time that a standing house lost an address, oldest first, and every address there has been.
+  // Each time that a standing house lost an address, oldest first, and every address there has
+  // been.
   var lost = List<(Tile, Text)>(), seen = Set<Text>()
   var last = Town("Doodle")
   doodle(seed, (before, _, after) => {
-    later = after.addresses()
-    for plot, was in before.addresses() {
-      if later.get(plot)?.text() != was.text() { lost.push((plot, was.text())) }
-    }
+    for next in [before, after] {
+      later = next.addresses()
+      for plot, was in last.addresses() {
+        if later.get(plot)?.text() != was.text() { lost.push((plot, was.text())) }
+      }
 
-    lost.retain(((plot, _)) => after.land.pieces.get(plot) == :house)
-    for _, now in later { seen.add(now.text()) }
-    last = after
+      lost.retain(((plot, _)) => next.land.pieces.get(plot) == :house)
+      for _, now in later { seen.add(now.text()) }
+      last = next
+    }
   })
 
   opened = json.decode<town.SavedTown>(json.encode(last.saved())).restored()
