@@ -60,6 +60,28 @@ test "a street that's renumbered from its other end carries on that way" {
   expect numbers(longer, [(4, 6), (7, 6)]) == "17 11"
 }
 
+test "a renumbered street keeps its direction with no homes, even from a dead end" {
+  close = built([road([(0, 0), (9, 0)]), road([(4, 0), (4, 4)]), houses([(5, 4)])])
+  expect doors(close, [(5, 4)]) == "9"
+  emptied = reloaded(close.with_street_renumbered(2, :south).after(:clear(tiles([(5, 4)]))))
+  expect doors(emptied.after(houses([(5, 4), (5, 3)])), [(5, 4), (5, 3)]) == "2 4"
+  longer = emptied.after(road([(4, 4), (4, 6)]))
+  expect doors(longer.after(houses([(5, 6), (5, 5)])), [(5, 6), (5, 5)]) == "2 4"
+}
+
+test "both parts of a split keep the new direction, and a join with homes can turn it" {
+  town = built([road([(0, 5), (9, 5)]), houses([(8, 4)])]).with_street_renumbered(1, :east)
+  split = town.after(:clear(tiles([(4, 5)])))
+  expect doors(split.after(houses([(0, 4), (3, 4)])), [(0, 4), (3, 4)]) == "8 6 4 2"
+
+  var joined = town.after(:clear(tiles([(8, 4)])))
+  for change in [road([(12, 5), (15, 5)]), houses([(12, 4)]), road([(9, 5), (12, 5)])] {
+    joined = joined.after(change)
+  }
+
+  expect doors(joined, [(12, 4)]) == "1"
+}
+
 test "old addresses go with an erased house, and outlast an erased road" {
   town = from_the_west().after(:clear(tiles([(2, 4)]))).after(houses([(2, 4)]))
   expect found(town, "1 Lovelace Street") == ["2,4 has it", "6,4 is now 9 Lovelace Street"]

@@ -12,8 +12,9 @@ import ./routes { covers }
 
 part proofs/streets
 
-// The id stays the same through any renaming, and is never given to another street.
-pub data Street { key id: Int, name: Name, layout: Layout }
+// The id stays the same through any renaming, and is never given to another street. A renumbering
+// fixes the way that a street runs, which otherwise only its homes hold it to.
+pub data Street { key id: Int, name: Name, layout: Layout, has_fixed_direction: Bool = false }
 
 // For each step, in both directions, the position in the list of the street that has it.
 pub fn owners(streets: [Street]) -> Map<Step, Int> {

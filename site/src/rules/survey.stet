@@ -35,7 +35,8 @@ pub fn survey(land: Ground, before: [Street], origin: Tile?, first_id: Int) -> L
 
   pairs = junctions.pairs_of(land.roads)
   earlier = refaced(before.map(street => street.layout), land, pairs)
-  heirs = inherit(earlier, land, pairs, origin)
+  fixed = Set.of(before.filter(street => street.has_fixed_direction).flat_map(street => street.layout.route))
+  heirs = inherit(earlier, land, pairs, origin, fixed)
   settled = refaced(heirs, land, pairs)
   laid = welcome(settled, land, pairs)
   proof keeping.through_the_survey(
@@ -58,7 +59,13 @@ pub fn survey(land: Ground, before: [Street], origin: Tile?, first_id: Int) -> L
   }))
 
   ids = ids_for(forebears, before, first_id)
-  found = List.filled_by(laid.size, i => Street { id: ids[i], name: given[i], layout: laid[i] })
+  found = List.filled_by(laid.size, i => Street {
+    id: ids[i],
+    name: given[i],
+    layout: laid[i],
+    has_fixed_direction: laid[i].route.any(step => fixed.has(step)),
+  })
+
   prove streets.layouts_of(found) == laid
   prove every street in before {
     every home in street.layout.homes {
@@ -110,13 +117,13 @@ fn refaced(all: [Layout], land: Ground, pairs: Pairs) -> List<Layout> {
 }
 
 // Traces the roads, and hands each route the homes that keep their numbers on it.
-fn inherit(before: [Layout], land: Ground, pairs: Pairs, origin: Tile?) -> List<Layout> {
+fn inherit(before: [Layout], land: Ground, pairs: Pairs, origin: Tile?, fixed: Set<Step>) -> List<Layout> {
   proved require junctions.pair_off(pairs, land.roads) and have_one_address(before)
   claim follow_the_roads(result, land.roads, pairs) and have_one_address(result)
   claim keeping.are_handed_on(before, result, land.roads, origin)
 
   traced = routes.trace(land.roads, pairs)
-  inherited = traced.map(route => lay_out(route, land, pairs, before, origin))
+  inherited = traced.map(route => lay_out(route, land, pairs, before, origin, fixed))
   proof still_shared_out(traced, inherited, land.roads)
   proof each_home_goes_to_one_route(before, inherited)
   inherited
@@ -157,7 +164,7 @@ fn welcome(all: [Layout], land: Ground, pairs: Pairs) -> List<Layout> {
   laid
 }
 
-fn lay_out(route: [Step], land: Ground, pairs: Pairs, before: [Layout], origin: Tile?) -> Layout {
+fn lay_out(route: [Step], land: Ground, pairs: Pairs, before: [Layout], origin: Tile?, fixed: Set<Step>) -> Layout {
   proved require routes.is_walk(route)
   proved require routes.is_symmetric(pairs) and routes.is_traced(route, pairs)
   claim layouts.is_same_road(result.route, route) and routes.is_traced(result.route, pairs)
@@ -173,7 +180,7 @@ fn lay_out(route: [Step], land: Ground, pairs: Pairs, before: [Layout], origin: 
 
   lived_in = before.filter(earlier => earlier.has_home_on(route))
   forerunners = lived_in.sorted_by(earlier => precedence(earlier, route, origin))
-  directed = outward(route, land)
+  directed = oriented(route, land, fixed)
   layout = layouts.carry_over(directed, forerunners)
 
   proof routes.still_traced(route, directed, pairs)
@@ -184,11 +191,14 @@ fn lay_out(route: [Step], land: Ground, pairs: Pairs, before: [Layout], origin: 
   layout
 }
 
-// A dead end is numbered from its mouth, so that its numbers go up as it's extended.
-fn outward(route: [Step], land: Ground) -> Route {
+// A route goes the way of any steps that a renumbering has fixed. Otherwise a dead end is numbered
+// from its mouth, so that its numbers go up as it's extended.
+fn oriented(route: [Step], land: Ground, fixed: Set<Step>) -> Route {
   claim layouts.is_same_road(result, route) and routes.is_same_line(result, route)
   claim if routes.is_walk(route) { routes.is_walk(result) }
 
+  if route.any(step => fixed.has(step)) { return route.list() }
+  if route.any(step => fixed.has(step.reversed())) { return routes.reversed(route) }
   is_inward = land.arm_count(route[0].from) == 1 and land.arm_count(route[route.size - 1].to) > 1
   if is_inward { routes.reversed(route) } else { route.list() }
 }

@@ -571,7 +571,7 @@ pub fn Town.with_street_renumbered(self, id: Int, start: Start) -> Town {
   if layout.homes.all(home => was.homes.has(home)) { return self }
 
   var renumbered = copy @streets
-  renumbered[at].layout = layout
+  renumbered[at] = Street { ..@streets[at], layout, has_fixed_direction: true }
   @followed_by(Town { ..copy self, streets: renumbered, day: @day + 1 })
 }
 
