@@ -38,6 +38,11 @@ body { background: var(--paper); color: var(--ink) }
   .toolbar { gap: 2px 0; padding: 6px 8px }
 }
 
+/* Renumber's question is taller than the hint, and mustn't squeeze the map. */
+@media screen and (max-width: 56rem) {
+  .drawing-room:has(#board section) { height: calc(84svh + 5rem); min-height: 26rem }
+}
+
 @media print {
   .page { display: flex; flex-direction: column; height: auto }
   .drawing-room { display: block; height: auto }

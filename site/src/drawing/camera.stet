@@ -51,15 +51,14 @@ pub fn scaled(zoomed: Zoom, frame: Frame, scale: F64) -> Zoom {
 }
 
 // Centers the box with these corners as nearly as the sheet's edges allow, unless it's in sight
-// already. That zooms out only if it wouldn't fit.
+// already.
 pub fn showing(zoomed: Zoom, frame: Frame, low: Point, high: Point) -> Zoom {
   first = point_under(zoomed, frame, 0.0, 0.0)
   last = point_under(zoomed, frame, frame.width, frame.height)
   if first.x < low.x and high.x < last.x and first.y < low.y and high.y < last.y { return zoomed }
-  excess = max((high.x - low.x) / (last.x - first.x), (high.y - low.y) / (last.y - first.y))
   middle = low.mix(high, 0.5)
   centered = Zoom(
-    scale: max(1.0, zoomed.scale / max(1.0, excess)),
+    scale: zoomed.scale,
     x: (middle.x + margin) / full_width,
     y: (middle.y + margin) / full_height,
   )

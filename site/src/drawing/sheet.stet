@@ -16,8 +16,15 @@ pub fn center(tile: Tile) -> Point {
 pub fn bounds(tiles: [Tile]) -> (Point, Point) {
   var low = center(tiles[0]), high = center(tiles[0])
   for middle in tiles.map(center) {
-    low = Point { x: min(low.x, middle.x - tile_size / 2.0), y: min(low.y, middle.y - tile_size / 2.0) }
-    high = Point { x: max(high.x, middle.x + tile_size / 2.0), y: max(high.y, middle.y + tile_size / 2.0) }
+    low = Point {
+      x: min(low.x, middle.x - tile_size / 2.0),
+      y: min(low.y, middle.y - tile_size / 2.0),
+    }
+
+    high = Point {
+      x: max(high.x, middle.x + tile_size / 2.0),
+      y: max(high.y, middle.y + tile_size / 2.0),
+    }
   }
 
   (low, high)

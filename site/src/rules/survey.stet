@@ -35,7 +35,9 @@ pub fn survey(land: Ground, before: [Street], origin: Tile?, first_id: Int) -> L
 
   pairs = junctions.pairs_of(land.roads)
   earlier = refaced(before.map(street => street.layout), land, pairs)
-  fixed = Set.of(before.filter(street => street.has_fixed_direction).flat_map(street => street.layout.route))
+  fixed = Set.of(
+    before.filter(street => street.has_fixed_direction).flat_map(street => street.layout.route)
+  )
   heirs = inherit(earlier, land, pairs, origin, fixed)
   settled = refaced(heirs, land, pairs)
   laid = welcome(settled, land, pairs)
@@ -117,7 +119,13 @@ fn refaced(all: [Layout], land: Ground, pairs: Pairs) -> List<Layout> {
 }
 
 // Traces the roads, and hands each route the homes that keep their numbers on it.
-fn inherit(before: [Layout], land: Ground, pairs: Pairs, origin: Tile?, fixed: Set<Step>) -> List<Layout> {
+fn inherit(
+  before: [Layout],
+  land: Ground,
+  pairs: Pairs,
+  origin: Tile?,
+  fixed: Set<Step>,
+) -> List<Layout> {
   proved require junctions.pair_off(pairs, land.roads) and have_one_address(before)
   claim follow_the_roads(result, land.roads, pairs) and have_one_address(result)
   claim keeping.are_handed_on(before, result, land.roads, origin)
@@ -164,7 +172,14 @@ fn welcome(all: [Layout], land: Ground, pairs: Pairs) -> List<Layout> {
   laid
 }
 
-fn lay_out(route: [Step], land: Ground, pairs: Pairs, before: [Layout], origin: Tile?, fixed: Set<Step>) -> Layout {
+fn lay_out(
+  route: [Step],
+  land: Ground,
+  pairs: Pairs,
+  before: [Layout],
+  origin: Tile?,
+  fixed: Set<Step>,
+) -> Layout {
   proved require routes.is_walk(route)
   proved require routes.is_symmetric(pairs) and routes.is_traced(route, pairs)
   claim layouts.is_same_road(result.route, route) and routes.is_traced(result.route, pairs)

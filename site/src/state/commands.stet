@@ -6,6 +6,7 @@ import ./desk
 import ./finder
 import ./lens
 import ./pen
+import ./renumberer
 
 pub type Order = pick(Tool) | undo | redo | zoom_in | zoom_out | cancel | help
 
@@ -38,7 +39,13 @@ pub fn run(order: Order) {
     :redo => desk.redo()
     :zoom_in => lens.scale_by(1.5)
     :zoom_out => lens.scale_by(1.0 / 1.5)
-    :cancel => if pen.is_down { pen.cancel() } else { finder.close() }
+    :cancel => if pen.is_down {
+      pen.cancel()
+    } else if renumberer.is_open {
+      renumberer.cancel()
+    } else {
+      finder.close()
+    }
     :help => @shows_help = true
   }
 }

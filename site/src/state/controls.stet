@@ -6,6 +6,7 @@ import ../rules/grid { Tile }
 import ./finder
 import ./lens
 import ./pen
+import ./renumberer
 
 const middle = Tile { x: grid.columns / 2, y: grid.rows / 2 }
 
@@ -84,7 +85,12 @@ fn step(dx: Int, dy: Int) {
 }
 
 fn look() {
-  if pen.tool == :look { finder.look_at(pen.cursor else return) }
+  tile = pen.cursor else return
+  if renumberer.is_open {
+    renumberer.pick_at(tile)
+  } else if pen.tool == :look {
+    finder.look_at(tile)
+  }
 }
 
 fn use_tool() {

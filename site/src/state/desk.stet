@@ -40,7 +40,7 @@ task warn_of_a_lost_town {
 // The town that a change would make, while the person is being asked about it.
 pub var proposal: Town? = none
 
-// What the latest stroke did.
+// What the latest stroke or renumbering did.
 pub var news: Text? = none
 
 pub action make(change: Change) {
@@ -64,6 +64,12 @@ pub action make(change: Change) {
     }
   }
 
+  announce(changed)
+}
+
+// Makes a change, and says under the map what it did.
+pub fn announce(changed: Town) {
+  base = copy @current
   adopt(changed)
   @news = crier.news(base, @current)
 }

@@ -6,6 +6,7 @@ import ../rules/grid { Tile }
 import ../rules/tools { Tool }
 import ../rules/town { Change, Town }
 import ./desk
+import ./renumberer
 
 pub var tool = Tool.road
 
@@ -19,7 +20,12 @@ live change = if @held is some(line) { @tool.change(line.tiles(), desk.current.l
 
 // The page shows what a stroke would do, names and numbers included, before it's let go.
 live trial = tried(desk.current, @change)
-pub live preview = if @is_printing { desk.current } else { desk.proposal else @trial.outcome }
+
+pub live preview = if @is_printing {
+  desk.current
+} else {
+  desk.proposal else renumberer.outcome else @trial.outcome
+}
 
 // The paper's map has to agree with its index, so it leaves out a stroke that isn't settled.
 var is_printing = false
@@ -55,6 +61,7 @@ fn tried(base: Town, proposed: Change?) -> Trial {
 pub fn pick(chosen: Tool) {
   @tool = chosen
   desk.forget_news()
+  renumberer.cancel()
   cancel()
 }
 
@@ -65,8 +72,11 @@ pub fn move_to(point: Point) {
 
 pub fn leave() { @cursor = none }
 
+// While a renumbering is being asked about, the pointer only moves the map, whatever the tool.
+pub live is_looking = @tool == :look or renumberer.is_open
+
 pub fn press() {
-  if @tool != :look { @held = @cursor.map(tile => Stroke(tile)) }
+  if not @is_looking { @held = @cursor.map(tile => Stroke(tile)) }
 }
 
 pub fn lift() {

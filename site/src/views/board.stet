@@ -8,13 +8,15 @@ import ../state/controls
 import ../state/finder
 import ../state/lens
 import ../state/pen
+import ../state/renumberer
 import ./atlas { Atlas }
+import ./renumbering { RenumberingBar, StartBadges }
 
 pub view Board() {
   <div id="board" class="board">
     <svg
       id="map"
-      class.looking={pen.tool == :look}
+      class.looking={pen.is_looking}
       viewBox={camera.view_box(lens.zoomed)}
       role="application"
       aria-label="Map. The arrow keys move, or start a stroke with Shift, and Enter uses the tool."
@@ -35,10 +37,15 @@ pub view Board() {
       <g class="drawing" transform={camera.unzooming(lens.zoomed)} aria-hidden="true">
         <Atlas shown={pen.preview} chosen={finder.chosen?.id}/>
         <Mark/>
+        <StartBadges/>
         <Cursor/>
       </g>
     </svg>
-    <p class="hint" role="status">{pen.commentary}</p>
+    if renumberer.street is some(street) {
+      <RenumberingBar name={street.name.text}/>
+    } else {
+      <p class="hint" role="status">{pen.commentary}</p>
+    }
     <Buttons
       can_zoom_in={lens.zoomed.scale < camera.closest}
       can_zoom_out={lens.zoomed.scale > 1.0}
@@ -61,7 +68,7 @@ view Cursor() {
 
   <rect
     class="cursor"
-    class.erasing={pen.tool == :eraser}
+    class.erasing={pen.tool == :eraser and not pen.is_looking}
     x={F64(tile.x) * tile_size}
     y={F64(tile.y) * tile_size}
     width={tile_size}

@@ -20,6 +20,9 @@ pub view Help() {
         <p>
           "Odd numbers have red roofs, and even numbers have blue ones. Extending a street never renumbers it, so a house before number 1 is 1A. If you join two streets, the one that you draw from keeps its numbers."
         </p>
+        <p>
+          "To tidy a street's numbers, look it up and press Renumber. Choose an end to start from, or a way round a ring, and the map shows the new numbers before you agree."
+        </p>
         <h3>"Keys"</h3>
         <p>
           "On the map, the arrows move and Enter uses the tool. Home, End, Page Up and Page Down move on a slant. Shift with any move starts a stroke, and Enter finishes it."
@@ -37,6 +40,10 @@ pub view Help() {
             <dd>{kind.reason}</dd>
           }
         </dl>
+        <h3>"Addresses"</h3>
+        <p>
+          "Look on a house gives every address that it has had. Type a whole address in the index's search, such as “1A Lovelace Street”, to find each house that has it or once did."
+        </p>
       </section>
     </div>
   </dialog.Dialog>

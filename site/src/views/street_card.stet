@@ -5,6 +5,7 @@ import ../rules/gazette
 import ../rules/index
 import ../rules/streets { Street }
 import ../state/desk
+import ../state/renumberer
 import ./name_form { NameForm }
 
 pub view StreetCard(street: Street) {
@@ -18,6 +19,11 @@ pub view StreetCard(street: Street) {
       <button class="small" on.click={@is_renaming = true}>
         <Icon name={icons.pencil}/>"Rename"
       </button>
+      if not street.layout.homes.is_empty() and not renumberer.is_open {
+        <button class="small" on.click={renumberer.begin()}>
+          <Icon name={icons.list_ordered}/>"Renumber"
+        </button>
+      }
     </div>
     if @is_renaming {
       <NameForm
