@@ -23,16 +23,55 @@ pub fn is_address(typed: Str) -> Bool {
 
 const digits = ascii_set("0123456789")
 
+spec fn has_had(mapped: Town, plot: Tile, wanted: Str) -> Bool {
+  any address: Text {
+    mapped.has_on_record(address, plot) and key(address) == wanted
+  }
+}
+
 // The house that has the address comes first, and then those that had it, from the latest back.
 pub fn holders(mapped: Town, typed: Str) -> List<Holder> {
+  claim every plot: Tile {
+    (any holder in result { holder.plot == plot }) == has_had(mapped, plot, key(typed))
+  }
+
+  claim every j in 0..result.size {
+    every i in 0..j { result[i].plot != result[j].plot }
+  }
+
+  claim every holder in result {
+    every address: Text {
+      (holder.present == address) == mapped.delivers(address, holder.plot)
+    }
+  }
+
   wanted = key(typed)
   addresses = mapped.addresses()
-  found = mapped.land.tiles_with(:house)
-    .filter_map(plot => holder(mapped, plot, addresses.get(plot)?.text(), wanted))
+  plots = mapped.land.tiles_with(:house)
+  var found = List<Holder>()
+  for at, plot in plots {
+    invariant every listed in found { has_had(mapped, listed.plot, wanted) }
+    invariant every done in plots[..at] {
+      if has_had(mapped, done, wanted) {
+        any listed in found { listed.plot == done }
+      }
+    }
+
+    invariant every listed in found {
+      plots[..at].has(listed.plot) and listed.present == addresses.get(listed.plot)?.text()
+    }
+
+    found.push(holder(mapped, plot, addresses.get(plot)?.text(), wanted) else continue)
+  }
+
   found.sorted_by(holder => (holder.given_up is not none, -(holder.given_up else 0)))
 }
 
 fn holder(mapped: Town, plot: Tile, present: Text?, wanted: Str) -> Holder? {
+  proved require every address: Text { (present == address) == mapped.delivers(address, plot) }
+  claim (result is not none) == has_had(mapped, plot, wanted)
+  claim if result is some(found) { found.plot == plot and found.present == present }
+
   if present is some(address) and key(address) == wanted {
     return Holder { plot, present, given_up: none }
   }

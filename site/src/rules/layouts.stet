@@ -265,8 +265,35 @@ fn Layout.number(edit self, applicant: Applicant) {
   }
 }
 
+// The two have the same line of road, and homes on the same plots that face the same stretches.
+pub spec fn is_renumbering(later: Layout, layout: Layout) -> Bool {
+  routes.is_same_line(later.route, layout.route)
+    and is_same_road(later.route, layout.route)
+    and face_alike(later.homes, layout.homes)
+    and face_alike(layout.homes, later.homes)
+}
+
+pub spec fn face_alike(some_homes: [Home], others: [Home]) -> Bool {
+  every home in some_homes {
+    any other in others {
+      other.plot == home.plot
+        and (other.frontage == home.frontage or other.frontage == home.frontage.reversed())
+    }
+  }
+}
+
+pub spec fn have_own_plots(all: [Home]) -> Bool {
+  every j in 0..all.size {
+    every i in 0..j { all[i].plot != all[j].plot }
+  }
+}
+
 // Every home faces the same stretch, and is numbered afresh from the route's start or its end.
 pub fn Layout.renumbered(self, is_from_end: Bool) -> Layout {
+  claim is_renumbering(result, self)
+  claim result.route == if is_from_end { routes.reversed(@route) } else { @route }
+  claim if have_own_plots(@homes) { have_own_plots(result.homes) }
+
   route = if is_from_end { routes.reversed(@route) } else { @route }
   gates = @homes.map(home => numbering.Gate {
     plot: home.plot,

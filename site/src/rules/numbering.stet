@@ -32,6 +32,12 @@ pub data Gate { plot: Tile, frontage: Step }
 
 // Numbers these as if the whole route had been drawn first.
 pub fn afresh(gates: [Gate], route: [Step]) -> List<Home> {
+  proved require every gate in gates { homes.borders(gate.frontage, gate.plot) }
+  claim is_permutation(result.map(home => Gate { plot: home.plot, frontage: home.frontage }), gates)
+  claim every j in 0..result.size {
+    every i in 0..j { result[i].number != result[j].number }
+  }
+
   measure = Ruler(route)
   in_order = gates.sorted_by(gate => measure.position(gate.frontage, gate.plot))
   pairs = pairs_afresh(in_order, measure)

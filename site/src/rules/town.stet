@@ -8,6 +8,7 @@ import ./grid { Step, Tile }
 import ./ground { Ground, Piece, builds_on, keeps_all_but }
 import ./homes { Home }
 import ./junctions { Pairs }
+import ./layouts
 import ./names { Name }
 import ./register { Register }
 import ./routes { covers }
@@ -61,8 +62,11 @@ pub type Town {
   claim streets.go_straightest(@streets, @land.roads)
   // So the streets depend only on the roads, and on the order that they were drawn in.
   claim if junctions.pairs_of(@land.roads) returns paired { streets.are_traced(@streets, paired) }
+  claim @streets.is_empty() or junctions.pairs_of(@land.roads) returns _
   claim streets.address_every_house(@streets, @land)
   claim streets.have_different_names(@streets) and streets.have_different_ids(@streets)
+  // Only a house that's standing has old addresses.
+  claim every plot, _ in @given_up { @land.pieces.get(plot) == :house }
 
 pub data SavedTown is Json {
   name: Text,
@@ -104,6 +108,11 @@ pub fn SavedTown.restored(self) -> Town {
   // Even then, a home that has its house and its road only loses its number by a clash.
   claim if addressing.have_one_address(streets.layouts_of(@streets)) {
     streets.lose_only_by_clashes(@streets, result.streets, @land, none)
+  }
+
+  // Opening a town gives no house an old address, and takes none from a house that's standing.
+  claim every plot: Tile {
+    if @land.pieces.get(plot) == :house { result.given_up.get(plot) == @given_up.get(plot) }
   }
 
   claim @notices.is_prefix_of(result.notices)
@@ -188,7 +197,9 @@ pub fn Town.after(self, change: Change) -> Town {
 
   // Erasing spares every road and house that it doesn't touch.
   claim if change is :clear(tiles) { succeeds and keeps_all_but(tiles, result.land, @land) }
-  claim if succeeds { result.carries_on_the_gazette(self) }
+  claim if succeeds {
+    result.carries_on_the_gazette(self) and result.remembers(self)
+  }
 
   var ground = copy @land
   match change {
@@ -221,7 +232,7 @@ pub fn Town.after(self, change: Change) -> Town {
 
 fn Town.resurveyed(self, land: Ground, before: [Street], origin: Tile? = none) -> Town {
   proved require streets.layouts_of(before) == streets.layouts_of(@streets)
-  claim result.carries_on_the_gazette(self)
+  claim result.carries_on_the_gazette(self) and result.remembers(self)
   claim result.land == land and streets.lose_only_by_clashes(@streets, result.streets, land, origin)
   claim if builds_on(land, @land) {
     streets.keep_every_home(result.streets, @streets)
@@ -250,16 +261,46 @@ fn Town.resurveyed(self, land: Ground, before: [Street], origin: Tile? = none) -
 
   if land == @land and found == @streets { return Town { ..copy self, land, streets: found } }
   next_id = streets.next_id(found, @next_id)
-  @followed_by(Town { ..copy self, land, streets: found, day: @day + 1, next_id })
+  given_up = register.of_standing_houses(@given_up, land)
+  @followed_by(Town { ..copy self, land, streets: found, given_up, day: @day + 1, next_id })
 }
 
 // Does the day's paperwork for a town that has changed since this one.
 fn Town.followed_by(self, take town: Town) -> Town {
+  proved require town.notices == @notices
+  claim result.carries_on_the_gazette(self) and result.remembers(self)
+  claim result.land == town.land and result.streets == town.streets and result.day == town.day
+
   town.notices.extend(@notices_of(town))
   var given_up = copy @given_up
   register.record(edit given_up, @addresses(), town.addresses(), town.day)
   town.given_up = register.of_standing_houses(given_up, town.land)
   town
+}
+
+// The house on this plot has this address now.
+pub spec fn Town.delivers(self, address: Text, plot: Tile) -> Bool {
+  any street in @streets {
+    any home in street.layout.homes {
+      home.plot == plot and address_of(home, street).text() == address
+    }
+  }
+}
+
+pub spec fn Town.has_on_record(self, address: Text, plot: Tile) -> Bool {
+  @delivers(address, plot) or register.lists(@given_up, plot, address)
+}
+
+// Each house has on record its present address and all that it had on record before, and no other.
+pub spec fn Town.remembers(self, before: Town) -> Bool {
+  opaque
+  every plot: Tile {
+    every address: Text {
+      @has_on_record(address, plot)
+        == (@delivers(address, plot)
+          or (@land.pieces.get(plot) == :house and before.has_on_record(address, plot)))
+    }
+  }
 }
 
 // The gazette keeps all that it had. Its new notices tell of every road whose name has changed, and
@@ -443,6 +484,14 @@ pub proof fn a_plot_has_one_address(town: Town) {
 
 // The house's addresses apart from its present one, in the order that they first went out of use.
 pub fn Town.old_addresses(self, plot: Tile) -> List<Text> {
+  claim every address: Text {
+    result.has(address) == (@has_on_record(address, plot) and not @delivers(address, plot))
+  }
+
+  claim every j in 0..result.size {
+    every i in 0..j { result[i] != result[j] }
+  }
+
   present = @addresses().get(plot)?.text()
   (@given_up.get(plot) else return []).keys().filter(address => address != present)
 }
@@ -541,6 +590,8 @@ pub fn Town.with_street_named(self, id: Int, typed: Str) -> Town {
     streets.keep_every_number(result.streets, @streets) and result.carries_on_the_gazette(self)
   }
 
+  claim if succeeds { result.remembers(self) }
+
   text = tidy(typed)
   for other in @streets {
     if other.id != id and names.key(other.name.text) == names.key(text) {
@@ -554,6 +605,7 @@ pub fn Town.with_street_named(self, id: Int, typed: Str) -> Town {
 // Lets the survey name a street again, in place of a name that was chosen for it.
 pub fn Town.with_street_released(self, id: Int) -> Town {
   claim streets.keep_every_number(result.streets, @streets) and result.carries_on_the_gazette(self)
+  claim result.remembers(self)
 
   @with_name(id, Name { text: "", origin: :pending })
 }
@@ -565,13 +617,38 @@ fn Town.with_name(self, id: Int, name: Name) -> Town {
 
 // Numbers a street afresh from one of its two starts. If no number would change, no day passes.
 pub fn Town.with_street_renumbered(self, id: Int, start: Start) -> Town {
-  at = @streets.find_where(street => street.id == id) else panic("only a street can be renumbered")
-  was = @streets[at].layout
-  layout = was.renumbered(is_from_end: starts.start_of(was.route) != start)
-  if layout.homes.all(home => was.homes.has(home)) { return self }
+  claim result.land == @land and result.streets.size == @streets.size
 
+  // No other street changes at all. This one keeps its name, and its homes and what they face.
+  claim every i in 0..@streets.size {
+    (was, now) = (@streets[i], result.streets[i])
+    now == was
+      or (was.id == id
+        and now.id == id
+        and now.name == was.name
+        and layouts.is_renumbering(now.layout, was.layout))
+  }
+
+  claim result == self or result.day == @day + 1
+  claim result.carries_on_the_gazette(self) and result.remembers(self)
+
+  at = @streets.find_where(street => street.id == id) else panic("only a street can be renumbered")
+  earlier = @streets[at].layout
+  layout = earlier.renumbered(is_from_end: starts.start_of(earlier.route) != start)
+  if layout.homes.all(home => earlier.homes.has(home)) {
+    proof an_unchanged_town_has_no_news(self)
+    return self
+  }
+
+  proof streets.homes_have_their_own_plots(@streets)
   var renumbered = copy @streets
   renumbered[at] = Street { ..@streets[at], layout, has_fixed_direction: true }
+  proof streets.renumbering_keeps_the_rules(
+    @streets,
+    renumbered,
+    @land,
+    junctions.pairs_of(@land.roads),
+  )
   @followed_by(Town { ..copy self, streets: renumbered, day: @day + 1 })
 }
 

@@ -46,3 +46,37 @@ pub proof fn passing_is_serving(
     routes.turns_by_pairs(route, other, step, pairs, roads)
   }
 }
+
+// Wherever the two routes have the same segment, either way round, they pass the same plots.
+pub spec fn pass_alike(a: [Step], b: [Step]) -> Bool {
+  every step in a {
+    every other in b {
+      every plot: Tile {
+        if other == step or other == step.reversed() {
+          passes(a, step, plot) == passes(b, other, plot)
+        }
+      }
+    }
+  }
+}
+
+pub proof fn passing_goes_both_ways(a: [Step], b: [Step], pairs: Pairs, roads: [Step]) {
+  require junctions.pair_off(pairs, roads)
+  require routes.is_walk(a) and routes.is_traced(a, pairs) and every own in a { covers(roads, own) }
+  require routes.is_walk(b) and routes.is_traced(b, pairs) and every own in b { covers(roads, own) }
+  claim pass_alike(a, b)
+
+  prove every step in a {
+    every other in b {
+      every plot: Tile {
+        if other == step or other == step.reversed() {
+          passes(a, step, plot) == passes(b, other, plot)
+        }
+      }
+    }
+  } by {
+    passing_is_serving(a, step, plot, pairs, roads)
+    passing_is_serving(b, other, plot, pairs, roads)
+    homes.serving_goes_both_ways(step, plot, pairs)
+  }
+}

@@ -196,3 +196,111 @@ pub proof fn a_segment_has_one_place(all: [Street], i: Int, j: Int, step: Step) 
   require are_apart(all) and 0 <= i < all.size and 0 <= j < all.size
   claim i == j or not (covers(all[i].layout.route, step) and covers(all[j].layout.route, step))
 }
+
+pub spec fn are_renumberings(after: [Street], before: [Street]) -> Bool {
+  after.size == before.size and every i in 0..before.size {
+    layouts.is_renumbering(after[i].layout, before[i].layout)
+      and layouts.have_own_plots(after[i].layout.homes)
+  }
+}
+
+// Homes have different numbers, so two on one plot would be two addresses.
+pub proof fn homes_have_their_own_plots(all: [Street]) {
+  require addressing.have_one_address(layouts_of(all))
+  claim are_renumberings(all, all)
+}
+
+// The town's rules don't depend on which way a street runs, or on which numbers its homes have.
+pub proof fn renumbering_keeps_the_rules(
+  before: [Street],
+  after: [Street],
+  land: Ground,
+  pairs: Pairs,
+) {
+  require junctions.pair_off(pairs, land.roads) and are_renumberings(after, before)
+  require share_out(before, land.roads)
+    and are_traced(before, pairs)
+    and address_every_house(before, land)
+  claim share_out(after, land.roads)
+    and are_traced(after, pairs)
+    and go_straightest(after, land.roads)
+  claim address_every_house(after, land)
+
+  renumbering_keeps_the_roads(before, after, land.roads, pairs)
+  tracing_goes_straightest(after, pairs, land.roads)
+  prove every i in 0..before.size {
+    addressing.pass_alike(after[i].layout.route, before[i].layout.route)
+  } by {
+    addressing.passing_goes_both_ways(
+      after[i].layout.route,
+      before[i].layout.route,
+      pairs,
+      land.roads,
+    )
+  }
+
+  renumbering_leaves_nobody_out(before, after, land)
+}
+
+proof fn renumbering_leaves_nobody_out(before: [Street], after: [Street], land: Ground) {
+  require are_renumberings(after, before) and address_every_house(before, land)
+  require every i in 0..before.size {
+    addressing.pass_alike(after[i].layout.route, before[i].layout.route)
+  }
+
+  claim address_every_house(after, land)
+
+  renumbering_keeps_the_plots(before, after)
+  prove every i in 0..before.size {
+    every home in after[i].layout.homes {
+      land.pieces.get(home.plot) == :house
+        and addressing.passes(after[i].layout.route, home.frontage, home.plot)
+    }
+  } by {
+    prove layouts_of(before)[i] == before[i].layout
+  }
+
+  prove every i in 0..before.size {
+    every step in after[i].layout.route {
+      every plot: Tile {
+        if land.pieces.get(plot) == :house
+            and addressing.passes(after[i].layout.route, step, plot) {
+          addressing.has_address(layouts_of(before), plot)
+        }
+      }
+    }
+  } by {
+    prove layouts_of(before)[i] == before[i].layout
+    prove before[i].layout.route.has(step) or before[i].layout.route.has(step.reversed())
+  }
+}
+
+proof fn renumbering_keeps_the_roads(
+  before: [Street],
+  after: [Street],
+  roads: [Step],
+  pairs: Pairs,
+) {
+  require junctions.pair_off(pairs, roads) and are_renumberings(after, before)
+  require share_out(before, roads) and are_traced(before, pairs)
+  claim share_out(after, roads) and are_traced(after, pairs)
+
+  prove every i in 0..before.size {
+    every step: Step {
+      covers(after[i].layout.route, step) == covers(before[i].layout.route, step)
+    }
+  }
+
+  prove every i in 0..before.size { routes.is_traced(after[i].layout.route, pairs) } by {
+    routes.still_traced(before[i].layout.route, after[i].layout.route, pairs)
+  }
+}
+
+proof fn renumbering_keeps_the_plots(before: [Street], after: [Street]) {
+  require are_renumberings(after, before) and addressing.have_one_address(layouts_of(before))
+  claim addressing.have_one_address(layouts_of(after))
+  claim every plot: Tile {
+    addressing.has_address(layouts_of(after), plot)
+      == addressing.has_address(layouts_of(before), plot)
+  }
+}

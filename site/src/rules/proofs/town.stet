@@ -35,3 +35,14 @@ proof fn a_dead_end_is_in_one_street(town: Town, street: Street, end: Tile) {
     streets.a_segment_has_one_street(street, other, last, town.streets, town.land.roads)
   }
 }
+
+proof fn an_unchanged_town_has_no_news(town: Town) {
+  claim town.carries_on_the_gazette(town) and town.remembers(town)
+
+  a_plot_has_one_address(town)
+  prove every was in town.streets {
+    every now in town.streets {
+      was == now or routes.are_apart(now.layout.route, was.layout.route)
+    }
+  }
+}
