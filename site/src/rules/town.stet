@@ -272,9 +272,19 @@ fn Town.followed_by(self, take town: Town) -> Town {
   claim result.land == town.land and result.streets == town.streets and result.day == town.day
 
   town.notices.extend(@notices_of(town))
+  (earlier, later) = (@addresses(), town.addresses())
   var given_up = copy @given_up
-  register.record(edit given_up, @addresses(), town.addresses(), town.day)
+  register.record(edit given_up, earlier, later, town.day)
   town.given_up = register.of_standing_houses(given_up, town.land)
+
+  // The register goes by the lists of addresses, and the claim goes by the streets.
+  prove every plot: Tile {
+    every address: Text {
+      (earlier.get(plot)?.text() == address) == @delivers(address, plot)
+        and (later.get(plot)?.text() == address) == town.delivers(address, plot)
+    }
+  }
+
   town
 }
 
@@ -454,14 +464,7 @@ pub fn Town.addresses(self) -> Map<Tile, Address> {
       every home in done.layout.homes { found.has(home.plot) }
     }
 
-    for at, home in street.layout.homes {
-      invariant every plot, address in found { address.home.plot == plot and @has_address(address) }
-      invariant every done in @streets[..index] {
-        every own in done.layout.homes { found.has(own.plot) }
-      }
-
-      invariant every own in street.layout.homes[..at] { found.has(own.plot) }
-
+    for home in street.layout.homes {
       found[home.plot] = Address { street: street.id, street_name: street.name.text, home }
     }
   }
