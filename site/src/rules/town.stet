@@ -15,6 +15,7 @@ import ./routes { covers }
 import ./starts { Start }
 import ./streets { Street }
 import ./survey
+import ./typed_numbers
 
 part proofs/town
 
@@ -36,6 +37,10 @@ pub type Refusal =
   | blank_name
   | long_name
   | name_taken(street: Text)
+  | blank_number
+  | not_a_number
+  | number_out_of_range
+  | leading_zero
 
 pub fn Refusal.message(self) -> Text {
   match self {
@@ -46,6 +51,10 @@ pub fn Refusal.message(self) -> Text {
     :blank_name => "Type a name first."
     :long_name => "A name can have {longest_name} characters at most."
     :name_taken(street) => "There's already a street called {street}."
+    :blank_number => "Type a number first."
+    :not_a_number => "Type a whole number, with at most one letter straight after it, as in 221B."
+    :number_out_of_range => "A number has to be from 1 to {typed_numbers.highest}."
+    :leading_zero => "A number can't begin with 0."
   }
 }
 
