@@ -3,7 +3,7 @@ import json { Json }
 
 import ./grid { Step, Tile }
 import ./ground { Ground }
-import ./homes { Home, borders, frontage_by, is_frontage, is_on_left }
+import ./homes { Home, Number, borders, frontage_by, is_frontage, is_on_left }
 import ./junctions { Pairs }
 import ./numbering
 import ./routes { Route, covers }
@@ -301,6 +301,15 @@ pub fn Layout.renumbered(self, is_from_end: Bool) -> Layout {
   })
 
   Layout { homes: numbering.afresh(gates, route), route }
+}
+
+// One home takes a number that's free, and that's for its side of the street.
+pub fn Layout.with_number(self, home: Home, number: Number) -> Layout {
+  proved require number.is_odd() == home.number.is_odd()
+  proved require every other in @homes { other.number != number }
+
+  changed = Home(home.plot, home.frontage, number)
+  Layout { route: @route, homes: @homes.map(other => if other == home { changed } else { other }) }
 }
 
 // A gate is often where two segments meet. If one has been dug up, the home now faces the other.

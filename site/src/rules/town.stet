@@ -6,7 +6,7 @@ import ./addressing
 import ./gazette { Notice }
 import ./grid { Step, Tile }
 import ./ground { Ground, Piece, builds_on, keeps_all_but }
-import ./homes { Home }
+import ./homes { Home, Number }
 import ./junctions { Pairs }
 import ./layouts
 import ./names { Name }
@@ -41,6 +41,8 @@ pub type Refusal =
   | not_a_number
   | number_out_of_range
   | leading_zero
+  | wrong_side(is_odd: Bool)
+  | number_taken(address: Text)
 
 pub fn Refusal.message(self) -> Text {
   match self {
@@ -55,6 +57,9 @@ pub fn Refusal.message(self) -> Text {
     :not_a_number => "Type a whole number, with at most one letter straight after it, as in 221B."
     :number_out_of_range => "A number has to be from 1 to {typed_numbers.highest}."
     :leading_zero => "A number can't begin with 0."
+    :wrong_side(true) => "This house is on the odd side of its street, so it needs an odd number."
+    :wrong_side(false) => "This house is on the even side of its street, so it needs an even number."
+    :number_taken(address) => "Another house is already {address}."
   }
 }
 
@@ -661,6 +666,30 @@ pub fn Town.with_street_renumbered(self, id: Int, start: Start) -> Town {
     @land,
     junctions.pairs_of(@land.roads),
   )
+  @followed_by(Town { ..copy self, streets: renumbered, day: @day + 1 })
+}
+
+// Gives a house the number that's typed. If it has that already, no day passes.
+pub fn Town.with_house_numbered(self, plot: Tile, typed: Str) -> Town {
+  present = @addresses().get(plot) else panic("only a house with an address has a number to change")
+
+  // The council's own numbers can go past the highest that may be typed.
+  if typed_numbers.tidied(typed) == present.home.number.text() { return self }
+  @with_number(present, typed_numbers.number_in(typed))
+}
+
+fn Town.with_number(self, present: Address, number: Number) -> Town {
+  at = @streets.find_where(street => street.id == present.street)
+    else panic("an address is in one of its town's streets")
+  earlier = @streets[at].layout
+  is_odd = present.home.number.is_odd()
+  if number.is_odd() != is_odd { fail Refusal.wrong_side(is_odd) }
+  if earlier.homes.first_where(home => home.number == number) is some(home) {
+    fail Refusal.number_taken(Address { ..present, home }.text())
+  }
+
+  var renumbered = copy @streets
+  renumbered[at] = Street { ..@streets[at], layout: earlier.with_number(present.home, number) }
   @followed_by(Town { ..copy self, streets: renumbered, day: @day + 1 })
 }
 
