@@ -19,7 +19,8 @@ import ./town { Change, Town }
 const patch = 9
 
 // Calls `check` with the town before and after each change that isn't refused. In half of the
-// towns, a street is sometimes renumbered between one change and the next.
+// towns, a street is sometimes renumbered between one change and the next, or a house's number is
+// chosen.
 fn doodle<E>(seed: u16, check: fn(Town, Change, Town) fails E) fails E | town.Refusal {
   var rng = random.new(seed)
   var before = Town("Doodle")
@@ -51,8 +52,21 @@ fn doodle<E>(seed: u16, check: fn(Town, Change, Town) fails E) fails E | town.Re
       street = after.streets[rng.below(after.streets.size)]
       start = starts.choices(street.layout.route)[rng.below(2)].start
       before = after.with_street_renumbered(street.id, start)
+    } else if seed % 2 == 1 and rng.below(2) == 0 and not after.addresses().is_empty() {
+      plots = after.addresses().keys()
+      before = after.with_house_numbered(
+        plots[rng.below(plots.size)],
+        any_number(edit rng),
+      ) catch :wrong_side(_) | :number_taken(_) {
+        continue
+      }
     }
   }
+}
+
+// Half are low, so that they're often taken already.
+fn any_number(edit rng: random.Rng) -> Text {
+  "{1 + rng.below([8, 999][rng.below(2)])}{["", "", "A", "Z"][rng.below(4)]}"
 }
 
 fn heading(from: Tile, to: Tile) -> F64 { F64(to.y - from.y).atan2(F64(to.x - from.x)) }
@@ -487,6 +501,38 @@ test "houses that are built after a renumbering take the numbers that were saved
   filled = early.with_street_renumbered(street.id, start).after(:place(:house, plots))
   expect filled.with_street_renumbered(street.id, start) == filled
   expect filled.addresses().all((_, address) => address.home.number.suffix == 0)
+}
+
+test "a number that's free and for its side changes one door, and any other is refused" (
+  seed: u16,
+) {
+  var rng = random.new(seed)
+  var last = Town("Doodle")
+  doodle(seed, (_, _, after) => { last = after })
+  before = last.after(:place(:house, at(4, 4).within(3)))
+  earlier = before.addresses()
+  for plot, was in earlier {
+    typed = any_number(edit rng)
+    wanted = "{typed} {was.street_name}"
+    step = was.home.frontage
+    is_left = (heading(step.from, plot) - heading(step.from, step.to)).sin() < 0.0
+    is_odd =
+      typed.bytes.last_where(figure => figure.is_digit()) is some('1' | '3' | '5' | '7' | '9')
+    is_allowed =
+      is_odd == is_left and not earlier.any((other, now) => other != plot and now.text() == wanted)
+    after = before.with_house_numbered(plot, typed) catch _ {
+      expect not is_allowed
+      continue
+    }
+
+    expect is_allowed
+    expect after.addresses().map((_, now) => now.text())
+      == earlier.map((other, now) => if other == plot { wanted } else { now.text() })
+    news = after.notices[before.notices.size..].map(notice => notice.event.headline())
+    expect news == if wanted == was.text() { [] } else { ["{was.text()} is now {wanted}."] }
+    expect after.saved().day == before.saved().day + news.size
+    expect after.saved().restored() == after
+  }
 }
 
 test "old addresses and the search are what watching the doors gives" (seed: u16) {
