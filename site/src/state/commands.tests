@@ -31,7 +31,10 @@ test "help opens and closes" {
   tab = open_tab("/")
   tab.click("Help")
   expect tab.is_visible("it's a short dead end")
-  expect tab.has_text(css("dialog"), each("press Renumber", "Type a whole address"))
+  expect tab.has_text(
+    css("dialog"),
+    each("press Renumber", "press Change number", "Type a whole address"),
+  )
   tab.press("escape")
   expect not tab.is_visible("it's a short dead end")
 }

@@ -5,6 +5,7 @@ import widgets/dialog
 import widgets/toasts
 
 import ../rules/crier
+import ../rules/grid { Tile }
 import ../rules/sample
 import ../rules/saves
 import ../rules/town { Change, Renumbering, SavedTown, Town }
@@ -40,7 +41,7 @@ task warn_of_a_lost_town {
 // The town that a change would make, while the person is being asked about it.
 pub var proposal: Town? = none
 
-// What the latest stroke or renumbering did.
+// What the latest stroke or change of numbers did.
 pub var news: Text? = none
 
 pub action make(change: Change) {
@@ -87,12 +88,13 @@ fn agrees_to(moves: List<Renumbering>) -> Bool {
   )
 }
 
-pub type Subject = whole_town | street(id: Int)
+pub type Subject = whole_town | street(id: Int) | house(plot: Tile)
 
 pub fn rename(subject: Subject, typed: Str) {
   match subject {
     :whole_town => adopt(@current.named(typed))
     :street(id) => adopt(@current.with_street_named(id, typed))
+    :house(plot) => announce(@current.with_house_numbered(plot, typed))
   }
 }
 

@@ -60,7 +60,7 @@ view Cards() {
     <button class="ghost small" on.click={finder.close()}>
       <Icon name={icons.arrow_left}/>"Back"
     </button>
-    if finder.house is some(plot) { <HouseCard plot={plot}/> }
+    if finder.house is some(plot) { <HouseCard key={plot} plot={plot}/> }
     if finder.chosen is some(street) { <StreetCard key={street.id} street={street}/> }
   </div>
 }

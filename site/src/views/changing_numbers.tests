@@ -1,0 +1,185 @@
+import test_tabs { BrowserTab, css, open_blank_tab, open_tab, role }
+
+import ../hands { blank_map, door, draw, house_card, search }
+
+with test_tabs
+
+fn doors(tab: BrowserTab) -> Text { tab.texts(css(".house")).join(" ") }
+
+fn open_form(tab: BrowserTab, plot: (Int, Int)) {
+  draw(tab, "Look", [plot])
+  tab.click("Change number")
+}
+
+fn save(tab: BrowserTab, typed: Str) {
+  tab.type("New number", typed)
+  tab.click("Save")
+}
+
+// This leaves the sidebar on the gazette.
+fn headlines(tab: BrowserTab) -> List<Text> {
+  if tab.is_visible("Back") { tab.click("Back") }
+  tab.click("Gazette")
+  tab.texts(css(".headline"))
+}
+
+fn with_221b() -> BrowserTab {
+  tab = blank_map()
+  draw(tab, "Road", [(2, 5), (12, 5)])
+  draw(tab, "House", [(2, 4), (5, 4)])
+  open_form(tab, (4, 4))
+  expect tab.value("New number") == "5"
+  save(tab, " 221b ")
+  tab
+}
+
+const notice = "5 Lovelace Terrace is now 221B Lovelace Terrace."
+
+test "a chosen number is on the map, the cards and the gazette, and one Undo takes it back" {
+  set_time_limit(2m)
+  tab = with_221b()
+  expect doors(tab) == "1 3 221B 7" and not tab.is_visible("New number")
+  expect house_card(tab) == ["221B Lovelace Terrace", "Formerly 5 Lovelace Terrace."]
+  expect tab.texts(css(".odd li")) == ["1", "3", "7", "221B"]
+  expect tab.texts(css(".hint")) == [notice]
+  earlier: List<Text> = ["Lovelace Road is renamed Lovelace Terrace.", "Lovelace Road is opened."]
+  expect headlines(tab) == [notice] + earlier
+  tab.click("Undo")
+  expect doors(tab) == "1 3 5 7" and headlines(tab) == earlier
+  tab.click("Redo")
+  expect doors(tab) == "1 3 221B 7" and headlines(tab) == [notice] + earlier
+
+  tab.set_printing(true)
+  expect doors(tab) == "1 3 221B 7" and tab.has_text(css(".back-matter"), notice)
+}
+
+test "it outlasts a renaming, a reload, extensions and a new neighbor, and is found" {
+  set_time_limit(2m)
+  tab = with_221b()
+  tab.click("Rename")
+  tab.type("New name", "Baker Street")
+  tab.click("Save")
+  tab.reload()
+  draw(tab, "Road", [(12, 5), (15, 5)])
+  draw(tab, "Road", [(2, 5), (0, 5)])
+  draw(tab, "House", [(6, 4)])
+  expect doors(tab) == "1 3 221B 7 9"
+  expect search(tab, "221b baker street") == ["221B Baker Street has that address now B2"]
+}
+
+test "Renumber replaces it" {
+  set_time_limit(2m)
+  tab = with_221b()
+  tab.click("Renumber")
+  tab.click("From the west end")
+  expect tab.is_visible("1 home would change, as the map shows.")
+  tab.click("Renumber")
+  expect doors(tab) == "1 3 5 7"
+}
+
+test "a refusal gives its reason, and refusing, keeping or canceling changes nothing" {
+  set_time_limit(2m)
+  tab = with_221b()
+  saved = tab.stored(:local, "town")
+  open_form(tab, (2, 4))
+  malformed = "Type a whole number, with at most one letter straight after it, as in 221B."
+  for (typed, reason) in [
+    ("", "Type a number first."),
+    ("0", "A number has to be from 1 to 999."),
+    ("09", "A number can't begin with 0."),
+    ("-9", malformed),
+    ("1001", "A number has to be from 1 to 999."),
+    ("9.5", malformed),
+    ("9 A", malformed),
+    ("9AB", malformed),
+    ("B", malformed),
+    ("100", "This house is on the odd side of its street, so it needs an odd number."),
+    ("221b", "Another house is already 221B Lovelace Terrace."),
+  ] {
+    save(tab, typed)
+    expect tab.texts(css("form [role=alert]")) == [reason] and tab.value("New number") == typed
+  }
+
+  save(tab, "1")
+  tab.click("Change number")
+  save(tab, " 1 ")
+  tab.click("Change number")
+  tab.type("New number", "9")
+  tab.click("Cancel")
+  expect doors(tab) == "1 3 221B 7" and not tab.is_visible("New number")
+  expect tab.stored(:local, "town") == saved
+  tab.click("Undo")
+  expect doors(tab) == "1 3 5 7"
+}
+
+test "a house that's waiting for a road doesn't offer it" {
+  set_time_limit(2m)
+  tab = with_221b()
+  expect tab.is_visible("Change number")
+  draw(tab, "House", [(20, 15)])
+  draw(tab, "Look", [(20, 15)])
+  expect house_card(tab) == ["Waiting for a road"] and not tab.is_visible("Change number")
+}
+
+test "a number that's half typed goes when its house or the house's number does" {
+  set_time_limit(2m)
+  tab = with_221b()
+  draw(tab, "Road", [(2, 9), (12, 9)])
+  draw(tab, "House", [(2, 8)])
+  open_form(tab, (2, 4))
+  tab.type("New number", "9")
+
+  // This is another street's number 1.
+  draw(tab, "Look", [(2, 8)])
+  expect not tab.is_visible("New number")
+  tab.click("Change number")
+  expect tab.value("New number") == "1"
+  save(tab, "11")
+  tab.click("Change number")
+  each(tab.click("Undo"), draw(open_tab("/"), "Erase", [(2, 9), (12, 9)]))
+  expect not tab.is_visible("New number")
+}
+
+test "it can all be done by keyboard, and the focus comes back to the button" {
+  tab = blank_map()
+  draw(tab, "Road", [(2, 5), (12, 5)])
+  draw(tab, "House", [(4, 4)])
+  tab.focus(css("#map"))
+  tab.press("l")
+  tab.press("enter")
+  for _ in 0..8 {
+    if not tab.is_focused("Change number") { tab.press("tab") }
+  }
+
+  tab.press("enter")
+  expect tab.is_focused("New number")
+  tab.press("escape")
+  expect tab.is_focused("Change number") and house_card(tab) == ["5 Lovelace Road"]
+
+  // W is also the key for Water.
+  for key in ["enter", "end", "backspace", "9", "w", "enter"] { tab.press(key) }
+  expect door(tab, 4, 4) == "9W" and tab.is_focused("Change number")
+  expect tab.texts(css(".tools [aria-pressed=true]")) == ["Look"]
+}
+
+test "on a phone it's done by tapping, and the form and its reason fit the screen" {
+  tab = open_blank_tab()
+  tab.add_touch_screen()
+  tab.resize(360, 640)
+  tab.visit("/")
+  tab.tap("Look")
+  tab.finger_down(css("#map"), 660.0, 340.0)
+  tab.finger_up()
+  tab.tap("Change number")
+  tab.type("New number", "9AB")
+  tab.tap("Save")
+  for part in ["New number", css("form [role=alert]"), "Save"] {
+    box = tab.bounding_box(part)
+    expect 0.0 <= box.y and box.y + box.height <= 640.0
+  }
+
+  expect not tab.overflows_horizontally(css("html"))
+  tab.type("New number", "221b")
+  tab.tap("Save")
+  expect door(tab, 16, 8) == "221B"
+}
