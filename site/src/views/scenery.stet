@@ -11,6 +11,9 @@ const roofs: List<Text> = [
   "M-14 -3L-9 -12L0 -16L9 -12L14 -3Z",
 ]
 
+// The walls are 24 apart. A longer number is narrowed and not shrunk, so it stays legible.
+const widest_number = 20.5
+
 // The roof's color shows which side of the street the house is on.
 pub view House(plot: Tile, home: Home?) {
   number = home?.number.text() else "?"
@@ -30,7 +33,14 @@ pub view House(plot: Tile, home: Home?) {
       <path class="wall" d="M-12 13V-3H12V13Z"/>
       <rect class="stone" x={if plot.y % 2 == 0 { 5 } else { -9 }} y="-16" width="4" height="9"/>
       <path class="roof" d={roofs[(plot.x * 5 + plot.y * 7 + plot.x / 3) % roofs.size]}/>
-      <text y="5.5" class.long={number.size > 2}>{number}</text>
+      <text
+        y="5.5"
+        class.long={number.size > 2}
+        textLength={if number.size > 3 { some(widest_number) } else { none }}
+        lengthAdjust="spacingAndGlyphs"
+      >
+        {number}
+      </text>
     </g>
   </g>
 }
