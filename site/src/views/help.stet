@@ -23,9 +23,6 @@ pub view Help() {
         <p>
           "To tidy a street's numbers, look it up and press Renumber. Choose an end to start from, or a way round a ring, and the map shows the new numbers before you agree."
         </p>
-        <p>
-          "To choose a house's number, use Look on it and press Change number. Type 1 to 999, perhaps with a letter, as in 221B. It has to be free in that street, and odd or even to suit its side. Later houses count on from it, and Renumber replaces it."
-        </p>
         <h3>"Keys"</h3>
         <p>
           "On the map, the arrows move and Enter uses the tool. Home, End, Page Up and Page Down move on a slant. Shift with any move starts a stroke, and Enter finishes it."
@@ -46,6 +43,9 @@ pub view Help() {
         <h3>"Addresses"</h3>
         <p>
           "Look on a house gives every address that it has had. Type a whole address in the index's search, such as “1A Lovelace Street”, to find each house that has it or once did."
+        </p>
+        <p>
+          "To choose a house's number, use Look on it and press Change number. Type 1 to 999, perhaps with a letter, as in 221B. It has to be free in that street, and odd or even to suit its side. Later houses count on from it, and Renumber replaces it."
         </p>
       </section>
     </div>
