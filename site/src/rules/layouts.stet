@@ -307,6 +307,16 @@ pub fn Layout.renumbered(self, is_from_end: Bool) -> Layout {
 pub fn Layout.with_number(self, home: Home, number: Number) -> Layout {
   proved require number.is_odd() == home.number.is_odd()
   proved require every other in @homes { other.number != number }
+  claim result.route == @route and result.homes.size == @homes.size
+  claim every i in 0..@homes.size {
+    (was, now) = (@homes[i], result.homes[i])
+    now.plot == was.plot
+      and now.frontage == was.frontage
+      and now.number == if was == home { number } else { was.number }
+  }
+
+  claim is_renumbering(result, self)
+  claim if have_own_plots(@homes) { have_own_plots(result.homes) }
 
   changed = Home(home.plot, home.frontage, number)
   Layout { route: @route, homes: @homes.map(other => if other == home { changed } else { other }) }

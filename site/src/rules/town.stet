@@ -58,7 +58,8 @@ pub fn Refusal.message(self) -> Text {
     :number_out_of_range => "A number has to be from 1 to {typed_numbers.highest}."
     :leading_zero => "A number can't begin with 0."
     :wrong_side(true) => "This house is on the odd side of its street, so it needs an odd number."
-    :wrong_side(false) => "This house is on the even side of its street, so it needs an even number."
+    :wrong_side(false) =>
+      "This house is on the even side of its street, so it needs an even number."
     :number_taken(address) => "Another house is already {address}."
   }
 }
@@ -671,14 +672,76 @@ pub fn Town.with_street_renumbered(self, id: Int, start: Start) -> Town {
 
 // Gives a house the number that's typed. If it has that already, no day passes.
 pub fn Town.with_house_numbered(self, plot: Tile, typed: Str) -> Town {
+  claim if succeeds { result.changes_only_the_number_of(plot, self) }
+  claim if succeeds { result.has_number(plot, typed_numbers.tidied(typed)) }
+
+  claim if @has_number(plot, typed_numbers.tidied(typed)) {
+    succeeds and result == self
+  } else {
+    fails or result.day == @day + 1
+  }
+
+  claim if succeeds {
+    result.carries_on_the_gazette(self) and result.remembers(self)
+  }
+
   present = @addresses().get(plot) else panic("only a house with an address has a number to change")
 
   // The council's own numbers can go past the highest that may be typed.
-  if typed_numbers.tidied(typed) == present.home.number.text() { return self }
+  if typed_numbers.tidied(typed) == present.home.number.text() {
+    proof an_unchanged_town_has_no_news(self)
+    return self
+  }
+
   @with_number(present, typed_numbers.number_in(typed))
 }
 
+// This is what's written on the door of the house on this plot.
+pub spec fn Town.has_number(self, plot: Tile, written: Text) -> Bool {
+  any street in @streets {
+    any home in street.layout.homes { home.plot == plot and home.number.text() == written }
+  }
+}
+
+// The ground, the streets and their names are as they were, and so is every other home.
+pub spec fn Town.changes_only_the_number_of(self, plot: Tile, before: Town) -> Bool {
+  @land == before.land and @streets.size == before.streets.size and every i in 0..@streets.size {
+    (was, now) = (before.streets[i], @streets[i])
+    now.id == was.id
+      and now.name == was.name
+      and now.has_fixed_direction == was.has_fixed_direction
+      and now.layout.route == was.layout.route
+      and now.layout.homes.size == was.layout.homes.size
+      and every j in 0..was.layout.homes.size {
+        (home, later) = (was.layout.homes[j], now.layout.homes[j])
+        later == home
+          or (home.plot == plot and later.plot == plot and later.frontage == home.frontage)
+      }
+  }
+}
+
 fn Town.with_number(self, present: Address, number: Number) -> Town {
+  proved require @has_address(present)
+
+  // Any number will do that's for the house's side, and that nobody in its street has.
+  claim succeeds
+    == (number.is_odd() == present.home.number.is_odd() and every street in @streets {
+      if street.id == present.street {
+        every home in street.layout.homes { home.number != number }
+      }
+    })
+
+  claim if succeeds { result.changes_only_the_number_of(present.home.plot, self) }
+  claim if succeeds {
+    result.day == @day + 1 and any street in result.streets {
+      any home in street.layout.homes { home.plot == present.home.plot and home.number == number }
+    }
+  }
+
+  claim if succeeds {
+    result.carries_on_the_gazette(self) and result.remembers(self)
+  }
+
   at = @streets.find_where(street => street.id == present.street)
     else panic("an address is in one of its town's streets")
   earlier = @streets[at].layout
@@ -688,8 +751,15 @@ fn Town.with_number(self, present: Address, number: Number) -> Town {
     fail Refusal.number_taken(Address { ..present, home }.text())
   }
 
+  proof streets.homes_have_their_own_plots(@streets)
   var renumbered = copy @streets
   renumbered[at] = Street { ..@streets[at], layout: earlier.with_number(present.home, number) }
+  proof streets.renumbering_keeps_the_rules(
+    @streets,
+    renumbered,
+    @land,
+    junctions.pairs_of(@land.roads),
+  )
   @followed_by(Town { ..copy self, streets: renumbered, day: @day + 1 })
 }
 

@@ -12,6 +12,8 @@ const digits = ascii_set("0123456789")
 pub fn tidied(typed: Str) -> Text { unicode.trim(typed).upper_ascii() }
 
 pub fn number_in(typed: Str) -> Number {
+  claim if succeeds { result.value <= 999 and result.text() == tidied(typed) }
+
   text = tidied(typed)
   if text.is_empty() { fail Refusal.blank_number }
   length = text.skip(0, digits)
@@ -22,6 +24,9 @@ pub fn number_in(typed: Str) -> Number {
   value = text.bytes[..length].parse_digits(10) else fail Refusal.number_out_of_range
   if not 1 <= value <= highest { fail Refusal.number_out_of_range }
   if text[0] == '0' { fail Refusal.leading_zero }
+  proof one_decimal(text.bytes[..length])
+  prove text.bytes[..length] == "{value}".bytes
+  prove text.bytes == text.bytes[..length] + text.bytes[length..]
   Number { value, suffix }
 }
 

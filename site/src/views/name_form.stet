@@ -1,7 +1,7 @@
 import ../state/desk { Subject }
 
-// Asks for a new name for the town or a street, or a new number for a house, and stays open until it
-// gets one that's allowed.
+// Asks for a new name for the town or a street, or a new number for a house, and stays open until
+// it gets one that's allowed.
 pub view NameForm(subject: Subject, name: Str, on.close) {
   var typed = Text(name)
   var problem = ""
