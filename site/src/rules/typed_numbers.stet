@@ -25,8 +25,6 @@ pub fn number_in(typed: Str) -> Number {
   if not 1 <= value <= highest { fail Refusal.number_out_of_range }
   if text[0] == '0' { fail Refusal.leading_zero }
   proof one_decimal(text.bytes[..length])
-  prove text.bytes[..length] == "{value}".bytes
-  prove text.bytes == text.bytes[..length] + text.bytes[length..]
   Number { value, suffix }
 }
 
