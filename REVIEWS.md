@@ -63,3 +63,73 @@ Each of these may be deliberate, but could cost someone work or surprise them.
   all road, in 72 streets. Each change that I timed, and a reload, took under half a second.
 - The look of 999W and 221B on the map, the cards and the print layout, and the cards at a phone's
   width. I didn't try a real phone, real paper or another browser.
+
+## 2027-01-08, of cfea89d
+
+This is a second review of the same code, so the two bugs above are still there. I found one more,
+which is small. I saw it, and all that's listed for the owner, in the built page in Chromium. Each
+case starts from a blank map, and "the ring" is as above.
+
+### Bug 3. A no-break space gives a town two Baker Streets, and hides a house from the search
+
+- **Input:** Draw roads from (2,5) to (12,5) and from (2,10) to (12,10), and build houses at (2,4)
+  and (2,9). Rename the first street "Baker Street". Rename the second the same, but with a no-break
+  space (U+00A0) between the words, as text that's pasted from a web page can have.
+- **Right answer:** "There's already a street called Baker Street", which is what two plain spaces
+  get. SPEC.md and rule 3 say that no two homes share an address, and nobody can tell these apart.
+- **What it did:** It took the name. The map and the index have **two Baker Streets, and both houses
+  are 1 Baker Street.** Searching for "1 Baker Street" lists only (2,4).
+- **With one street too:** If the pasted name is the town's only Baker Street, typing "1 Baker
+  Street" gets **"No house has that address, or used to."** An address isn't found with a no-break or
+  a Japanese space (U+3000) after its number, either. Rule 14 says that it leads to its house.
+
+### More on bug 2, which doesn't need Change number
+
+Draw a road from (0,5) to (24,5), and build (22,4), which is 45. Erase from (0,5) to (20,5), and close
+what's left into a ring through (24,5), (24,8), (21,8) and (21,5). New houses at (23,4) and (24,4) are
+**7 and 9.** If the road stops at (21,8), they're 47 and 49.
+
+### For the owner to decide
+
+6. **Numbers that fall turn a gap into letters, even if nobody chose one.** This is item 3, reached
+   by ordinary drawing, and rule 7 doesn't say that a fall counts as "no room".
+   - Draw the ring, and build (3,4) to (5,4) and (9,11), which are 1, 3, 5 and 43. Erase (12,7), and
+     drag houses from (8,11) to (2,11). They're 43A to 43G, though 45 to 57 were saved for those plots
+     and are still free. They get those if the tile isn't erased, or is put back first.
+   - Draw (0,5) to (10,5) with houses at (9,4) and (10,4), and (17,5) to (25,5) with houses at (17,4)
+     and (18,4). Join them from (10,5), and fill the gap. The doors read 19, 21, 21A to 21F, 1, 3.
+7. **An address with a curly apostrophe isn't found.** Build a mill at (7,7), roads from (2,5) to
+   (12,5) and from (2,9) to (12,9), and a house at (2,10), which is 2 Miller's Road. "2 Miller’s Road",
+   as a phone may type it, gets "No house has that address", though "Miller’s Road" finds the street.
+   The other street can also be renamed Miller’s Road.
+8. **You can't choose the name that a street has already.** Rename Lovelace Road to Lovelace Road, and
+   the form closes as if it had worked. Four houses later it's Lovelace Terrace.
+9. **A street's Rename form outlasts its town.** Draw a road, press Rename and type Baker Street. Open
+   the sample town, and the form is still there, now on High Street's card. Save renames High Street.
+10. **Rubbing with the eraser takes the erasing back.** Drag along four houses and back again without
+    letting go, and only the first is erased. It's meant for shortening a stroke, but README.md and
+    the help don't mention it.
+11. **Printing in landscape leaves the title alone on the first sheet,** with the map on the second.
+
+### A test that fails for a rare seed
+
+"Renumbering gives the numbers of a street that's drawn first, from that end", in `doodles.tests`,
+fails for 9 of its first 40,000 seeds: 1256, 5091 and 23054 are three. It could turn the gate red
+for a change that has nothing to do with it. In the six that I read, a set-back house is one number
+away from the test's, as 7 for 5, and each side still rises, so I don't count it as a bug in the page.
+
+### What else I tried, and found nothing wrong with
+
+- The other seeded tests in `doodles.tests`, on 1,500 or 12,000 seeds each. Then 40,000 to 60,000
+  random tries at each of these: that a renumbered street or ring rises from its start, that a street
+  that's drawn in pieces still has plain numbers where there's room, and that a refused road really
+  does split a street or turn it back. One ring, made by a join, had a needless letter, as in item 6.
+- Printing to PDF with Help, the menu, a question or a warning showing, and a gazette of 18 sheets.
+- The browser's Back button after the town had changed elsewhere, storage that's blocked, and drawing
+  over an unreadable save, whose text is kept.
+- Arcs, circles and slanting lines drawn with a mouse, letting go off the map, shortcuts after the
+  focus has gone, dark mode, and a gazette of 333 notices on a phone-sized screen.
+- Lettering on the smallest rings and at the map's edge, and names in Arabic, Hebrew and emoji.
+- A town of 385 streets, where a stroke keeps up at about a tenth of a second a move. The slowest
+  that I found is a map with every tile joined to all its neighbors, at nearly 4 seconds a stroke.
+- I didn't try a real phone, real paper or another browser.
