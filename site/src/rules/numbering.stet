@@ -19,7 +19,7 @@ pub fn new_home(plot: Tile, frontage: Step, route: [Step], neighbors: [Home]) ->
   })
 
   if measure.circuit is some(circuit) {
-    start = start_of_ring(doors, circuit)
+    start = start_of_ring(doors, is_odd, circuit)
     here = (here - start).floor_mod(circuit)
     for edit door in doors { door.position = (door.position - start).floor_mod(circuit) }
   }
@@ -90,16 +90,84 @@ data Door { position: Int, pair: Int, is_odd: Bool }
 
 fn Door.is_set_back(self) -> Bool { @position % 2 == 0 }
 
-// A ring has no ends, so it starts where its numbers drop. That's far enough back from the lowest
-// to leave room for number 1, but no farther than the highest.
-fn start_of_ring(doors: [Door], circuit: Int) -> Int {
+// Where number 1 would be, counting back from this door.
+fn Door.origin(self) -> Int { 2 * (@position / 2 - @pair) }
+
+fn Door.has_saved_pair(self, circuit: Int) -> Bool { @pair == @position % circuit / 2 }
+
+// The stretch of a ring from one door to the next. Across the ring's start, `to` is a lap on.
+data Gap { from: Door, to: Door }
+
+fn Gap.width(self) -> Int { @to.position - @from.position }
+fn Gap.fall(self) -> Int { @from.pair - @to.pair }
+
+// How much wider the gap is than its numbers allow for. Round a ring, these add up to its circuit.
+fn Gap.shortfall(self) -> Int { @to.origin() - @from.origin() }
+
+fn Gap.has(self, other: Gap, circuit: Int) -> Bool {
+  (other.from.position - @from.position).floor_mod(circuit) + other.width() <= @width()
+}
+
+fn gaps_between(doors: [Door], circuit: Int) -> List<Gap> {
   var lap = doors.sorted_by(door => (door.position, door.pair))
-  first = lap.first() else return 0
+  first = lap.first() else return []
   lap.push(Door { ..first, position: first.position + circuit })
-  gaps = List.filled_by(doors.size, i => (lap[i], lap[i + 1]))
-  (highest, lowest) = gaps.max_by(((a, b)) => (a.pair - b.pair, b.position - a.position))
-    else panic("there's a gap after each door")
-  max(2 * (lowest.position / 2 - lowest.pair), highest.position + 1)
+  List.filled_by(doors.size, i => Gap { from: lap[i], to: lap[i + 1] })
+}
+
+// Where to cut a ring open, so that a new house on this side is numbered as on any other street.
+fn start_of_ring(doors: [Door], is_odd: Bool, circuit: Int) -> Int {
+  gaps = gaps_between(doors, circuit)
+  steepest = gaps.max_by(gap => (gap.fall(), gap.width())) else return 0
+
+  // The council's own numbers never leap ahead, though each set-back house can put them out a plot.
+  drift = 2 * doors.count(door => door.is_set_back())
+  if steepest.is_as_drawn(circuit, drift) and gaps.all(gap => gap.shortfall() >= -drift) {
+    return max(steepest.to.origin(), steepest.from.position + 1)
+  }
+
+  own = doors.filter(door => door.is_odd == is_odd)
+  side = gaps_between(if own.is_empty() { doors } else { own[..] }, circuit)
+  if begins_as_drawn(side, circuit) { return 0 }
+
+  // Doors across the road may divide this side's gap.
+  wide = seam(side, circuit)
+  narrow = seam(gaps.filter(gap => wide.has(gap, circuit)), circuit)
+
+  // A house in the gap counts from its nearer end, but never back past 1. A door that has its saved
+  // number keeps those that were saved before it.
+  share = if narrow.to.has_saved_pair(circuit) { 0 } else { narrow.width() / 2 }
+  max(narrow.from.position + share + 1, narrow.to.origin())
+}
+
+// The numbers go once round and start again in this gap, at the ring's own start. That's a plot
+// sooner if the street was built on before it was closed.
+fn Gap.is_as_drawn(self, circuit: Int, drift: Int) -> Bool {
+  (@shortfall() - circuit).abs() <= drift
+    and @to.origin() + drift > @from.position
+    and (@to.origin() + 2 + drift).floor_mod(circuit) <= 2 + 2 * drift
+}
+
+// The numbers fall to their lowest at a house that has the one that was saved for its plot, and
+// they don't count straight on across the ring's start.
+fn begins_as_drawn(gaps: [Gap], circuit: Int) -> Bool {
+  lowest = gaps.map(gap => gap.to.pair).min()
+  gaps.last()?.shortfall() != 0
+    and gaps.any(
+      gap => (gap.fall() > 0 or gap.shortfall() == circuit)
+        and gap.to.pair == lowest
+        and gap.to.has_saved_pair(circuit)
+    )
+}
+
+// The gap where the numbers have gone just once round, or else the widest where they fall or run
+// up against the highest.
+fn seam(gaps: [Gap], circuit: Int) -> Gap {
+  highest = gaps.map(gap => gap.to.pair).max()
+  gaps.max_by(gap => {
+    is_break = gap.fall() > 0 or (gap.to.pair == highest and gap.shortfall() > 0)
+    (gap.shortfall() == circuit, is_break, gap.width(), gap.fall())
+  }) else panic("there's a gap after each door")
 }
 
 // Each plot along the street has a pair of its own, so numbers are saved for the empty ones. Where

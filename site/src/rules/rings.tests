@@ -55,6 +55,74 @@ test "a small ring that's made from a longer street counts on from its home" {
   expect doors(town, [(22, 4), (24, 4)]) == "45 47 49"
 }
 
+test "a number that's just a lap ahead, or first in its row, doesn't move a ring's start" {
+  (plot, typed) = each((at(5, 4), "81"), (at(3, 4), "221B"), (at(3, 4), "51B"), (at(6, 4), "7A"))
+  town = with_four_houses().with_house_numbered(plot, typed).after(houses(rest_of_the_way))
+  expect doors(town.after(houses([(2, 4)])), rest_of_the_way + [(2, 4)]) == counting(9, 75)
+}
+
+test "a ring's only home is counted on from all the way round, whatever its number" {
+  first = each(5, 51, 75, 77, 153)
+  town = built([square, houses([(3, 4)])]).with_house_numbered(at(3, 4), "{first}")
+  way = [(4, 4)].list() + rest_of_the_way + [(2, 4)]
+  expect doors(town.after(houses(way)), way) == counting(first + 2, first + 74)
+}
+
+test "a ring that starts high carries on past a first house that's a little higher" {
+  town = built([square, houses([(3, 4)])])
+    .with_house_numbered(at(3, 4), "101")
+    .after(houses([(4, 4), (6, 4)]))
+    .with_house_numbered(at(3, 4), "111")
+  expect doors(town.after(houses([(7, 4), (10, 4)])), [(3, 4), (10, 4)])
+    == "111 103 105 107 109 111A 113 115"
+}
+
+test "a house that gets its first number back doesn't break a row that crosses the ring's start" {
+  town = built([square, houses([(5, 4)])])
+    .with_house_numbered(at(5, 4), "101")
+    .after(houses([(4, 4), (2, 4)]))
+    .after(houses([(6, 4)]))
+    .with_house_numbered(at(5, 4), "5")
+  expect doors(town.after(houses([(7, 4)])), [(2, 4), (7, 4)]) == "95 97 99 5 103 105"
+}
+
+test "numbers that fall leave no room on a ring, except where it begins" {
+  first = each(1, 101)
+  town = built([square, houses([(3, 4)])])
+    .with_house_numbered(at(3, 4), "{first}")
+    .after(houses([(4, 4), (7, 4)].list() + rest_of_the_way))
+    .after(:clear(tiles([(5, 4), (6, 4)])))
+    .with_house_numbered(at(4, 4), "221B")
+    .after(houses([(2, 4), (6, 4)]))
+  expect doors(town, [(2, 4), (7, 4)]) == "{first + 74} {first} 221B 221 221A {first + 8}"
+}
+
+test "a full ring that's made longer has letters in its new part" {
+  outside = [(2, 4), (7, 4), (7, 9), (1, 9), (1, 4)]
+  town = built([
+    road([(2, 5), (6, 5), (6, 8), (2, 8)]),
+    houses([(2, 4)]),
+    road([(2, 8), (2, 5)]),
+    houses(outside),
+    :clear(tiles([(6, 5), (7, 5), (7, 8), (6, 8), (6, 5)])),
+    :clear(tiles([(6, 4), (7, 4)]) + tiles([(6, 9), (7, 9)])),
+    road([(5, 5), (9, 5), (9, 8), (5, 8)]),
+    houses([(6, 4), (10, 4), (10, 9), (6, 9)]),
+  ])
+  expect doors(town, [(5, 4), (10, 4), (10, 9), (5, 9)])
+    == "7 9 11 13 15 17 19 21 23 23A 23B 23C 23D 23E 23F 25"
+}
+
+test "a ring that's drawn first starts again at its start, though set-back houses put it out" {
+  town = built([
+    road([(8, 2), (14, 8), (8, 14), (2, 8), (8, 2)]),
+    houses([(2, 7), (2, 6), (3, 6), (3, 5), (4, 5), (4, 4)]),
+    :clear(tiles([(2, 7), (3, 6)])),
+    houses([(10, 3)]),
+  ])
+  expect doors(town, [(4, 4)]) == "51" and doors(town, [(10, 3)]) == "3"
+}
+
 // A Square or a Circus, which goes either way round.
 fn any_ring(edit rng: random.Rng) -> List<Step> {
   (cut, wide, tall) = (rng.below(3), 2 + rng.below(8), 2 + rng.below(5))
@@ -120,9 +188,10 @@ test "a row of houses carries on as it would have, wherever its street is closed
   var rng = random.new(seed)
   way = any_ring(edit rng)
   (open, ring) = (way[..way.size - 1], starting_anywhere(way, edit rng))
-  is_on_left = rng.below(2) == 0
-  row = gates_along(open).filter(gate => homes.is_on_left(gate.frontage, gate.plot) == is_on_left)
-  if row.size < 6 { return }
+
+  // The inside skips at the bends, so a plot there can be nearer to the row's other end.
+  sides = gates_along(open).group_by(gate => homes.is_on_left(gate.frontage, gate.plot))
+  row = sides.values().max_by(side => side.size) else panic("a ring has an outside")
 
   // The row begins at any number, and may have one that's out of order, with a gap after it.
   var street: List<Home> = [home_at(row[0], open, [])]
@@ -131,10 +200,11 @@ test "a row of houses carries on as it would have, wherever its street is closed
   if rng.below(2) == 0 { choose(edit street, 1 + rng.below(2), edit rng) }
   if rng.below(2) == 0 { _ = street.remove(3) }
 
-  // A lowest number that counts back to the ring's own start says that the numbers begin there.
-  lowest = street.min_by(home => home.number.value) else panic("the row has homes")
-  saved = home_at(Gate { plot: lowest.plot, frontage: lowest.frontage }, ring, [])
-  if lowest.number.value - saved.number.value is 0 | 2 { return }
+  // A number that counts back to 1 at the ring's own start says that the numbers begin there.
+  for home in street {
+    saved = home_at(Gate { plot: home.plot, frontage: home.frontage }, ring, [])
+    if home.number.value - saved.number.value is 0 | 2 { return }
+  }
 
   for gate in row[5..] {
     home = home_at(gate, ring, street)
