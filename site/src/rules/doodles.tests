@@ -332,11 +332,19 @@ test "whenever a home's address changes, the gazette gives both of its streets' 
 }
 
 // Like `doodle`, but with short strokes in a strip beside a mill that comes and goes, so that
-// streets are forever being joined, split, closed and given each other's names.
+// streets are forever being joined, split, closed and given each other's names. In half of the
+// towns, some names are chosen.
 fn churn<E>(seed: u16, check: fn(Town, Town) fails E) fails E | town.Refusal {
   var rng = random.new(seed)
   var before = Town("Churn")
-  for _ in 0..80 {
+  for turn in 0..80 {
+    if seed % 2 == 1 and rng.below(6) == 0 and not before.streets.is_empty() {
+      street = before.streets[rng.below(before.streets.size)]
+      named = before.with_street_named(street.id, "Chosen {turn}")
+      check(before, named)
+      before = named
+    }
+
     (from, to) = (at(rng.below(7), rng.below(3)), at(rng.below(7), rng.below(3)))
     change: Change = match rng.below(10) {
       0..=3 => :pave(grid.line([from, to]).first_items(3))
@@ -406,6 +414,25 @@ test "old names are those that watching the map gives, in the order that they we
       expect listed.sorted() == Set.of(wanted.map(((_, name)) => name)).keys().sorted()
       turns = listed.filter_map(name => wanted.first_where(((_, other)) => other == name)?.0)
       expect turns == turns.sorted()
+    }
+  })
+}
+
+test "a chosen name only gives way to another, and changes nobody's number" (seed: u16) {
+  var rng = random.new(seed)
+  doodle(seed, (plain, change, plain_after) => {
+    var before = copy plain
+    for street in plain.streets {
+      if rng.below(3) == 0 {
+        before = before.with_street_named(street.id, "Chosen {street.id}")
+      }
+    }
+
+    after = before.after(change)
+    expect after.streets.map(now => now.layout) == plain_after.streets.map(now => now.layout)
+    for was in before.streets.filter(street => street.name.origin == :chosen) {
+      heirs = parts_of(was, after).map(now => now.name)
+      expect heirs.has(was.name) or heirs.all(name => name.origin == :chosen)
     }
   })
 }

@@ -158,6 +158,20 @@ pub spec fn have_different_names(streets: [Street]) -> Bool {
   }
 }
 
+// A name that was chosen stays on some of its road, unless all of that has another chosen name.
+pub spec fn keep_chosen_names(after: [Street], before: [Street]) -> Bool {
+  every was in before {
+    if was.name.origin == :chosen {
+      (any now in after { now.name == was.name and share_a_road(now, was) })
+        or every now in after { now.name.origin == :chosen or not share_a_road(now, was) }
+    }
+  }
+}
+
+pub spec fn share_a_road(a: Street, b: Street) -> Bool {
+  not routes.are_apart(a.layout.route, b.layout.route)
+}
+
 // The streets are sound for this ground, as every town's are, and as an edited save's may not be.
 pub spec fn fit(streets: [Street], land: Ground) -> Bool {
   share_out(streets, land.roads)

@@ -205,6 +205,9 @@ pub fn Town.after(self, change: Change) -> Town {
   // No stroke renumbers a home that stays in its street. That's refused too.
   claim if succeeds and change.origin() is not none { @renumbers_within_no_street(result) }
 
+  // No join replaces a chosen name with one of the council's.
+  claim if succeeds { streets.keep_chosen_names(result.streets, @streets) }
+
   // Building renumbers nobody.
   claim if change is :place(_, _) {
     succeeds and streets.keep_every_number(result.streets, @streets)
