@@ -116,23 +116,9 @@ fn sources_of(route: [Step], before: [Street], owners: Map<Step, Int>) -> List<S
     every was in before { result.has(was) or routes.are_apart(route, was.layout.route) }
   }
 
-  positions = Set.of(route.filter_map(step => owners.get(step)))
-  prove every step in route {
-    if owners.get(step) is some(i) { positions.has(i) }
-  }
-
+  positions = streets.owners_of(route, before, owners)
   sources = positions.map(i => before[i])
   prove every i in positions { sources.has(before[i]) }
-  prove every step in route {
-    every j in 0..before.size {
-      if streets.are_apart(before) and routes.covers(before[j].layout.route, step) {
-        owners.get(step) == j
-      }
-    }
-  } by {
-    streets.a_segment_has_one_place(before, owners[step], j, step)
-  }
-
   sources
 }
 

@@ -24,28 +24,55 @@ pub fn name_all(briefs: [Brief]) -> List<Name> {
     every i in 0..j { result[i].text != result[j].text }
   }
 
+  // A chosen name stays, unless an edited save gives it to two streets.
+  claim every i in 0..briefs.size { keeps_its_choice(briefs, i, result) }
+
+  chosen = briefs.filter_map(brief => brief.chosen())
   proposals = settle(briefs)
   reserved = Set.of(proposals.filter_map(name => key((try name).text)))
   var names = List<Name>()
   for at, brief in briefs {
-    if proposals[at] is some(name) and not names.any(other => other.text == name.text) {
+    invariant names.size == at and every i in 0..at { keeps_its_choice(briefs, i, names) }
+    invariant every i in 0..at {
+      briefs[i].chosen() == names[i] or is_free(names[i].text, chosen)
+    }
+
+    if brief.chosen() is some(name) and is_free(name.text, names) {
+      names.push(name)
+    } else if proposals[at] is some(name)
+        and is_free(name.text, names)
+        and is_free(name.text, chosen) {
       names.push(name)
     } else {
-      names.push(numbered(brief.kind, names, reserved))
+      names.push(numbered(brief.kind, names, chosen, reserved))
     }
   }
 
   names
 }
 
+pub fn Brief.chosen(self) -> Name? {
+  if @current?.origin == :chosen { @current } else { none }
+}
+
+pub spec fn keeps_its_choice(briefs: [Brief], at: Size, given: [Name]) -> Bool {
+  at < briefs.size
+    and at < given.size
+    and if briefs[at].chosen() is some(name) {
+      given[at] == name or any i in 0..at { briefs[i].chosen()?.text == name.text }
+    }
+}
+
+fn is_free(text: Str, given: [Name]) -> Bool { not given.any(name => name.text == text) }
+
 // When the words run out, streets are numbered.
-fn numbered(kind: Kind, given: [Name], reserved: Set<Text>) -> Name {
-  claim every name in given { name.text != result.text }
+fn numbered(kind: Kind, given: [Name], chosen: [Name], reserved: Set<Text>) -> Name {
+  claim is_free(result.text, given) and is_free(result.text, chosen)
 
   var count = 1
   loop {
     text = "{ordinal(count)} {kind.word}"
-    if not reserved.has(key(text)) and not given.any(name => name.text == text) {
+    if not reserved.has(key(text)) and is_free(text, given) and is_free(text, chosen) {
       return Name { text, origin: :numbered(kind) }
     }
 

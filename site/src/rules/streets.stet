@@ -40,6 +40,35 @@ pub spec fn are_owners(found: Map<Step, Int>, streets: [Street]) -> Bool {
     }
 }
 
+// The positions of the streets that have some of this route's road.
+pub fn owners_of(route: [Step], streets: [Street], owned: Map<Step, Int>) -> Set<Int> {
+  proved require are_owners(owned, streets)
+  claim every i in result {
+    0 <= i < streets.size and not routes.are_apart(route, streets[i].layout.route)
+  }
+
+  claim if are_apart(streets) {
+    every i in 0..streets.size {
+      result.has(i) or routes.are_apart(route, streets[i].layout.route)
+    }
+  }
+
+  positions = Set.of(route.filter_map(step => owned.get(step)))
+  prove every step in route {
+    if owned.get(step) is some(i) { positions.has(i) }
+  }
+
+  prove every step in route {
+    every j in 0..streets.size {
+      if are_apart(streets) and covers(streets[j].layout.route, step) { owned.get(step) == j }
+    }
+  } by {
+    a_segment_has_one_place(streets, owned[step], j, step)
+  }
+
+  positions
+}
+
 // A house that's listed more than once, as it can be in an edited save, keeps its first address.
 pub fn without_repeated_homes(streets: [Street]) -> List<Street> {
   claim addressing.have_one_address(layouts_of(result))

@@ -7,7 +7,7 @@ import ./junctions { Pairs }
 import ./keeping
 import ./kinds
 import ./layouts { Applicant, Layout }
-import ./names { Brief }
+import ./names { Brief, Name }
 import ./namesakes
 import ./routes { Route, covers }
 import ./ruler
@@ -25,6 +25,10 @@ pub fn survey(land: Ground, before: [Street], origin: Tile?, first_id: Int) -> L
   claim streets.address_every_house(result, land)
   claim streets.have_different_names(result) and streets.have_different_ids(result)
   claim streets.lose_only_by_clashes(before, result, land, origin)
+  claim if streets.are_apart(before) and streets.have_different_names(before) {
+    streets.keep_chosen_names(result, before)
+  }
+
   claim every street in before {
     every home in street.layout.homes {
       if keeping.is_spared(home, street.layout, land) {
@@ -52,14 +56,20 @@ pub fn survey(land: Ground, before: [Street], origin: Tile?, first_id: Int) -> L
     origin,
   )
 
-  forebears = match_up(laid, earlier, streets.owners(before), origin)
+  ranked = overlaps(laid, before).sorted_by(
+    // A tie goes to the earlier street, as it does in `lay_out`, so the id goes with the numbers.
+    ((now, then)) => (precedence(earlier[then], laid[now].route, origin), then)
+  )
+  forebears = match_up(ranked, laid.size)
+  inherited = names_for(ranked, before, laid.size)
   river = namesakes.river_tiles(land)
-  given = names.name_all(List.filled_by(laid.size, i => Brief {
+  briefs = List.filled_by(laid.size, i => Brief {
     kind: kinds.kind_of(laid[i].route, laid[i].homes, land),
     namesakes: namesakes.around(laid[i].route, laid[i].homes.size, land, river),
-    current: forebears[i].map(index => before[index].name),
-  }))
+    current: inherited[i],
+  })
 
+  given = names.name_all(briefs)
   ids = ids_for(forebears, before, first_id)
   found = List.filled_by(laid.size, i => Street {
     id: ids[i],
@@ -75,6 +85,10 @@ pub fn survey(land: Ground, before: [Street], origin: Tile?, first_id: Int) -> L
     }
   } by {
     the_spared_are_served(home, street.layout, land, pairs)
+  }
+
+  proof if streets.are_apart(before) and streets.have_different_names(before) {
+    chosen_names_are_kept(found, before, laid, ranked, inherited, briefs, given)
   }
 
   proof streets.tracing_goes_straightest(found, pairs, land.roads)
@@ -302,23 +316,108 @@ fn road_for(plot: Tile, land: Ground, pairs: Pairs, laid: [Layout]) -> Step? {
   hooks.first_where(hook => hook.plot == plot)?.step else nearest
 }
 
-// For each layout, the position of the old street that it carries on, or none if it's a new street.
-fn match_up(laid: [Layout], before: [Layout], owners: Map<Step, Int>, origin: Tile?) -> List<Int?> {
-  var overlaps = Set<(Int, Int)>()
-  for now, layout in laid {
-    for step in layout.route { overlaps.add((now, owners.get(step) else continue)) }
+// The positions of a layout and of an old street that has some of its road.
+type Overlap = (Int, Int)
+
+fn overlaps(laid: [Layout], before: [Street]) -> List<Overlap> {
+  claim every overlap in result { is_overlap(overlap, laid, before) }
+  claim if streets.are_apart(before) {
+    every overlap: Overlap {
+      if is_overlap(overlap, laid, before) { result.has(overlap) }
+    }
   }
 
-  var forebears = List<Int?>.filled(laid.size, none)
+  owners = streets.owners(before)
+  var found = List<Overlap>()
+  for now, layout in laid {
+    invariant every overlap in found { is_overlap(overlap, laid, before) }
+    invariant if streets.are_apart(before) {
+      every overlap: Overlap {
+        if overlap.0 < now and is_overlap(overlap, laid, before) { found.has(overlap) }
+      }
+    }
 
-  // A tie goes to the earlier street, as it does in `lay_out`, so the name goes with the numbers.
-  ranked = overlaps.keys()
-    .sorted_by(((now, then)) => (precedence(before[then], laid[now].route, origin), then))
-  for (now, then) in ranked {
+    sources = streets.owners_of(layout.route, before, owners)
+    found.extend(sources.map(then => (now, then)))
+  }
+
+  found
+}
+
+spec fn is_overlap(overlap: Overlap, laid: [Layout], before: [Street]) -> Bool {
+  (now, then) = overlap
+  0 <= now < laid.size
+    and 0 <= then < before.size
+    and not routes.are_apart(laid[now].route, before[then].layout.route)
+}
+
+// For each of `count` layouts, the position of the old street that it carries on, or none if it's a
+// new street. The overlaps that come first have first pick.
+fn match_up(ranked: [Overlap], count: Size) -> List<Int?> {
+  proved require every (now, _) in ranked { 0 <= now < count }
+  claim result.size == count
+  claim every now in 0..count {
+    if result[now] is some(then) { ranked.has((now, then)) }
+  }
+
+  claim every j in 0..count {
+    every i in 0..j { result[i] is none or result[i] != result[j] }
+  }
+
+  claim every k in 0..ranked.size { is_answered(ranked, k, result) }
+
+  var forebears = List<Int?>.filled(count, none)
+  for at, (now, then) in ranked {
+    invariant forebears.size == count and every k in 0..at { is_answered(ranked, k, forebears) }
+    invariant every i in 0..count {
+      if forebears[i] is some(taken) {
+        any k in 0..at { ranked[k] == (i, taken) }
+      }
+    }
+
     if forebears[now] is none and not forebears.has(then) { forebears[now] = then }
   }
 
   forebears
+}
+
+// The old street is carried on somewhere, or else the layout went to one with a better right to it.
+spec fn is_answered(ranked: [Overlap], at: Size, forebears: [Int?]) -> Bool {
+  at < ranked.size
+    and (forebears.has(ranked[at].1) or any k in 0..at {
+      ranked[k].0 == ranked[at].0 and forebears.get(ranked[k].0) == some(some(ranked[k].1))
+    })
+}
+
+// Names are handed on as ids are, except that those that were chosen have first pick.
+fn names_for(ranked: [Overlap], before: [Street], count: Size) -> List<Name?> {
+  proved require every (now, then) in ranked { 0 <= now < count and 0 <= then < before.size }
+  claim result.size == count and favor_the_chosen(result, ranked, before)
+  claim if streets.have_different_names(before) { are_all_different(result) }
+
+  chosen_first = ranked.sorted_by(((_, then)) => before[then].name.origin != :chosen)
+  match_up(chosen_first, count).map(forebear => before[try forebear].name)
+}
+
+// A chosen name is handed on somewhere, or else each layout that it could go to has another.
+spec fn favor_the_chosen(inherited: [Name?], ranked: [Overlap], before: [Street]) -> Bool {
+  every (now, then) in ranked {
+    0 <= now < inherited.size
+      and 0 <= then < before.size
+      and if before[then].name.origin == :chosen {
+        inherited[now]?.origin == :chosen or any heir in 0..inherited.size {
+          ranked.has((heir, then)) and inherited[heir] == before[then].name
+        }
+      }
+  }
+}
+
+spec fn are_all_different(inherited: [Name?]) -> Bool {
+  every j in 0..inherited.size {
+    every i in 0..j {
+      inherited[i] is none or inherited[i]?.text != inherited[j]?.text
+    }
+  }
 }
 
 // Only an edited save can have two streets with one id, or one that's above `first_id`.

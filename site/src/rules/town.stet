@@ -252,6 +252,7 @@ fn Town.resurveyed(self, land: Ground, before: [Street], origin: Tile? = none) -
   proved require streets.layouts_of(before) == streets.layouts_of(@streets)
   claim result.carries_on_the_gazette(self) and result.remembers(self)
   claim result.land == land and streets.lose_only_by_clashes(@streets, result.streets, land, origin)
+  claim if before == @streets { streets.keep_chosen_names(result.streets, @streets) }
   claim if builds_on(land, @land) {
     streets.keep_every_home(result.streets, @streets)
       and every street in result.streets { streets.keeps_numbers(street.layout, @streets) }

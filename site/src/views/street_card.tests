@@ -1,6 +1,6 @@
 import test_tabs { css, open_tab }
 
-import ../hands { blank_map, draw, lettered }
+import ../hands { blank_map, draw, house_card, lettered, search }
 
 with test_tabs
 
@@ -68,4 +68,23 @@ test "the town can be renamed, but not to nothing" {
   tab.type("New name", "Much Scribbling")
   tab.press("enter")
   expect tab.texts(css("h1")) == ["Much Scribbling"]
+}
+
+test "a street that's extended to meet another keeps the name that was chosen for it" {
+  tab = blank_map()
+  draw(tab, "Road", [(2, 5), (8, 5)])
+  draw(tab, "Road", [(12, 5), (18, 5)])
+  draw(tab, "House", [(15, 4)])
+  tab.click("Lovelace Road")
+  tab.click("Rename")
+  tab.type("New name", "Baker Street")
+  tab.click("Save")
+  draw(tab, "Road", [(8, 5), (12, 5)])
+  expect lettered(tab) == ["Baker Street"]
+  expect tab.texts(css(".hint")) == ["Brunel Road becomes part of Baker Street."]
+  expect search(tab, "7 Brunel Road") == ["7 Baker Street had that address until day 5 D2"]
+  tab.click("7 Baker Street")
+  expect house_card(tab) == ["7 Baker Street", "Formerly 7 Brunel Road."]
+  expect tab.texts(css(".reason, .formerly"))
+    == ["You chose this name, so it stays.", "Formerly Lovelace Road, Brunel Road."]
 }
