@@ -133,6 +133,43 @@ test "the index says when no house has had an address, and still finds a street 
   expect search(tab, "5 ways") == [] and rows(tab) == ["5 Ways | B4–C4 | 5"]
 }
 
+// This was saved when a no-break space could still give a town a second Baker Street.
+const two_bakers: [u8] = embed "../old_saves/two_bakers.json"
+
+test "a saved town keeps both its Baker Streets, and the search finds the houses of both" {
+  tab = open_blank_tab()
+  tab.store(:local, "town", two_bakers.utf8_lossy())
+  tab.visit("/")
+  expect rows(tab) == ["Baker Street | A2–D2 | 1", "Baker Street | A3–D3 | 1"]
+  for typed in ["1 Baker Street", "1\u{a0}Baker Street", "\u{200b}1\u{3000}Baker Street"] {
+    expect search(tab, typed)
+      == ["1 Baker Street has that address now A2", "1 Baker Street has that address now A3"]
+  }
+}
+
+test "a street and its old name are found whatever is unseen in them or in the search" {
+  tab = open_tab("/")
+  tab.click("Pond Close")
+  for name in ["Ot\u{200b}ter’s\u{2003}End", "Du\u{2060}ck End"] {
+    tab.click("Rename")
+    tab.type("New name", name)
+    tab.click("Save")
+  }
+
+  tab.click("Back")
+  tab.click("Old names")
+  for typed in ["duck end", "d\u{200b}uck\u{2009}end", "otter's end", "Otter‘s\u{a0}End "] {
+    tab.type("Find a street", typed)
+    expect rows(tab).size == 1 and rows(tab)[0].ends_with("End | B4–C4 | 5")
+    tab.click("Homes")
+    expect tab.value("Find a street") == typed
+  }
+
+  tab.type("Find a street", "swan\u{a0}end")
+  tab.click("Clear filters")
+  expect tab.value("Find a street") == ""
+}
+
 test "Back returns to the search and the tick as they were left" {
   tab = open_tab("/")
   tab.click("Old names")
