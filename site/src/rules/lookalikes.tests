@@ -1,6 +1,8 @@
 // Names and addresses that are typed differently, but that nobody could tell apart.
 import json
+import random
 
+import ./directory
 import ./index
 import ./sketch { at, built, doors, found, houses, road }
 import ./town { Change, Refusal, SavedTown, Town }
@@ -80,4 +82,51 @@ test "in a saved town, the council's name gives way to a chosen one that looks l
   expect doors(town, [(2, 6)]) == "2" and doors(town, [(2, 10)]) == "2"
   expect found(town, "2 Miller's Road") == ["2,6 has it", "2,10 is now 2 Mill Road"]
   expect town.saved().restored() == town
+}
+
+const spaces = "  \t\u{a0}\u{1680}\u{2002}\u{2007}\u{2009}\u{200a}\u{2028}\u{202f}\u{205f}\u{3000}"
+const unseen = "\u{1}\u{ad}\u{34f}\u{180e}\u{200b}\u{200d}\u{200f}\u{202a}\u{2060}\u{fe0f}\u{feff}"
+
+fn one_of(choices: Str, edit rng: random.Rng) -> Char {
+  all = choices.chars.list()
+  all[rng.below(all.size)]
+}
+
+// The same to the eye, apart from capitals and extra spaces. It has three more characters at most.
+fn disguised(text: Str, edit rng: random.Rng) -> Text {
+  var typed = text.chars.list()
+  for edit letter in typed {
+    letter = match letter {
+      ' ' => one_of(spaces, edit rng)
+      '\'' => one_of("'‘’", edit rng)
+      else => one_of("{letter}{"{letter}".upper_ascii()}", edit rng)
+    }
+  }
+
+  for _ in 0..rng.below(3) {
+    typed.insert(rng.below(typed.size + 1), one_of(unseen, edit rng))
+  }
+
+  if rng.below(3) == 0 {
+    typed.insert([0, typed.size][rng.below(2)], one_of(spaces, edit rng))
+  }
+
+  typed.map(letter => "{letter}").join("")
+}
+
+test "however a name is typed, it's one street's alone, and leads to its houses" (seed: u16) {
+  var rng = random.new(seed)
+  name = ["Mill Road", "Miller's Road", "Granary Road"][rng.below(3)]
+  var town = built([road([(2, 15), (12, 15)]), houses([(2, 14)]), mill])
+    .with_street_named(1, disguised(name, edit rng))
+
+  // The council would like all three of those names for these.
+  for y in [5, 9] { town = town.after(road([(2, y), (12, y)])) }
+  town = town.after(road([(9, 7), (15, 7)]))
+  expect town.streets.size == 4 and not names_of(town)[1..].has(name)
+  expect town.with_street_named(2, disguised(name, edit rng)) fails Refusal.name_taken(_)
+
+  typed = disguised("1 {name}", edit rng)
+  expect directory.is_address(typed) and found(town, typed) == ["2,14 has it"]
+  expect found(town.with_street_named(1, "Abbey Road"), typed) == ["2,14 is now 1 Abbey Road"]
 }

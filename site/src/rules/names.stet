@@ -18,6 +18,10 @@ pub data Brief { kind: Kind, namesakes: List<Namesake>, current: Name? = none }
 // Names that differ only by capitals or spacing would lose the post, so they count as the same.
 pub fn key(text: Str) -> Text { unicode.name_key(text) }
 
+pub spec fn may_both_stand(a: Name, b: Name) -> Bool {
+  key(a.text) != key(b.text) or (a.origin == :chosen and b.origin == :chosen)
+}
+
 pub fn name_all(briefs: [Brief]) -> List<Name> {
   claim result.size == briefs.size
   claim every j in 0..result.size {

@@ -187,6 +187,14 @@ pub spec fn have_different_names(streets: [Street]) -> Bool {
   }
 }
 
+// Two streets can only have names that count as the same if both were chosen, as they could be in
+// an older version.
+pub spec fn have_unlike_names(streets: [Street]) -> Bool {
+  every j in 0..streets.size {
+    every i in 0..j { names.may_both_stand(streets[i].name, streets[j].name) }
+  }
+}
+
 // A name that was chosen stays on some of its road, unless all of that has another chosen name.
 pub spec fn keep_chosen_names(after: [Street], before: [Street]) -> Bool {
   every was in before {
