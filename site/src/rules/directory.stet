@@ -1,22 +1,17 @@
 // Finds houses by any address that they have had.
-import unicode
-
 import ./grid { Tile }
-import ./names
+import ./names { key }
+import ./spelling
 import ./town { Town }
 
 // `given_up` is the day on which the house last lost the address, or none if it has it now.
 // `present` is none if the house is waiting for a road.
 pub data Holder { plot: Tile, present: Text?, given_up: Int? }
 
-// Two addresses are the same if they differ only by capitals or extra spaces.
-fn key(address: Str) -> Text { names.key(words(address).join(" ")) }
-
-fn words(typed: Str) -> List<Text> { unicode.trim(typed).words().map(word => Text(word)) }
-
 // Whether this is a number, perhaps with a letter, and then a name. "1st Road" isn't.
 pub fn is_address(typed: Str) -> Bool {
-  [number, _, ..] = words(typed) else return false
+  text = spelling.plain(typed)
+  (number, some(_)) = text.cut(' ') else return false
   figures = number.skip(0, digits)
   figures > 0 and number.size - figures <= 1
 }

@@ -2,6 +2,7 @@
 import ./grid { Step }
 import ./names { Name }
 import ./routes
+import ./spelling
 import ./streets { Street }
 
 // Each change to the town takes a day. `street` is the id of the street that the notice is about.
@@ -181,14 +182,10 @@ pub fn joins(record: [Notice]) -> List<Join> {
 // The old names of a street and of all that it has absorbed, in the order that they first went out
 // of use. `joined` is the record's joins, which one call finds for every street.
 pub fn former_names(record: [Notice], joined: [Join], street: Street) -> List<Text> {
-  claim not result.has(street.name.text)
-  claim every j in 0..result.size {
-    every i in 0..j { result[i] != result[j] }
-  }
-
+  claim not spelling.is_among(street.name.text, result) and spelling.look_different(result)
   claim every notice in record {
     if notice.street == street.id and notice.event.former_name() is some(name) {
-      name == street.name.text or result.has(name)
+      spelling.looks_like(name, street.name.text) or spelling.is_among(name, result)
     }
   }
 
@@ -200,7 +197,5 @@ pub fn former_names(record: [Notice], joined: [Join], street: Street) -> List<Te
   }
 
   own = record.filter(notice => lineage.has(notice.street))
-  Set.of(own.filter_map(notice => notice.event.former_name()))
-    .keys()
-    .filter(name => name != street.name.text)
+  spelling.others(own.filter_map(notice => notice.event.former_name()), street.name.text)
 }

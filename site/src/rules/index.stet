@@ -5,11 +5,20 @@ import ./crossings
 import ./gazette
 import ./grid { Tile }
 import ./routes
+import ./spelling
 import ./streets { Street }
 import ./town { Town }
 
-// An entry for a former name has the present one in `see`.
-pub data Entry { street: Int, name: Text, see: Text = "", squares: Text, homes: Int }
+// An entry for a former name has the present one in `see`. `plain_name` is for the search.
+pub data Entry {
+  street: Int,
+  name: Text,
+  plain_name: Text,
+  see: Text = "",
+  squares: Text,
+  homes: Int,
+}
+
 pub Entry is fields.Fields
 
 pub fn entries(mapped: Town, with_former_names: Bool) -> List<Entry> {
@@ -19,6 +28,7 @@ pub fn entries(mapped: Town, with_former_names: Bool) -> List<Entry> {
     entry = Entry {
       street: street.id,
       name: street.name.text,
+      plain_name: spelling.plain(street.name.text),
       squares: squares(street),
       homes: street.layout.homes.size,
     }
@@ -26,7 +36,7 @@ pub fn entries(mapped: Town, with_former_names: Bool) -> List<Entry> {
     found.push(entry)
     if not with_former_names { continue }
     for name in gazette.former_names(mapped.notices, joins, street) {
-      found.push(Entry { ..entry, name, see: entry.name })
+      found.push(Entry { ..entry, name, plain_name: spelling.plain(name), see: entry.name })
     }
   }
 

@@ -3,6 +3,7 @@ import unicode
 
 import ./kinds { Kind }
 import ./namesakes { Namesake }
+import ./spelling
 
 pub data Name { text: Text, origin: Origin }
 
@@ -15,8 +16,15 @@ pub type Origin =
 // What there is to go on in naming one street.
 pub data Brief { kind: Kind, namesakes: List<Namesake>, current: Name? = none }
 
-// Names that differ only by capitals or spacing would lose the post, so they count as the same.
-pub fn key(text: Str) -> Text { unicode.name_key(text) }
+// Names or addresses that look alike, capitals aside, would lose the post, so they count as the
+// same.
+pub fn key(text: Str) -> Text { unicode.name_key(spelling.plain(text)) }
+
+// An older version could let someone choose a name that counts as the same as one of the council's.
+pub fn have_a_clash(all: [Name]) -> Bool {
+  chosen = Set.of(all.filter(name => name.origin == :chosen).map(name => key(name.text)))
+  all.any(name => name.origin != :chosen and chosen.has(key(name.text)))
+}
 
 pub spec fn may_both_stand(a: Name, b: Name) -> Bool {
   key(a.text) != key(b.text) or (a.origin == :chosen and b.origin == :chosen)
@@ -31,25 +39,33 @@ pub fn name_all(briefs: [Brief]) -> List<Name> {
   // A chosen name stays, unless an edited save gives it to two streets.
   claim every i in 0..briefs.size { keeps_its_choice(briefs, i, result) }
 
-  chosen = briefs.filter_map(brief => brief.chosen())
-  proposals = settle(briefs)
+  claim every j in 0..result.size {
+    every i in 0..j { may_both_stand(result[i], result[j]) }
+  }
+
+  chosen = Set.of(briefs.filter_map(brief => key((try brief.chosen()).text)))
+  proposals = settle(briefs, chosen)
   reserved = Set.of(proposals.filter_map(name => key((try name).text)))
-  var names = List<Name>()
+  var names = List<Name>(), taken = copy chosen
   for at, brief in briefs {
     invariant names.size == at and every i in 0..at { keeps_its_choice(briefs, i, names) }
     invariant every i in 0..at {
-      briefs[i].chosen() == names[i] or is_free(names[i].text, chosen)
+      taken.has(key(names[i].text))
+        and (briefs[i].chosen() == names[i] or not chosen.has(key(names[i].text)))
     }
 
-    if brief.chosen() is some(name) and is_free(name.text, names) {
-      names.push(name)
-    } else if proposals[at] is some(name)
-        and is_free(name.text, names)
-        and is_free(name.text, chosen) {
-      names.push(name)
+    invariant every held in chosen { taken.has(held) }
+
+    name = if brief.chosen() is some(own) and not names.any(other => other.text == own.text) {
+      own
+    } else if proposals[at] is some(proposed) and not taken.has(key(proposed.text)) {
+      proposed
     } else {
-      names.push(numbered(brief.kind, names, chosen, reserved))
+      numbered(brief.kind, taken, reserved)
     }
+
+    taken.add(key(name.text))
+    names.push(name)
   }
 
   names
@@ -67,16 +83,15 @@ pub spec fn keeps_its_choice(briefs: [Brief], at: Size, given: [Name]) -> Bool {
     }
 }
 
-fn is_free(text: Str, given: [Name]) -> Bool { not given.any(name => name.text == text) }
-
 // When the words run out, streets are numbered.
-fn numbered(kind: Kind, given: [Name], chosen: [Name], reserved: Set<Text>) -> Name {
-  claim is_free(result.text, given) and is_free(result.text, chosen)
+fn numbered(kind: Kind, taken: Set<Text>, reserved: Set<Text>) -> Name {
+  claim not taken.has(key(result.text))
 
   var count = 1
   loop {
     text = "{ordinal(count)} {kind.word}"
-    if not reserved.has(key(text)) and is_free(text, given) and is_free(text, chosen) {
+    wanted = key(text)
+    if not reserved.has(wanted) and not taken.has(wanted) {
       return Name { text, origin: :numbered(kind) }
     }
 
@@ -96,13 +111,17 @@ fn ordinal(count: Int) -> Text {
 
 // One street's new name may free a word that another would like, so this goes round until all are
 // content. That ends, since after the first round a street only moves up to a better namesake.
-fn settle(briefs: [Brief]) -> List<Name?> {
+fn settle(briefs: [Brief], chosen: Set<Text>) -> List<Name?> {
   var names = briefs.map(brief => brief.current)
   var taken = Set.of(names.flat_map(marks))
   loop {
     var is_settled = true
     for i, brief in briefs {
-      for mark in marks(names[i]) { taken.swap_remove(mark) }
+      for mark in marks(names[i]) {
+        // A street can't free a name that another has by choice.
+        if not (mark is :whole(held) and chosen.has(held)) { taken.swap_remove(mark) }
+      }
+
       name = best_name(brief, names[i], taken)
       taken.extend(marks(name))
       if name != names[i] { is_settled = false }

@@ -24,6 +24,7 @@ pub fn survey(land: Ground, before: [Street], origin: Tile?, first_id: Int) -> L
   claim streets.are_traced(result, junctions.pairs_of(land.roads))
   claim streets.address_every_house(result, land)
   claim streets.have_different_names(result) and streets.have_different_ids(result)
+  claim streets.have_unlike_names(result)
   claim streets.lose_only_by_clashes(before, result, land, origin)
   claim if streets.are_apart(before) and streets.have_different_names(before) {
     streets.keep_chosen_names(result, before)

@@ -12,6 +12,7 @@ import ./layouts
 import ./names { Name }
 import ./register { Register }
 import ./routes { covers }
+import ./spelling
 import ./starts { Start }
 import ./streets { Street }
 import ./survey
@@ -107,7 +108,8 @@ pub fn Town.saved(self) -> SavedTown {
 }
 
 // Surveying it again leaves a sound town as it was, and puts right one that was edited by hand. An
-// older save may have corner houses waiting, and as homes they can earn their street a new name.
+// older save may have corner houses waiting, and as homes they can earn their street a new name. Or
+// it may have a name of the council's that has to give way to a chosen one.
 pub fn SavedTown.restored(self) -> Town {
   claim junctions.pairs_of(@land.roads) returns _
 
@@ -126,9 +128,17 @@ pub fn SavedTown.restored(self) -> Town {
     streets.lose_only_by_clashes(@streets, result.streets, @land, none)
   }
 
-  // Opening a town gives no house an old address, and takes none from a house that's standing.
+  // Opening a town takes no old address from a house that's standing. It gives none either, unless
+  // a name has to give way.
   claim every plot: Tile {
-    if @land.pieces.get(plot) == :house { result.given_up.get(plot) == @given_up.get(plot) }
+    if @land.pieces.get(plot) == :house {
+      result.given_up.get(plot) == @given_up.get(plot)
+        or (names.have_a_clash(@streets.map(street => street.name)) and every address: Text {
+          if register.lists(@given_up, plot, address) {
+            register.lists(result.given_up, plot, address)
+          }
+        })
+    }
   }
 
   claim @notices.is_prefix_of(result.notices)
@@ -149,7 +159,12 @@ pub fn SavedTown.restored(self) -> Town {
   news = gazette.notices(@day + 1, @streets, found)
   day = if news.is_empty() { @day } else { @day + 1 }
   notices = @notices + news
-  given_up = register.of_standing_houses(@given_up, @land)
+  var lost = copy @given_up
+  if names.have_a_clash(@streets.map(street => street.name)) {
+    register.record(edit lost, addresses_in(@streets), addresses_in(found), day)
+  }
+
+  given_up = register.of_standing_houses(lost, @land)
   Town { name: @name, land: @land, streets: found, notices, given_up, day, next_id }
 }
 
@@ -465,8 +480,10 @@ pub spec fn address_of(home: Home, street: Street) -> Address {
   Address { street: street.id, street_name: street.name.text, home }
 }
 
-pub spec fn Town.has_address(self, address: Address) -> Bool {
-  any street in @streets {
+pub spec fn Town.has_address(self, address: Address) -> Bool { is_in(@streets, address) }
+
+pub spec fn is_in(all: [Street], address: Address) -> Bool {
+  any street in all {
     street.layout.homes.has(address.home) and address == address_of(address.home, street)
   }
 }
@@ -477,10 +494,20 @@ pub fn Town.addresses(self) -> Map<Tile, Address> {
     every home in street.layout.homes { result.get(home.plot) == address_of(home, street) }
   }
 
+  proof a_plot_has_one_address(self)
+  addresses_in(@streets)
+}
+
+fn addresses_in(all: [Street]) -> Map<Tile, Address> {
+  claim every plot, address in result { address.home.plot == plot and is_in(all, address) }
+  claim every street in all {
+    every home in street.layout.homes { result.has(home.plot) }
+  }
+
   var found = Map<Tile, Address>()
-  for index, street in @streets {
-    invariant every plot, address in found { address.home.plot == plot and @has_address(address) }
-    invariant every done in @streets[..index] {
+  for index, street in all {
+    invariant every plot, address in found { address.home.plot == plot and is_in(all, address) }
+    invariant every done in all[..index] {
       every home in done.layout.homes { found.has(home.plot) }
     }
 
@@ -489,7 +516,6 @@ pub fn Town.addresses(self) -> Map<Tile, Address> {
     }
   }
 
-  proof a_plot_has_one_address(self)
   found
 }
 
@@ -507,16 +533,19 @@ pub proof fn a_plot_has_one_address(town: Town) {
 
 // The house's addresses apart from its present one, in the order that they first went out of use.
 pub fn Town.old_addresses(self, plot: Tile) -> List<Text> {
+  claim every address in result { @has_on_record(address, plot) }
   claim every address: Text {
-    result.has(address) == (@has_on_record(address, plot) and not @delivers(address, plot))
+    if @has_on_record(address, plot) {
+      spelling.is_among(address, result) != any present: Text {
+        @delivers(present, plot) and spelling.looks_like(address, present)
+      }
+    }
   }
 
-  claim every j in 0..result.size {
-    every i in 0..j { result[i] != result[j] }
-  }
+  claim spelling.look_different(result)
 
   present = @addresses().get(plot)?.text()
-  (@given_up.get(plot) else return []).keys().filter(address => address != present)
+  spelling.others((@given_up.get(plot) else return []).keys(), present)
 }
 
 // How many houses have no road running past or round them, and so no address.

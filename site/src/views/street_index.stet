@@ -3,11 +3,12 @@ import extra/data_table
 import ../rules/directory
 import ../rules/grid
 import ../rules/index { Entry }
+import ../rules/spelling
 import ../state/desk
 import ../state/finder
 
 pub const columns = [
-  data_table.column("name", "Street", width: 164),
+  data_table.column("name", "Street", width: 164, also_shows: ["plain_name"]),
   data_table.column("squares", "Map", width: 80, searchable: false),
   data_table.column("homes", "Homes", width: 80, numeric: true, searchable: false),
 ]
@@ -15,19 +16,31 @@ pub const columns = [
 pub view StreetIndex(edit query: data_table.Query, edit with_former_names: Bool) {
   live is_address = directory.is_address(@query.search)
   live entries = index.entries(desk.current, @with_former_names)
+
+  // The rows are found by the plain spelling of the search, which is kept as it was typed.
+  live search = spelling.plain(@query.search)
   live table = data_table.table(
     @entries,
     entry => "{entry.street} {entry.name}",
     columns,
-    @query,
+    data_table.Query { ..@query, search: @search },
     default_sort: "name",
     is_paged: false,
-    on.query: @query = value,
+    on.query: @query = data_table.Query {
+      ..value,
+      search: if value.search == @search { @query.search } else { value.search },
+    },
   )
+
+  // So the search box has a table of its own, with no rows.
+  live box = data_table.table(List<Entry>(), entry => entry.name, columns, @query, on.query: {
+    @query = value
+    @table.show(value)
+  })
 
   <div class="index">
     <div class="finding">
-      <data_table.Search table={@table} label="Find a street"/>
+      <data_table.Search table={@box} label="Find a street"/>
       <label><input type="checkbox" checked={edit @with_former_names}/>"Old names"</label>
     </div>
     if @is_address {

@@ -1,6 +1,8 @@
+import json
 import test_tabs { BrowserTab, css, open_blank_tab, open_tab }
 
 import ../hands { blank_map, draw, house_card, search }
+import ../rules/sketch { built, road }
 
 with test_tabs
 
@@ -168,6 +170,22 @@ test "a street and its old name are found whatever is unseen in them or in the s
   tab.type("Find a street", "swan\u{a0}end")
   tab.click("Clear filters")
   expect tab.value("Find a street") == ""
+}
+
+test "typing a search keeps the order that was chosen, and scrolls back to the first row" {
+  ends = List.filled_by(40, i => (i / 10 * 6, i % 10 * 2))
+  town = built(ends.map(((x, y)) => road([(x, y), (x + 3, y)])))
+  tab = open_blank_tab()
+  tab.store(:local, "town", json.encode(town.saved()))
+  tab.visit("/")
+  tab.click("Street")
+  top = tab.bounding_box(css(".entries tbody")).y
+  tab.scroll_by(css(".entries"), 0.0, 900.0)
+  expect tab.bounding_box(css(".entries tbody")).y < top
+  tab.type("Find a street", "road ")
+  expect tab.bounding_box(css(".entries tbody")).y == top and rows(tab)[0].starts_with("Wren Road")
+  tab.type("Find a street", "road")
+  expect tab.value("Find a street") == "road"
 }
 
 test "Back returns to the search and the tick as they were left" {
