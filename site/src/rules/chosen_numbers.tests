@@ -35,6 +35,12 @@ test "a renumbering replaces it with the rest" {
   expect with_221b().renumberings(after).size == 1 and doors(after, [(2, 4), (5, 4)]) == "1 3 5 7"
 }
 
+test "a house that's left waiting loses it" {
+  waiting = with_221b().after(:clear(tiles([(4, 5)])))
+  expect doors(waiting, [(4, 4)]) == "?"
+  expect doors(waiting.after(road([(4, 5)])), [(2, 4), (5, 4)]) == "1 3 5 7"
+}
+
 test "later houses count on from it, on both sides" {
   first = built([road([(2, 5), (12, 5)]), houses([(2, 6)])])
   expect doors(first, [(2, 6)]) == "2"

@@ -183,3 +183,14 @@ test "on a phone it's done by tapping, and the form and its reason fit the scree
   tab.tap("Save")
   expect door(tab, 16, 8) == "221B"
 }
+
+test "after 221B on a ring and a reload, the doors count on all the way round" {
+  tab = blank_map()
+  draw(tab, "Road", [(2, 5), (12, 5), (12, 10), (2, 10), (2, 5)])
+  draw(tab, "House", [(3, 4), (6, 4)])
+  open_form(tab, (5, 4))
+  save(tab, "221B")
+  tab.reload()
+  draw(tab, "House", [(7, 4), (13, 4), (13, 11), (1, 11), (1, 4)])
+  expect doors(tab) == "1 3 221B {List.filled_by(34, i => "{7 + 2 * i}").join(" ")}"
+}
