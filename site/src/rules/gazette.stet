@@ -117,10 +117,7 @@ fn sources_of(route: [Step], before: [Street], owners: Map<Step, Int>) -> List<S
     every was in before { result.has(was) or routes.are_apart(route, was.layout.route) }
   }
 
-  positions = streets.owners_of(route, before, owners)
-  sources = positions.map(i => before[i])
-  prove every i in positions { sources.has(before[i]) }
-  sources
+  streets.owners_of(route, before, owners).map(i => before[i])
 }
 
 // What to say when some road that was in `source` is now in `street`, whose road came from

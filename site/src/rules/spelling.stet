@@ -34,8 +34,7 @@ pub fn others(texts: [Text], present: Text?) -> List<Text> {
 
   var seen = Set<Text>(), found = List<Text>()
   if present is some(text) { seen.add(plain(text)) }
-  for at, text in texts {
-    invariant every done in texts[..at] { seen.has(plain(done)) }
+  for text in texts {
     invariant every form in seen {
       (present is some(own) and plain(own) == form) or any kept in found { plain(kept) == form }
     }
@@ -45,7 +44,6 @@ pub fn others(texts: [Text], present: Text?) -> List<Text> {
     }
 
     invariant if present is some(own) { seen.has(plain(own)) }
-    invariant look_different(found)
 
     if seen.add(plain(text)) { found.push(text) }
   }

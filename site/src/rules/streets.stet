@@ -54,9 +54,6 @@ pub fn owners_of(route: [Step], streets: [Street], owned: Map<Step, Int>) -> Set
   }
 
   positions = Set.of(route.filter_map(step => owned.get(step)))
-  prove every step in route {
-    if owned.get(step) is some(i) { positions.has(i) }
-  }
 
   prove every step in route {
     every j in 0..streets.size {

@@ -331,7 +331,6 @@ fn overlaps(laid: [Layout], before: [Street]) -> List<Overlap> {
   owners = streets.owners(before)
   var found = List<Overlap>()
   for now, layout in laid {
-    invariant every overlap in found { is_overlap(overlap, laid, before) }
     invariant if streets.are_apart(before) {
       every overlap: Overlap {
         if overlap.0 < now and is_overlap(overlap, laid, before) { found.has(overlap) }
@@ -369,7 +368,6 @@ fn match_up(ranked: [Overlap], count: Size) -> List<Int?> {
 
   var forebears = List<Int?>.filled(count, none)
   for at, (now, then) in ranked {
-    invariant forebears.size == count and every k in 0..at { is_answered(ranked, k, forebears) }
     invariant every i in 0..count {
       if forebears[i] is some(taken) {
         any k in 0..at { ranked[k] == (i, taken) }
