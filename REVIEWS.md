@@ -1,5 +1,7 @@
 # Reviews
 
+Bugs 1 to 3 and items 1, 5 and 7 below have since been fixed. README.md has the rules for them.
+
 ## 2027-01-08, of 9a761c0
 
 I found two bugs. Both are in the numbers that new houses get on a ring (a Square or a Circus) once
