@@ -320,6 +320,16 @@ fn Town.followed_by(self, take town: Town) -> Town {
     }
   }
 
+  // This step keeps the proof quick.
+  prove every plot: Tile {
+    every address: Text {
+      register.lists(town.given_up, plot, address)
+        == (town.land.pieces.get(plot) == :house
+          and (register.lists(@given_up, plot, address)
+            or (@delivers(address, plot) and not town.delivers(address, plot))))
+    }
+  }
+
   town
 }
 
