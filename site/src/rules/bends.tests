@@ -1,9 +1,6 @@
 // Houses round a bend, and what becomes of them when the roads change.
-import json
-
 import ./sample { sample_town }
-import ./sketch { at, built, doors, houses, road, tiles }
-import ./town { SavedTown }
+import ./sketch { at, built, dated, doors, houses, road, tiles, town_in }
 
 const bend = road([(10, 5), (14, 5), (14, 9)])
 const outside: List<(Int, Int)> = [(10, 4), (15, 4), (15, 9)]
@@ -86,8 +83,8 @@ test "a join that takes a corner house's number isn't refused for the leg that's
 const old_square: [u8] = embed "../old_saves/square.json"
 
 test "if its corner houses earn an old save's street a new name, the gazette says so, once" {
-  opened = json.decode<SavedTown>(old_square).restored()
-  expect opened.notices.map(notice => "{notice.day}: {notice.event.headline()}")
+  opened = town_in(old_square)
+  expect dated(opened.notices)
     == ["1: Lovelace Square is opened.", "4: Lovelace Square is renamed High Square."]
   expect opened.saved().restored() == opened
 }
@@ -131,7 +128,7 @@ test "a street that's extended into a ring has plain numbers for its new side" {
 }
 
 test "an old save's ring keeps its numbers, and still has those that it saved below its lowest" {
-  town = json.decode<SavedTown>(old_square).restored().after(houses([(5, 2)]))
+  town = town_in(old_square).after(houses([(5, 2)]))
   expect doors(town, [(3, 2), (8, 2), (8, 8), (2, 8), (2, 7)])
     == "31 33 3 5 7 7A 9 11 13 15 17 17A 19 21 23 25 27 27A 29"
 }

@@ -1,6 +1,6 @@
 // What becomes of a name that was chosen when its street is joined to another.
 import ./gazette
-import ./sketch { at, built, doors, found, houses, road }
+import ./sketch { at, built, doors, found, houses, news, road }
 import ./town { Town }
 
 // Each street's name, and then its old ones.
@@ -10,10 +10,6 @@ fn histories(town: Town) -> List<Text> {
     former = gazette.former_names(town.notices, joins, street)
     "{street.name.text}: {former.join(", ")}"
   })
-}
-
-fn news(before: Town, after: Town) -> List<Text> {
-  after.notices[before.notices.size..].map(notice => notice.event.headline())
 }
 
 fn baker_and_brunel() -> Town {

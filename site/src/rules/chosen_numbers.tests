@@ -1,10 +1,7 @@
 // Choosing a house's number, and what becomes of it afterward.
-import json
 
-import ./sketch { at, built, doors, found, houses, road, tiles }
-import ./town { Refusal, SavedTown, Town }
-
-fn reloaded(town: Town) -> Town { json.decode<SavedTown>(json.encode(town.saved())).restored() }
+import ./sketch { added_notices, at, built, dated, doors, found, houses, reloaded, road, tiles }
+import ./town { Refusal, Town }
 
 fn terrace() -> Town { built([road([(2, 5), (12, 5)]), houses([(2, 4), (5, 4)])]) }
 
@@ -13,9 +10,8 @@ fn with_221b() -> Town { terrace().with_house_numbered(at(4, 4), " 221b ") }
 test "a house takes the number that's typed, in one day and with one notice" {
   (before, after) = (terrace(), with_221b())
   expect doors(after, [(2, 4), (5, 4)]) == "1 3 221B 7"
-  news =
-    after.notices[before.notices.size..].map(notice => "{notice.day}: {notice.event.headline()}")
-  expect news == ["3: 5 Lovelace Terrace is now 221B Lovelace Terrace."]
+  added = dated(added_notices(before, after))
+  expect added == ["3: 5 Lovelace Terrace is now 221B Lovelace Terrace."]
   expect after.old_addresses(at(4, 4)) == ["5 Lovelace Terrace"]
   expect found(after, "5 Lovelace Terrace") == ["4,4 is now 221B Lovelace Terrace"]
 }

@@ -1,6 +1,5 @@
 // Doodles towns at random, and checks the brief's rules on each from the outside, with sums of its
 // own. These cover what the claims leave out, and the helpers that the claims share with the code.
-import json
 import random
 
 import ./directory
@@ -10,7 +9,7 @@ import ./homes { Home }
 import ./index
 import ./numbering
 import ./routes { covers }
-import ./sketch { at }
+import ./sketch { added_notices, at, news, reloaded }
 import ./starts
 import ./streets { Street }
 import ./town { Change, Town }
@@ -273,14 +272,16 @@ test "a stroke from a street's dead end never renumbers that street, wherever it
 test "whenever a stretch of road changes its name, the gazette gives both names" (seed: u16) {
   doodle(seed, (before, _, after) => {
     expect after.notices.starts_with(before.notices)
-    news = after.notices[before.notices.size..].map(notice => notice.event.headline())
+    headlines = news(before, after)
     for was in before.streets {
       for now in after.streets {
         if was.name.text == now.name.text { continue }
         if was.layout.route.any(
           step => now.layout.route.has(step) or now.layout.route.has(step.reversed())
         ) {
-          expect news.any(line => line.contains(was.name.text) and line.contains(now.name.text))
+          expect headlines.any(
+            line => line.contains(was.name.text) and line.contains(now.name.text)
+          )
         }
       }
     }
@@ -296,7 +297,7 @@ fn names_in(other: Town, town: Town, name: Str) -> List<Text> {
 
 test "whatever the gazette says of a name is so on the map" (seed: u16) {
   doodle(seed, (before, _, after) => {
-    for notice in after.notices[before.notices.size..] {
+    for notice in added_notices(before, after) {
       match notice.event {
         :opened(name) => expect names_in(before, after, name.text) == []
         :closed(name) => expect names_in(after, before, name) == []
@@ -321,12 +322,14 @@ test "whatever the gazette says of a name is so on the map" (seed: u16) {
 
 test "whenever a home's address changes, the gazette gives both of its streets' names" (seed: u16) {
   doodle(seed, (before, _, after) => {
-    news = after.notices[before.notices.size..].map(notice => notice.event.headline())
+    headlines = news(before, after)
     later = after.addresses()
     for plot, was in before.addresses() {
       now = later.get(plot) else continue
       if now.text() == was.text() { continue }
-      expect news.any(line => line.contains(was.street_name) and line.contains(now.street_name))
+      expect headlines.any(
+        line => line.contains(was.street_name) and line.contains(now.street_name)
+      )
     }
   })
 }
@@ -467,17 +470,17 @@ test "a renumbered street rises from the chosen end, and nothing else changes" (
       }
 
       (earlier, later) = (before.addresses(), after.addresses())
-      var news = List<Text>()
+      var headlines = List<Text>()
       for plot, address in earlier {
         expect later[plot].street == address.street
         expect covers([later[plot].home.frontage], address.home.frontage)
         if later[plot].text() == address.text() { continue }
         expect address.street == was.id and later[plot].street_name == address.street_name
-        news.push("{address.text()} is now {later[plot].text()}.")
+        headlines.push("{address.text()} is now {later[plot].text()}.")
       }
 
-      expect after.notices[before.notices.size..].map(notice => notice.event.headline()) == news
-      expect after.saved().day == before.saved().day + min(news.size, 1)
+      expect news(before, after) == headlines
+      expect after.saved().day == before.saved().day + min(headlines.size, 1)
       expect after.saved().restored() == after
       expect after.with_street_renumbered(was.id, choice.start) == after
     }
@@ -555,9 +558,9 @@ test "a number that's free and for its side changes one door, and any other is r
     expect is_allowed
     expect after.addresses().map((_, now) => now.text())
       == earlier.map((other, now) => if other == plot { wanted } else { now.text() })
-    news = after.notices[before.notices.size..].map(notice => notice.event.headline())
-    expect news == if wanted == was.text() { [] } else { ["{was.text()} is now {wanted}."] }
-    expect after.saved().day == before.saved().day + news.size
+    headlines = news(before, after)
+    expect headlines == if wanted == was.text() { [] } else { ["{was.text()} is now {wanted}."] }
+    expect after.saved().day == before.saved().day + headlines.size
     expect after.saved().restored() == after
   }
 }
@@ -580,7 +583,7 @@ test "old addresses and the search are what watching the doors gives" (seed: u16
     }
   })
 
-  opened = json.decode<town.SavedTown>(json.encode(last.saved())).restored()
+  opened = reloaded(last)
   present = opened.addresses()
   for plot in at(4, 4).within(12) {
     own = lost.filter(((other, text)) => other == plot and text != present.get(plot)?.text())
@@ -611,7 +614,5 @@ test "a save that mixes two towns opens as one that needs no more mending" (seed
 }
 
 test "a saved town reads back the same" (seed: u16) {
-  doodle(seed, (_, _, after) => {
-    expect json.decode<town.SavedTown>(json.encode(after.saved())).restored() == after
-  })
+  doodle(seed, (_, _, after) => { expect reloaded(after) == after })
 }

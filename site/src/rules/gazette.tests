@@ -1,9 +1,7 @@
-import ./sketch { built, houses, road, tiles }
+import ./sketch { built, dated, houses, road, tiles }
 import ./town { Change }
 
-fn record(changes: [Change]) -> List<Text> {
-  built(changes).notices.map(notice => "{notice.day}: {notice.event.headline()}")
-}
+fn record(changes: [Change]) -> List<Text> { dated(built(changes).notices) }
 
 test "each renaming is recorded, and a day without one has no notice" {
   changes = [

@@ -4,7 +4,7 @@ import random
 
 import ./directory
 import ./index
-import ./sketch { at, built, doors, found, houses, road }
+import ./sketch { at, built, doors, found, houses, road, town_in }
 import ./town { Change, Refusal, SavedTown, Town }
 
 const mill: Change = :place(:landmark(:mill), [at(7, 7)])
@@ -68,7 +68,7 @@ const two_bakers: [u8] = embed "../old_saves/two_bakers.json"
 const two_millers: [u8] = embed "../old_saves/two_millers.json"
 
 test "two chosen names that look alike both stay in a saved town, and both are found" {
-  opened = json.decode<SavedTown>(two_bakers).restored()
+  opened = town_in(two_bakers)
   expect opened.saved() == json.decode<SavedTown>(two_bakers)
   town = each(opened, opened.after(road([(12, 10), (15, 10)])))
   expect names_of(town) == ["Baker Street", "Baker\u{a0}Street"]
@@ -76,7 +76,7 @@ test "two chosen names that look alike both stay in a saved town, and both are f
 }
 
 test "in a saved town, the council's name gives way to a chosen one that looks like it" {
-  town = json.decode<SavedTown>(two_millers).restored()
+  town = town_in(two_millers)
   expect names_of(town) == ["Miller’s Road", "Mill Road"]
   expect town.notices.last()?.event.headline() == "Miller's Road is renamed Mill Road."
   expect doors(town, [(2, 6)]) == "2" and doors(town, [(2, 10)]) == "2"

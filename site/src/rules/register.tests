@@ -1,7 +1,5 @@
-import json
-
 import ./saves
-import ./sketch { at, built, houses, road, tiles }
+import ./sketch { at, built, houses, road, save_of, tiles, town_in }
 import ./town { SavedTown }
 
 const street = road([(2, 5), (9, 5)])
@@ -42,13 +40,13 @@ test "a new house inherits nothing from one that was erased, even in an edited s
 const old_square: [u8] = embed "../old_saves/square.json"
 
 test "in a town that's already saved, each house begins with its present address alone" {
-  opened = json.decode<SavedTown>(old_square).restored()
+  opened = town_in(old_square)
   expect opened.addresses().all((plot, _) => opened.old_addresses(plot) == [])
   expect opened.with_street_named(1, "Alpha").old_addresses(at(3, 2)) == ["31 High Square"]
 }
 
 test "the day that an address was given up has the same limit as any other" {
-  save = json.encode(built([street, houses([(2, 4)])]).with_street_named(1, "Alpha").saved())
+  save = save_of(built([street, houses([(2, 4)])]).with_street_named(1, "Alpha"))
   dated = `"1 Lovelace Road":`
   expect saves.from_text(save.replace("{dated}3", "{dated}1000000000000")) is not none
   expect saves.from_text(save.replace("{dated}3", "{dated}1000000000001")) is none

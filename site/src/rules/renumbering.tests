@@ -1,10 +1,7 @@
 // Renumbering a street on request, and the old addresses that it leaves.
-import json
 
-import ./sketch { at, built, doors, found, houses, road, tiles }
-import ./town { Change, SavedTown, Town }
-
-fn reloaded(town: Town) -> Town { json.decode<SavedTown>(json.encode(town.saved())).restored() }
+import ./sketch { added_notices, at, built, dated, doors, found, houses, reloaded, road, tiles }
+import ./town { Change, Town }
 
 fn one_by_one(plots: [(Int, Int)]) -> List<Change> { plots.map(plot => houses([plot])) }
 
@@ -30,10 +27,9 @@ test "a street that was extended backward is renumbered in a day, with numbers s
   expect doors(after, [(2, 4), (8, 4)]) == "1 3 ? ? 9 11 13"
   expect numbers(after, [(4, 6), (7, 6)]) == "6 12"
 
-  news =
-    after.notices[before.notices.size..].map(notice => "{notice.day}: {notice.event.headline()}")
-  expect news.size == 7 and news.all(line => line.starts_with("8: "))
-  expect news.has("8: 1A Lovelace Street is now 1 Lovelace Street.")
+  added = dated(added_notices(before, after))
+  expect added.size == 7 and added.all(line => line.starts_with("8: "))
+  expect added.has("8: 1A Lovelace Street is now 1 Lovelace Street.")
 
   expect doors(from_the_west(), [(5, 4)]) == "7"
   expect from_the_west().with_street_renumbered(1, :west) == from_the_west()

@@ -1,5 +1,4 @@
 // The numbers that new houses get on a ring.
-import json
 import random
 
 import ./grid { Step, Tile }
@@ -7,10 +6,8 @@ import ./homes { Home, Number }
 import ./junctions { pairs_of }
 import ./numbering { Gate }
 import ./routes
-import ./sketch { at, built, doors, houses, road, steps, tiles }
-import ./town { SavedTown, Town }
-
-fn reloaded(town: Town) -> Town { json.decode<SavedTown>(json.encode(town.saved())).restored() }
+import ./sketch { at, built, doors, houses, reloaded, road, steps, tiles }
+import ./town { Town }
 
 const square = road([(2, 5), (12, 5), (12, 10), (2, 10), (2, 5)])
 const rest_of_the_way: List<(Int, Int)> = [(7, 4), (13, 4), (13, 11), (1, 11), (1, 4)]

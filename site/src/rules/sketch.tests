@@ -1,7 +1,10 @@
-// Short ways to write tiles, roads and towns in tests.
+// Short ways to write tiles, roads and towns in tests, and to read them back.
+import json
+
 import ./directory
+import ./gazette { Notice }
 import ./grid { Step, Tile }
-import ./town { Change, Town }
+import ./town { Change, SavedTown, Town }
 
 pub fn at(x: Int, y: Int) -> Tile { Tile { x, y } }
 
@@ -19,6 +22,24 @@ pub fn built(changes: [Change]) -> Town {
   var town = Town("Testing")
   for change in changes { town = town.after(change) }
   town
+}
+
+pub fn save_of(town: Town) -> Text { json.encode(town.saved()) }
+pub fn town_in(save: [u8]) -> Town { json.decode<SavedTown>(save).restored() }
+pub fn reloaded(town: Town) -> Town { town_in(save_of(town)) }
+
+// The notices that a change added to the gazette.
+pub fn added_notices(before: Town, after: Town) -> List<Notice> {
+  after.notices[before.notices.size..]
+}
+
+pub fn news(before: Town, after: Town) -> List<Text> {
+  added_notices(before, after).map(notice => notice.event.headline())
+}
+
+// Each notice's day and headline.
+pub fn dated(notices: [Notice]) -> List<Text> {
+  notices.map(notice => "{notice.day}: {notice.event.headline()}")
 }
 
 // The numbers on the doors along a line, with "?" for a plot that has none.

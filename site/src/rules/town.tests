@@ -1,7 +1,7 @@
 import ./sketch { built, houses, road, tiles }
 
 // The addresses from west to east.
-fn directory(town: Town) -> Text {
+fn west_to_east(town: Town) -> Text {
   sorted =
     town.addresses().values().sorted_by(address => (address.home.plot.x, address.home.plot.y))
   sorted.map(address => address.text()).join(", ")
@@ -9,8 +9,8 @@ fn directory(town: Town) -> Text {
 
 test "a house waits for a road to run past it" {
   town = built([houses([(4, 4)]), road([(0, 5), (3, 5)])])
-  expect directory(town) == ""
-  expect directory(town.after(road([(4, 5)]))) == "9 Lovelace Road"
+  expect west_to_east(town) == ""
+  expect west_to_east(town.after(road([(4, 5)]))) == "9 Lovelace Road"
 }
 
 test "a street grows at both ends, and its homes keep their numbers" {
@@ -22,18 +22,18 @@ test "a street grows at both ends, and its homes keep their numbers" {
     houses([(4, 4)]),
     houses([(9, 6)]),
   ])
-  expect directory(town)
+  expect west_to_east(town)
     == "1A Lovelace Street, 1 Lovelace Street, 3 Lovelace Street, 10 Lovelace Street"
 }
 
 test "a close is numbered from its mouth, whichever way it was drawn" {
   town = built([road([(0, 0), (9, 0)]), road([(4, 4), (4, 0)]), houses([(5, 4)]), houses([(3, 2)])])
-  expect directory(town) == "6 Brunel Close, 9 Brunel Close"
+  expect west_to_east(town) == "6 Brunel Close, 9 Brunel Close"
 }
 
 test "a street that's cut in two keeps its name where most people live, and all its numbers" {
   town = built([road([(0, 5), (9, 5)]), houses([(1, 4)]), houses([(7, 4), (8, 4)])])
-  expect directory(town.after(:clear(tiles([(6, 5)]))))
+  expect west_to_east(town.after(:clear(tiles([(6, 5)]))))
     == "3 Brunel Road, 15 Lovelace Road, 17 Lovelace Road"
 }
 
@@ -44,17 +44,17 @@ test "when two streets become one, the one that was extended keeps its numbers" 
     road([(7, 5), (9, 5)]),
     houses([(7, 4), (8, 4)]),
   ])
-  expect directory(town.after(road([(3, 5), (7, 5)])))
+  expect west_to_east(town.after(road([(3, 5), (7, 5)])))
     == "1 Lovelace Road, 15 Lovelace Road, 17 Lovelace Road"
-  expect directory(town.after(road([(6, 5), (4, 5)])))
+  expect west_to_east(town.after(road([(6, 5), (4, 5)])))
     == "1A Brunel Road, 1 Brunel Road, 3 Brunel Road"
 }
 
 test "when two streets are evenly matched, the older keeps both its numbers and its name" {
   east: List<Change> = [road([(6, 5), (9, 5)]), houses([(6, 4)])]
   west: List<Change> = [road([(1, 5), (4, 5)]), houses([(1, 4)])]
-  expect directory(built(east + west + [road([(5, 5)])])) == "1A Lovelace Road, 1 Lovelace Road"
-  expect directory(built(west + east + [road([(5, 5)])])) == "1 Lovelace Road, 11 Lovelace Road"
+  expect west_to_east(built(east + west + [road([(5, 5)])])) == "1A Lovelace Road, 1 Lovelace Road"
+  expect west_to_east(built(west + east + [road([(5, 5)])])) == "1 Lovelace Road, 11 Lovelace Road"
 }
 
 test "a street can't be extended so that it runs backward past its own homes" {
@@ -83,7 +83,7 @@ test "that road is refused even if the nearer street would give the home the sam
     houses([(3, 10)]),
     road([(2, 19), (2, 8)]),
   ])
-  expect directory(town) == "1 Lovelace Lane, 20 Lovelace Lane"
+  expect west_to_east(town) == "1 Lovelace Lane, 20 Lovelace Lane"
   expect town.after(road([(8, 9), (10, 9), (10, 5), (4, 5)])) fails Refusal.doubles_back(
     "Lovelace Lane"
   )
@@ -164,7 +164,7 @@ test "a stroke that starts just off a street's end is drawn from that street" {
     road([(7, 5), (9, 5)]),
     houses([(7, 4), (8, 4)]),
   ])
-  expect directory(town.after(road([(4, 5), (6, 5)])))
+  expect west_to_east(town.after(road([(4, 5), (6, 5)])))
     == "1 Lovelace Road, 15 Lovelace Road, 17 Lovelace Road"
 }
 
