@@ -1,6 +1,7 @@
 import json
 import test_tabs { css, open_blank_tab, open_tab }
 
+import ./hands { opened_on }
 import ./rules/sample { sample_town }
 import ./rules/town { SavedTown }
 
@@ -51,9 +52,8 @@ test "clicking and typing at random breaks nothing" {
 }
 
 test "a sample that was saved before houses had old addresses is still the sample" {
-  tab = open_tab("/")
-  tab.store(:local, "town", json.encode(SavedTown { ..sample_town().saved(), given_up: Map() }))
-  tab.reload()
+  save = json.encode(SavedTown { ..sample_town().saved(), given_up: Map() })
+  tab = opened_on(save)
   tab.click("Blank map")
   expect tab.count(css(".house")) == 0
 }

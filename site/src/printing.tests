@@ -1,10 +1,9 @@
 // What goes on paper. These read the whole page, so they hold however it's put together.
-import json
 import random
 import test_tabs { BrowserTab, css, open_blank_tab, open_tab }
 
-import ./hands { choose, draw }
-import ./rules/sketch { built, houses, road }
+import ./hands { choose, draw, put_save, stored_save }
+import ./rules/sketch { built, houses, road, save_of }
 
 with test_tabs
 
@@ -65,7 +64,7 @@ test "lists that are too long for the sidebar are printed whole, and stay scroll
   set_time_limit(2m)
   town = built(List.filled_by(70, i => road([(i % 7 * 4, i / 7 * 2), (i % 7 * 4 + 1, i / 7 * 2)])))
   tab = open_tab("/")
-  tab.store(:local, "town", json.encode(town.saved()))
+  put_save(tab, save_of(town))
   (section, box, list) =
     each(("Index", ".entries", ".entries table"), ("Gazette", ".leaf", ".leaf ol"))
   tab.click(section)
@@ -173,7 +172,7 @@ fn expect_same_paper(tab: BrowserTab, meddle: fn()) {
   tab.set_printing(false)
 
   meddle()
-  (screen, land, saved) = (tab.screen(), tab.bounding_box(css(".land")), tab.stored(:local, "town"))
+  (screen, land, saved) = (tab.screen(), tab.bounding_box(css(".land")), stored_save(tab))
   expect paper(tab) == words
   tab.set_printing(true)
   printed = shapes(tab)
@@ -181,7 +180,7 @@ fn expect_same_paper(tab: BrowserTab, meddle: fn()) {
   for i, edge in printed { expect (edge - untouched[i]).abs() < 0.001 }
   tab.set_printing(false)
   expect tab.screen() == screen and tab.bounding_box(css(".land")) == land
-  expect tab.stored(:local, "town") == saved
+  expect stored_save(tab) == saved
 }
 
 test "no zooming or panning changes the paper, and printing changes neither" {
@@ -205,7 +204,7 @@ test "no question that's waiting for an answer changes the paper" {
   tab = open_tab("/")
   town =
     built([road([(1, 5), (4, 5)]), road([(8, 5), (12, 5)]), houses([(1, 4)]), houses([(8, 4)])])
-  tab.store(:local, "town", json.encode(town.saved()))
+  put_save(tab, save_of(town))
   expect_same_paper(tab, () => {
     each(choose(tab, "Start a blank map"), draw(tab, "Road", [(4, 5), (8, 5)]))
     expect tab.is_visible(css("dialog"))

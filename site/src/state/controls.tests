@@ -1,8 +1,7 @@
-import json
 import test_tabs { BrowserTab, css, open_blank_tab, open_tab }
 
-import ../hands { blank_map, choose, door, draw, point }
-import ../rules/sketch { built, houses, road }
+import ../hands { blank_map, choose, door, draw, point, put_save, stored_save }
+import ../rules/sketch { built, houses, road, save_of }
 
 with test_tabs
 
@@ -28,7 +27,7 @@ fn streets_round_a_gap(tab: BrowserTab, x: Int, y: Int) {
     houses([(x - 2, y - 1)]),
     houses([(x + 1, y - 1)]),
   ])
-  tab.store(:local, "town", json.encode(town.saved()))
+  put_save(tab, save_of(town))
 }
 
 test "a tap doesn't press the Renumber button that appears under the finger" {
@@ -48,9 +47,9 @@ test "wherever a tap raises a question, the town waits for the answer" {
   for y in 8..=16 {
     for x in 10..=18 by 2 {
       streets_round_a_gap(tab, x, y)
-      saved = tab.stored(:local, "town")
+      saved = stored_save(tab)
       tap(tab, x, y)
-      expect tab.is_visible("Renumber 1 home?") and tab.stored(:local, "town") == saved
+      expect tab.is_visible("Renumber 1 home?") and stored_save(tab) == saved
       tab.press("escape")
     }
   }
@@ -76,11 +75,11 @@ test "any stroke that the pointer can make, the keyboard can make too" {
   tab = open_tab("/")
   for tool in ["Road", "House", "Trees", "Water", "Mill", "Erase"] {
     draw(tab, tool, ring)
-    drawn = tab.stored(:local, "town")
+    drawn = stored_save(tab)
     tab.click("Undo")
     point(tab, 11, 13)
     press_all(tab, keys)
-    expect tab.stored(:local, "town") == drawn
+    expect stored_save(tab) == drawn
     tab.click("Undo")
   }
 }

@@ -1,6 +1,9 @@
 import test_tabs { BrowserTab, css, open_tab }
 
-import ../hands { blank_map, choose, door, draw, lettered }
+import ../hands {
+  blank_map, choose, door, draw, headlines, house_numbers, lettered, opened_on, put_save,
+  rename_town, stored_save,
+}
 
 with test_tabs
 
@@ -37,19 +40,13 @@ test "a town whose map has been erased still has its gazette, and isn't replaced
   expect tab.is_visible("Replace New Town?")
 }
 
-fn rename_town(tab: BrowserTab) {
-  tab.click("Rename the town")
-  tab.type("New name", "Much Scribbling")
-  tab.click("Save")
-}
-
 test "the page asks before it replaces any town that it couldn't make again, and no other" {
   set_time_limit(2m)
   tab = open_tab("/")
   choose(tab, each("Start a blank map", "Open the sample town"))
-  untouched = tab.stored(:local, "town")
-  each((), rename_town(tab), draw(tab, "Trees", [(0, 0)]))
-  is_own_work = tab.stored(:local, "town") != untouched
+  untouched = stored_save(tab)
+  each((), rename_town(tab, "Much Scribbling"), draw(tab, "Trees", [(0, 0)]))
+  is_own_work = stored_save(tab) != untouched
   choose(tab, each("Start a blank map", "Open the sample town"))
   expect tab.is_visible(css("dialog")) == is_own_work
 }
@@ -87,8 +84,8 @@ test "a saved town in which two streets share a name is put right" {
   tab = blank_map()
   draw(tab, "Road", [(2, 5), (9, 5)])
   draw(tab, "Road", [(2, 9), (9, 9)])
-  text = tab.stored(:local, "town") else panic("the town was saved")
-  tab.store(:local, "town", text.replace("Brunel", "Lovelace"))
+  text = stored_save(tab) else panic("the town was saved")
+  put_save(tab, text.replace("Brunel", "Lovelace"))
   tab.reload()
   expect lettered(tab) == ["Lovelace Road", "1st Road"]
 }
@@ -97,21 +94,17 @@ test "a saved town in which two streets share a name is put right" {
 const old_bend: [u8] = embed "../old_saves/bend.json"
 
 test "an old save keeps its numbers, and its corner house gets one when it's opened" {
-  tab = open_tab("/")
-  tab.store(:local, "town", old_bend.utf8_lossy())
-  tab.reload()
-  expect tab.texts(css(".house")).join(" ") == "1 3 5 7 9 9A 11 13 15 17 19"
+  tab = opened_on(old_bend.utf8_lossy())
+  expect house_numbers(tab) == "1 3 5 7 9 9A 11 13 15 17 19"
 
   draw(tab, "Road", [(14, 5), (14, 1)])
   tab.reload()
-  expect tab.texts(css(".house")).join(" ") == "1 3 5 7 9 9A 11 13 15 17 19"
+  expect house_numbers(tab) == "1 3 5 7 9 9A 11 13 15 17 19"
   expect lettered(tab).size == 2
 }
 
 test "the page says when a saved town can't be read" {
-  tab = open_tab("/")
-  tab.store(:local, "town", "scribble")
-  tab.reload()
+  tab = opened_on("scribble")
   expect tab.has_text(css(".toast"), "couldn't be read") and lettered(tab).size == 8
 }
 
@@ -168,8 +161,7 @@ test "erasing a house's only road leaves it waiting, with no question and no not
   expect door(tab, 9, 4) == "17"
   draw(tab, "Erase", [(9, 5)])
   expect door(tab, 9, 4) == "?" and not tab.is_visible(css("dialog"))
-  tab.click("Gazette")
-  expect tab.texts(css(".headline")) == ["Lovelace Road is opened."]
+  expect headlines(tab) == ["Lovelace Road is opened."]
 }
 
 test "erasing asks even if the home would have the same number in the other street" {

@@ -1,21 +1,13 @@
 // What the page makes of a save whose numbers have been edited by hand.
-import json
-import test_tabs { BrowserTab, css, open_blank_tab, open_tab }
+import test_tabs { css, open_tab }
 
-import ../hands { door, draw, lettered }
+import ../hands { door, draw, lettered, opened_on, put_save }
 import ../rules/saves
-import ../rules/sketch { built, houses, road }
+import ../rules/sketch { built, houses, road, save_of }
 
 with test_tabs
 
 const unreadable = "The saved town couldn't be read, so this is the sample."
-
-fn opened_with(save: Str) -> BrowserTab {
-  tab = open_blank_tab()
-  tab.store(:local, "town", save)
-  tab.visit("/")
-  tab
-}
 
 // Its day is 4, its street's id is 1, and its next id is 3.
 const joined: [u8] = embed "../old_saves/joined.json"
@@ -25,15 +17,15 @@ test "a save with a huge day or id is unreadable, and drawing goes on" {
     (`"day":4,"next_id"`, `"day":9223372036854775807,"next_id"`),
     (`"id":1`, `"id":9223372036854775807`),
   )
-  tab = opened_with(joined.utf8_lossy().replace(sound, damaged))
+  tab = opened_on(joined.utf8_lossy().replace(sound, damaged))
   expect tab.has_text(css(".toast"), unreadable) and lettered(tab).size == 8
   draw(tab, "Road", [(1, 9), (1, 12)])
   expect lettered(tab).size == 9 and tab.texts(css(".hint")) == ["Lovelace Close is opened."]
 }
 
 test "a save with a huge house number is unreadable, and building goes on" {
-  save = json.encode(built([road([(1, 5), (8, 5)]), houses([(3, 4)])]).saved())
-  tab = opened_with(save.replace(`"value":5`, `"value":9223372036854775807`))
+  save = save_of(built([road([(1, 5), (8, 5)]), houses([(3, 4)])]))
+  tab = opened_on(save.replace(`"value":5`, `"value":9223372036854775807`))
   expect tab.has_text(css(".toast"), unreadable) and lettered(tab).size == 8
   draw(tab, "House", [(14, 10)])
   expect door(tab, 14, 10) == "30"
@@ -42,7 +34,7 @@ test "a save with a huge house number is unreadable, and building goes on" {
 // A small town's save, once for each number in it, with that one changed. The map's size is already
 // a limit on each x and y.
 fn saves_with(number: Int) -> List<Text> {
-  save = json.encode(built([road([(1, 5), (8, 5)]), houses([(3, 4)])]).saved())
+  save = save_of(built([road([(1, 5), (8, 5)]), houses([(3, 4)])]))
   var found = List<Text>()
   for colon in 3..save.size - 1 {
     if save[colon] != ':' or not save[colon + 1].is_digit() { continue }
@@ -62,7 +54,7 @@ test "whichever number is damaged, the page opens, draws, and opens again with w
   expect damaged.size == 7
   tab = open_tab("/")
   for save in damaged {
-    tab.store(:local, "town", save)
+    put_save(tab, save)
     tab.reload()
     streets = lettered(tab).size
     draw(tab, "Road", [(0, 19), (3, 19)])
@@ -97,7 +89,7 @@ test "a town at the limit opens, and a change that would make it unreadable is r
     (`"next_id":2`, `"next_id":1000000000000`),
     (`"value":5`, `"value":999999999999`),
   )
-  tab = opened_with(json.encode(lived_in.saved()).replace(sound, edited))
+  tab = opened_on(save_of(lived_in).replace(sound, edited))
   number = door(tab, 3, 4)
   if number == "5" { draw(tab, "Road", [(1, 9), (8, 9)]) } else { draw(tab, "House", [(4, 4)]) }
   expect tab.has_text(css(".toast"), "This town has run out of numbers") and tab.is_disabled("Undo")

@@ -1,6 +1,6 @@
 import test_tabs { css, open_tab }
 
-import ../hands { blank_map, door, draw, hold, lettered, point }
+import ../hands { blank_map, door, draw, hold, house_numbers, lettered, point }
 
 with test_tabs
 
@@ -91,7 +91,7 @@ test "a corner house is counted as a home in the census, the index and its stree
   tab = blank_map()
   draw(tab, "Road", [(10, 5), (14, 5), (14, 9)])
   draw(tab, "House", [(10, 4), (15, 4), (15, 9)])
-  expect tab.texts(css(".house")).join(" ") == "1 3 5 7 9 11 13 15 17 19 21"
+  expect house_numbers(tab) == "1 3 5 7 9 11 13 15 17 19 21"
   expect tab.texts(css(".census")) == ["1 street · 11 addresses · 0 busy corners"]
   expect tab.texts(css(".index td")) == ["Lovelace Terrace", "C2–D3", "11"]
   draw(tab, "Look", [(15, 4)])

@@ -1,35 +1,19 @@
 import test_tabs { BrowserTab, css, open_blank_tab, open_tab, role }
 
-import ../hands { blank_map, door, draw, house_card, search }
+import ../hands {
+  blank_map, door, draw, headlines, house_card, house_numbers, open_number_form, rename_street,
+  save_number, search, stored_save,
+}
 
 with test_tabs
-
-fn doors(tab: BrowserTab) -> Text { tab.texts(css(".house")).join(" ") }
-
-fn open_form(tab: BrowserTab, plot: (Int, Int)) {
-  draw(tab, "Look", [plot])
-  tab.click("Change number")
-}
-
-fn save(tab: BrowserTab, typed: Str) {
-  tab.type("New number", typed)
-  tab.click("Save")
-}
-
-// This leaves the sidebar on the gazette.
-fn headlines(tab: BrowserTab) -> List<Text> {
-  if tab.is_visible("Back") { tab.click("Back") }
-  tab.click("Gazette")
-  tab.texts(css(".headline"))
-}
 
 fn with_221b() -> BrowserTab {
   tab = blank_map()
   draw(tab, "Road", [(2, 5), (12, 5)])
   draw(tab, "House", [(2, 4), (5, 4)])
-  open_form(tab, (4, 4))
+  open_number_form(tab, (4, 4))
   expect tab.value("New number") == "5"
-  save(tab, " 221b ")
+  save_number(tab, " 221b ")
   tab
 }
 
@@ -38,32 +22,30 @@ const notice = "5 Lovelace Terrace is now 221B Lovelace Terrace."
 test "a chosen number is on the map, the cards and the gazette, and one Undo takes it back" {
   set_time_limit(2m)
   tab = with_221b()
-  expect doors(tab) == "1 3 221B 7" and not tab.is_visible("New number")
+  expect house_numbers(tab) == "1 3 221B 7" and not tab.is_visible("New number")
   expect house_card(tab) == ["221B Lovelace Terrace", "Formerly 5 Lovelace Terrace."]
   expect tab.texts(css(".odd li")) == ["1", "3", "7", "221B"]
   expect tab.texts(css(".hint")) == [notice]
   earlier: List<Text> = ["Lovelace Road is renamed Lovelace Terrace.", "Lovelace Road is opened."]
   expect headlines(tab) == [notice] + earlier
   tab.click("Undo")
-  expect doors(tab) == "1 3 5 7" and headlines(tab) == earlier
+  expect house_numbers(tab) == "1 3 5 7" and headlines(tab) == earlier
   tab.click("Redo")
-  expect doors(tab) == "1 3 221B 7" and headlines(tab) == [notice] + earlier
+  expect house_numbers(tab) == "1 3 221B 7" and headlines(tab) == [notice] + earlier
 
   tab.set_printing(true)
-  expect doors(tab) == "1 3 221B 7" and tab.has_text(css(".back-matter"), notice)
+  expect house_numbers(tab) == "1 3 221B 7" and tab.has_text(css(".back-matter"), notice)
 }
 
 test "it outlasts a renaming, a reload, extensions and a new neighbor, and is found" {
   set_time_limit(2m)
   tab = with_221b()
-  tab.click("Rename")
-  tab.type("New name", "Baker Street")
-  tab.click("Save")
+  rename_street(tab, "Baker Street")
   tab.reload()
   draw(tab, "Road", [(12, 5), (15, 5)])
   draw(tab, "Road", [(2, 5), (0, 5)])
   draw(tab, "House", [(6, 4)])
-  expect doors(tab) == "1 3 221B 7 9"
+  expect house_numbers(tab) == "1 3 221B 7 9"
   expect search(tab, "221b baker street") == ["221B Baker Street has that address now B2"]
 }
 
@@ -74,14 +56,14 @@ test "Renumber replaces it" {
   tab.click("From the west end")
   expect tab.is_visible("1 home would change, as the map shows.")
   tab.click("Renumber")
-  expect doors(tab) == "1 3 5 7"
+  expect house_numbers(tab) == "1 3 5 7"
 }
 
 test "a refusal gives its reason, and refusing, keeping or canceling changes nothing" {
   set_time_limit(2m)
   tab = with_221b()
-  saved = tab.stored(:local, "town")
-  open_form(tab, (2, 4))
+  saved = stored_save(tab)
+  open_number_form(tab, (2, 4))
   malformed = "Type a whole number, with at most one letter straight after it, as in 221B."
   for (typed, reason) in [
     ("", "Type a number first."),
@@ -96,20 +78,20 @@ test "a refusal gives its reason, and refusing, keeping or canceling changes not
     ("100", "This house is on the odd side of its street, so it needs an odd number."),
     ("221b", "Another house is already 221B Lovelace Terrace."),
   ] {
-    save(tab, typed)
+    save_number(tab, typed)
     expect tab.texts(css("form [role=alert]")) == [reason] and tab.value("New number") == typed
   }
 
-  save(tab, "1")
+  save_number(tab, "1")
   tab.click("Change number")
-  save(tab, " 1 ")
+  save_number(tab, " 1 ")
   tab.click("Change number")
   tab.type("New number", "9")
   tab.click("Cancel")
-  expect doors(tab) == "1 3 221B 7" and not tab.is_visible("New number")
-  expect tab.stored(:local, "town") == saved
+  expect house_numbers(tab) == "1 3 221B 7" and not tab.is_visible("New number")
+  expect stored_save(tab) == saved
   tab.click("Undo")
-  expect doors(tab) == "1 3 5 7"
+  expect house_numbers(tab) == "1 3 5 7"
 }
 
 test "a house that's waiting for a road doesn't offer it" {
@@ -126,7 +108,7 @@ test "a number that's half typed goes when its house or the house's number does"
   tab = with_221b()
   draw(tab, "Road", [(2, 9), (12, 9)])
   draw(tab, "House", [(2, 8)])
-  open_form(tab, (2, 4))
+  open_number_form(tab, (2, 4))
   tab.type("New number", "9")
 
   // This is another street's number 1.
@@ -134,7 +116,7 @@ test "a number that's half typed goes when its house or the house's number does"
   expect not tab.is_visible("New number")
   tab.click("Change number")
   expect tab.value("New number") == "1"
-  save(tab, "11")
+  save_number(tab, "11")
   tab.click("Change number")
   each(tab.click("Undo"), draw(open_tab("/"), "Erase", [(2, 9), (12, 9)]))
   expect not tab.is_visible("New number")
@@ -188,9 +170,9 @@ test "after 221B on a ring and a reload, the doors count on all the way round" {
   tab = blank_map()
   draw(tab, "Road", [(2, 5), (12, 5), (12, 10), (2, 10), (2, 5)])
   draw(tab, "House", [(3, 4), (6, 4)])
-  open_form(tab, (5, 4))
-  save(tab, "221B")
+  open_number_form(tab, (5, 4))
+  save_number(tab, "221B")
   tab.reload()
   draw(tab, "House", [(7, 4), (13, 4), (13, 11), (1, 11), (1, 4)])
-  expect doors(tab) == "1 3 221B {List.filled_by(34, i => "{7 + 2 * i}").join(" ")}"
+  expect house_numbers(tab) == "1 3 221B {List.filled_by(34, i => "{7 + 2 * i}").join(" ")}"
 }

@@ -1,9 +1,10 @@
-import json
 import test_tabs { BrowserTab, css, open_blank_tab, open_tab }
 
-import ../hands { blank_map, door, draw, hold, house_card, search }
-import ../rules/sketch { built, houses, road }
-import ../rules/town { Change }
+import ../hands {
+  blank_map, door, draw, hold, house_card, house_numbers, opened_on, search, stored_save,
+}
+import ../rules/sketch { built, houses, road, save_of }
+import ../rules/town { Town }
 
 with test_tabs
 
@@ -13,13 +14,6 @@ fn ask(tab: BrowserTab, street: Str, start: Str) {
   tab.click(street)
   tab.click("Renumber")
   tab.click(start)
-}
-
-fn opened_on(changes: [Change]) -> BrowserTab {
-  tab = open_blank_tab()
-  tab.store(:local, "town", json.encode(built(changes).saved()))
-  tab.visit("/")
-  tab
 }
 
 test "a street that was extended backward is renumbered, and its old addresses are found" {
@@ -34,7 +28,7 @@ test "a street that was extended backward is renumbered, and its old addresses a
   tab.click("Renumber")
   expect question(tab) == "" and tab.has_text(css(".hint"), "There's more in the gazette.")
   draw(tab, "House", [(5, 4)])
-  expect tab.texts(css(".house")).join(" ") == "9 11 13 12 1 3 6 7"
+  expect house_numbers(tab) == "9 11 13 12 1 3 6 7"
   tab.click("Renumber")
   tab.click("From the west end")
   expect question(tab) == "Nothing would change." and tab.is_disabled("Renumber")
@@ -49,40 +43,43 @@ test "a street that was extended backward is renumbered, and its old addresses a
 }
 
 test "a joined street is renumbered, and one Undo takes it all back" {
-  tab = opened_on([
+  town = built([
     road([(1, 12), (7, 12)]),
     road([(10, 12), (16, 12)]),
     houses([(5, 11), (7, 11)]),
     houses([(10, 11), (12, 11)]),
     road([(7, 12), (10, 12)]),
   ])
-  saved = tab.stored(:local, "town")
+  tab = opened_on(save_of(town))
+  saved = stored_save(tab)
   ask(tab, "Lovelace Terrace", "From the west end")
   expect question(tab) == "3 homes would change, as the map shows."
   tab.click("Renumber")
-  expect tab.texts(css(".house")).join(" ") == "9 11 13 19 21 23"
+  expect house_numbers(tab) == "9 11 13 19 21 23"
   tab.click("Back")
   for address in ["1 Brunel Road", "1 Lovelace Terrace"] {
     expect search(tab, address).map(line => line.cut_text(" had").0) == ["19 Lovelace Terrace"]
   }
 
   tab.click("Undo")
-  expect tab.texts(css(".house")).join(" ") == "9 11 13 1 3 5"
-  expect search(tab, "19 Lovelace Terrace") == [] and tab.stored(:local, "town") == saved
+  expect house_numbers(tab) == "9 11 13 1 3 5"
+  expect search(tab, "19 Lovelace Terrace") == [] and stored_save(tab) == saved
 }
 
 const plots: List<(Int, Int)> = [(2, 9), (7, 9), (7, 14), (3, 11), (5, 13)]
 
-fn doors(tab: BrowserTab) -> Text { plots.map(((x, y)) => door(tab, x, y)).join(" ") }
+fn numbers_round_the_bend(tab: BrowserTab) -> Text {
+  plots.map(((x, y)) => door(tab, x, y)).join(" ")
+}
 
-fn bend() -> List<Change> {
-  [road([(2, 10), (6, 10), (6, 14)])] + plots.map(plot => houses([plot]))
+fn bend() -> Town {
+  built([road([(2, 10), (6, 10), (6, 14)])] + plots.map(plot => houses([plot])))
 }
 
 fn asking_about_a_bend() -> BrowserTab {
-  tab = opened_on(bend())
+  tab = opened_on(save_of(bend()))
   ask(tab, "Lovelace Street", "From the south-east end")
-  expect doors(tab) == "22 12 2 19 3"
+  expect numbers_round_the_bend(tab) == "22 12 2 19 3"
   tab
 }
 
@@ -91,8 +88,8 @@ test "the map shows the new numbers first, and canceling changes nothing" {
   expect tab.texts(css(".start[transform='translate(260 580)']")) == ["SE"]
   expect tab.texts(css(".start[transform='translate(100 420)']")) == ["NW"]
   tab.click("Cancel")
-  expect doors(tab) == "1 11 21 4 20" and tab.count(css(".start")) == 0
-  expect tab.stored(:local, "town") == json.encode(built(bend()).saved())
+  expect numbers_round_the_bend(tab) == "1 11 21 4 20" and tab.count(css(".start")) == 0
+  expect stored_save(tab) == save_of(bend())
   tab.click("Back")
   expect search(tab, "22 Lovelace Street") == []
 
@@ -100,7 +97,7 @@ test "the map shows the new numbers first, and canceling changes nothing" {
   ask(tab, "Lovelace Street", "From the south-east end")
   tab.click("Renumber")
   tab.reload()
-  expect doors(tab) == "22 12 2 19 3"
+  expect numbers_round_the_bend(tab) == "22 12 2 19 3"
 }
 
 test "Escape, a tool, Back and another tab's change each cancel it for good" {
@@ -112,7 +109,7 @@ test "Escape, a tool, Back and another tab's change each cancel it for good" {
     tab.click("Back"),
     draw(open_tab("/"), "Trees", [(0, 0)]),
   )
-  expect question(tab) == "" and doors(tab) == "1 11 21 4 20"
+  expect question(tab) == "" and numbers_round_the_bend(tab) == "1 11 21 4 20"
   draw(tab, "Look", [(4, 10)])
   expect question(tab) == "" and tab.is_visible("Renumber")
 }
@@ -121,7 +118,7 @@ test "meanwhile the map takes no drawing, an end can be clicked, and the paper h
   tab = asking_about_a_bend()
   expect tab.is_visible(css(".start path"))
   tab.set_printing(true)
-  expect doors(tab) == "1 11 21 4 20" and not tab.is_visible(css(".start path"))
+  expect numbers_round_the_bend(tab) == "1 11 21 4 20" and not tab.is_visible(css(".start path"))
   tab.set_printing(false)
 
   hold(tab, [(10, 2), (14, 2)])
@@ -132,11 +129,12 @@ test "meanwhile the map takes no drawing, an end can be clicked, and the paper h
 }
 
 test "a ring offers its two ways round, and a street with no homes offers nothing" {
-  tab = opened_on([
+  town = built([
     road([(4, 4), (8, 4), (8, 8), (4, 8), (4, 4)]),
     houses([(9, 6)]),
     road([(1, 15), (9, 15)]),
   ])
+  tab = opened_on(save_of(town))
   ask(tab, "Lovelace Square", "Anticlockwise")
   expect tab.texts(css(".segmented button")) == ["Clockwise", "Anticlockwise"]
   expect question(tab) == "1 home would change, as the map shows." and door(tab, 9, 6) == "36"

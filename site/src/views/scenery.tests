@@ -1,8 +1,7 @@
-import json
 import test_tabs { css, open_blank_tab }
 
-import ../hands { door }
-import ../rules/sketch { at, built, houses, road }
+import ../hands { door, put_save }
+import ../rules/sketch { at, built, houses, road, save_of }
 
 with test_tabs
 
@@ -15,7 +14,7 @@ test "the widest numbers are within their walls and legible, on screen and on pa
   }
 
   tab = open_blank_tab()
-  tab.store(:local, "town", json.encode(town.after(houses([(8, 4)])).saved()))
+  put_save(tab, save_of(town.after(houses([(8, 4)]))))
   tab.set_reduced_motion(true)
   tab.visit("/")
   tab.set_printing(each(false, true))

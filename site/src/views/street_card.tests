@@ -1,6 +1,6 @@
 import test_tabs { css, open_tab }
 
-import ../hands { blank_map, draw, house_card, lettered, search }
+import ../hands { blank_map, draw, house_card, lettered, rename_street, save_name, search }
 
 with test_tabs
 
@@ -38,12 +38,9 @@ test "the card of a street that's undone doesn't come back for the next street" 
 test "a street can be given any name but another's, and handed back" {
   tab = open_tab("/")
   tab.click("Pond Close")
-  tab.click("Rename")
-  tab.type("New name", "high street")
-  tab.click("Save")
+  rename_street(tab, "high street")
   expect tab.is_visible("There's already a street called High Street.")
-  tab.type("New name", "Duck End")
-  tab.click("Save")
+  save_name(tab, "Duck End")
   expect lettered(tab)[3] == "Duck End" and not tab.is_visible("New name")
   tab.click("Let the council name it")
   expect lettered(tab)[3] == "Pond Close"
@@ -76,9 +73,7 @@ test "a street that's extended to meet another keeps the name that was chosen fo
   draw(tab, "Road", [(12, 5), (18, 5)])
   draw(tab, "House", [(15, 4)])
   tab.click("Lovelace Road")
-  tab.click("Rename")
-  tab.type("New name", "Baker Street")
-  tab.click("Save")
+  rename_street(tab, "Baker Street")
   draw(tab, "Road", [(8, 5), (12, 5)])
   expect lettered(tab) == ["Baker Street"]
   expect tab.texts(css(".hint")) == ["Brunel Road becomes part of Baker Street."]

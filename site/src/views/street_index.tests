@@ -1,8 +1,9 @@
-import json
 import test_tabs { BrowserTab, css, open_blank_tab, open_tab }
 
-import ../hands { blank_map, draw, house_card, search }
-import ../rules/sketch { built, road }
+import ../hands {
+  blank_map, draw, house_card, opened_on, put_save, rename_street, search, stored_save,
+}
+import ../rules/sketch { built, road, save_of }
 
 with test_tabs
 
@@ -72,8 +73,8 @@ const old_join: [u8] = embed "../old_saves/joined.json"
 
 test "a join keeps both streets' old names, through a reload and in a town that's already saved" {
   tab = joined_to_mill_road()
-  each((), tab.reload(), tab.store(:local, "town", old_join.utf8_lossy()))
-  saved = tab.stored(:local, "town")
+  each((), tab.reload(), put_save(tab, old_join.utf8_lossy()))
+  saved = stored_save(tab)
   tab.click("Old names")
   expect rows(tab) == [
     "Brunel Road see Mill Road | A2–F2 | 0",
@@ -83,7 +84,7 @@ test "a join keeps both streets' old names, through a reload and in a town that'
 
   tab.click("Brunel Road")
   expect tab.texts(css(".formerly")) == ["Formerly Brunel Road, Lovelace Road."]
-  expect tab.stored(:local, "town") == saved
+  expect stored_save(tab) == saved
 }
 
 test "a street that reuses a name inherits nothing, and a second join lists each name once" {
@@ -128,9 +129,7 @@ test "the index says when no house has had an address, and still finds a street 
   tab.type("Find a street", "Pond")
   expect not tab.is_visible("No house has that address, or used to.")
   tab.click("Pond Close")
-  tab.click("Rename")
-  tab.type("New name", "5 Ways")
-  tab.click("Save")
+  rename_street(tab, "5 Ways")
   tab.click("Back")
   expect search(tab, "5 ways") == [] and rows(tab) == ["5 Ways | B4–C4 | 5"]
 }
@@ -139,9 +138,7 @@ test "the index says when no house has had an address, and still finds a street 
 const two_bakers: [u8] = embed "../old_saves/two_bakers.json"
 
 test "a saved town keeps both its Baker Streets, and the search finds the houses of both" {
-  tab = open_blank_tab()
-  tab.store(:local, "town", two_bakers.utf8_lossy())
-  tab.visit("/")
+  tab = opened_on(two_bakers.utf8_lossy())
   expect rows(tab) == ["Baker Street | A2–D2 | 1", "Baker Street | A3–D3 | 1"]
   for typed in ["1 Baker Street", "1\u{a0}Baker Street", "\u{200b}1\u{3000}Baker Street"] {
     expect search(tab, typed)
@@ -152,11 +149,7 @@ test "a saved town keeps both its Baker Streets, and the search finds the houses
 test "a street and its old name are found whatever is unseen in them or in the search" {
   tab = open_tab("/")
   tab.click("Pond Close")
-  for name in ["Ot\u{200b}ter’s\u{2003}End", "Du\u{2060}ck End"] {
-    tab.click("Rename")
-    tab.type("New name", name)
-    tab.click("Save")
-  }
+  for name in ["Ot\u{200b}ter’s\u{2003}End", "Du\u{2060}ck End"] { rename_street(tab, name) }
 
   tab.click("Back")
   tab.click("Old names")
@@ -175,9 +168,7 @@ test "a street and its old name are found whatever is unseen in them or in the s
 test "typing a search keeps the order that was chosen, and scrolls back to the first row" {
   ends = List.filled_by(40, i => (i / 10 * 6, i % 10 * 2))
   town = built(ends.map(((x, y)) => road([(x, y), (x + 3, y)])))
-  tab = open_blank_tab()
-  tab.store(:local, "town", json.encode(town.saved()))
-  tab.visit("/")
+  tab = opened_on(save_of(town))
   tab.click("Street")
   top = tab.bounding_box(css(".entries tbody")).y
   tab.scroll_by(css(".entries"), 0.0, 900.0)
