@@ -42,12 +42,32 @@ pub fn is_abreast(road: Step, plot: Tile) -> Bool {
     and sharpness(plot, road.to, road.from) > -0.01
 }
 
+fn share_a_side(a: Tile, b: Tile) -> Bool { (a.x - b.x).abs() + (a.y - b.y).abs() == 1 }
+
 // The plots that share a side with one of a street's tiles and that it runs past, and its corners.
 pub fn saved_plots(route: [Step]) -> List<Tile> {
   touching = route
     .flat_map(step => [step.from, step.to])
-    .flat_map(tile => tile.neighbors().filter(plot => plot.x == tile.x or plot.y == tile.y))
+    .flat_map(tile => tile.neighbors().filter(plot => share_a_side(plot, tile)))
   touching.filter(plot => route.any(step => is_abreast(step, plot))) + outside_corners(route)
+}
+
+fn is_set_back(road: Step, plot: Tile) -> Bool {
+  is_abreast(road, plot) and not share_a_side(plot, road.from) and not share_a_side(plot, road.to)
+}
+
+// The street ends beside a tile that it otherwise only has in its set-back row.
+fn hooks_round(route: [Step], tile: Tile) -> Bool {
+  [route[0].from, route[route.size - 1].to].any(end => share_a_side(end, tile))
+    and route.all(step => is_set_back(step, tile) or not is_abreast(step, tile))
+}
+
+// Numbers are saved in pairs, so one that's saved for a hook has a partner across the road.
+pub fn is_across_from_a_hook(home: Home, route: [Step]) -> Bool {
+  [home.frontage.from, home.frontage.to].any(middle => {
+    across = grid.tile_at(2 * middle.x - home.plot.x, 2 * middle.y - home.plot.y) else return false
+    is_set_back(home.frontage, across) and hooks_round(route, across)
+  })
 }
 
 // Of two homes that face the same step, the one that's passed later has more.

@@ -7,7 +7,9 @@ import ../routes { covers }
 import ../sketch { at, news }
 import ../starts
 import ../town { Town }
-import ./geometry { each_side_rises, homes_as_passed, is_closed, saved_plots }
+import ./geometry {
+  each_side_rises, homes_as_passed, is_across_from_a_hook, is_closed, saved_plots,
+}
 import ./towns { last_doodle, winding_road }
 
 test "a renumbered street rises from the chosen end, and nothing else changes" (seed: u16) {
@@ -39,6 +41,14 @@ test "a renumbered street rises from the chosen end, and nothing else changes" (
 }
 
 test "renumbering gives the numbers of a street that's drawn first, from that end" (seed: u16) {
+  expect_numbers_as_if_drawn_first(seed)
+}
+
+test "it does so where a set-back house is across the road from a hook" {
+  expect_numbers_as_if_drawn_first(each(1256, 5091, 23054))
+}
+
+fn expect_numbers_as_if_drawn_first(seed: u16) {
   var rng = random.new(seed)
   line = winding_road(edit rng)
   paved = Town("Doodle").after(:pave(line))
@@ -52,9 +62,10 @@ test "renumbering gives the numbers of a street that's drawn first, from that en
   now = lived_in.with_street_renumbered(street.id, start).streets[0]
   route = now.layout.route
 
-  // Each house is built facing the stretch that it does face, with the set-back row last.
+  // Each house is built facing the stretch that it does face, and those with no number saved last.
   saved = saved_plots(route)
-  in_order = homes_as_passed(now).sorted_by(home => not saved.has(home.plot))
+  in_order = homes_as_passed(now)
+    .sorted_by(home => not saved.has(home.plot) and not is_across_from_a_hook(home, route))
   var built = List<Home>()
   for home in in_order {
     built.push(numbering.new_home(home.plot, home.frontage, route, built))
