@@ -1,7 +1,7 @@
 import json
 import test_tabs { css, open_blank_tab, open_tab }
 
-import ./hands { opened_on }
+import ./hands { draw, house_card, house_numbers, lettered, opened_on }
 import ./rules/sample { sample_town }
 import ./rules/town { SavedTown }
 
@@ -37,6 +37,20 @@ test "the sample offers a blank map, and only the sample does" {
   tab = open_tab("/")
   tab.click("Blank map")
   expect tab.count(css(".house")) == 0 and not tab.is_visible("Blank map")
+}
+
+test "the README's first street comes out as it says" {
+  tab = open_tab("/")
+  tab.click("Blank map")
+  draw(tab, "Road", [(9, 10), (19, 10)])
+  expect lettered(tab) == ["Lovelace Road"]
+  for x in 9..=11 { draw(tab, "House", [(x, 9)]) }
+  expect house_numbers(tab) == "1 3 5"
+  draw(tab, "House", [(9, 11)])
+  expect house_numbers(tab) == "1 3 5 2" and lettered(tab) == ["Lovelace Street"]
+  draw(tab, "Look", [(9, 9)])
+  expect house_card(tab) == ["1 Lovelace Street", "Formerly 1 Lovelace Road."]
+  expect tab.has_text(css(".reason"), "built up on both sides") and tab.is_visible("Rename")
 }
 
 test "on a phone the page fits, and the map starts close enough for a finger" {

@@ -176,3 +176,48 @@ test "after 221B on a ring and a reload, the doors count on all the way round" {
   draw(tab, "House", [(7, 4), (13, 4), (13, 11), (1, 11), (1, 4)])
   expect house_numbers(tab) == "1 3 221B {List.filled_by(34, i => "{7 + 2 * i}").join(" ")}"
 }
+
+test "a chosen number goes with its house into the other part of a split, and is counted on from" {
+  tab = blank_map()
+  draw(tab, "Road", [(2, 5), (12, 5)])
+  for plot in [(2, 4), (3, 4), (10, 4)] { draw(tab, "House", [plot]) }
+  open_number_form(tab, (10, 4))
+  save_number(tab, "221B")
+  draw(tab, "Erase", [(7, 5)])
+  expect house_card(tab) == ["221B Brunel Road", "Formerly 17 Lovelace Road, 221B Lovelace Road."]
+  draw(tab, "House", [(11, 4)])
+  draw(tab, "Look", [(11, 4)])
+  expect house_card(tab) == ["223 Brunel Road"]
+}
+
+test "a ring counts both ways from a chosen number, until Renumber begins it at its start again" {
+  tab = blank_map()
+  draw(tab, "Road", [(2, 5), (12, 5), (12, 10), (2, 10), (2, 5)])
+  draw(tab, "House", [(8, 4)])
+  open_number_form(tab, (8, 4))
+  save_number(tab, "501")
+  for plot in [(13, 8), (1, 7)] { draw(tab, "House", [plot]) }
+  expect house_numbers(tab) == "501 519 481"
+  tab.click("Renumber")
+  tab.click("Clockwise")
+  expect tab.is_visible("3 homes would change, as the map shows.")
+  tab.click("Renumber")
+  expect house_numbers(tab) == "11 29 67"
+}
+
+test "changing a number leaves a half-typed name in its own form, and each is one step to undo" {
+  tab = blank_map()
+  draw(tab, "Road", [(2, 5), (12, 5)])
+  draw(tab, "House", [(4, 4)])
+  draw(tab, "Look", [(4, 4)])
+  tab.click("Rename")
+  tab.type("New name", "Baker Street")
+  tab.click("Change number")
+  tab.type("New number", "9")
+  tab.press("enter")
+  expect house_card(tab)[0] == "9 Lovelace Road" and tab.value("New name") == "Baker Street"
+  tab.click("Save")
+  expect house_card(tab) == ["9 Baker Street", "Formerly 5 Lovelace Road, 9 Lovelace Road."]
+  tab.click("Undo")
+  expect house_card(tab)[0] == "9 Lovelace Road"
+}

@@ -1,6 +1,11 @@
-import test_tabs { css, open_tab }
+import test_tabs { BrowserTab, css, open_tab }
 
-import ../hands { blank_map, draw, house_card, lettered, rename_street, save_name, search }
+import ../hands {
+  blank_map, draw, headlines, house_card, house_numbers, lettered, rename_street, rename_town,
+  save_name, search, stored_save,
+}
+import ../rules/sketch { save_of }
+import ../rules/town { Town }
 
 with test_tabs
 
@@ -67,7 +72,43 @@ test "the town can be renamed, but not to nothing" {
   expect tab.texts(css("h1")) == ["Much Scribbling"]
 }
 
-test "a street that's extended to meet another keeps the name that was chosen for it" {
+test "the town's name has to show and to fit, and changing it takes no day" {
+  tab = blank_map()
+  rename_town(tab, "\u{200b}")
+  expect tab.texts(css("form [role=alert]")) == ["Type a name first."]
+  save_name(tab, "a".repeat(29))
+  expect tab.texts(css("form [role=alert]")) == ["A name can have 28 characters at most."]
+  save_name(tab, "  Much   Scribbling ")
+  expect tab.texts(css("h1")) == ["Much Scribbling"] and headlines(tab) == []
+  expect stored_save(tab) == save_of(Town("Much Scribbling"))
+  draw(tab, "Road", [(2, 5), (12, 5)])
+  expect tab.texts(css(".day")) == ["Day 1"]
+}
+
+test "a chosen name stays with the fuller part of a split, and takes the other back in a join" {
+  tab = blank_map()
+  draw(tab, "Road", [(2, 5), (12, 5)])
+  for plot in [(3, 4), (10, 4), (11, 4)] { draw(tab, "House", [plot]) }
+  tab.click("Lovelace Road")
+  rename_street(tab, "Baker Street")
+  draw(tab, "Erase", [(6, 5)])
+  expect not tab.is_visible(css("dialog"))
+  expect [card_of(tab, (10, 4))[0], card_of(tab, (11, 4))[0]]
+    == ["17 Baker Street", "19 Baker Street"]
+  expect card_of(tab, (3, 4)) == ["3 Lovelace Road", "Formerly 3 Baker Street."]
+
+  draw(tab, "Road", [(6, 5)])
+  expect not tab.is_visible(css("dialog")) and house_numbers(tab) == "3 17 19"
+  expect card_of(tab, (3, 4)) == ["3 Baker Street", "Formerly 3 Lovelace Road."]
+}
+
+fn card_of(tab: BrowserTab, plot: (Int, Int)) -> List<Text> {
+  draw(tab, "Look", [plot])
+  house_card(tab)
+}
+
+// Baker Street is extended to meet Brunel Road, which has a house at (15, 4).
+fn baker_joined_to_brunel() -> BrowserTab {
   tab = blank_map()
   draw(tab, "Road", [(2, 5), (8, 5)])
   draw(tab, "Road", [(12, 5), (18, 5)])
@@ -75,6 +116,11 @@ test "a street that's extended to meet another keeps the name that was chosen fo
   tab.click("Lovelace Road")
   rename_street(tab, "Baker Street")
   draw(tab, "Road", [(8, 5), (12, 5)])
+  tab
+}
+
+test "a street that's extended to meet another keeps the name that was chosen for it" {
+  tab = baker_joined_to_brunel()
   expect lettered(tab) == ["Baker Street"]
   expect tab.texts(css(".hint")) == ["Brunel Road becomes part of Baker Street."]
   expect search(tab, "7 Brunel Road") == ["7 Baker Street had that address until day 5 D2"]
@@ -82,4 +128,13 @@ test "a street that's extended to meet another keeps the name that was chosen fo
   expect house_card(tab) == ["7 Baker Street", "Formerly 7 Brunel Road."]
   expect tab.texts(css(".reason, .formerly"))
     == ["You chose this name, so it stays.", "Formerly Lovelace Road, Brunel Road."]
+}
+
+test "a chosen name that's handed back after a join is an old name, after the one that it beat" {
+  tab = baker_joined_to_brunel()
+  draw(tab, "Look", [(15, 4)])
+  tab.click("Let the council name it")
+  expect lettered(tab) == ["Lovelace Road"]
+  expect tab.texts(css(".formerly")) == ["Formerly Brunel Road, Baker Street."]
+  expect house_card(tab) == ["7 Lovelace Road", "Formerly 7 Brunel Road, 7 Baker Street."]
 }

@@ -146,6 +146,18 @@ test "a saved town keeps both its Baker Streets, and the search finds the houses
   }
 }
 
+test "Millers Road can stand beside Miller's Road, and each address finds only its own house" {
+  tab = blank_map()
+  draw(tab, "Mill", [(7, 7)])
+  for y in [5, 9] { draw(tab, "Road", [(2, y), (12, y)]) }
+  for plot in [(2, 6), (2, 10)] { draw(tab, "House", [plot]) }
+  tab.click("Mill Road")
+  rename_street(tab, "Millers Road")
+  tab.click("Back")
+  expect search(tab, "2 Millers Road") == ["2 Millers Road has that address now A2"]
+  expect search(tab, "2 Miller’s Road") == ["2 Miller's Road has that address now A3"]
+}
+
 test "a street and its old name are found whatever is unseen in them or in the search" {
   tab = open_tab("/")
   tab.click("Pond Close")
