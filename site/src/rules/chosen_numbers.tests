@@ -1,7 +1,8 @@
 // Choosing a house's number, and what becomes of it afterward.
 
+import ./refusals { Refusal }
 import ./sketch { added_notices, at, built, dated, doors, found, houses, reloaded, road, tiles }
-import ./town { Refusal, Town }
+import ./town { Town }
 
 fn terrace() -> Town { built([road([(2, 5), (12, 5)]), houses([(2, 4), (5, 4)])]) }
 

@@ -4,8 +4,9 @@ import random
 
 import ./directory
 import ./index
+import ./refusals { Refusal }
 import ./sketch { at, built, doors, found, houses, road, town_in }
-import ./town { Change, Refusal, SavedTown, Town }
+import ./town { Change, SavedTown, Town }
 
 const mill: Change = :place(:landmark(:mill), [at(7, 7)])
 

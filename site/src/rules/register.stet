@@ -1,7 +1,7 @@
 // The addresses that houses have given up.
 import ./grid { Tile }
 import ./ground { Ground }
-import ./town { Address }
+import ./post_office { Address }
 
 // For each house, its addresses in the order that they first went out of use, with the day on which
 // each last did. One that the house has got back stays here, so that it keeps its place.

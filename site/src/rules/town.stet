@@ -1,6 +1,5 @@
 // The town: what's on the ground, and the paperwork that goes with it.
 import json { Json }
-import unicode
 
 import ./addressing
 import ./gazette { Notice }
@@ -10,17 +9,18 @@ import ./homes { Home, Number }
 import ./junctions { Pairs }
 import ./layouts
 import ./names { Name }
+import ./post_office { Address, address_of, addresses_in }
+import ./refusals { Refusal }
 import ./register { Register }
 import ./routes { covers }
 import ./spelling
 import ./starts { Start }
 import ./streets { Street }
 import ./survey
+import ./typed_names
 import ./typed_numbers
 
 part proofs/town
-
-pub const longest_name = 28
 
 pub type Change =
   | pave(stroke: List<Tile>)
@@ -30,39 +30,6 @@ pub type Change =
 // Where a stroke of road began.
 pub fn Change.origin(self) -> Tile? {
   if self is :pave(stroke) { stroke.first() } else { none }
-}
-
-pub type Refusal =
-  | doubles_back(street: Text)
-  | splits_and_joins(street: Text)
-  | blank_name
-  | long_name
-  | name_taken(street: Text)
-  | blank_number
-  | not_a_number
-  | number_out_of_range
-  | leading_zero
-  | wrong_side(is_odd: Bool)
-  | number_taken(address: Text)
-
-pub fn Refusal.message(self) -> Text {
-  match self {
-    :doubles_back(street) =>
-      "That road would turn {street} back on itself, and swap its odd and even sides."
-    :splits_and_joins(street) =>
-      "That road would split one street and join two at once, and renumber homes within {street}."
-    :blank_name => "Type a name first."
-    :long_name => "A name can have {longest_name} characters at most."
-    :name_taken(street) => "There's already a street called {street}."
-    :blank_number => "Type a number first."
-    :not_a_number => "Type a whole number, with at most one letter straight after it, as in 221B."
-    :number_out_of_range => "A number has to be from 1 to {typed_numbers.highest}."
-    :leading_zero => "A number can't begin with 0."
-    :wrong_side(true) => "This house is on the odd side of its street, so it needs an odd number."
-    :wrong_side(false) =>
-      "This house is on the even side of its street, so it needs an even number."
-    :number_taken(address) => "Another house is already {address}."
-  }
 }
 
 pub type Town {
@@ -481,21 +448,8 @@ fn Town.keeps_road_of(self, address: Address, after: Town, pairs: Pairs) -> Bool
     .any(home => home.plot == address.home.plot and covers(now.layout.route, home.frontage))
 }
 
-// A home as the post office knows it.
-pub data Address { street: Int, street_name: Text, home: Home }
-
-pub fn Address.text(self) -> Text { "{@home.number.text()} {@street_name}" }
-
-pub spec fn address_of(home: Home, street: Street) -> Address {
-  Address { street: street.id, street_name: street.name.text, home }
-}
-
-pub spec fn Town.has_address(self, address: Address) -> Bool { is_in(@streets, address) }
-
-pub spec fn is_in(all: [Street], address: Address) -> Bool {
-  any street in all {
-    street.layout.homes.has(address.home) and address == address_of(address.home, street)
-  }
+pub spec fn Town.has_address(self, address: Address) -> Bool {
+  post_office.is_in(@streets, address)
 }
 
 pub fn Town.addresses(self) -> Map<Tile, Address> {
@@ -506,27 +460,6 @@ pub fn Town.addresses(self) -> Map<Tile, Address> {
 
   proof a_plot_has_one_address(self)
   addresses_in(@streets)
-}
-
-fn addresses_in(all: [Street]) -> Map<Tile, Address> {
-  claim every plot, address in result { address.home.plot == plot and is_in(all, address) }
-  claim every street in all {
-    every home in street.layout.homes { result.has(home.plot) }
-  }
-
-  var found = Map<Tile, Address>()
-  for index, street in all {
-    invariant every plot, address in found { address.home.plot == plot and is_in(all, address) }
-    invariant every done in all[..index] {
-      every home in done.layout.homes { found.has(home.plot) }
-    }
-
-    for home in street.layout.homes {
-      found[home.plot] = Address { street: street.id, street_name: street.name.text, home }
-    }
-  }
-
-  found
 }
 
 pub proof fn a_plot_has_one_address(town: Town) {
@@ -645,7 +578,7 @@ pub fn Town.street_at(self, tile: Tile) -> read Street? {
   @streets.max_by(street => street.layout.route.count(step => step.from == tile or step.to == tile))
 }
 
-pub fn Town.named(self, typed: Str) -> Town { Town { ..self, name: tidy(typed) } }
+pub fn Town.named(self, typed: Str) -> Town { Town { ..self, name: typed_names.name_in(typed) } }
 
 pub fn Town.with_street_named(self, id: Int, typed: Str) -> Town {
   claim if succeeds {
@@ -654,7 +587,7 @@ pub fn Town.with_street_named(self, id: Int, typed: Str) -> Town {
 
   claim if succeeds { result.remembers(self) }
 
-  text = tidy(typed)
+  text = typed_names.name_in(typed)
   for other in @streets {
     if other.id != id and names.key(other.name.text) == names.key(text) {
       fail Refusal.name_taken(other.name.text)
@@ -805,11 +738,4 @@ fn Town.with_number(self, present: Address, number: Number) -> Town {
     junctions.pairs_of(@land.roads),
   )
   @followed_by(Town { ..copy self, streets: renumbered, day: @day + 1 })
-}
-
-fn tidy(typed: Str) -> Text {
-  text = unicode.trim(typed).words().map(word => Text(word)).join(" ")
-  if names.key(text).is_empty() { fail Refusal.blank_name }
-  if text.char_count() > longest_name { fail Refusal.long_name }
-  text
 }

@@ -2,9 +2,7 @@
 import unicode
 
 import ./homes { Number, Suffix }
-import ./town { Refusal }
-
-pub const highest = 999
+import ./refusals { Refusal, highest_number }
 
 const digits = ascii_set("0123456789")
 
@@ -22,7 +20,7 @@ pub fn number_in(typed: Str) -> Number {
 
   // Figures can only fail to parse by being too many.
   value = text.bytes[..length].parse_digits(10) else fail Refusal.number_out_of_range
-  if not 1 <= value <= highest { fail Refusal.number_out_of_range }
+  if not 1 <= value <= highest_number { fail Refusal.number_out_of_range }
   if text[0] == '0' { fail Refusal.leading_zero }
   proof one_decimal(text.bytes[..length])
   Number { value, suffix }

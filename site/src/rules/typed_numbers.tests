@@ -1,5 +1,3 @@
-import ./town { Refusal }
-
 test "every number from 1 to 999 is read, bare or with any letter" {
   for value in 1..=999 {
     expect number_in("{value}") == Number { value }

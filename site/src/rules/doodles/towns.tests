@@ -4,9 +4,10 @@ import random
 
 import ../grid { Tile }
 import ../ground { Piece }
+import ../refusals { Refusal }
 import ../sketch { at }
 import ../starts
-import ../town { Change, Refusal, Town }
+import ../town { Change, Town }
 import ./geometry { outside_corners }
 
 // A small patch keeps the roads running into each other.
