@@ -1,5 +1,17 @@
 part of town
 
+pub proof fn a_plot_has_one_address(town: Town) {
+  claim every a in town.streets {
+    every b in town.streets {
+      every first in a.layout.homes {
+        every second in b.layout.homes {
+          if first.plot == second.plot { a == b and first == second }
+        }
+      }
+    }
+  }
+}
+
 // A chosen name may begin with a number or a letter, but the door's number ends at the first space.
 proof fn addresses_are_written_differently(a: Address, b: Address) {
   claim if a.text() == b.text() {
