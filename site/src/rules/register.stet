@@ -20,39 +20,49 @@ pub fn of_standing_houses(register: Register, land: Ground) -> Register {
   register.filter((plot, _) => land.pieces.get(plot) == :house)
 }
 
-// Adds each address that a house had before a change, and doesn't have after it.
-pub fn record(
-  edit register: Register,
-  before: Map<Tile, Address>,
-  after: Map<Tile, Address>,
-  day: Int,
-) {
+// The addresses that houses had before a change, and don't have after it.
+pub fn lost_between(before: Map<Tile, Address>, after: Map<Tile, Address>) -> Map<Tile, Address> {
   claim every plot: Tile {
     every address: Text {
-      lists(register, plot, address)
-        == (lists(old register, plot, address) or is_lost(before, after, plot, address))
+      (result.get(plot)?.text() == address)
+        == (before.get(plot)?.text() == address and after.get(plot)?.text() != address)
     }
   }
 
-  for plot, was in before {
+  before.filter((plot, was) => after.get(plot)?.text() != was.text())
+}
+
+// Adds each of these addresses, unless its house has gone too.
+pub fn record(edit register: Register, lost: Map<Tile, Address>, land: Ground, day: Int) {
+  claim every plot: Tile {
+    every address: Text {
+      lists(register, plot, address)
+        == (lists(old register, plot, address)
+          or (land.pieces.get(plot) == :house and lost.get(plot)?.text() == address))
+    }
+  }
+
+  claim every plot: Tile {
+    register.get(plot) == (old register).get(plot)
+      or (land.pieces.get(plot) == :house and lost.has(plot))
+  }
+
+  for plot, was in lost {
     invariant every done: Tile {
       every text: Text {
         lists(register, done, text)
           == (lists(old register, done, text)
-            or (not _rest.has(done) and is_lost(before, after, done, text)))
+            or (not _rest.has(done)
+              and land.pieces.get(done) == :house
+              and lost.get(done)?.text() == text))
       }
     }
 
-    address = was.text()
-    if after.get(plot)?.text() != address { register.get_or_insert(plot, Map())[address] = day }
-  }
-}
+    invariant every done: Tile {
+      register.get(done) == (old register).get(done)
+        or (land.pieces.get(done) == :house and lost.has(done))
+    }
 
-pub spec fn is_lost(
-  before: Map<Tile, Address>,
-  after: Map<Tile, Address>,
-  plot: Tile,
-  address: Text,
-) -> Bool {
-  before.get(plot)?.text() == address and after.get(plot)?.text() != address
+    if land.pieces.get(plot) == :house { register.get_or_insert(plot, Map())[was.text()] = day }
+  }
 }

@@ -35,7 +35,7 @@ pub fn Town.with_street_renumbered(self, id: Int, start: Start) -> Town {
     @land,
     junctions.pairs_of(@land.roads),
   )
-  @followed_by(Town { ..copy self, streets: renumbered, day: @day + 1 })
+  @followed_by(Town { ..copy self, streets: renumbered })
 }
 
 // Gives a house the number that's typed. If it has that already, no day passes.
@@ -104,5 +104,5 @@ fn Town.with_number(self, present: Address, number: Number) -> Town {
     @land,
     junctions.pairs_of(@land.roads),
   )
-  @followed_by(Town { ..copy self, streets: renumbered, day: @day + 1 })
+  @followed_by(Town { ..copy self, streets: renumbered })
 }

@@ -32,22 +32,36 @@ fn Town.resurveyed(self, land: Ground, before: [Street], origin: Tile? = none) -
   }
 
   if land == @land and found == @streets { return Town { ..copy self, land, streets: found } }
-  next_id = streets.next_id(found, @next_id)
   given_up = register.of_standing_houses(@given_up, land)
-  @followed_by(Town { ..copy self, land, streets: found, given_up, day: @day + 1, next_id })
+  @followed_by(Town { ..copy self, land, streets: found, given_up })
 }
 
-// Does the day's paperwork for a town that has changed since this one.
+// All that there is to write down once the streets have changed, whether by a change to the town or
+// by opening its save. `lost` has the addresses that the houses are to remember.
+data Paperwork { day: Int, news: List<Notice>, lost: Map<Tile, Address> }
+
+fn Town.file(edit self, work: Paperwork) {
+  @day = work.day
+  @next_id = streets.next_id(@streets, @next_id)
+  @notices.extend(work.news)
+  register.record(edit @given_up, work.lost, @land, work.day)
+}
+
+// Takes a town that has changed since this one, and still has its records. A change takes a day,
+// and all that it does to a name or an address is written down.
 fn Town.followed_by(self, take town: Town) -> Town {
   proved require town.notices == @notices
-  claim result.carries_on_the_gazette(self) and result.remembers(self)
-  claim result.land == town.land and result.streets == town.streets and result.day == town.day
+  proved require every plot: Tile {
+    if town.land.pieces.get(plot) == :house { town.given_up.get(plot) == @given_up.get(plot) }
+  }
 
-  town.notices.extend(@notices_of(town))
+  claim result.carries_on_the_gazette(self) and result.remembers(self)
+  claim result.land == town.land and result.streets == town.streets and result.day == @day + 1
+
+  day = @day + 1
   (earlier, later) = (@addresses(), town.addresses())
-  var given_up = copy @given_up
-  register.record(edit given_up, earlier, later, town.day)
-  town.given_up = register.of_standing_houses(given_up, town.land)
+  news = @notices_of(town, day)
+  town.file(Paperwork { day, news, lost: register.lost_between(earlier, later) })
 
   // The register goes by the lists of addresses, and the claim goes by the streets.
   prove every plot: Tile {
@@ -70,15 +84,15 @@ fn Town.followed_by(self, take town: Town) -> Town {
   town
 }
 
-fn Town.notices_of(self, after: Town) -> List<Notice> {
+fn Town.notices_of(self, after: Town, day: Int) -> List<Notice> {
   claim gazette.record_every_renaming(result, @streets, after.streets)
   claim record_every_move(result, @streets, after.streets)
 
   renumbered = @renumberings(after).map(move => Notice {
-    day: after.day,
+    day,
     street: move.now.street,
     event: :renumbered(move.was.text(), move.now.text()),
   })
 
-  gazette.notices(after.day, @streets, after.streets) + renumbered
+  gazette.notices(day, @streets, after.streets) + renumbered
 }

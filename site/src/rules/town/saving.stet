@@ -71,17 +71,33 @@ pub fn SavedTown.restored(self) -> Town {
     }
   }
 
-  next_id = streets.next_id(found, @next_id)
-  news = gazette.notices(@day + 1, @streets, found)
-  day = if news.is_empty() { @day } else { @day + 1 }
-  notices = @notices + news
-  var lost = copy @given_up
-  if names.have_a_clash(@streets.map(street => street.name)) {
-    register.record(edit lost, addresses_in(@streets), addresses_in(found), day)
+  work = @paperwork_on_opening(found)
+  var opened = Town {
+    name: @name,
+    land: @land,
+    streets: found,
+    notices: @notices,
+    given_up: register.of_standing_houses(@given_up, @land),
+    day: @day,
+    next_id: @next_id,
   }
 
-  given_up = register.of_standing_houses(lost, @land)
-  Town { name: @name, land: @land, streets: found, notices, given_up, day, next_id }
+  opened.file(work)
+  opened
+}
+
+// Opening has less to write down than a change does. Only streets get notices, and it takes no day
+// if none does. The houses only remember the addresses that they were saved with if a name has had
+// to give way.
+fn SavedTown.paperwork_on_opening(self, found: [Street]) -> Paperwork {
+  news = gazette.notices(@day + 1, @streets, found)
+  lost = if names.have_a_clash(@streets.map(street => street.name)) {
+    register.lost_between(addresses_in(@streets), addresses_in(found))
+  } else {
+    Map<Tile, Address>()
+  }
+
+  Paperwork { day: if news.is_empty() { @day } else { @day + 1 }, news, lost }
 }
 
 pub proof fn a_town_opens_with_the_numbers_that_it_was_saved_with(town: Town) {
