@@ -26,16 +26,7 @@ pub fn Town.with_street_renumbered(self, id: Int, start: Start) -> Town {
     return self
   }
 
-  proof streets.homes_have_their_own_plots(@streets)
-  var renumbered = copy @streets
-  renumbered[at] = Street { ..@streets[at], layout, has_fixed_direction: true }
-  proof streets.renumbering_keeps_the_rules(
-    @streets,
-    renumbered,
-    @land,
-    junctions.pairs_of(@land.roads),
-  )
-  @followed_by(Town { ..copy self, streets: renumbered })
+  @with_new_numbers(at, Street { ..@streets[at], layout, has_fixed_direction: true })
 }
 
 // Gives a house the number that's typed. If it has that already, no day passes.
@@ -95,14 +86,36 @@ fn Town.with_number(self, present: Address, number: Number) -> Town {
     fail Refusal.number_taken(Address { ..present, home }.text())
   }
 
+  @with_new_numbers(at, Street {
+    ..@streets[at],
+    layout: earlier.with_number(present.home, number),
+  })
+}
+
+// Puts in place of one street the same street with other numbers. That needs no survey.
+fn Town.with_new_numbers(self, at: Size, take street: Street) -> Town {
+  proved require at < @streets.size
+  proved require street.id == @streets[at].id and street.name == @streets[at].name
+  proved require layouts.is_renumbering(street.layout, @streets[at].layout)
+  proved require if layouts.have_own_plots(@streets[at].layout.homes) {
+    layouts.have_own_plots(street.layout.homes)
+  }
+
+  claim result.land == @land and result.day == @day + 1 and result.streets.size == @streets.size
+  claim every i in 0..@streets.size {
+    result.streets[i] == if i == at { street } else { @streets[i] }
+  }
+
+  claim result.carries_on_the_gazette(self) and result.remembers(self)
+
   proof streets.homes_have_their_own_plots(@streets)
-  var renumbered = copy @streets
-  renumbered[at] = Street { ..@streets[at], layout: earlier.with_number(present.home, number) }
+  var changed = copy @streets
+  changed[at] = street
   proof streets.renumbering_keeps_the_rules(
     @streets,
-    renumbered,
+    changed,
     @land,
     junctions.pairs_of(@land.roads),
   )
-  @followed_by(Town { ..copy self, streets: renumbered })
+  @followed_by(Town { ..copy self, streets: changed })
 }
