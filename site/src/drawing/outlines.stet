@@ -2,6 +2,7 @@
 import ../rules/grid { Step, Tile }
 import ../rules/ground { Ground, Piece }
 import ../rules/homes { Home }
+import ../rules/routes
 import ./sheet { Point, center }
 
 const corner_radius = 18.0
@@ -9,8 +10,8 @@ const least_setback = 33.0
 
 // Where the route ends at a junction, it stops short by `inset`.
 pub fn road(route: [Step], land: Ground, inset: F64 = 0.0) -> Text {
+  if routes.is_ring(route) { return ring(route, land) }
   ends = [route[0].reversed(), route[route.size - 1]]
-  if ends[0].to == ends[1].to { return ring(route, land) }
   tips = ends.map(
     end => center(end.to)
       .toward(center(end.from), if land.arm_count(end.to) > 2 { inset } else { 0.0 })

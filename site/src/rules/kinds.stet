@@ -26,7 +26,7 @@ pub fn kind_of(route: [Step], lining: [Home], land: Ground) -> Kind {
   is_winding = turns.any(turn => turn < 0) and turns.any(turn => turn > 0)
   odd_homes = lining.count(home => home.number.is_odd())
 
-  if ends[0].to == ends[1].to {
+  if routes.is_ring(route) {
     return if turns.all(turn => turn.abs() == 2) { :square } else { :circus }
   }
 

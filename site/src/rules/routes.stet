@@ -12,6 +12,8 @@ pub fn covers(route: [Step], segment: Step) -> Bool {
   route.has(segment) or route.has(segment.reversed())
 }
 
+pub fn is_ring(route: [Step]) -> Bool { route[0].from == route[route.size - 1].to }
+
 pub spec fn touches(route: [Step], tile: Tile) -> Bool {
   any step in route { step.from == tile or step.to == tile }
 }

@@ -5,6 +5,7 @@
 // outside, so the two sides stay in step, and the inside skips.
 import ./grid { Step, Tile }
 import ./homes { along, runs_past, standing }
+import ./routes
 
 pub type Ruler {
   // Where each step starts, before any room is made for hooks.
@@ -23,9 +24,8 @@ pub fn Ruler.new(route: [Step]) -> Ruler {
   }
 
   hooks = Set.of(hooks_of(route).map(hook => starts[hook.step] + along(hook.step, hook.plot)))
-  is_ring = route[0].from == route[route.size - 1].to
   circuit = start - starts[route[0]] + 2 * hooks.size
-  Ruler { starts, hooks, circuit: if is_ring { circuit } else { none } }
+  Ruler { starts, hooks, circuit: if routes.is_ring(route) { circuit } else { none } }
 }
 
 pub fn Ruler.position(self, frontage: Step, plot: Tile) -> Int {

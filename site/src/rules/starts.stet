@@ -28,11 +28,11 @@ pub fn choices(route: [Step]) -> List<Choice> {
 
 // An end is named for where it lies from the other end.
 pub fn start_of(route: [Step]) -> Start {
-  (first, last) = (route[0].from, route[route.size - 1].to)
-  if first == last {
+  if routes.is_ring(route) {
     return if is_clockwise(route) { :clockwise } else { :anticlockwise }
   }
 
+  (first, last) = (route[0].from, route[route.size - 1].to)
   (dx, dy) = (last.x - first.x, last.y - first.y)
   if dx.abs() > 2 * dy.abs() {
     return if dx > 0 { :west } else { :east }
