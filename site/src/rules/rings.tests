@@ -26,7 +26,7 @@ test "after 221B on a ring, the houses count on from 7 all the way round" {
   expect doors(town, rest_of_the_way) == counting(9, 73)
 }
 
-test "a ring can start at 100, and counts from there both ways and on both sides" {
+test "a ring's numbers can begin at 100, and count from there both ways and on both sides" {
   first = built([square, houses([(6, 6)])])
   expect doors(first, [(6, 6)]) == "8"
   town = first.with_house_numbered(at(6, 6), "100")
@@ -52,7 +52,7 @@ test "a small ring that's made from a longer street counts on from its home" {
   expect doors(town, [(22, 4), (24, 4)]) == "45 47 49"
 }
 
-test "a number that's just a lap ahead, or first in its row, doesn't move a ring's start" {
+test "a number that's just a lap ahead, or first in its row, doesn't move a ring's cut" {
   (plot, typed) = each((at(5, 4), "81"), (at(3, 4), "221B"), (at(3, 4), "51B"), (at(6, 4), "7A"))
   town = with_four_houses().with_house_numbered(plot, typed).after(houses(rest_of_the_way))
   expect doors(town.after(houses([(2, 4)])), rest_of_the_way + [(2, 4)]) == counting(9, 75)
@@ -65,7 +65,7 @@ test "a ring's only home is counted on from all the way round, whatever its numb
   expect doors(town.after(houses(way)), way) == counting(first + 2, first + 74)
 }
 
-test "a ring that starts high carries on past a first house that's a little higher" {
+test "a ring whose numbers begin high carries on past a first house that's a little higher" {
   town = built([square, houses([(3, 4)])])
     .with_house_numbered(at(3, 4), "101")
     .after(houses([(4, 4), (6, 4)]))
@@ -110,7 +110,7 @@ test "a full ring that's made longer has letters in its new part" {
     == "7 9 11 13 15 17 19 21 23 23A 23B 23C 23D 23E 23F 25"
 }
 
-test "a ring that's drawn first starts again at its start, though set-back houses put it out" {
+test "a ring that's drawn first begins again at its start, though set-back houses put it out" {
   town = built([
     road([(8, 2), (14, 8), (8, 14), (2, 8), (8, 2)]),
     houses([(2, 7), (2, 6), (3, 6), (3, 5), (4, 5), (4, 4)]),
@@ -160,7 +160,7 @@ fn choose(edit street: List<Home>, index: Int, edit rng: random.Rng) {
   street[index] = Home(home.plot, home.frontage, number)
 }
 
-test "a ring that starts at 1 and 2 is numbered as if it were open, whatever else is chosen" (
+test "a ring that begins at 1 and 2 is numbered as if it were open, whatever else is chosen" (
   seed: u16,
 ) {
   var rng = random.new(seed)

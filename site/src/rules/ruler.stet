@@ -7,34 +7,48 @@ import ./grid { Step, Tile }
 import ./homes { along, runs_past, standing }
 import ./routes
 
+pub const plot_length = 2
+
 pub type Ruler {
-  // Where each step starts, before any room is made for hooks.
-  starts: Map<Step, Int>,
+  // How far along each step is, before any room is made for hooks.
+  places: Map<Step, Int>,
   hooks: Set<Int>,
   // How far it is round, if the street is a ring.
   pub readonly circuit: Int?,
 }
 
 pub fn Ruler.new(route: [Step]) -> Ruler {
-  var starts = Map<Step, Int>()
-  var start = if route[0].is_diagonal() { 0 } else { 1 }
+  var places = Map<Step, Int>()
+  var place = if route[0].is_diagonal() { 0 } else { 1 }
   for i, step in route {
-    starts[step] = start
-    start += stride(step, route[(i + 1) % route.size])
+    places[step] = place
+    place += stride(step, route[(i + 1) % route.size])
   }
 
-  hooks = Set.of(hooks_of(route).map(hook => starts[hook.step] + along(hook.step, hook.plot)))
-  circuit = start - starts[route[0]] + 2 * hooks.size
-  Ruler { starts, hooks, circuit: if routes.is_ring(route) { circuit } else { none } }
+  hooks = Set.of(hooks_of(route).map(hook => places[hook.step] + along(hook.step, hook.plot)))
+  circuit = place - places[route[0]] + plot_length * hooks.size
+  Ruler { places, hooks, circuit: if routes.is_ring(route) { circuit } else { none } }
 }
 
 pub fn Ruler.position(self, frontage: Step, plot: Tile) -> Int {
-  place = @starts[frontage] + along(frontage, plot)
+  place = @places[frontage] + along(frontage, plot)
   position = place + @hooks.count(hook => hook < place) + @hooks.count(hook => hook <= place)
   if @circuit is some(circuit) { position.floor_mod(circuit) } else { position }
 }
 
-// How far it is from the start of one step to the start of the next.
+// A home's position and its number. Numbers come in pairs that face each other, one pair to a plot.
+// Pair 0 is 1 and 2, pair 1 is 3 and 4, and so on.
+pub data Door { position: Int, pair: Int, is_odd: Bool }
+
+pub fn Door.is_set_back(self) -> Bool { @position % plot_length == 0 }
+
+// Where number 1 would be, counting back from this door.
+pub fn Door.place_of_number_one(self) -> Int { plot_length * (saved_pair(@position) - @pair) }
+
+// The pair that a street saves for the plot at this position.
+pub fn saved_pair(position: Int) -> Int { position / plot_length }
+
+// How far it is from one step to the next.
 fn stride(step: Step, next: Step) -> Int {
   match step.turn_to(next).abs() {
     0 => 2

@@ -1,4 +1,5 @@
-// Where a street's numbers can start: at either end, or either way round a ring.
+// The ways that Renumber can run a street: from either end, or either way round from a ring's
+// start.
 import ./grid { Step }
 import ./routes
 

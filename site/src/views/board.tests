@@ -121,7 +121,7 @@ test "a home whose road is erased faces the earlier of two stretches that are eq
   expect tab.attribute(css(".garden-paths"), "d") == "M220 220L220 260"
 }
 
-test "a ring that hooks past a plot doesn't start its numbers again before it has gone round" {
+test "a ring that hooks past a plot doesn't begin its numbers again before it has gone round" {
   tab = blank_map()
   draw(tab, "Road", [
     (10, 10), (11, 10), (12, 9), (11, 8), (10, 7), (9, 8), (10, 9), (11, 9), (12, 10), (11, 11),
