@@ -14,7 +14,7 @@ pub fn cut_for(doors: [Door], is_odd: Bool, circuit: Int) -> Int {
 
   // If the house's own side is empty, it goes by the other.
   own = doors.filter(door => door.is_odd == is_odd)
-  side = if own.is_empty() { gaps } else { gaps_between(own, circuit) }
+  side = gaps_between(if own.is_empty() { doors } else { own[..] }, circuit)
   if counts_back_to_the_start(side, circuit) { return ring_start }
 
   cut_in_the_break(side, gaps, circuit)
