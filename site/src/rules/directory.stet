@@ -1,7 +1,6 @@
 // Finds houses by any address that they have had.
 import ./grid { Tile }
-import ./names { key }
-import ./spelling
+import ./spelling { cased_form, caseless_form }
 import ./town { Town }
 
 // `given_up` is the day on which the house last lost the address, or none if it has it now.
@@ -10,7 +9,7 @@ pub data Holder { plot: Tile, present: Text?, given_up: Int? }
 
 // Whether this is a number, perhaps with a letter, and then a name. "1st Road" isn't.
 pub fn is_address(typed: Str) -> Bool {
-  text = spelling.plain(typed)
+  text = cased_form(typed)
   (number, some(_)) = text.cut(' ') else return false
   figures = number.skip(0, digits)
   figures > 0 and number.size - figures <= 1
@@ -20,14 +19,14 @@ const digits = ascii_set("0123456789")
 
 spec fn has_had(mapped: Town, plot: Tile, wanted: Str) -> Bool {
   any address: Text {
-    mapped.has_on_record(address, plot) and key(address) == wanted
+    mapped.has_on_record(address, plot) and caseless_form(address) == wanted
   }
 }
 
 // The house that has the address comes first, and then those that had it, from the latest back.
 pub fn holders(mapped: Town, typed: Str) -> List<Holder> {
   claim every plot: Tile {
-    (any holder in result { holder.plot == plot }) == has_had(mapped, plot, key(typed))
+    (any holder in result { holder.plot == plot }) == has_had(mapped, plot, caseless_form(typed))
   }
 
   claim every j in 0..result.size {
@@ -40,7 +39,7 @@ pub fn holders(mapped: Town, typed: Str) -> List<Holder> {
     }
   }
 
-  wanted = key(typed)
+  wanted = caseless_form(typed)
   addresses = mapped.addresses()
   plots = mapped.land.tiles_with(:house)
   var found = List<Holder>()
@@ -67,10 +66,12 @@ fn holder(mapped: Town, plot: Tile, present: Text?, wanted: Str) -> Holder? {
   claim (result is not none) == has_had(mapped, plot, wanted)
   claim if result is some(found) { found.plot == plot and found.present == present }
 
-  if present is some(address) and key(address) == wanted {
+  if present is some(address) and caseless_form(address) == wanted {
     return Holder { plot, present, given_up: none }
   }
 
-  days = (try mapped.given_up.get(plot)).filter((address, _) => key(address) == wanted).values()
+  days = (try mapped.given_up.get(plot))
+    .filter((address, _) => caseless_form(address) == wanted)
+    .values()
   Holder { plot, present, given_up: try days.max() }
 }

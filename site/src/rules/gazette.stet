@@ -179,10 +179,11 @@ pub fn joins(record: [Notice]) -> List<Join> {
 // The old names of a street and of all that it has absorbed, in the order that they first went out
 // of use. `joined` is the record's joins, which one call finds for every street.
 pub fn former_names(record: [Notice], joined: [Join], street: Street) -> List<Text> {
-  claim not spelling.is_among(street.name.text, result) and spelling.look_different(result)
+  claim not spelling.has_cased_form_in(street.name.text, result)
+    and spelling.have_different_cased_forms(result)
   claim every notice in record {
     if notice.street == street.id and notice.event.former_name() is some(name) {
-      spelling.looks_like(name, street.name.text) or spelling.is_among(name, result)
+      spelling.has_cased_form_of(name, street.name.text) or spelling.has_cased_form_in(name, result)
     }
   }
 
@@ -194,5 +195,5 @@ pub fn former_names(record: [Notice], joined: [Join], street: Street) -> List<Te
   }
 
   own = record.filter(notice => lineage.has(notice.street))
-  spelling.others(own.filter_map(notice => notice.event.former_name()), street.name.text)
+  spelling.listed_once(own.filter_map(notice => notice.event.former_name()), street.name.text)
 }

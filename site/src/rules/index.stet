@@ -9,11 +9,12 @@ import ./spelling
 import ./streets { Street }
 import ./town { Town }
 
-// An entry for a former name has the present one in `see`. `plain_name` is for the search.
+// An entry for a former name has the present one in `see`. `searched_name` is the name's cased
+// form, since the table that searches it ignores capitals by itself.
 pub data Entry {
   street: Int,
   name: Text,
-  plain_name: Text,
+  searched_name: Text,
   see: Text = "",
   squares: Text,
   homes: Int,
@@ -28,7 +29,7 @@ pub fn entries(mapped: Town, with_former_names: Bool) -> List<Entry> {
     entry = Entry {
       street: street.id,
       name: street.name.text,
-      plain_name: spelling.plain(street.name.text),
+      searched_name: spelling.cased_form(street.name.text),
       squares: squares(street),
       homes: street.layout.homes.size,
     }
@@ -36,7 +37,7 @@ pub fn entries(mapped: Town, with_former_names: Bool) -> List<Entry> {
     found.push(entry)
     if not with_former_names { continue }
     for name in gazette.former_names(mapped.notices, joins, street) {
-      found.push(Entry { ..entry, name, plain_name: spelling.plain(name), see: entry.name })
+      found.push(Entry { ..entry, name, searched_name: spelling.cased_form(name), see: entry.name })
     }
   }
 

@@ -1,9 +1,7 @@
 // Gives every street a name that no other has.
-import unicode
-
 import ./kinds { Kind }
 import ./namesakes { Namesake }
-import ./spelling
+import ./spelling { caseless_form }
 
 pub data Name { text: Text, origin: Origin }
 
@@ -16,18 +14,15 @@ pub type Origin =
 // What there is to go on in naming one street.
 pub data Brief { kind: Kind, namesakes: List<Namesake>, current: Name? = none }
 
-// Names or addresses that look alike, capitals aside, would lose the post, so they count as the
-// same.
-pub fn key(text: Str) -> Text { unicode.name_key(spelling.plain(text)) }
-
-// An older version could let someone choose a name that counts as the same as one of the council's.
-pub fn have_a_clash(all: [Name]) -> Bool {
-  chosen = Set.of(all.filter(name => name.origin == :chosen).map(name => key(name.text)))
-  all.any(name => name.origin != :chosen and chosen.has(key(name.text)))
+// An older version could let someone choose a name with the caseless form of one of the council's.
+// The council's then has to give way.
+pub fn one_must_give_way(all: [Name]) -> Bool {
+  chosen = Set.of(all.filter(name => name.origin == :chosen).map(name => caseless_form(name.text)))
+  all.any(name => name.origin != :chosen and chosen.has(caseless_form(name.text)))
 }
 
 pub spec fn may_both_stand(a: Name, b: Name) -> Bool {
-  key(a.text) != key(b.text) or (a.origin == :chosen and b.origin == :chosen)
+  caseless_form(a.text) != caseless_form(b.text) or (a.origin == :chosen and b.origin == :chosen)
 }
 
 pub fn name_all(briefs: [Brief]) -> List<Name> {
@@ -43,28 +38,28 @@ pub fn name_all(briefs: [Brief]) -> List<Name> {
     every i in 0..j { may_both_stand(result[i], result[j]) }
   }
 
-  chosen = Set.of(briefs.filter_map(brief => key((try brief.chosen()).text)))
+  chosen = Set.of(briefs.filter_map(brief => caseless_form((try brief.chosen()).text)))
   proposals = settle(briefs, chosen)
-  reserved = Set.of(proposals.filter_map(name => key((try name).text)))
+  reserved = Set.of(proposals.filter_map(name => caseless_form((try name).text)))
   var names = List<Name>(), taken = copy chosen
   for at, brief in briefs {
     invariant names.size == at and every i in 0..at { keeps_its_choice(briefs, i, names) }
     invariant every i in 0..at {
-      taken.has(key(names[i].text))
-        and (briefs[i].chosen() == names[i] or not chosen.has(key(names[i].text)))
+      taken.has(caseless_form(names[i].text))
+        and (briefs[i].chosen() == names[i] or not chosen.has(caseless_form(names[i].text)))
     }
 
     invariant every held in chosen { taken.has(held) }
 
     name = if brief.chosen() is some(own) and not names.any(other => other.text == own.text) {
       own
-    } else if proposals[at] is some(proposed) and not taken.has(key(proposed.text)) {
+    } else if proposals[at] is some(proposed) and not taken.has(caseless_form(proposed.text)) {
       proposed
     } else {
       numbered(brief.kind, taken, reserved)
     }
 
-    taken.add(key(name.text))
+    taken.add(caseless_form(name.text))
     names.push(name)
   }
 
@@ -85,12 +80,12 @@ pub spec fn keeps_its_choice(briefs: [Brief], at: Size, given: [Name]) -> Bool {
 
 // When the words run out, streets are numbered.
 fn numbered(kind: Kind, taken: Set<Text>, reserved: Set<Text>) -> Name {
-  claim not taken.has(key(result.text))
+  claim not taken.has(caseless_form(result.text))
 
   var count = 1
   loop {
     text = "{ordinal(count)} {kind.word}"
-    wanted = key(text)
+    wanted = caseless_form(text)
     if not reserved.has(wanted) and not taken.has(wanted) {
       return Name { text, origin: :numbered(kind) }
     }
@@ -138,8 +133,8 @@ type Mark = whole(Text) | first_word(Text)
 fn marks(name: Name?) -> List<Mark> {
   held = name else return []
   match held.origin {
-    :surveyed(word, _, _) => [:whole(key(held.text)), :first_word(word)]
-    else => [:whole(key(held.text))]
+    :surveyed(word, _, _) => [:whole(caseless_form(held.text)), :first_word(word)]
+    else => [:whole(caseless_form(held.text))]
   }
 }
 
@@ -148,7 +143,7 @@ fn best_name(brief: Brief, current: Name?, taken: Set<Mark>) -> Name? {
   for (word, namesake) in candidates(brief, current) {
     if taken.has(:first_word(word)) { continue }
     text = "{word} {brief.kind.word}"
-    if taken.has(:whole(key(text))) { continue }
+    if taken.has(:whole(caseless_form(text))) { continue }
     return Name { text, origin: :surveyed(word, namesake, brief.kind) }
   }
 

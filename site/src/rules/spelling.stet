@@ -1,9 +1,15 @@
-// Typed and pasted text can differ in ways that nobody sees or means.
+// When two names or two addresses count as the same. Typed and pasted text can differ in ways that
+// nobody sees or means, so each is kept as it was typed, and is compared in one of two forms.
+//
+// - The cased form is how it looks, capitals and all. A list of old names or old addresses has each
+//   cased form once.
+// - The caseless form ignores capitals too. It says whether a name is taken, and whether an address
+//   is the one that's searched for.
 import unicode
 
 // The text with single plain spaces between its words, plain apostrophes, and nothing that's
 // unseen.
-pub fn plain(text: Str) -> Text {
+pub fn cased_form(text: Str) -> Text {
   var seen = ""
   for letter in text.chars {
     // The blank braille pattern isn't a space to Unicode, but it looks just like one.
@@ -19,6 +25,8 @@ pub fn plain(text: Str) -> Text {
   seen.words().list().join(" ")
 }
 
+pub fn caseless_form(text: Str) -> Text { unicode.name_key(cased_form(text)) }
+
 // U+FFF9 to U+FFFC mark annotations and objects, and a browser draws nothing for them.
 fn shows_nothing(letter: Char) -> Bool {
   unicode.is_default_ignorable(letter)
@@ -26,41 +34,45 @@ fn shows_nothing(letter: Char) -> Bool {
     or letter is '\u{fff9}'..='\u{fffc}'
 }
 
-// The first of each set of these that look alike, leaving out any that look like the present one.
-pub fn others(texts: [Text], present: Text?) -> List<Text> {
-  claim every text in result { texts.has(text) and not looks_like(text, present) }
-  claim every text in texts { looks_like(text, present) or is_among(text, result) }
-  claim look_different(result)
+// The first of these with each cased form, leaving out any that has the present one's.
+pub fn listed_once(texts: [Text], present: Text?) -> List<Text> {
+  claim every text in result { texts.has(text) and not has_cased_form_of(text, present) }
+  claim every text in texts {
+    has_cased_form_of(text, present) or has_cased_form_in(text, result)
+  }
+
+  claim have_different_cased_forms(result)
 
   var seen = Set<Text>(), found = List<Text>()
-  if present is some(text) { seen.add(plain(text)) }
+  if present is some(text) { seen.add(cased_form(text)) }
   for text in texts {
     invariant every form in seen {
-      (present is some(own) and plain(own) == form) or any kept in found { plain(kept) == form }
+      (present is some(own) and cased_form(own) == form)
+        or any kept in found { cased_form(kept) == form }
     }
 
     invariant every kept in found {
-      texts.has(kept) and seen.has(plain(kept)) and not looks_like(kept, present)
+      texts.has(kept) and seen.has(cased_form(kept)) and not has_cased_form_of(kept, present)
     }
 
-    invariant if present is some(own) { seen.has(plain(own)) }
+    invariant if present is some(own) { seen.has(cased_form(own)) }
 
-    if seen.add(plain(text)) { found.push(text) }
+    if seen.add(cased_form(text)) { found.push(text) }
   }
 
   found
 }
 
-pub spec fn looks_like(text: Text, other: Text?) -> Bool {
-  other is some(present) and plain(text) == plain(present)
+pub spec fn has_cased_form_of(text: Text, other: Text?) -> Bool {
+  other is some(present) and cased_form(text) == cased_form(present)
 }
 
-pub spec fn is_among(text: Text, texts: [Text]) -> Bool {
-  any other in texts { plain(other) == plain(text) }
+pub spec fn has_cased_form_in(text: Text, texts: [Text]) -> Bool {
+  any other in texts { cased_form(other) == cased_form(text) }
 }
 
-pub spec fn look_different(texts: [Text]) -> Bool {
+pub spec fn have_different_cased_forms(texts: [Text]) -> Bool {
   every j in 0..texts.size {
-    every i in 0..j { plain(texts[i]) != plain(texts[j]) }
+    every i in 0..j { cased_form(texts[i]) != cased_form(texts[j]) }
   }
 }

@@ -178,15 +178,15 @@ pub spec fn have_different_ids(streets: [Street]) -> Bool {
   }
 }
 
-pub spec fn have_different_names(streets: [Street]) -> Bool {
+// This much holds even of two chosen names, so no two addresses are written the same.
+pub spec fn have_different_names_as_typed(streets: [Street]) -> Bool {
   every j in 0..streets.size {
     every i in 0..j { streets[i].name.text != streets[j].name.text }
   }
 }
 
-// Two streets can only have names that count as the same if both were chosen, as they could be in
-// an older version.
-pub spec fn have_unlike_names(streets: [Street]) -> Bool {
+// The one exception is two names that were both chosen, as they could be in an older version.
+pub spec fn have_different_caseless_names(streets: [Street]) -> Bool {
   every j in 0..streets.size {
     every i in 0..j { names.may_both_stand(streets[i].name, streets[j].name) }
   }

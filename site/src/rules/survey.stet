@@ -23,10 +23,10 @@ pub fn survey(land: Ground, before: [Street], origin: Tile?, first_id: Int) -> L
   claim junctions.pairs_of(land.roads) returns _
   claim streets.are_traced(result, junctions.pairs_of(land.roads))
   claim streets.address_every_house(result, land)
-  claim streets.have_different_names(result) and streets.have_different_ids(result)
-  claim streets.have_unlike_names(result)
+  claim streets.have_different_names_as_typed(result) and streets.have_different_ids(result)
+  claim streets.have_different_caseless_names(result)
   claim streets.lose_only_by_clashes(before, result, land, origin)
-  claim if streets.are_apart(before) and streets.have_different_names(before) {
+  claim if streets.are_apart(before) and streets.have_different_names_as_typed(before) {
     streets.keep_chosen_names(result, before)
   }
 
@@ -88,7 +88,7 @@ pub fn survey(land: Ground, before: [Street], origin: Tile?, first_id: Int) -> L
     the_spared_are_served(home, street.layout, land, pairs)
   }
 
-  proof if streets.are_apart(before) and streets.have_different_names(before) {
+  proof if streets.are_apart(before) and streets.have_different_names_as_typed(before) {
     chosen_names_are_kept(found, before, laid, ranked, inherited, briefs, given)
   }
 
@@ -392,7 +392,7 @@ spec fn is_answered(ranked: [Overlap], at: Size, forebears: [Int?]) -> Bool {
 fn names_for(ranked: [Overlap], before: [Street], count: Size) -> List<Name?> {
   proved require every (now, then) in ranked { 0 <= now < count and 0 <= then < before.size }
   claim result.size == count and favor_the_chosen(result, ranked, before)
-  claim if streets.have_different_names(before) { are_all_different(result) }
+  claim if streets.have_different_names_as_typed(before) { are_all_different(result) }
 
   chosen_first = ranked.sorted_by(((_, then)) => before[then].name.origin != :chosen)
   match_up(chosen_first, count).map(forebear => before[try forebear].name)

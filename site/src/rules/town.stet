@@ -43,8 +43,8 @@ pub type Town {
   claim if junctions.pairs_of(@land.roads) returns paired { streets.are_traced(@streets, paired) }
   claim @streets.is_empty() or junctions.pairs_of(@land.roads) returns _
   claim streets.address_every_house(@streets, @land)
-  claim streets.have_different_names(@streets) and streets.have_different_ids(@streets)
-  claim streets.have_unlike_names(@streets)
+  claim streets.have_different_names_as_typed(@streets) and streets.have_different_ids(@streets)
+  claim streets.have_different_caseless_names(@streets)
   // Only a house that's standing has old addresses.
   claim every plot, _ in @given_up { @land.pieces.get(plot) == :house }
 

@@ -7,12 +7,12 @@ import ./refusals { Refusal, highest_number }
 const digits = ascii_set("0123456789")
 
 // What was typed, as it would be written on a door.
-pub fn tidied(typed: Str) -> Text { unicode.trim(typed).upper_ascii() }
+pub fn as_on_a_door(typed: Str) -> Text { unicode.trim(typed).upper_ascii() }
 
 pub fn number_in(typed: Str) -> Number {
-  claim if succeeds { result.value <= 999 and result.text() == tidied(typed) }
+  claim if succeeds { result.value <= 999 and result.text() == as_on_a_door(typed) }
 
-  text = tidied(typed)
+  text = as_on_a_door(typed)
   if text.is_empty() { fail Refusal.blank_number }
   length = text.skip(0, digits)
   if length == 0 { fail Refusal.not_a_number }

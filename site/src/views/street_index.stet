@@ -8,7 +8,7 @@ import ../state/desk
 import ../state/finder
 
 pub const columns = [
-  data_table.column("name", "Street", width: 164, also_shows: ["plain_name"]),
+  data_table.column("name", "Street", width: 164, also_shows: ["searched_name"]),
   data_table.column("squares", "Map", width: 80, searchable: false),
   data_table.column("homes", "Homes", width: 80, numeric: true, searchable: false),
 ]
@@ -18,7 +18,7 @@ pub view StreetIndex(edit query: data_table.Query, edit with_former_names: Bool)
   live entries = index.entries(desk.current, @with_former_names)
 
   // The rows are found by the plain spelling of the search, which is kept as it was typed.
-  live search = spelling.plain(@query.search)
+  live search = spelling.cased_form(@query.search)
   live table = data_table.table(
     @entries,
     entry => "{entry.street} {entry.name}",

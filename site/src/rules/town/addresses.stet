@@ -36,16 +36,16 @@ pub fn Town.old_addresses(self, plot: Tile) -> List<Text> {
   claim every address in result { @has_on_record(address, plot) }
   claim every address: Text {
     if @has_on_record(address, plot) {
-      spelling.is_among(address, result) != any present: Text {
-        @delivers(present, plot) and spelling.looks_like(address, present)
+      spelling.has_cased_form_in(address, result) != any present: Text {
+        @delivers(present, plot) and spelling.has_cased_form_of(address, present)
       }
     }
   }
 
-  claim spelling.look_different(result)
+  claim spelling.have_different_cased_forms(result)
 
   present = @addresses().get(plot)?.text()
-  spelling.others((@given_up.get(plot) else return []).keys(), present)
+  spelling.listed_once((@given_up.get(plot) else return []).keys(), present)
 }
 
 // How many houses have no road running past or round them, and so no address.

@@ -32,9 +32,9 @@ pub fn Town.with_street_renumbered(self, id: Int, start: Start) -> Town {
 // Gives a house the number that's typed. If it has that already, no day passes.
 pub fn Town.with_house_numbered(self, plot: Tile, typed: Str) -> Town {
   claim if succeeds { result.changes_only_the_number_of(plot, self) }
-  claim if succeeds { result.has_number(plot, typed_numbers.tidied(typed)) }
+  claim if succeeds { result.has_number(plot, typed_numbers.as_on_a_door(typed)) }
 
-  claim if @has_number(plot, typed_numbers.tidied(typed)) {
+  claim if @has_number(plot, typed_numbers.as_on_a_door(typed)) {
     succeeds and result == self
   } else {
     fails or result.day == @day + 1
@@ -47,7 +47,7 @@ pub fn Town.with_house_numbered(self, plot: Tile, typed: Str) -> Town {
   present = @addresses().get(plot) else panic("only a house with an address has a number to change")
 
   // The council's own numbers can go past the highest that may be typed.
-  if typed_numbers.tidied(typed) == present.home.number.text() {
+  if typed_numbers.as_on_a_door(typed) == present.home.number.text() {
     proof an_unchanged_town_has_no_news(self)
     return self
   }

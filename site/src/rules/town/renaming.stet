@@ -12,7 +12,7 @@ pub fn Town.with_street_named(self, id: Int, typed: Str) -> Town {
 
   text = typed_names.name_in(typed)
   for other in @streets {
-    if other.id != id and names.key(other.name.text) == names.key(text) {
+    if other.id != id and spelling.caseless_form(other.name.text) == spelling.caseless_form(text) {
       fail Refusal.name_taken(other.name.text)
     }
   }

@@ -49,7 +49,7 @@ pub fn SavedTown.restored(self) -> Town {
   claim every plot: Tile {
     if @land.pieces.get(plot) == :house {
       result.given_up.get(plot) == @given_up.get(plot)
-        or (names.have_a_clash(@streets.map(street => street.name)) and every address: Text {
+        or (names.one_must_give_way(@streets.map(street => street.name)) and every address: Text {
           if register.lists(@given_up, plot, address) {
             register.lists(result.given_up, plot, address)
           }
@@ -91,7 +91,7 @@ pub fn SavedTown.restored(self) -> Town {
 // to give way.
 fn SavedTown.paperwork_on_opening(self, found: [Street]) -> Paperwork {
   news = gazette.notices(@day + 1, @streets, found)
-  lost = if names.have_a_clash(@streets.map(street => street.name)) {
+  lost = if names.one_must_give_way(@streets.map(street => street.name)) {
     register.lost_between(addresses_in(@streets), addresses_in(found))
   } else {
     Map<Tile, Address>()
