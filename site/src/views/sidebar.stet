@@ -1,6 +1,5 @@
 // The atlas's front matter and back matter, beside the map.
 import icons { Icon }
-import extra/data_table
 import widgets/tabs
 
 import ../rules/index
@@ -21,7 +20,8 @@ pub view Sidebar() {
   var section = Section.index
 
   // These outlast the index, so that Back finds it as it was left.
-  var query = data_table.Query {}
+  var typed = ""
+  var sort = ""
   var with_former_names = false
 
   <aside aria-label="Atlas" tabindex="-1">
@@ -41,7 +41,7 @@ pub view Sidebar() {
       </tabs.Tabs>
       <tabs.Panel id="sections" class="leaf">
         match @section {
-          :index => <StreetIndex query={edit @query} with_former_names={edit @with_former_names}/>
+          :index => <StreetIndex typed={edit @typed} sort={edit @sort} with_former_names={edit @with_former_names}/>
           :gazette => <Notices/>
         }
       </tabs.Panel>

@@ -1,4 +1,4 @@
-import extra/data_table
+import extra/data_table { Query }
 
 import ../rules/directory
 import ../rules/grid
@@ -13,38 +13,43 @@ pub const columns = [
   data_table.column("homes", "Homes", width: 80, numeric: true, searchable: false),
 ]
 
-pub view StreetIndex(edit query: data_table.Query, edit with_former_names: Bool) {
-  live is_address = directory.is_address(@query.search)
+// `typed` is what's in the search box, and `sort` is the order, as the table writes it.
+pub view StreetIndex(edit typed: Text, edit sort: Text, edit with_former_names: Bool) {
+  live is_address = directory.is_address(@typed)
   live entries = index.entries(desk.current, @with_former_names)
 
-  // The rows are found by the plain spelling of the search, which is kept as it was typed.
-  live search = spelling.cased_form(@query.search)
+  // The table's own search would be misled by unseen characters and curly apostrophes.
+  live query = Query { search: spelling.cased_form(@typed), sort: @sort }
   live table = data_table.table(
     @entries,
     entry => "{entry.street} {entry.name}",
     columns,
-    data_table.Query { ..@query, search: @search },
+    @query,
     default_sort: "name",
     is_paged: false,
-    on.query: @query = data_table.Query {
-      ..value,
-      search: if value.search == @search { @query.search } else { value.search },
-    },
+    on.query: follow(value),
   )
 
-  // So the search box has a table of its own, with no rows.
-  live box = data_table.table(List<Entry>(), entry => entry.name, columns, @query, on.query: {
-    @query = value
-    @table.show(value)
-  })
+  // The table's headers change the order, and its "Clear filters" empties the search.
+  fn follow(next: Query) {
+    if next.search != @query.search { @typed = next.search }
+    @sort = next.sort
+  }
+
+  fn search_for(text: Str) {
+    @typed = text
+
+    // This scrolls back to the first row.
+    @table.show(@query)
+  }
 
   <div class="index">
     <div class="finding">
-      <data_table.Search table={@box} label="Find a street"/>
+      <SearchBox typed={@typed} on.search={search_for(value)}/>
       <label><input type="checkbox" checked={edit @with_former_names}/>"Old names"</label>
     </div>
     if @is_address {
-      <Holders address={@query.search}/>
+      <Holders address={@typed}/>
     } else {
       <small>"Or type a house's whole address, past or present."</small>
     }
@@ -68,6 +73,21 @@ pub view StreetIndex(edit query: data_table.Query, edit with_former_names: Bool)
       </data_table.Table>
     }
   </div>
+}
+
+// data_table's search box shows the very text that its table searches for, and a table can't be
+// told how to compare text. On the index's own table, the box would therefore rewrite what's being
+// typed, and lose a space at the end. So it gets a table with no rows, which only holds the text.
+view SearchBox(typed: Str, on.search: Text) {
+  live holder = data_table.table(
+    List<Entry>(),
+    entry => entry.name,
+    columns,
+    Query { search: typed },
+    on.query: on.search(value.search),
+  )
+
+  <data_table.Search table={@holder} label="Find a street"/>
 }
 
 view EntryName(entry: Entry) {
