@@ -88,17 +88,11 @@ fn agrees_to(moves: List<Renumbering>) -> Bool {
   )
 }
 
-pub type Subject = whole_town | street(id: Int) | house(plot: Tile)
-
-pub fn rename(subject: Subject, typed: Str) {
-  match subject {
-    :whole_town => adopt(@current.named(typed))
-    :street(id) => adopt(@current.with_street_named(id, typed))
-    :house(plot) => announce(@current.with_house_numbered(plot, typed))
-  }
-}
-
+pub fn name_town(typed: Str) { adopt(@current.named(typed)) }
+pub fn name_street(id: Int, typed: Str) { adopt(@current.with_street_named(id, typed)) }
 pub fn release_name(id: Int) { adopt(@current.with_street_released(id)) }
+
+pub fn change_number(plot: Tile, typed: Str) { announce(@current.with_house_numbered(plot, typed)) }
 
 pub fn start_blank() { replace_with(@blank_town) }
 pub fn open_sample() { replace_with(@sample_town) }

@@ -3,7 +3,7 @@ import icons { Icon }
 
 import ../rules/grid { Tile }
 import ../state/desk
-import ./name_form { NameForm }
+import ./edit_form { EditForm }
 
 pub view HouseCard(plot: Tile) {
   var is_changing = false
@@ -33,7 +33,12 @@ pub view HouseCard(plot: Tile) {
         <Icon name={icons.pencil}/>"Change number"
       </button>
       if @is_changing {
-        <NameForm subject={:house(plot)} name={number} on.close={close_form()}/>
+        <EditForm
+          label="New number"
+          present={number}
+          save={typed => desk.change_number(plot, typed)}
+          on.close={close_form()}
+        />
       }
     }
   </article>

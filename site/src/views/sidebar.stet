@@ -5,8 +5,8 @@ import widgets/tabs
 import ../rules/index
 import ../state/desk
 import ../state/finder
+import ./edit_form { EditForm }
 import ./house_card { HouseCard }
-import ./name_form { NameForm }
 import ./notices { Notices }
 import ./street_card { StreetCard }
 import ./street_index { StreetIndex }
@@ -41,7 +41,11 @@ pub view Sidebar() {
       </tabs.Tabs>
       <tabs.Panel id="sections" class="leaf">
         match @section {
-          :index => <StreetIndex typed={edit @typed} sort={edit @sort} with_former_names={edit @with_former_names}/>
+          :index => <StreetIndex
+            typed={edit @typed}
+            sort={edit @sort}
+            with_former_names={edit @with_former_names}
+          />
           :gazette => <Notices/>
         }
       </tabs.Panel>
@@ -80,7 +84,12 @@ view Title() {
       <Icon name={icons.pencil}/>
     </button>
     if @is_renaming {
-      <NameForm subject={:whole_town} name={desk.current.name} on.close={@is_renaming = false}/>
+      <EditForm
+        label="New name"
+        present={desk.current.name}
+        save={desk.name_town}
+        on.close={@is_renaming = false}
+      />
     }
     <p class="census" class.covered={@is_renaming}>{index.census(desk.current)}</p>
   </header>

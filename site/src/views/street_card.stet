@@ -6,7 +6,7 @@ import ../rules/index
 import ../rules/streets { Street }
 import ../state/desk
 import ../state/renumberer
-import ./name_form { NameForm }
+import ./edit_form { EditForm }
 
 pub view StreetCard(street: Street) {
   var is_renaming = false
@@ -26,9 +26,10 @@ pub view StreetCard(street: Street) {
       }
     </div>
     if @is_renaming {
-      <NameForm
-        subject={:street(street.id)}
-        name={street.name.text}
+      <EditForm
+        label="New name"
+        present={street.name.text}
+        save={typed => desk.name_street(street.id, typed)}
         on.close={@is_renaming = false}
       />
     }

@@ -1,14 +1,18 @@
-import ../state/desk { Subject }
+import ../rules/refusals { Refusal }
 
-// Asks for a new name for the town or a street, or a new number for a house, and stays open until
-// it gets one that's allowed.
-pub view NameForm(subject: Subject, name: Str, on.close) {
-  var typed = Text(name)
+// Asks for something in place of `present`, and stays open until `save` accepts it.
+pub view EditForm(
+  label: Str,
+  present: Str,
+  save: later nonblocking fn(Str) fails Refusal,
+  on.close,
+) {
+  var typed = Text(present)
   var problem = ""
 
-  fn save() {
-    if @typed != name {
-      desk.rename(subject, @typed) catch refusal {
+  fn submit() {
+    if @typed != present {
+      save(@typed) catch refusal {
         @problem = refusal.message()
         return
       }
@@ -18,14 +22,14 @@ pub view NameForm(subject: Subject, name: Str, on.close) {
   }
 
   <form
-    on.submit={save()}
+    on.submit={submit()}
     on.keydown.escape={
       event.stop_propagation()
       on.close()
     }
   >
     <label>
-      if subject is :house(_) { "New number" } else { "New name" }
+      {label}
       <input
         value={edit @typed}
         autofocus
