@@ -67,7 +67,7 @@ test "a corner house that loses its number in a join goes to its nearest road, l
     road([(14, 16), (14, 12)]),
     houses([(13, 16)]),
   ])
-  moves = town.renumberings(town.after(road([(14, 12), (14, 9)])))
+  moves = town.moves_to(town.after(road([(14, 12), (14, 9)])))
   expect moves.map(move => "{move.was.text()} to {move.now.text()}")
     == ["11 Lovelace Road to 8 Brunel Road"]
 }
@@ -75,7 +75,7 @@ test "a corner house that loses its number in a join goes to its nearest road, l
 test "a join that takes a corner house's number isn't refused for the leg that's left behind" {
   town =
     built([bend, houses([(10, 4)]), houses([(15, 4)]), road([(14, 2), (14, 0)]), houses([(13, 0)])])
-  expect town.renumberings(town.after(road([(14, 2), (14, 5)]))).map(move => move.was.home.plot)
+  expect town.moves_to(town.after(road([(14, 2), (14, 5)]))).map(move => move.was.home.plot)
     == [at(15, 4)]
 }
 

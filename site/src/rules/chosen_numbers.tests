@@ -29,7 +29,7 @@ test "it keeps the number through a renaming, a reload, extensions and building"
 
 test "a renumbering replaces it with the rest" {
   after = with_221b().with_street_renumbered(1, :west)
-  expect with_221b().renumberings(after).size == 1 and doors(after, [(2, 4), (5, 4)]) == "1 3 5 7"
+  expect with_221b().moves_to(after).size == 1 and doors(after, [(2, 4), (5, 4)]) == "1 3 5 7"
 }
 
 test "a house that's left waiting loses it" {

@@ -1,4 +1,6 @@
 // The town's official record, which has a notice for every change of name or number.
+import json { Json }
+
 import ./grid { Step }
 import ./names { Name }
 import ./routes
@@ -14,7 +16,10 @@ pub type Event =
   | part_renamed(from: Text, to: Text)
   | merged(from: Text, into: Text)
   | closed(name: Text)
-  | renumbered(from: Text, to: Text)
+  | moved(from: Text, to: Text)
+
+// Saves have always had this word for it.
+pub Event is Json { moved as "renumbered" }
 
 pub fn Event.headline(self) -> Text {
   match self {
@@ -23,7 +28,7 @@ pub fn Event.headline(self) -> Text {
     :part_renamed(from, to) => "Part of {from} becomes {to}."
     :merged(from, into) => "{from} becomes part of {into}."
     :closed(name) => "{name} is closed."
-    :renumbered(from, to) => "{from} is now {to}."
+    :moved(from, to) => "{from} is now {to}."
   }
 }
 
@@ -47,7 +52,7 @@ fn Event.given_name(self) -> Text? {
   match self {
     :opened(name) | :renamed(_, name) => name.text
     :part_renamed(_, to) | :merged(_, to) => to
-    :closed(_) | :renumbered(_, _) => none
+    :closed(_) | :moved(_, _) => none
   }
 }
 

@@ -1,4 +1,4 @@
-import ./sketch { built, dated, houses, road, tiles }
+import ./sketch { at, built, dated, houses, reloaded, road, save_of, tiles }
 import ./town { Change }
 
 fn record(changes: [Change]) -> List<Text> { dated(built(changes).notices) }
@@ -55,6 +55,12 @@ test "each home that's renumbered has a notice" {
     "5: Brunel Road becomes part of Lovelace Road.",
     "5: 1 Brunel Road is now 15 Lovelace Road.",
   ]
+}
+
+test "a home's move is saved as it always has been" {
+  town = built([road([(0, 5), (3, 5)]), houses([(0, 4)])]).with_house_numbered(at(0, 4), "9")
+  expect save_of(town).contains(`{"renumbered":["1 Lovelace Road","9 Lovelace Road"]}`)
+  expect reloaded(town) == town
 }
 
 test "a home that goes to another street has a notice, even if it gets the same number there" {

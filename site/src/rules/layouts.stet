@@ -266,7 +266,7 @@ fn Layout.number(edit self, applicant: Applicant) {
 }
 
 // The two have the same line of road, and homes on the same plots that face the same stretches.
-pub spec fn is_renumbering(later: Layout, layout: Layout) -> Bool {
+pub spec fn is_same_but_for_numbers(later: Layout, layout: Layout) -> Bool {
   routes.is_same_line(later.route, layout.route)
     and is_same_road(later.route, layout.route)
     and face_alike(later.homes, layout.homes)
@@ -290,7 +290,7 @@ pub spec fn have_own_plots(all: [Home]) -> Bool {
 
 // Every home faces the same stretch, and is numbered afresh from the route's start or its end.
 pub fn Layout.renumbered(self, is_from_end: Bool) -> Layout {
-  claim is_renumbering(result, self)
+  claim is_same_but_for_numbers(result, self)
   claim result.route == if is_from_end { routes.reversed(@route) } else { @route }
   claim if have_own_plots(@homes) { have_own_plots(result.homes) }
 
@@ -315,7 +315,7 @@ pub fn Layout.with_number(self, home: Home, number: Number) -> Layout {
       and now.number == if was == home { number } else { was.number }
   }
 
-  claim is_renumbering(result, self)
+  claim is_same_but_for_numbers(result, self)
   claim if have_own_plots(@homes) { have_own_plots(result.homes) }
 
   changed = Home(home.plot, home.frontage, number)

@@ -92,7 +92,7 @@ test "the set-back row is numbered last, with letters where there's no room" {
   before = built([road([(3, 3), (8, 8)])] + one_by_one(plots))
   expect numbers(before, plots) == "3 5 1 3A 7"
   after = before.with_street_renumbered(1, :north_west)
-  expect numbers(after, plots) == "1A 3A 1 3 5" and before.renumberings(after).size == 4
+  expect numbers(after, plots) == "1A 3A 1 3 5" and before.moves_to(after).size == 4
   expect found(after, "3A Lovelace Terrace") == ["6,4 has it", "5,4 is now 3 Lovelace Terrace"]
 }
 

@@ -8,7 +8,7 @@ import ../rules/crier
 import ../rules/grid { Tile }
 import ../rules/sample
 import ../rules/saves
-import ../rules/town { Change, Renumbering, SavedTown, Town }
+import ../rules/town { Change, Move, SavedTown, Town }
 
 const undo_steps = 200
 
@@ -53,7 +53,7 @@ pub action make(change: Change) {
     return
   }
 
-  moves = base.renumberings(changed)
+  moves = base.moves_to(changed)
   if not moves.is_empty() {
     @proposal = changed
     is_agreed = await agrees_to(moves)
@@ -78,7 +78,7 @@ pub fn announce(changed: Town) {
 pub fn forget_news() { @news = none }
 
 // Joining or erasing roads can cost a home its address. That's never settled without asking.
-fn agrees_to(moves: List<Renumbering>) -> Bool {
+fn agrees_to(moves: List<Move>) -> Bool {
   examples = moves.first_items(3).map(move => "{move.was.text()} would become {move.now.text()}")
   ending = if moves.size > 3 { ", and so on." } else { "." }
   await dialog.confirm(

@@ -21,7 +21,7 @@ pub live outcome = if @street is some(own) and @picked is some(choice) {
   none
 }
 
-pub live changed_count = @outcome.map(town => desk.current.renumberings(town).size)
+pub live changed_count = @outcome.map(town => desk.current.moves_to(town).size)
 
 // The question was about one street in one town.
 task drop_a_stale_question {

@@ -49,7 +49,7 @@ test "whatever the gazette says of a name is so on the map" (seed: u16) {
           heirs = names_in(after, before, from)
           expect from != to and heirs.has(to) and heirs.size > 1
         }
-        :renumbered(from, to) => expect from != to
+        :moved(from, to) => expect from != to
       }
     }
   })

@@ -197,9 +197,9 @@ pub proof fn a_segment_has_one_place(all: [Street], i: Int, j: Int, step: Step) 
   claim i == j or not (covers(all[i].layout.route, step) and covers(all[j].layout.route, step))
 }
 
-pub spec fn are_renumberings(after: [Street], before: [Street]) -> Bool {
+pub spec fn are_same_but_for_numbers(after: [Street], before: [Street]) -> Bool {
   after.size == before.size and every i in 0..before.size {
-    layouts.is_renumbering(after[i].layout, before[i].layout)
+    layouts.is_same_but_for_numbers(after[i].layout, before[i].layout)
       and layouts.have_own_plots(after[i].layout.homes)
   }
 }
@@ -207,17 +207,17 @@ pub spec fn are_renumberings(after: [Street], before: [Street]) -> Bool {
 // Homes have different numbers, so two on one plot would be two addresses.
 pub proof fn homes_have_their_own_plots(all: [Street]) {
   require addressing.have_one_address(layouts_of(all))
-  claim are_renumberings(all, all)
+  claim are_same_but_for_numbers(all, all)
 }
 
 // The town's rules don't depend on which way a street runs, or on which numbers its homes have.
-pub proof fn renumbering_keeps_the_rules(
+pub proof fn new_numbers_keep_the_rules(
   before: [Street],
   after: [Street],
   land: Ground,
   pairs: Pairs,
 ) {
-  require junctions.pair_off(pairs, land.roads) and are_renumberings(after, before)
+  require junctions.pair_off(pairs, land.roads) and are_same_but_for_numbers(after, before)
   require share_out(before, land.roads)
     and are_traced(before, pairs)
     and address_every_house(before, land)
@@ -226,7 +226,7 @@ pub proof fn renumbering_keeps_the_rules(
     and go_straightest(after, land.roads)
   claim address_every_house(after, land)
 
-  renumbering_keeps_the_roads(before, after, land.roads, pairs)
+  new_numbers_keep_the_roads(before, after, land.roads, pairs)
   tracing_goes_straightest(after, pairs, land.roads)
   prove every i in 0..before.size {
     addressing.pass_alike(after[i].layout.route, before[i].layout.route)
@@ -239,18 +239,18 @@ pub proof fn renumbering_keeps_the_rules(
     )
   }
 
-  renumbering_leaves_nobody_out(before, after, land)
+  new_numbers_leave_nobody_out(before, after, land)
 }
 
-proof fn renumbering_leaves_nobody_out(before: [Street], after: [Street], land: Ground) {
-  require are_renumberings(after, before) and address_every_house(before, land)
+proof fn new_numbers_leave_nobody_out(before: [Street], after: [Street], land: Ground) {
+  require are_same_but_for_numbers(after, before) and address_every_house(before, land)
   require every i in 0..before.size {
     addressing.pass_alike(after[i].layout.route, before[i].layout.route)
   }
 
   claim address_every_house(after, land)
 
-  renumbering_keeps_the_plots(before, after)
+  new_numbers_keep_the_plots(before, after)
   prove every i in 0..before.size {
     every home in after[i].layout.homes {
       land.pieces.get(home.plot) == :house
@@ -275,13 +275,13 @@ proof fn renumbering_leaves_nobody_out(before: [Street], after: [Street], land: 
   }
 }
 
-proof fn renumbering_keeps_the_roads(
+proof fn new_numbers_keep_the_roads(
   before: [Street],
   after: [Street],
   roads: [Step],
   pairs: Pairs,
 ) {
-  require junctions.pair_off(pairs, roads) and are_renumberings(after, before)
+  require junctions.pair_off(pairs, roads) and are_same_but_for_numbers(after, before)
   require share_out(before, roads) and are_traced(before, pairs)
   claim share_out(after, roads) and are_traced(after, pairs)
 
@@ -296,8 +296,9 @@ proof fn renumbering_keeps_the_roads(
   }
 }
 
-proof fn renumbering_keeps_the_plots(before: [Street], after: [Street]) {
-  require are_renumberings(after, before) and addressing.have_one_address(layouts_of(before))
+proof fn new_numbers_keep_the_plots(before: [Street], after: [Street]) {
+  require are_same_but_for_numbers(after, before)
+    and addressing.have_one_address(layouts_of(before))
   claim addressing.have_one_address(layouts_of(after))
   claim every plot: Tile {
     addressing.has_address(layouts_of(after), plot)

@@ -1,11 +1,13 @@
 // Finds the homes that a change has given another number, or handed to another street.
 part of town
 
-pub data Renumbering { was: Address, now: Address }
+// To the post office, a home that gets another number or street has moved, whatever did it. The
+// page calls that renumbering, but the code's names keep that word for the Renumber command.
+pub data Move { was: Address, now: Address }
 
 // The homes that have an address in both towns, but have been given another number or been handed
 // to another street. One whose street has only been renamed, split or joined isn't among them.
-pub fn Town.renumberings(self, after: Town) -> List<Renumbering> {
+pub fn Town.moves_to(self, after: Town) -> List<Move> {
   claim every move in result { @is_true_of(move, after) }
   claim every street in @streets {
     every home in street.layout.homes { is_listed_if_moved(home, street, result, after) }
@@ -13,7 +15,7 @@ pub fn Town.renumberings(self, after: Town) -> List<Renumbering> {
 
   later = after.addresses()
   proof a_plot_has_one_address(after)
-  var moves = List<Renumbering>()
+  var moves = List<Move>()
   for index, street in @streets {
     invariant every move in moves { @is_true_of(move, after) }
     invariant every done in @streets[..index] {
@@ -33,7 +35,7 @@ pub fn Town.renumberings(self, after: Town) -> List<Renumbering> {
       now = later.get(home.plot) else continue
       if after.keeps_address(home, street, now) { continue }
       was = Address { street: street.id, street_name: street.name.text, home }
-      moves.push(Renumbering { was, now })
+      moves.push(Move { was, now })
     }
   }
 

@@ -12,7 +12,7 @@ pub fn Town.with_street_renumbered(self, id: Int, start: Start) -> Town {
       or (was.id == id
         and now.id == id
         and now.name == was.name
-        and layouts.is_renumbering(now.layout, was.layout))
+        and layouts.is_same_but_for_numbers(now.layout, was.layout))
   }
 
   claim result == self or result.day == @day + 1
@@ -96,7 +96,7 @@ fn Town.with_number(self, present: Address, number: Number) -> Town {
 fn Town.with_new_numbers(self, at: Size, take street: Street) -> Town {
   proved require at < @streets.size
   proved require street.id == @streets[at].id and street.name == @streets[at].name
-  proved require layouts.is_renumbering(street.layout, @streets[at].layout)
+  proved require layouts.is_same_but_for_numbers(street.layout, @streets[at].layout)
   proved require if layouts.have_own_plots(@streets[at].layout.homes) {
     layouts.have_own_plots(street.layout.homes)
   }
@@ -111,7 +111,7 @@ fn Town.with_new_numbers(self, at: Size, take street: Street) -> Town {
   proof streets.homes_have_their_own_plots(@streets)
   var changed = copy @streets
   changed[at] = street
-  proof streets.renumbering_keeps_the_rules(
+  proof streets.new_numbers_keep_the_rules(
     @streets,
     changed,
     @land,

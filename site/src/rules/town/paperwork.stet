@@ -88,11 +88,11 @@ fn Town.notices_of(self, after: Town, day: Int) -> List<Notice> {
   claim gazette.record_every_renaming(result, @streets, after.streets)
   claim record_every_move(result, @streets, after.streets)
 
-  renumbered = @renumberings(after).map(move => Notice {
+  moved = @moves_to(after).map(move => Notice {
     day,
     street: move.now.street,
-    event: :renumbered(move.was.text(), move.now.text()),
+    event: :moved(move.was.text(), move.now.text()),
   })
 
-  gazette.notices(day, @streets, after.streets) + renumbered
+  gazette.notices(day, @streets, after.streets) + moved
 }

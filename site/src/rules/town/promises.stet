@@ -45,7 +45,7 @@ pub spec fn record_every_move(news: [Notice], before: [Street], after: [Street])
         every later in now.layout.homes {
           if later.plot == home.plot and not streets.still_address(after, home, was) {
             any notice in news {
-              notice.event is :renumbered(from, to)
+              notice.event is :moved(from, to)
                 and from == address_of(home, was).text()
                 and to == address_of(later, now).text()
             }
@@ -56,7 +56,7 @@ pub spec fn record_every_move(news: [Notice], before: [Street], after: [Street])
   }
 }
 
-pub spec fn Town.is_true_of(self, move: Renumbering, after: Town) -> Bool {
+pub spec fn Town.is_true_of(self, move: Move, after: Town) -> Bool {
   after.has_address(move.now) and move.now.home.plot == move.was.home.plot and any own in @streets {
     own.layout.homes.has(move.was.home)
       and move.was == address_of(move.was.home, own)
@@ -64,7 +64,7 @@ pub spec fn Town.is_true_of(self, move: Renumbering, after: Town) -> Bool {
   }
 }
 
-pub spec fn is_listed_if_moved(home: Home, own: Street, moves: [Renumbering], after: Town) -> Bool {
+pub spec fn is_listed_if_moved(home: Home, own: Street, moves: [Move], after: Town) -> Bool {
   streets.still_address(after.streets, home, own)
     or not addressing.has_address(streets.layouts_of(after.streets), home.plot)
     or any move in moves { move.was == address_of(home, own) }
@@ -78,7 +78,7 @@ pub spec fn Town.is_extended(self, street: Street, origin: Tile?) -> Bool {
 }
 
 // No house has a different number in a street that has the same id as before.
-pub spec fn Town.renumbers_within_no_street(self, after: Town) -> Bool {
+pub spec fn Town.moves_nobody_within_a_street(self, after: Town) -> Bool {
   every was in @streets {
     every now in after.streets {
       every home in was.layout.homes {

@@ -29,7 +29,7 @@ pub fn Town.saved(self) -> SavedTown {
 pub fn SavedTown.restored(self) -> Town {
   claim junctions.pairs_of(@land.roads) returns _
 
-  // Opening a town never renumbers its homes, unless the save's streets don't match its map.
+  // Opening a town never changes its homes' numbers, unless the save's streets don't match its map.
   claim if streets.fit(@streets, @land) {
     every street in result.streets { streets.keeps_numbers(street.layout, @streets) }
   }

@@ -18,7 +18,8 @@ pub fn Town.after(self, change: Change) -> Town {
     streets.lose_only_by_clashes(@streets, result.streets, result.land, change.origin())
   }
 
-  // Extending a street never renumbers its homes, and no home loses its address to a new road.
+  // Extending a street never changes its homes' numbers, and no home loses its address to a new
+  // road.
   claim if succeeds and change is not :clear(_) {
     streets.keep_every_home(result.streets, @streets)
       and every street in result.streets { streets.keeps_numbers(street.layout, @streets) }
@@ -33,13 +34,13 @@ pub fn Town.after(self, change: Change) -> Town {
     }
   }
 
-  // No stroke renumbers a home that stays in its street. That's refused too.
-  claim if succeeds and change.origin() is not none { @renumbers_within_no_street(result) }
+  // No stroke moves a home that stays in its street. That's refused too.
+  claim if succeeds and change.origin() is not none { @moves_nobody_within_a_street(result) }
 
   // No join replaces a chosen name with one of the council's.
   claim if succeeds { streets.keep_chosen_names(result.streets, @streets) }
 
-  // Building renumbers nobody.
+  // Building changes nobody's number.
   claim if change is :place(_, _) {
     succeeds and streets.keep_every_number(result.streets, @streets)
   }
@@ -55,7 +56,7 @@ pub fn Town.after(self, change: Change) -> Town {
     :pave(stroke) => {
       ground.pave(stroke)
       town = @resurveyed(ground, @streets, change.origin())
-      @refuse_renumbering_within(town, change.origin())
+      @refuse_moves_within_a_street(town, change.origin())
       town
     }
     :place(piece, tiles) => {
@@ -81,11 +82,11 @@ pub fn Town.after(self, change: Change) -> Town {
 
 // A street that's led round into one of its own corners may then run backward past some of its
 // homes. They would have to change their numbers or be on the wrong side, so it isn't allowed.
-// Nor is a road that splits and joins streets so that a home is renumbered without leaving its own.
-fn Town.refuse_renumbering_within(self, after: Town, origin: Tile?) {
+// Nor is a road that splits and joins streets so that a home is moved without leaving its own.
+fn Town.refuse_moves_within_a_street(self, after: Town, origin: Tile?) {
   proved require streets.keep_every_home(after.streets, @streets)
   claim if streets.keep_every_address(after.streets, @streets) { succeeds }
-  claim if succeeds and origin is not none { @renumbers_within_no_street(after) }
+  claim if succeeds and origin is not none { @moves_nobody_within_a_street(after) }
   claim if succeeds {
     every street in @streets {
       if @is_extended(street, origin) {
@@ -95,7 +96,7 @@ fn Town.refuse_renumbering_within(self, after: Town, origin: Tile?) {
   }
 
   start = origin else return
-  moves = @renumberings(after)
+  moves = @moves_to(after)
   proof a_plot_has_one_address(after)
   if moves.is_empty() { return }
   pairs = junctions.pairs_of(after.land.roads)
