@@ -1,19 +1,13 @@
-// Works out the streets afresh after a change, keeping all that it can of the old ones.
+// Works out the streets afresh after a change, keeping all that it can of the old ones. First the
+// roads and homes are laid out, and then each layout gets an id and a name.
 import ./addressing { has_address, have_one_address }
-import ./grid { Step, Tile }
+import ./grid { Tile }
 import ./ground { Ground }
-import ./homes { Home }
-import ./junctions { Pairs }
+import ./junctions
 import ./keeping
-import ./kinds
-import ./layouts { Applicant, Layout }
-import ./names { Brief, Name }
-import ./namesakes
-import ./routes { Route, covers }
-import ./ruler
+import ./planning
 import ./streets { Street }
-
-part proofs/survey
+import ./succession
 
 // `origin` is where the latest stroke began. New streets get ids from `first_id` up.
 pub fn survey(land: Ground, before: [Street], origin: Tile?, first_id: Int) -> List<Street> {
@@ -39,403 +33,8 @@ pub fn survey(land: Ground, before: [Street], origin: Tile?, first_id: Int) -> L
   }
 
   pairs = junctions.pairs_of(land.roads)
-  earlier = refaced(before.map(street => street.layout), land, pairs)
-  fixed = Set.of(
-    before.filter(street => street.has_fixed_direction).flat_map(street => street.layout.route)
-  )
-  heirs = inherit(earlier, land, pairs, origin, fixed)
-  settled = refaced(heirs, land, pairs)
-  laid = welcome(settled, land, pairs)
-  proof keeping.through_the_survey(
-    streets.layouts_of(before),
-    earlier,
-    heirs,
-    settled,
-    laid,
-    land,
-    pairs,
-    origin,
-  )
-
-  ranked = overlaps(laid, before).sorted_by(
-    // A tie goes to the earlier street, as it does in `lay_out`, so the id goes with the numbers.
-    ((now, then)) => (precedence(earlier[then], laid[now].route, origin), then)
-  )
-  forebears = match_up(ranked, laid.size)
-  inherited = names_for(ranked, before, laid.size)
-  river = namesakes.river_tiles(land)
-  briefs = List.filled_by(laid.size, i => Brief {
-    kind: kinds.kind_of(laid[i].route, laid[i].homes, land),
-    namesakes: namesakes.around(laid[i].route, laid[i].homes.size, land, river),
-    current: inherited[i],
-  })
-
-  given = names.name_all(briefs)
-  ids = ids_for(forebears, before, first_id)
-  found = List.filled_by(laid.size, i => Street {
-    id: ids[i],
-    name: given[i],
-    layout: laid[i],
-    has_fixed_direction: laid[i].route.any(step => fixed.has(step)),
-  })
-
-  prove streets.layouts_of(found) == laid
-  prove every street in before {
-    every home in street.layout.homes {
-      if keeping.is_spared(home, street.layout, land) { has_address(laid, home.plot) }
-    }
-  } by {
-    the_spared_are_served(home, street.layout, land, pairs)
-  }
-
-  proof if streets.are_apart(before) and streets.have_different_names_as_typed(before) {
-    chosen_names_are_kept(found, before, laid, ranked, inherited, briefs, given)
-  }
-
+  plan = planning.plan_for(before, land, pairs, origin)
+  found = succession.streets_for(plan, before, land, first_id)
   proof streets.tracing_goes_straightest(found, pairs, land.roads)
   found
-}
-
-// The layouts share out the roads between them, and go through each junction as it's paired.
-spec fn follow_the_roads(all: [Layout], roads: [Step], pairs: Pairs) -> Bool {
-  (every road in roads {
-    any layout in all { covers(layout.route, road) }
-  })
-    and (every j in 0..all.size {
-      every i in 0..j { routes.are_apart(all[j].route, all[i].route) }
-    })
-    and every layout in all {
-      routes.is_traced(layout.route, pairs) and every step in layout.route { covers(roads, step) }
-    }
-}
-
-spec fn have_same_routes(a: [Layout], b: [Layout]) -> Bool {
-  a.size == b.size and every i in 0..a.size { a[i].route == b[i].route }
-}
-
-spec fn are_served(all: [Layout], land: Ground, pairs: Pairs) -> Bool {
-  every layout in all {
-    every home in layout.homes {
-      land.pieces.get(home.plot) == :house and homes.serves(home.frontage, home.plot, pairs)
-    }
-  }
-}
-
-fn refaced(all: [Layout], land: Ground, pairs: Pairs) -> List<Layout> {
-  proved require junctions.pair_off(pairs, land.roads) and have_one_address(all)
-  claim keeping.are_refaced(result, all, land, pairs) and have_one_address(result)
-  claim if follow_the_roads(all, land.roads, pairs) {
-    follow_the_roads(result, land.roads, pairs) and are_served(result, land, pairs)
-  }
-
-  found = all.map(layout => layout.refaced(land, pairs))
-  proof same_routes_follow_the_roads(all, found, land.roads, pairs)
-  found
-}
-
-// Traces the roads, and hands each route the homes that keep their numbers on it.
-fn inherit(
-  before: [Layout],
-  land: Ground,
-  pairs: Pairs,
-  origin: Tile?,
-  fixed: Set<Step>,
-) -> List<Layout> {
-  proved require junctions.pair_off(pairs, land.roads) and have_one_address(before)
-  claim follow_the_roads(result, land.roads, pairs) and have_one_address(result)
-  claim keeping.are_handed_on(before, result, land.roads, origin)
-
-  traced = routes.trace(land.roads, pairs)
-  inherited = traced.map(route => lay_out(route, land, pairs, before, origin, fixed))
-  proof still_shared_out(traced, inherited, land.roads)
-  proof each_home_goes_to_one_route(before, inherited)
-  inherited
-}
-
-// Numbers the houses that are waiting, if they have a road now.
-fn welcome(all: [Layout], land: Ground, pairs: Pairs) -> List<Layout> {
-  proved require junctions.pair_off(pairs, land.roads) and follow_the_roads(all, land.roads, pairs)
-  proved require have_one_address(all) and are_served(all, land, pairs)
-  claim keeping.are_added_to(result, all) and follow_the_roads(result, land.roads, pairs)
-  claim have_one_address(result)
-  claim addressing.are_passed(result, land) and addressing.leave_nobody_out(result, land)
-  claim every plot: Tile {
-    if land.pieces.get(plot) == :house and is_served(plot, land, pairs) {
-      has_address(result, plot)
-    }
-  }
-
-  waiting = applicants(land, pairs, all)
-  laid = all.map(layout => layout.welcoming(waiting))
-  proof each_applicant_gets_one_address(all, waiting, laid)
-  prove are_served(laid, land, pairs) by {
-    prove every layout in laid {
-      every home in layout.homes {
-        land.pieces.get(home.plot) == :house and homes.serves(home.frontage, home.plot, pairs)
-      }
-    } by {
-      homes.serving_goes_both_ways(home.frontage, home.plot, pairs)
-    }
-  }
-
-  prove every applicant in waiting { has_address(laid, applicant.plot) }
-  prove every plot: Tile {
-    if has_address(all, plot) { has_address(laid, plot) }
-  }
-
-  proof the_served_are_passed(laid, land, pairs)
-  laid
-}
-
-fn lay_out(
-  route: [Step],
-  land: Ground,
-  pairs: Pairs,
-  before: [Layout],
-  origin: Tile?,
-  fixed: Set<Step>,
-) -> Layout {
-  proved require routes.is_walk(route)
-  proved require routes.is_symmetric(pairs) and routes.is_traced(route, pairs)
-  claim layouts.is_same_road(result.route, route) and routes.is_traced(result.route, pairs)
-  claim every home in result.homes {
-    any earlier in before { earlier.homes.has(home) }
-  }
-
-  claim every own in before {
-    every home in own.homes {
-      if covers(route, home.frontage) { keeping.is_handed_on(home, own, result, before, origin) }
-    }
-  }
-
-  lived_in = before.filter(earlier => earlier.has_home_on(route))
-  forerunners = lived_in.sorted_by(earlier => precedence(earlier, route, origin))
-  directed = oriented(route, land, fixed)
-  layout = layouts.carry_over(directed, forerunners)
-
-  proof routes.still_traced(route, directed, pairs)
-
-  // The route may have been turned round a second time, to suit its homes.
-  proof routes.still_traced(directed, layout.route, pairs)
-  proof the_forerunners_are_handed_on(layout, route, directed, before, forerunners, origin)
-  layout
-}
-
-// A route goes the way of any steps that a renumbering has fixed. Otherwise a dead end is numbered
-// from its mouth, so that its numbers go up as it's extended.
-fn oriented(route: [Step], land: Ground, fixed: Set<Step>) -> Route {
-  claim layouts.is_same_road(result, route) and routes.is_same_line(result, route)
-  claim if routes.is_walk(route) { routes.is_walk(result) }
-
-  if route.any(step => fixed.has(step)) { return route.list() }
-  if route.any(step => fixed.has(step.reversed())) { return routes.reversed(route) }
-  is_inward = land.arm_count(route[0].from) == 1 and land.arm_count(route[route.size - 1].to) > 1
-  if is_inward { routes.reversed(route) } else { route.list() }
-}
-
-// Says which old street has the best right to a route, where the lowest is best. Of those that have
-// homes on it, that's the one being extended, which is where the stroke began.
-fn precedence(earlier: Layout, route: [Step], origin: Tile?) -> (Bool, Int, Int, Int) {
-  claim result.0 == not earlier.has_home_on(route)
-  claim if origin is some(start) {
-    result.1 >= -2 and (result.1 == -2) == routes.touches(earlier.route, start)
-  }
-
-  home_count = earlier.homes.count(home => covers(route, home.frontage))
-  shared = earlier.route.count(step => covers(route, step))
-  var nearness = 0
-  if origin is some(start) {
-    for step in earlier.route {
-      nearness = max(nearness, 2 - min(start.distance(step.from), start.distance(step.to)))
-    }
-  }
-
-  (home_count == 0, -nearness, -home_count, -shared)
-}
-
-// The houses that have no number, but have a road running past or round them.
-fn applicants(land: Ground, pairs: Pairs, laid: [Layout]) -> List<Applicant> {
-  proved require routes.is_symmetric(pairs) and follow_the_roads(laid, land.roads, pairs)
-  claim layouts.apply_once(result)
-  claim every applicant in result {
-    land.pieces.get(applicant.plot) == :house
-      and not has_address(laid, applicant.plot)
-      and is_road_for(applicant.plot, applicant.road, land, pairs)
-  }
-
-  claim every plot: Tile {
-    if land.pieces.get(plot) == :house and is_served(plot, land, pairs) {
-      has_address(laid, plot) or any applicant in result { applicant.plot == plot }
-    }
-  }
-
-  numbered = Set.of(laid.flat_map(layout => layout.homes.map(home => home.plot)))
-  prove every plot: Tile { numbered.has(plot) == has_address(laid, plot) }
-  plots = land.tiles_with(:house)
-  var found = List<Applicant>()
-  for at, plot in plots {
-    invariant every applicant in found {
-      plots[..at].has(applicant.plot)
-        and not numbered.has(applicant.plot)
-        and is_road_for(applicant.plot, applicant.road, land, pairs)
-    }
-
-    invariant every done in plots[..at] {
-      if is_served(done, land, pairs) and not numbered.has(done) {
-        any applicant in found { applicant.plot == done }
-      }
-    }
-
-    if numbered.has(plot) { continue }
-    found.push(Applicant { plot, road: road_for(plot, land, pairs, laid) else continue })
-  }
-
-  found
-}
-
-spec fn is_served(plot: Tile, land: Ground, pairs: Pairs) -> Bool {
-  any road in land.roads { homes.serves(road, plot, pairs) }
-}
-
-spec fn is_road_for(plot: Tile, road: Step, land: Ground, pairs: Pairs) -> Bool {
-  covers(land.roads, road) and homes.serves(road, plot, pairs) and homes.borders(road, plot)
-}
-
-// Of two set-back rows, one that has a number saved for the plot comes first.
-fn road_for(plot: Tile, land: Ground, pairs: Pairs, laid: [Layout]) -> Step? {
-  proved require routes.is_symmetric(pairs) and follow_the_roads(laid, land.roads, pairs)
-  claim (result is not none) == is_served(plot, land, pairs)
-  claim if result is some(road) { is_road_for(plot, road, land, pairs) }
-
-  nearest = try homes.nearest_frontage(land.roads, plot, pairs)
-  if homes.standing(nearest, plot) != :set_back { return nearest }
-  hooks = laid.flat_map(layout => ruler.hooks_of(layout.route))
-  prove every hook in hooks {
-    covers(land.roads, hook.step) and homes.runs_past(hook.step, hook.plot)
-  }
-
-  hooks.first_where(hook => hook.plot == plot)?.step else nearest
-}
-
-// The positions of a layout and of an old street that has some of its road.
-type Overlap = (Int, Int)
-
-fn overlaps(laid: [Layout], before: [Street]) -> List<Overlap> {
-  claim every overlap in result { is_overlap(overlap, laid, before) }
-  claim if streets.are_apart(before) {
-    every overlap: Overlap {
-      if is_overlap(overlap, laid, before) { result.has(overlap) }
-    }
-  }
-
-  owners = streets.owners(before)
-  var found = List<Overlap>()
-  for now, layout in laid {
-    invariant if streets.are_apart(before) {
-      every overlap: Overlap {
-        if overlap.0 < now and is_overlap(overlap, laid, before) { found.has(overlap) }
-      }
-    }
-
-    sources = streets.owners_of(layout.route, before, owners)
-    found.extend(sources.map(then => (now, then)))
-  }
-
-  found
-}
-
-spec fn is_overlap(overlap: Overlap, laid: [Layout], before: [Street]) -> Bool {
-  (now, then) = overlap
-  0 <= now < laid.size
-    and 0 <= then < before.size
-    and not routes.are_apart(laid[now].route, before[then].layout.route)
-}
-
-// For each of `count` layouts, the position of the old street that it carries on, or none if it's a
-// new street. The overlaps that come first have first pick.
-fn match_up(ranked: [Overlap], count: Size) -> List<Int?> {
-  proved require every (now, _) in ranked { 0 <= now < count }
-  claim result.size == count
-  claim every now in 0..count {
-    if result[now] is some(then) { ranked.has((now, then)) }
-  }
-
-  claim every j in 0..count {
-    every i in 0..j { result[i] is none or result[i] != result[j] }
-  }
-
-  claim every k in 0..ranked.size { is_answered(ranked, k, result) }
-
-  var forebears = List<Int?>.filled(count, none)
-  for at, (now, then) in ranked {
-    invariant every i in 0..count {
-      if forebears[i] is some(taken) {
-        any k in 0..at { ranked[k] == (i, taken) }
-      }
-    }
-
-    if forebears[now] is none and not forebears.has(then) { forebears[now] = then }
-  }
-
-  forebears
-}
-
-// The old street is carried on somewhere, or else the layout went to one with a better right to it.
-spec fn is_answered(ranked: [Overlap], at: Size, forebears: [Int?]) -> Bool {
-  at < ranked.size
-    and (forebears.has(ranked[at].1) or any k in 0..at {
-      ranked[k].0 == ranked[at].0 and forebears.get(ranked[k].0) == some(some(ranked[k].1))
-    })
-}
-
-// Names are handed on as ids are, except that those that were chosen have first pick.
-fn names_for(ranked: [Overlap], before: [Street], count: Size) -> List<Name?> {
-  proved require every (now, then) in ranked { 0 <= now < count and 0 <= then < before.size }
-  claim result.size == count and favor_the_chosen(result, ranked, before)
-  claim if streets.have_different_names_as_typed(before) { are_all_different(result) }
-
-  chosen_first = ranked.sorted_by(((_, then)) => before[then].name.origin != :chosen)
-  match_up(chosen_first, count).map(forebear => before[try forebear].name)
-}
-
-// A chosen name is handed on somewhere, or else each layout that it could go to has another.
-spec fn favor_the_chosen(inherited: [Name?], ranked: [Overlap], before: [Street]) -> Bool {
-  every (now, then) in ranked {
-    0 <= now < inherited.size
-      and 0 <= then < before.size
-      and if before[then].name.origin == :chosen {
-        inherited[now]?.origin == :chosen or any heir in 0..inherited.size {
-          ranked.has((heir, then)) and inherited[heir] == before[then].name
-        }
-      }
-  }
-}
-
-spec fn are_all_different(inherited: [Name?]) -> Bool {
-  every j in 0..inherited.size {
-    every i in 0..j {
-      inherited[i] is none or inherited[i]?.text != inherited[j]?.text
-    }
-  }
-}
-
-// Only an edited save can have two streets with one id, or one that's above `first_id`.
-fn ids_for(forebears: [Int?], before: [Street], first_id: Int) -> List<Int> {
-  claim every j in 0..result.size {
-    every i in 0..j { result[i] != result[j] }
-  }
-
-  var ids = List<Int>(), next_id = streets.next_id(before, first_id)
-  for forebear in forebears {
-    invariant (every id in ids { id < next_id }) and every street in before { street.id < next_id }
-
-    if forebear is some(index) and not ids.has(before[index].id) {
-      ids.push(before[index].id)
-    } else {
-      ids.push(next_id)
-      next_id += 1
-    }
-  }
-
-  ids
 }

@@ -1,4 +1,4 @@
-part of survey
+part of planning
 
 // Turning some of the routes round doesn't change which segments each one has.
 proof fn still_shared_out(traced: [Route], laid: [Layout], roads: [Step]) {
@@ -157,38 +157,6 @@ proof fn the_spared_are_served(home: Home, own: Layout, land: Ground, pairs: Pai
       prove covers(land.roads, step)
       prove covers(land.roads, frontage) and homes.serves(frontage, home.plot, pairs)
       homes.serving_goes_both_ways(frontage, home.plot, pairs)
-    }
-  }
-}
-
-proof fn chosen_names_are_kept(
-  found: [Street],
-  before: [Street],
-  laid: [Layout],
-  ranked: [Overlap],
-  inherited: [Name?],
-  briefs: [Brief],
-  given: [Name],
-) {
-  require found.size == laid.size == inherited.size == briefs.size == given.size
-  require every overlap: Overlap { ranked.has(overlap) == is_overlap(overlap, laid, before) }
-  require favor_the_chosen(inherited, ranked, before) and are_all_different(inherited)
-  require every i in 0..found.size {
-    found[i].layout == laid[i]
-      and found[i].name == given[i]
-      and briefs[i].current == inherited[i]
-      and names.keeps_its_choice(briefs, i, given)
-  }
-
-  claim streets.keep_chosen_names(found, before)
-
-  prove every i in 0..found.size {
-    if inherited[i]?.origin == :chosen { inherited[i] == found[i].name }
-  }
-
-  prove every then in 0..before.size {
-    every now in 0..found.size {
-      ranked.has((now, then)) == streets.share_a_road(found[now], before[then])
     }
   }
 }
